@@ -1,0 +1,15 @@
+# Notes
+
+## Open questions about the spec
+- **May a locked object be moved directly?** The spec only forbids moving it indirectly, but it also has to line up with its prop. So a move that names the object is allowed only if it says that the real prop has moved too.
+- **Where does a light or a camera aim once its target is dissolved or deleted?** The spec says that the link is repaired, and not how. It keeps pointing at the same spot, which from then on belongs to the nearest surviving object that the target was inside.
+- **What makes a shot affected?** Objects have no size and cameras no lens, so the service can't tell what is in frame. It goes by what the shot names, and by nesting and aiming links.
+
+## Rules that must always hold
+1. Regrouping never moves anything. Changing an object's parent, or dissolving its group, leaves every object's position and facing on the stage as they were.
+2. An object that's locked to a real prop never moves or disappears because of an edit to something else.
+3. In a duplicate, a link to something that was copied too points to that copy, and any other link keeps its target. The originals don't change.
+4. A light or a camera never aims at something that's gone, and never swings because its target was regrouped, dissolved or deleted.
+5. Every object stands on the stage through a chain of parents. None is inside itself, or left without its parent.
+6. A supervisor is told of every shot that an edit affects, and a preview says just what the edit would then do.
+7. An edit happens whole or not at all, and edits that arrive together can't break a rule between them.
