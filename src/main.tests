@@ -1,0 +1,49 @@
+// These tests run the real server beside an empty database, on a simulated network and clock.
+import json
+import keys { FakeKeys }
+import server/db { Schema }
+import server/scenarios { TestClient, anonymous, as_user }
+import server/test_db
+
+with scenarios
+
+const admin_token: Str = "the admin's token for tests"
+
+// The test database accepts any client, so its password is empty.
+with Keys, KeyChecks =
+  FakeKeys.with_keys([("DATABASE_URL", "".bytes), ("ADMIN_TOKEN", admin_token.bytes)])
+
+fn with_server(scene: fn()) { test_db.run(main, database.Migrations.steps, scene) }
+
+fn with_token(name: Str, token: Str) -> TestClient {
+  as_user(name).with_header("authorization", "Bearer {token}")
+}
+
+fn admin() -> TestClient { with_token("admin", admin_token) }
+
+fn hire(name: Str, role: Role) -> TestClient {
+  body = json.object().text("name", name).text("role", role.name).finish()
+  id = admin().post("/accounts", body).int_at("id")
+  with_token(name, admin().post("/accounts/{id}/token", "").text_at("token"))
+}
+
+test "only admins hand out tokens, and a new token ends the last one" {
+  with_server(() => {
+    (ann, sue) = (hire("ann", :artist), hire("sue", :supervisor))
+    expect ann.get("/sets").status() == 200 and anonymous().get("/sets").status() == 401
+    expect ann.post("/accounts/2/token", "").status() == 403
+    expect sue.post("/accounts/2/token", "").status() == 403
+    expect admin().post("/accounts/2/token", "").status() == 201
+    expect ann.get("/sets").status() == 401
+  })
+}
+
+test "the whole crew sees a new set" {
+  with_server(() => {
+    (ann, bo) = (hire("ann", :artist), hire("bo", :artist))
+    expect ann.post("/sets", `{"name":"Diner"}`).status() == 201
+    expect ann.post("/sets", `{"name":""}`).status() == 400
+    expect ann.post("/sets", `{"name":"a\u0000b"}`).status() == 400
+    expect bo.get("/sets").json_at("items") == `[{"id":1,"name":"Diner"}]`
+  })
+}
