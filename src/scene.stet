@@ -1,0 +1,85 @@
+// The nested objects of one set, and the ways to change them.
+//
+// An object is stored relative to its parent, but in memory it has its pose on the stage. So an
+// edit that regroups objects doesn't touch a pose, and `stored` works out the new relative ones.
+import json { Json }
+import sql
+import ./geometry { Pose }
+
+part storing
+
+// The stage is an object too, which holds all the others. It's its own parent, and never changes.
+pub const stage = 0
+
+// How far from the stage's origin an object may stand along each axis, in millimeters.
+pub const reach = 1_000_000_000
+
+pub type Kind = group | scenery | light | camera
+pub Kind is Json
+pub Kind is sql.Row
+
+pub data Object {
+  name: Text,
+  kind: Kind,
+  parent: Int,
+  pose: Pose,  // on the stage
+  rank: Int,   // It's above its parent's, so sorting by it puts parents first.
+}
+
+pub type Scene { pub readonly objects: Map<Int, Object>, pub readonly next_id: Int }
+  claim @objects.get(stage) is some(root) and root.parent == stage and root.pose == Pose {}
+  claim every id, _ in @objects { stage <= id < @next_id }
+
+  // Ranks fall along a chain of parents, so it can't loop, and has to end at the stage.
+  claim every id, object in @objects {
+    @objects.get(object.parent) is some(parent) and (id == stage or parent.rank < object.rank)
+  }
+
+pub type Refusal = no_such_object(Int) | out_of_reach
+
+fn bare_stage() -> Object {
+  Object { name: "stage", kind: :group, parent: stage, pose: Pose {}, rank: 0 }
+}
+
+pub fn Scene.empty() -> Scene {
+  var objects = Map<Int, Object>()
+  objects[stage] = bare_stage()
+  Scene { objects, next_id: stage + 1 }
+}
+
+pub fn Scene.find(self, id: Int) -> read Object {
+  @objects.get(id) else fail Refusal.no_such_object(id)
+}
+
+// Returns an object's pose relative to its parent.
+pub fn Scene.local_pose(self, object: Object) -> Pose {
+  @objects[object.parent].pose.relative(object.pose)
+}
+
+// True if no object that's in `before` has gone or changed.
+pub spec fn Scene.extends(self, before: Scene) -> Bool {
+  every id, object in before.objects { @objects.get(id) == object }
+}
+
+fn is_in_reach(pose: Pose) -> Bool {
+  -reach <= pose.x <= reach and -reach <= pose.y <= reach and -reach <= pose.z <= reach
+}
+
+// Returns the new object's id.
+pub fn Scene.add(edit self, name: Str, kind: Kind, parent: Int, local: Pose) -> Int {
+  claim @extends(old self)
+  claim if succeeds {
+    not (old @objects).has(result)
+      and @objects[result].parent == parent
+      and @objects[result].pose == @objects[parent].pose.compose(local)
+  }
+
+  holder = @find(parent)
+  pose = holder.pose.compose(local)
+  if not is_in_reach(pose) { fail Refusal.out_of_reach }
+
+  id = @next_id
+  @objects[id] = Object { name, kind, parent, pose, rank: holder.rank + 1 }
+  @next_id += 1
+  id
+}

@@ -1,0 +1,37 @@
+const room = 1
+const desk = 2
+const lamp = 3
+const truck = 4
+
+// A room with a desk, which has a lamp on it, and a truck outside.
+fn office() -> Scene {
+  var scene = Scene.empty()
+  _ = scene.add("room", :group, stage, Pose { x: 1000, turns: 1 })
+  _ = scene.add("desk", :scenery, room, Pose { x: 200, y: 30, turns: 1 })
+  _ = scene.add("lamp", :light, desk, Pose { x: 5, z: 700 })
+  _ = scene.add("truck", :scenery, stage, Pose { y: -4000, turns: 3 })
+  scene
+}
+
+test "an object stands where its chain of parents puts it" {
+  expect office().objects[lamp].pose == Pose { x: 965, y: 200, z: 700, turns: 2 }
+}
+
+test "an object needs a parent, and has to be within reach" {
+  var scene = office()
+  expect scene.add("cup", :scenery, 9, Pose {}) fails :no_such_object(9)
+  expect scene.add("moon", :scenery, lamp, Pose { z: reach - 699 }) fails :out_of_reach
+  expect scene.add("moon", :scenery, lamp, Pose { z: reach - 700 }) == 5
+}
+
+test "rows are restored in any order" {
+  rows = Map.of_pairs(office().stored().into_list().reversed())
+  expect rows[lamp].local == Pose { x: 5, z: 700 }
+  expect Scene.restore(rows, 5).objects == office().objects
+}
+
+test "rows with a loop or a missing parent are refused" {
+  var rows = office().stored()
+  rows[room].parent = each(room, lamp, 9)
+  expect Scene.restore(rows, 5) fails Damaged {}
+}
