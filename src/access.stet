@@ -1,10 +1,12 @@
 // Who is calling, and which rows they may reach. A statement takes each table from one of these
 // functions. One server is for one crew, whose members all see every set.
 
+import error
 import json { Json }
 import keys
 import sql { Row }
 import server/auth
+import server/db { Tx }
 import server/http { SignedIn, Staff }
 import server/row_ids { Id }
 import server/tables
@@ -59,3 +61,43 @@ pub Sets is row_ids.Table {
 }
 
 pub fn sets(_: SignedIn<Text>) -> sql.Writable<Sets, sql.Everyone> { Sets.rows() }
+
+pub type Objects {}
+
+Objects is tables.Shared {
+  name = "object"
+  fixed = ["set_id", "id"]
+}
+
+// ## One set's rows
+
+pub data SetRow is Row { id: Int, name: Text, next_object_id: Int }
+
+// A set that exists, and that the caller may read.
+pub type VisibleSet { pub readonly row: SetRow }
+
+pub fn find_set(edit tx: Tx, member: SignedIn<Text>, id: Int) -> VisibleSet {
+  VisibleSet { row: error.found(tx.find<SetRow>(sets(member), id)) }
+}
+
+pub fn VisibleSet.objects(self) -> sql.Rows<Objects> {
+  Objects.rows().where("set_id = {@row.id}").read_only()
+}
+
+// A set that no other transaction can change until this one ends. Only this gives out a set's
+// contents to write, so its changes take turns, and each sees what the last one left.
+pub type LockedSet { pub readonly visible: VisibleSet }
+
+pub fn lock_set(edit tx: Tx, member: SignedIn<Text>, id: Int) -> LockedSet {
+  LockedSet {
+    visible: VisibleSet { row: error.found(tx.find_for_update<SetRow>(sets(member), id)) },
+  }
+}
+
+pub fn LockedSet.own_row(self) -> sql.Writable<Sets, sql.Everyone> {
+  Sets.rows().where("id = {@visible.row.id}")
+}
+
+pub fn LockedSet.objects(self) -> sql.Writable<Objects, sql.Everyone> {
+  Objects.rows().where("set_id = {@visible.row.id}")
+}

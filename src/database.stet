@@ -27,5 +27,24 @@ pub Migrations is db.Schema {
       "create_film_set",
       "create table film_set (id bigserial primary key, name text not null)",
     ),
+    db.step(
+      "create_object",
+      """
+        alter table film_set add next_object_id bigint not null default 1;
+        create table object (
+          set_id bigint not null references film_set,
+          id bigint not null,
+          name text not null,
+          kind text not null,
+          parent_id bigint not null,
+          x bigint not null,
+          y bigint not null,
+          z bigint not null,
+          turns bigint not null check (turns between 0 and 3),
+          primary key (set_id, id),
+          foreign key (set_id, parent_id) references object deferrable initially deferred);
+        create index object_by_parent on object (set_id, parent_id)
+        """,
+    ),
   ]
 }

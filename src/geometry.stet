@@ -1,6 +1,7 @@
 // Positions in whole millimeters, and facings in quarter turns. z points up, and a quarter turn is
 // counterclockwise when seen from above, so it takes x to y.
 import json { Json }
+import sql
 
 pub type Turns = Int where 0 <= it <= 3
 
@@ -10,8 +11,13 @@ pub Point is Json
 // A position and a facing. A pose is also a frame that others can be measured from.
 pub data Pose { x: Int = 0, y: Int = 0, z: Int = 0, turns: Turns = 0 }
 pub Pose is Json
+pub Pose is sql.Row
 
 pub fn Pose.position(self) -> Point { Point { x: @x, y: @y, z: @z } }
+
+pub fn Pose.is_within(self, limit: Size) -> Bool {
+  -limit <= @x <= limit and -limit <= @y <= limit and -limit <= @z <= limit
+}
 
 // Returns where a point is, given its offset from this frame.
 pub fn Pose.point_at(self, offset: Point) -> Point {

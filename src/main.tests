@@ -2,7 +2,7 @@
 import json
 import keys { FakeKeys }
 import server/db { Schema }
-import server/scenarios { TestClient, anonymous, as_user }
+import server/scenarios { Reply, TestClient, anonymous, as_user }
 import server/test_db
 
 with scenarios
@@ -45,5 +45,79 @@ test "the whole crew sees a new set" {
     expect ann.post("/sets", `{"name":""}`).status() == 400
     expect ann.post("/sets", `{"name":"a\u0000b"}`).status() == 400
     expect bo.get("/sets").json_at("items") == `[{"id":1,"name":"Diner"}]`
+  })
+}
+
+fn send(client: TestClient, change: Str) -> Reply { client.post("/sets/1/edits", change) }
+
+fn refusal(reply: Reply) -> Text {
+  expect reply.status() == 409
+  reply.text_at("code")
+}
+
+// Returns one field of an object in the first set, as JSON.
+fn field(id: Int, name: Str) -> Text {
+  set = admin().get("/sets/1")
+  for at in 0..set.int_at("objects.size") {
+    if set.int_at("objects.{at}.id") == id { return set.json_at("objects.{at}.{name}") }
+  }
+
+  panic("there's no object {id}")
+}
+
+// Makes the first set, and returns an artist. It has a booth (1), with a table (2) that has a cup
+// (3) on it, and a lamp (4). Outside the booth are a key light (5) and a camera (6).
+fn diner() -> TestClient {
+  ann = hire("ann", :artist)
+  expect ann.post("/sets", `{"name":"Diner"}`).int_at("id") == 1
+  for at, change in [
+    `{"op":"add","name":"booth","kind":"group","at":{"x":1000,"turns":1}}`,
+    `{"op":"add","name":"table","kind":"scenery","parent":1,"at":{"x":200,"y":30,"turns":1}}`,
+    `{"op":"add","name":"cup","kind":"scenery","parent":2,"at":{"x":5,"z":700}}`,
+    `{"op":"add","name":"lamp","kind":"light","parent":1,"at":{"z":2000}}`,
+    `{"op":"add","name":"key","kind":"light","at":{"y":-3000,"z":3000}}`,
+    `{"op":"add","name":"A","kind":"camera","at":{"y":-4000,"z":1500}}`,
+  ] {
+    expect send(ann, change).int_at("created") == at + 1
+  }
+
+  ann
+}
+
+test "an object is stored relative to its parent, and shown on the stage too" {
+  with_server(() => {
+    _ = diner()
+    expect field(3, "local") == `{"x":5,"y":0,"z":700,"turns":0}`
+    expect field(3, "on_stage") == `{"x":965,"y":200,"z":700,"turns":2}`
+    expect test_db.rows("select parent_id, x, y, z from object where id = 3")
+      == [["2", "5", "0", "700"]]
+  })
+}
+
+test "a pose is whole millimeters and quarter turns, within reach" {
+  with_server(() => {
+    ann = diner()
+    for at in [
+      `{"x":1.5}`,
+      `{"turns":4}`,
+      `{"turns":-1}`,
+      `{"y":-9223372036854775808}`,
+      `{"w":1}`,
+    ] {
+      expect send(ann, `{"op":"add","name":"a","kind":"group","at":` + at + "}").status() == 400
+    }
+
+    far = send(ann, `{"op":"add","name":"a","kind":"group","at":{"x":1000000001}}`)
+    expect refusal(far) == "out_of_reach"
+  })
+}
+
+test "an edit can't name another set's object" {
+  with_server(() => {
+    ann = diner()
+    change = `{"op":"add","name":"saucer","kind":"scenery","parent":2}`
+    expect ann.post("/sets/2/edits", change).status() == 404
+    _ = ann.post("/sets", `{"name":"Street"}`)
+    expect refusal(ann.post("/sets/2/edits", change)) == "no_such_object"
   })
 }

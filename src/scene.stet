@@ -61,10 +61,6 @@ pub spec fn Scene.extends(self, before: Scene) -> Bool {
   every id, object in before.objects { @objects.get(id) == object }
 }
 
-fn is_in_reach(pose: Pose) -> Bool {
-  -reach <= pose.x <= reach and -reach <= pose.y <= reach and -reach <= pose.z <= reach
-}
-
 // Returns the new object's id.
 pub fn Scene.add(edit self, name: Str, kind: Kind, parent: Int, local: Pose) -> Int {
   claim @extends(old self)
@@ -76,7 +72,7 @@ pub fn Scene.add(edit self, name: Str, kind: Kind, parent: Int, local: Pose) -> 
 
   holder = @find(parent)
   pose = holder.pose.compose(local)
-  if not is_in_reach(pose) { fail Refusal.out_of_reach }
+  if not pose.is_within(reach) { fail Refusal.out_of_reach }
 
   id = @next_id
   @objects[id] = Object { name, kind, parent, pose, rank: holder.rank + 1 }

@@ -1,0 +1,39 @@
+// The route that edits a set.
+import error
+import json { Json }
+import server/db { Tx }
+import server/http { SignedIn }
+import server/verbs { Verbs }
+import ./access
+import ./edits { Edit }
+import ./scene { Refusal }
+import ./store
+
+pub fn add_routes(edit router: http.Router<Text>) {
+  router.change("POST /sets/:id/edits", make_edit)
+}
+
+data Outcome is Json { created: Int? }
+
+fn make_edit(member: SignedIn<Text>, edit tx: Tx, id: Int, change: Edit) -> Outcome {
+  set = access.lock_set(edit tx, member, id)
+  before = store.load_scene(edit tx, set.visible)
+  var after = copy before
+  created = edits.apply(edit after, change) catch refusal { fail explain(refusal) }
+  if after.objects.size > store.max_objects {
+    fail error.conflict("a set can't have over {store.max_objects} objects", code: "set_full")
+  }
+
+  store.save_scene(edit tx, set, before, after)
+  Outcome { created: created.id }
+}
+
+fn explain(refusal: Refusal) -> error.Error {
+  match refusal {
+    :no_such_object(id) => error.conflict("this set has no object {id}", code: "no_such_object")
+    :out_of_reach => error.conflict(
+      "an object would be over {scene.reach} mm from the stage's origin",
+      code: "out_of_reach",
+    )
+  }
+}

@@ -1,0 +1,56 @@
+// Loads a set from the database, and saves what a change does to it.
+import error
+import sql { Row }
+import server/db { Tx }
+import server/http { SignedIn }
+import server/row
+import ./access { LockedSet, VisibleSet }
+import ./geometry { Pose }
+import ./scene { Kind, Scene, Stored }
+
+// Every change loads the whole set, so this bounds a request's time and memory.
+pub const max_objects = 20_000
+
+data ObjectRow is Row { set_id: Int, id: Int, name: Text, kind: Kind, parent_id: Int, local: Pose }
+
+fn ObjectRow.of(set_id: Int, id: Int, stored: Stored) -> ObjectRow {
+  Stored { name, kind, parent, local } = stored
+  ObjectRow { set_id, id, name, kind, parent_id: parent, local }
+}
+
+fn ObjectRow.stored(self) -> Stored {
+  Stored { name: @name, kind: @kind, parent: @parent_id, local: @local }
+}
+
+// Returns the id of a new set, which has nothing but its stage.
+pub fn create(edit tx: Tx, member: SignedIn<Text>, name: Str) -> Int {
+  empty = Scene.empty()
+  id = row.required(tx.execute_one<Int>("""
+    insert into {access.sets(member)} (name, next_object_id) values ({name}, {empty.next_id})
+    returning id
+    """))
+
+  save_objects(edit tx, access.lock_set(edit tx, member, id), Map(), empty.stored())
+  id
+}
+
+pub fn load_scene(edit tx: Tx, set: VisibleSet) -> Scene {
+  rows = tx.all<ObjectRow>("select * from {set.objects()} order by id")
+  Scene.restore(Map.of(rows, each => (each.id, each.stored())), set.row.next_object_id) catch _ {
+    fail error.new(500, "the objects of set {set.row.id} don't make a scene")
+  }
+}
+
+pub fn save_scene(edit tx: Tx, set: LockedSet, before: Scene, after: Scene) {
+  save_objects(edit tx, set, before.stored(), after.stored())
+  tx.must_change("update {set.own_row()} set next_object_id = {after.next_id} where true")
+}
+
+// Writes only the rows that differ.
+fn save_objects(edit tx: Tx, set: LockedSet, before: Map<Int, Stored>, after: Map<Int, Stored>) {
+  changed = after.filter_map((id, stored) => {
+    if before.get(id) == stored { none } else { ObjectRow.of(set.visible.row.id, id, stored) }
+  })
+
+  _ = tx.insert_all(set.objects(), changed)
+}
