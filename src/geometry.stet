@@ -60,6 +60,21 @@ pub fn Pose.relative(self, pose: Pose) -> Pose {
   Pose { x, y, z, turns: (pose.turns + 4 - @turns) % 4 }
 }
 
+// True if what stood at `was` has kept its place in a frame that went from `from` to `to`.
+pub spec fn is_carried(was: Pose, from: Pose, to: Pose, now: Pose) -> Bool {
+  opaque
+
+  to.relative(now) == from.relative(was)
+}
+
+// Returns where this ends up if it's fixed to a frame that goes from `from` to `to`.
+pub fn Pose.carried(self, from: Pose, to: Pose) -> Pose {
+  claim is_carried(self, from, to, result)
+  claim if self == from { result == to }
+
+  to.compose(from.relative(self))
+}
+
 // Nothing is lost in either direction, so poses don't drift however often they're converted.
 pub proof fn relative_undoes_compose(frame: Pose, local: Pose) {
   claim frame.relative(frame.compose(local)) == local

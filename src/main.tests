@@ -121,3 +121,14 @@ test "an edit can't name another set's object" {
     expect refusal(ann.post("/sets/2/edits", change)) == "no_such_object"
   })
 }
+
+test "a move and a new name are saved" {
+  with_server(() => {
+    ann = diner()
+    expect send(ann, `{"op":"move","object":1,"to":{"x":-500}}`).status() == 200
+    expect send(ann, `{"op":"rename","object":3,"name":"mug"}`).status() == 200
+    expect field(3, "local") == `{"x":5,"y":0,"z":700,"turns":0}`
+    expect field(3, "on_stage") == `{"x":-300,"y":35,"z":700,"turns":1}`
+    expect field(3, "name") == `"mug"`
+  })
+}

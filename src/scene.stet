@@ -4,9 +4,9 @@
 // edit that regroups objects doesn't touch a pose, and `stored` works out the new relative ones.
 import json { Json }
 import sql
-import ./geometry { Pose }
+import ./geometry { Pose, is_carried }
 
-part storing
+part moving, nesting, storing
 
 // The stage is an object too, which holds all the others. It's its own parent, and never changes.
 pub const stage = 0
@@ -23,7 +23,7 @@ pub data Object {
   kind: Kind,
   parent: Int,
   pose: Pose,  // on the stage
-  rank: Int,   // It's above its parent's, so sorting by it puts parents first.
+  rank: Size,  // It's above its parent's, so sorting by it puts parents first.
 }
 
 pub type Scene { pub readonly objects: Map<Int, Object>, pub readonly next_id: Int }
@@ -35,7 +35,7 @@ pub type Scene { pub readonly objects: Map<Int, Object>, pub readonly next_id: I
     @objects.get(object.parent) is some(parent) and (id == stage or parent.rank < object.rank)
   }
 
-pub type Refusal = no_such_object(Int) | out_of_reach
+pub type Refusal = no_such_object(Int) | stage_is_fixed | out_of_reach
 
 fn bare_stage() -> Object {
   Object { name: "stage", kind: :group, parent: stage, pose: Pose {}, rank: 0 }
@@ -49,6 +49,11 @@ pub fn Scene.empty() -> Scene {
 
 pub fn Scene.find(self, id: Int) -> read Object {
   @objects.get(id) else fail Refusal.no_such_object(id)
+}
+
+fn Scene.find_editable(self, id: Int) -> read Object {
+  if id == stage { fail Refusal.stage_is_fixed }
+  @find(id)
 }
 
 // Returns an object's pose relative to its parent.
@@ -78,4 +83,9 @@ pub fn Scene.add(edit self, name: Str, kind: Kind, parent: Int, local: Pose) -> 
   @objects[id] = Object { name, kind, parent, pose, rank: holder.rank + 1 }
   @next_id += 1
   id
+}
+
+pub fn Scene.rename(edit self, id: Int, name: Str) {
+  _ = @find_editable(id)
+  @objects[id].name = name
 }

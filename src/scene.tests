@@ -35,3 +35,18 @@ test "rows with a loop or a missing parent are refused" {
   rows[room].parent = each(room, lamp, 9)
   expect Scene.restore(rows, 5) fails Damaged {}
 }
+
+test "a move carries what's inside, and nothing else" {
+  var scene = office()
+  scene.move(desk, Pose { x: 100 })
+  expect scene.objects[desk].pose == Pose { x: 1000, y: 100, turns: 1 }
+  expect scene.objects[lamp].pose == Pose { x: 1000, y: 105, z: 700, turns: 1 }
+  expect [stage, room, truck].all(id => scene.objects[id] == office().objects[id])
+}
+
+test "a move can't carry anything out of reach, or shift the stage" {
+  var scene = office()
+  expect scene.move(room, Pose { z: reach - 699 }) fails :out_of_reach
+  expect scene.move(stage, Pose { x: 1 }) fails :stage_is_fixed
+  expect scene.objects == office().objects
+}

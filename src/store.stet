@@ -52,5 +52,9 @@ fn save_objects(edit tx: Tx, set: LockedSet, before: Map<Int, Stored>, after: Ma
     if before.get(id) == stored { none } else { ObjectRow.of(set.visible.row.id, id, stored) }
   })
 
-  _ = tx.insert_all(set.objects(), changed)
+  _ = tx.insert_all(set.objects(), changed, on_conflict: """
+    (set_id, id) do update
+    set name = excluded.name, parent_id = excluded.parent_id,
+      x = excluded.x, y = excluded.y, z = excluded.z, turns = excluded.turns
+    """)
 }

@@ -46,6 +46,10 @@ pub fn Scene.restore(rows: Map<Int, Stored>, next_id: Int) -> Scene {
   var objects = Map<Int, Object>()
   objects[stage] = root.standing_at(Pose {}, rank: 0)
   for id in parents_first(rows) {
+    invariant every other, object in objects {
+      rows.get(other) is some(row) and describes(row, object, objects)
+    }
+
     if objects.has(id) { fail Damaged {} }
     row = rows[id]
     parent = objects.get(row.parent) else fail Damaged {}
@@ -56,7 +60,7 @@ pub fn Scene.restore(rows: Map<Int, Stored>, next_id: Int) -> Scene {
   Scene { objects, next_id }
 }
 
-fn Stored.standing_at(self, pose: Pose, rank: Int) -> Object {
+fn Stored.standing_at(self, pose: Pose, rank: Size) -> Object {
   Object { name: @name, kind: @kind, parent: @parent, pose, rank }
 }
 

@@ -1,0 +1,65 @@
+// Moves an object, which is the only edit that changes where anything stands.
+part of scene
+
+// Puts an object at `local`, relative to its parent. What's inside it is carried along.
+pub fn Scene.move(edit self, id: Int, local: Pose) {
+  claim if fails { identical(self, old self) }
+  claim if succeeds {
+    @objects[id].pose == @objects[@objects[id].parent].pose.compose(local)
+  }
+
+  claim if succeeds {
+    every other, was in old @objects {
+      @objects.get(other) is some(now)
+        and now == Object { ..was, pose: now.pose }
+        and if (old self).is_within(other, [id]) {
+          is_carried(was.pose, (old @objects)[id].pose, @objects[id].pose, now.pose)
+        } else {
+          now.pose == was.pose
+        }
+    }
+  }
+
+  root = @find_editable(id)
+  (from, to) = (root.pose, @objects[root.parent].pose.compose(local))
+  proof parent_is_outside(self, id)
+  prove @is_within(id, [id]) and not @is_within(stage, [id])
+  objects = carry(@objects, @within([id]), from, to)
+  prove objects[id].pose == to
+  prove objects[root.parent].pose == @objects[root.parent].pose
+  @objects = objects
+}
+
+fn carry(objects: Map<Int, Object>, ids: Set<Int>, from: Pose, to: Pose) -> Map<Int, Object> {
+  claim if succeeds {
+    every id, _ in result { objects.has(id) }
+  }
+
+  claim if succeeds {
+    every id, was in objects {
+      if ids.has(id) and was.pose == from { result[id].pose == to }
+    }
+  }
+
+  claim if succeeds {
+    every id, was in objects {
+      result.get(id) is some(now)
+        and now == Object { ..was, pose: now.pose }
+        and if ids.has(id) {
+          is_carried(was.pose, from, to, now.pose)
+        } else {
+          now.pose == was.pose
+        }
+    }
+  }
+
+  var carried = copy objects
+  for id, edit object in carried {
+    if ids.has(id) {
+      object.pose = object.pose.carried(from, to)
+      if not object.pose.is_within(reach) { fail Refusal.out_of_reach }
+    }
+  }
+
+  carried
+}

@@ -1,0 +1,62 @@
+// Finds what is inside an object.
+part of scene
+
+// True if `id` is one of `roots`, or is inside one at any depth.
+pub spec fn Scene.is_within(self, id: Int, roots: [Int]) -> Bool {
+  decreases @objects.get(id)?.rank else 0
+
+  object = @objects.get(id) else return false
+  roots.has(id) or (id != stage and @is_within(object.parent, roots))
+}
+
+// Returns every id, with each object's after its parent's.
+fn Scene.top_down(self) -> List<Int> {
+  claim every id: Int { result.has(id) == @objects.has(id) }
+  claim every at, id in result { id == stage or result[..at].has(@objects[id].parent) }
+
+  order = @objects.keys().sorted_by(id => @objects[id].rank)
+  prove every id: Int { order.has(id) == @objects.has(id) }
+  prove every at, id in order { id == stage or order[..at].has(@objects[id].parent) } by {
+    spec parent = @objects[id].parent
+    prove order.has(parent)
+    if id != stage and order.find(parent) is some(found) { prove found < at }
+  }
+
+  order
+}
+
+// Returns `roots` and all that's inside them.
+fn Scene.within(self, roots: [Int]) -> Set<Int> {
+  claim every id: Int { result.has(id) == @is_within(id, roots) }
+
+  (named, order) = (Set.of(roots), @top_down())
+  var found = Set<Int>()
+  for at, id in order {
+    invariant every other in found { @is_within(other, roots) }
+    invariant every done in order[..at] { found.has(done) or not @is_within(done, roots) }
+
+    parent = @objects[id].parent
+    prove id == stage or order[..at].has(parent)
+    prove @is_within(id, roots) == (roots.has(id) or (id != stage and @is_within(parent, roots)))
+    if named.has(id) or (id != stage and found.has(parent)) { found.add(id) }
+  }
+
+  found
+}
+
+proof fn parent_is_outside(scene: Scene, id: Int) {
+  require scene.objects.has(id) and id != stage
+  claim not scene.is_within(scene.objects[id].parent, [id])
+
+  rank_rises_inward(scene, scene.objects[id].parent, id)
+}
+
+proof fn rank_rises_inward(scene: Scene, inner: Int, outer: Int) {
+  require scene.objects.has(inner) and scene.objects.has(outer)
+  decreases scene.objects[inner].rank
+  claim if scene.is_within(inner, [outer]) {
+    scene.objects[outer].rank <= scene.objects[inner].rank
+  }
+
+  if inner != stage { rank_rises_inward(scene, scene.objects[inner].parent, outer) }
+}
