@@ -46,5 +46,6 @@ pub Migrations is db.Schema {
         create index object_by_parent on object (set_id, parent_id)
         """,
     ),
+    db.step("add_prop", "alter table object add prop text"),
   ]
 }

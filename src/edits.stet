@@ -9,19 +9,45 @@ type LocalPose = Pose where it.is_within(2 * reach), "is too far from its parent
 
 pub data Add { name: Name, kind: Kind, parent: Int = stage, at: LocalPose = Pose {} }
 pub data Rename { object: Int, name: Name }
-pub data Move { object: Int, to: LocalPose }
+pub data Move { object: Int, to: LocalPose, prop_moved: Bool = false }
+pub data Lock { object: Int, prop: Name }
+pub data OneObject { object: Int }
 
-pub type Edit = add(Add) | rename(Rename) | move(Move)
+pub type Edit = add(Add) | rename(Rename) | move(Move) | lock(Lock) | unlock(OneObject)
 pub Edit is Json { tag = :member("op") }
 
 // What an edit made. `id` is the new object, if there's one.
 pub data Created { id: Int? = none }
 
 pub fn apply(edit scene: Scene, change: Edit) -> Created {
+  // A locked object stays where it is, unless the edit names it and says that its prop has moved.
+  claim every id, was in (old scene).objects {
+    if was.prop is not none {
+      scene.objects.get(id) is some(now)
+        and (now.pose == was.pose
+          or (change is :move(move) and move.object == id and move.prop_moved))
+    }
+  }
+
+  // A lock only changes by an edit that's for just that.
+  claim every id, was in (old scene).objects {
+    if scene.objects.get(id) is some(now) and now.prop != was.prop {
+      (change is :lock(lock) and lock.object == id)
+        or (change is :unlock(unlock) and unlock.object == id)
+    }
+  }
+
+  // Only a move changes where anything stands or faces.
+  claim every id, was in (old scene).objects {
+    if scene.objects.get(id) is some(now) { now.pose == was.pose or change is :move(_) }
+  }
+
   match change {
     :add(new) => return Created { id: scene.add(new.name, new.kind, new.parent, new.at) }
     :rename(rename) => scene.rename(rename.object, rename.name)
-    :move(move) => scene.move(move.object, move.to)
+    :move(move) => scene.move(move.object, move.to, move.prop_moved)
+    :lock(lock) => scene.set_prop(lock.object, lock.prop)
+    :unlock(unlock) => scene.set_prop(unlock.object, none)
   }
 
   Created {}

@@ -132,3 +132,20 @@ test "a move and a new name are saved" {
     expect field(3, "name") == `"mug"`
   })
 }
+
+test "a locked object only moves with its prop, or once it's unlocked" {
+  with_server(() => {
+    ann = diner()
+    expect send(ann, `{"op":"lock","object":2,"prop":"real table"}`).status() == 200
+    expect field(2, "locked_to") == `"real table"`
+    expect refusal(send(ann, `{"op":"move","object":1,"to":{}}`)) == "locked"
+    expect refusal(send(ann, `{"op":"move","object":2,"to":{}}`)) == "locked"
+    expect field(2, "on_stage") == `{"x":970,"y":200,"z":0,"turns":2}`
+
+    expect send(ann, `{"op":"move","object":2,"to":{},"prop_moved":true}`).status() == 200
+    expect field(2, "on_stage") == `{"x":1000,"y":0,"z":0,"turns":1}`
+
+    expect send(ann, `{"op":"unlock","object":2}`).status() == 200
+    expect send(ann, `{"op":"move","object":1,"to":{}}`).status() == 200
+  })
+}

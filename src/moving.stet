@@ -2,7 +2,9 @@
 part of scene
 
 // Puts an object at `local`, relative to its parent. What's inside it is carried along.
-pub fn Scene.move(edit self, id: Int, local: Pose) {
+// `prop_moved` says that its own real prop has gone there too, which excuses no other object's
+// lock.
+pub fn Scene.move(edit self, id: Int, local: Pose, prop_moved: Bool = false) {
   claim if fails { identical(self, old self) }
   claim if succeeds {
     @objects[id].pose == @objects[@objects[id].parent].pose.compose(local)
@@ -20,6 +22,12 @@ pub fn Scene.move(edit self, id: Int, local: Pose) {
     }
   }
 
+  claim every other, was in old @objects {
+    if was.prop is not none and not (other == id and prop_moved) {
+      @objects.get(other) is some(now) and now.pose == was.pose
+    }
+  }
+
   root = @find_editable(id)
   (from, to) = (root.pose, @objects[root.parent].pose.compose(local))
   proof parent_is_outside(self, id)
@@ -27,6 +35,11 @@ pub fn Scene.move(edit self, id: Int, local: Pose) {
   objects = carry(@objects, @within([id]), from, to)
   prove objects[id].pose == to
   prove objects[root.parent].pose == @objects[root.parent].pose
+  for other, was in @objects {
+    is_held = was.prop is not none and not (other == id and prop_moved)
+    if is_held and objects[other].pose != was.pose { fail Refusal.locked(other) }
+  }
+
   @objects = objects
 }
 

@@ -22,8 +22,9 @@ pub data Object {
   name: Text,
   kind: Kind,
   parent: Int,
-  pose: Pose,  // on the stage
-  rank: Size,  // It's above its parent's, so sorting by it puts parents first.
+  pose: Pose,          // on the stage
+  rank: Size,          // It's above its parent's, so sorting by it puts parents first.
+  prop: Text? = none,  // The real prop that it's locked to.
 }
 
 pub type Scene { pub readonly objects: Map<Int, Object>, pub readonly next_id: Int }
@@ -35,7 +36,7 @@ pub type Scene { pub readonly objects: Map<Int, Object>, pub readonly next_id: I
     @objects.get(object.parent) is some(parent) and (id == stage or parent.rank < object.rank)
   }
 
-pub type Refusal = no_such_object(Int) | stage_is_fixed | out_of_reach
+pub type Refusal = no_such_object(Int) | stage_is_fixed | out_of_reach | locked(Int)
 
 fn bare_stage() -> Object {
   Object { name: "stage", kind: :group, parent: stage, pose: Pose {}, rank: 0 }
@@ -88,4 +89,10 @@ pub fn Scene.add(edit self, name: Str, kind: Kind, parent: Int, local: Pose) -> 
 pub fn Scene.rename(edit self, id: Int, name: Str) {
   _ = @find_editable(id)
   @objects[id].name = name
+}
+
+// Locks an object to a real prop where it now stands, or unlocks it if `prop` is none.
+pub fn Scene.set_prop(edit self, id: Int, take prop: Text?) {
+  _ = @find_editable(id)
+  @objects[id].prop = prop
 }

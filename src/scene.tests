@@ -50,3 +50,22 @@ test "a move can't carry anything out of reach, or shift the stage" {
   expect scene.move(stage, Pose { x: 1 }) fails :stage_is_fixed
   expect scene.objects == office().objects
 }
+
+test "a locked object can't be carried, or turned on the spot" {
+  var scene = office()
+  scene.set_prop(lamp, "practical")
+  expect scene.move(each(room, desk), Pose { x: 1 }, prop_moved: each(false, true)) fails :locked(
+    lamp
+  )
+
+  // The desk turns around the lamp, which would stay in position.
+  expect scene.move(desk, Pose { x: 200, y: 40, turns: 3 }) fails :locked(lamp)
+}
+
+test "a lock doesn't hold what's inside the object, or refuse a move to the same place" {
+  var scene = office()
+  scene.set_prop(desk, "real desk")
+  scene.move(lamp, Pose { x: 9 })
+  scene.move(room, Pose { x: 1000, turns: 1 })
+  expect scene.objects[desk].pose == office().objects[desk].pose
+}

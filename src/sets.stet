@@ -29,7 +29,16 @@ fn list_sets(member: SignedIn<Text>, paging: owned.Wanted<100>) -> Page<Summary>
   db.page<Summary>(access.sets(member), "id", paging.page())
 }
 
-data ObjectView { id: Int, name: Text, kind: Kind, parent: Int?, local: Pose, on_stage: Pose }
+data ObjectView {
+  id: Int,
+  name: Text,
+  kind: Kind,
+  parent: Int?,
+  local: Pose,
+  on_stage: Pose,
+  locked_to: Text?,
+}
+
 data SetView is Json { id: Int, name: Text, objects: List<ObjectView> }
 
 fn show_set(member: SignedIn<Text>, edit tx: Tx, id: Int) -> SetView {
@@ -48,5 +57,6 @@ fn view(scene: Scene, id: Int, object: Object) -> ObjectView {
     parent: if id == stage { none } else { object.parent },
     local: scene.local_pose(object),
     on_stage: object.pose,
+    locked_to: object.prop,
   }
 }

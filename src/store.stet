@@ -11,15 +11,23 @@ import ./scene { Kind, Scene, Stored }
 // Every change loads the whole set, so this bounds a request's time and memory.
 pub const max_objects = 20_000
 
-data ObjectRow is Row { set_id: Int, id: Int, name: Text, kind: Kind, parent_id: Int, local: Pose }
+data ObjectRow is Row {
+  set_id: Int,
+  id: Int,
+  name: Text,
+  kind: Kind,
+  parent_id: Int,
+  local: Pose,
+  prop: Text?,
+}
 
 fn ObjectRow.of(set_id: Int, id: Int, stored: Stored) -> ObjectRow {
-  Stored { name, kind, parent, local } = stored
-  ObjectRow { set_id, id, name, kind, parent_id: parent, local }
+  Stored { name, kind, parent, local, prop } = stored
+  ObjectRow { set_id, id, name, kind, parent_id: parent, local, prop }
 }
 
 fn ObjectRow.stored(self) -> Stored {
-  Stored { name: @name, kind: @kind, parent: @parent_id, local: @local }
+  Stored { name: @name, kind: @kind, parent: @parent_id, local: @local, prop: @prop }
 }
 
 // Returns the id of a new set, which has nothing but its stage.
@@ -54,7 +62,7 @@ fn save_objects(edit tx: Tx, set: LockedSet, before: Map<Int, Stored>, after: Ma
 
   _ = tx.insert_all(set.objects(), changed, on_conflict: """
     (set_id, id) do update
-    set name = excluded.name, parent_id = excluded.parent_id,
+    set name = excluded.name, parent_id = excluded.parent_id, prop = excluded.prop,
       x = excluded.x, y = excluded.y, z = excluded.z, turns = excluded.turns
     """)
 }

@@ -1,7 +1,7 @@
 // Converts a scene to and from the form that's stored, where each pose is relative to a parent.
 part of scene
 
-pub data Stored { name: Text, kind: Kind, parent: Int, local: Pose }
+pub data Stored { name: Text, kind: Kind, parent: Int, local: Pose, prop: Text? }
 
 // The rows don't make a scene, so something other than this program has written them.
 pub data Damaged {}
@@ -11,6 +11,7 @@ spec fn describes(row: Stored, object: Object, objects: Map<Int, Object>) -> Boo
   row.name == object.name
     and row.kind == object.kind
     and row.parent == object.parent
+    and row.prop == object.prop
     and objects.get(row.parent) is some(parent)
     and parent.pose.compose(row.local) == object.pose
 }
@@ -31,6 +32,7 @@ pub fn Scene.stored(self) -> Map<Int, Stored> {
       kind: object.kind,
       parent: object.parent,
       local: @local_pose(object),
+      prop: object.prop,
     }
   }
 
@@ -61,7 +63,7 @@ pub fn Scene.restore(rows: Map<Int, Stored>, next_id: Int) -> Scene {
 }
 
 fn Stored.standing_at(self, pose: Pose, rank: Size) -> Object {
-  Object { name: @name, kind: @kind, parent: @parent, pose, rank }
+  Object { name: @name, kind: @kind, parent: @parent, pose, rank, prop: @prop }
 }
 
 // Lists what's on the stage, with each object after its parent. A row that's in a loop of parents,
