@@ -33,6 +33,7 @@ fn explain(refusal: Refusal) -> error.Error {
     :no_such_object(id) => error.conflict("this set has no object {id}", code: "no_such_object")
     :stage_is_fixed => error.conflict("the stage itself can't be edited", code: "stage_is_fixed")
     :locked(id) => error.conflict("object {id} is locked to a real prop", code: "locked")
+    :inside_itself => error.conflict("an object can't go inside itself", code: "inside_itself")
     :out_of_reach => error.conflict(
       "an object would be over {scene.reach} mm from the stage's origin",
       code: "out_of_reach",

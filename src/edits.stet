@@ -10,10 +10,18 @@ type LocalPose = Pose where it.is_within(2 * reach), "is too far from its parent
 pub data Add { name: Name, kind: Kind, parent: Int = stage, at: LocalPose = Pose {} }
 pub data Rename { object: Int, name: Name }
 pub data Move { object: Int, to: LocalPose, prop_moved: Bool = false }
+pub data Reparent { objects: List<Int>, parent: Int }
 pub data Lock { object: Int, prop: Name }
 pub data OneObject { object: Int }
 
-pub type Edit = add(Add) | rename(Rename) | move(Move) | lock(Lock) | unlock(OneObject)
+pub type Edit =
+  | add(Add)
+  | rename(Rename)
+  | move(Move)
+  | reparent(Reparent)
+  | lock(Lock)
+  | unlock(OneObject)
+
 pub Edit is Json { tag = :member("op") }
 
 // What an edit made. `id` is the new object, if there's one.
@@ -46,6 +54,7 @@ pub fn apply(edit scene: Scene, change: Edit) -> Created {
     :add(new) => return Created { id: scene.add(new.name, new.kind, new.parent, new.at) }
     :rename(rename) => scene.rename(rename.object, rename.name)
     :move(move) => scene.move(move.object, move.to, move.prop_moved)
+    :reparent(reparent) => scene.reparent(reparent.objects, reparent.parent)
     :lock(lock) => scene.set_prop(lock.object, lock.prop)
     :unlock(unlock) => scene.set_prop(unlock.object, none)
   }

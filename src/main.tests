@@ -1,6 +1,7 @@
 // These tests run the real server beside an empty database, on a simulated network and clock.
 import json
 import keys { FakeKeys }
+import tasks
 import server/db { Schema }
 import server/scenarios { Reply, TestClient, anonymous, as_user }
 import server/test_db
@@ -147,5 +148,35 @@ test "a locked object only moves with its prop, or once it's unlocked" {
 
     expect send(ann, `{"op":"unlock","object":2}`).status() == 200
     expect send(ann, `{"op":"move","object":1,"to":{}}`).status() == 200
+  })
+}
+
+test "an object that changes parent stays in place, and then follows the new one" {
+  with_server(() => {
+    ann = diner()
+    expect send(ann, `{"op":"reparent","objects":[3],"parent":5}`).status() == 200
+    expect field(3, "on_stage") == `{"x":965,"y":200,"z":700,"turns":2}`
+    expect field(3, "local") == `{"x":965,"y":3200,"z":-2300,"turns":2}`
+
+    _ = send(ann, `{"op":"move","object":1,"to":{}}`)
+    _ = send(ann, `{"op":"move","object":5,"to":{"y":-3000,"z":3100}}`)
+    expect field(3, "on_stage") == `{"x":965,"y":200,"z":800,"turns":2}`
+  })
+}
+
+// Sends the edits at once, each from its own artist, and returns their statuses in rising order.
+fn race(changes: [Str]) -> List<Int> {
+  artists = List.filled_by(changes.size, at => hire("artist{at}", :artist))
+  tasks.map_index(changes.size, at => Int(send(artists[at], changes[at]).status())).sorted()
+}
+
+test "two artists can't make a loop between them" {
+  with_server(() => {
+    _ = diner()
+    statuses = race([
+      `{"op":"reparent","objects":[1],"parent":5}`,
+      `{"op":"reparent","objects":[5],"parent":3}`,
+    ])
+    expect statuses == [200, 409] and admin().get("/sets/1").status() == 200
   })
 }

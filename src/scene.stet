@@ -6,7 +6,7 @@ import json { Json }
 import sql
 import ./geometry { Pose, is_carried }
 
-part moving, nesting, storing
+part moving, nesting, regrouping, storing
 
 // The stage is an object too, which holds all the others. It's its own parent, and never changes.
 pub const stage = 0
@@ -36,7 +36,7 @@ pub type Scene { pub readonly objects: Map<Int, Object>, pub readonly next_id: I
     @objects.get(object.parent) is some(parent) and (id == stage or parent.rank < object.rank)
   }
 
-pub type Refusal = no_such_object(Int) | stage_is_fixed | out_of_reach | locked(Int)
+pub type Refusal = no_such_object(Int) | stage_is_fixed | out_of_reach | locked(Int) | inside_itself
 
 fn bare_stage() -> Object {
   Object { name: "stage", kind: :group, parent: stage, pose: Pose {}, rank: 0 }

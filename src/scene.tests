@@ -69,3 +69,23 @@ test "a lock doesn't hold what's inside the object, or refuse a move to the same
   scene.move(room, Pose { x: 1000, turns: 1 })
   expect scene.objects[desk].pose == office().objects[desk].pose
 }
+
+test "a new parent changes the relative pose, and not the one on the stage" {
+  var scene = office()
+  scene.set_prop(lamp, "practical")
+  scene.reparent([desk], truck)
+  expect scene.stored()[desk].local == Pose { x: -4200, y: 970, turns: 3 }
+  expect scene.objects.all((id, object) => object.pose == office().objects[id].pose)
+}
+
+test "an object and its child can be regrouped together, even if one is listed twice" {
+  var scene = office()
+  scene.reparent([lamp, desk, lamp], truck)
+  expect scene.objects[lamp].parent == truck and scene.objects[desk].parent == truck
+}
+
+test "an object can't go inside itself" {
+  var scene = office()
+  expect scene.reparent([truck, room], each(room, desk, lamp)) fails :inside_itself
+  expect scene.reparent([stage], truck) fails :stage_is_fixed
+}

@@ -1,0 +1,57 @@
+// Changes what is inside what, and leaves everything standing where it was.
+part of scene
+
+// Makes each of `ids` a child of `parent`.
+pub fn Scene.reparent(edit self, ids: [Int], parent: Int) {
+  claim if fails { identical(self, old self) }
+
+  // It's refused only if it names something that it can't, or would put an object inside itself.
+  claim succeeds
+    == ((every id in ids { id != stage and (old @objects).has(id) })
+      and (old @objects).has(parent)
+      and not (old self).is_within(parent, ids))
+
+  claim if succeeds {
+    every id, was in old @objects {
+      @objects.get(id) is some(now)
+        and now
+          == Object { ..was, parent: if ids.has(id) { parent } else { was.parent }, rank: now.rank }
+    }
+  }
+
+  for id in ids { _ = @find_editable(id) }
+  lift = @find(parent).rank + 1
+  (named, inside) = (Set.of(ids), @within(ids))
+  if inside.has(parent) { fail Refusal.inside_itself }
+
+  prove every id, _ in @objects { named.has(id) == ids.has(id) }
+  prove every id, object in @objects {
+    inside.has(id) == (named.has(id) or (id != stage and inside.has(object.parent)))
+  }
+
+  set_parents(edit @objects, named, parent)
+  raise_ranks(edit @objects, inside, lift)
+}
+
+fn set_parents(edit objects: Map<Int, Object>, ids: Set<Int>, parent: Int) {
+  claim every id: Int { objects.has(id) == (old objects).has(id) }
+  claim every id, was in old objects {
+    objects[id] == Object { ..was, parent: if ids.has(id) { parent } else { was.parent } }
+  }
+
+  for id, edit object in objects {
+    if ids.has(id) { object.parent = parent }
+  }
+}
+
+fn raise_ranks(edit objects: Map<Int, Object>, ids: Set<Int>, lift: Size) {
+  claim every id: Int { objects.has(id) == (old objects).has(id) }
+  claim every id, was in old objects {
+    objects[id] == Object { ..was, rank: objects[id].rank }
+      and objects[id].rank == was.rank + if ids.has(id) { lift } else { 0 }
+  }
+
+  for id, edit object in objects {
+    if ids.has(id) { object.rank += lift }
+  }
+}
