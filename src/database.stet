@@ -47,5 +47,17 @@ pub Migrations is db.Schema {
         """,
     ),
     db.step("add_prop", "alter table object add prop text"),
+    db.step(
+      "add_aim",
+      """
+        alter table object
+          add target_id bigint,
+          add aim_x bigint not null default 0,
+          add aim_y bigint not null default 0,
+          add aim_z bigint not null default 0,
+          add foreign key (set_id, target_id) references object deferrable initially deferred;
+        create index object_by_target on object (set_id, target_id)
+        """,
+    ),
   ]
 }

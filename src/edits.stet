@@ -1,16 +1,18 @@
 // The edits that the crew can ask for. Each goes through `apply`, so its claims cover them all.
 import json { Json }
-import ./geometry { Pose }
+import ./geometry { Point, Pose }
 import ./names { Name }
-import ./scene { Kind, Scene, reach, stage }
+import ./scene { Aim, Kind, Scene, reach, stage }
 
 // An object and its parent may be at opposite ends of the stage, but no further apart.
-type LocalPose = Pose where it.is_within(2 * reach), "is too far from its parent"
+type LocalPose = Pose where it.position().is_within(2 * reach), "is too far from its parent"
+type Offset = Point where it.is_within(2 * reach), "is too far from its target"
 
 pub data Add { name: Name, kind: Kind, parent: Int = stage, at: LocalPose = Pose {} }
 pub data Rename { object: Int, name: Name }
 pub data Move { object: Int, to: LocalPose, prop_moved: Bool = false }
 pub data Reparent { objects: List<Int>, parent: Int }
+pub data AimAt { object: Int, target: Int, offset: Offset = Point {} }
 pub data Lock { object: Int, prop: Name }
 pub data OneObject { object: Int }
 
@@ -19,10 +21,16 @@ pub type Edit =
   | rename(Rename)
   | move(Move)
   | reparent(Reparent)
+  | aim(AimAt)
+  | clear_aim(OneObject)
   | lock(Lock)
   | unlock(OneObject)
 
 pub Edit is Json { tag = :member("op") }
+
+spec fn Edit.sets_aim_of(self, id: Int) -> Bool {
+  (self is :aim(aim) and aim.object == id) or (self is :clear_aim(clear) and clear.object == id)
+}
 
 // What an edit made. `id` is the new object, if there's one.
 pub data Created { id: Int? = none }
@@ -50,11 +58,27 @@ pub fn apply(edit scene: Scene, change: Edit) -> Created {
     if scene.objects.get(id) is some(now) { now.pose == was.pose or change is :move(_) }
   }
 
+  // An aim keeps its target while that exists, and after that the same spot on the stage.
+  claim every id, was in (old scene).objects {
+    if was.aim is some(aimed)
+        and scene.objects.get(id) is some(now)
+        and not change.sets_aim_of(id) {
+      now.aim is some(aim)
+        and if scene.objects.has(aimed.target) {
+          aim == aimed
+        } else {
+          scene.spot(aim) == (old scene).spot(aimed)
+        }
+    }
+  }
+
   match change {
     :add(new) => return Created { id: scene.add(new.name, new.kind, new.parent, new.at) }
     :rename(rename) => scene.rename(rename.object, rename.name)
     :move(move) => scene.move(move.object, move.to, move.prop_moved)
     :reparent(reparent) => scene.reparent(reparent.objects, reparent.parent)
+    :aim(aim) => scene.set_aim(aim.object, Aim { target: aim.target, offset: aim.offset })
+    :clear_aim(clear) => scene.set_aim(clear.object, none)
     :lock(lock) => scene.set_prop(lock.object, lock.prop)
     :unlock(unlock) => scene.set_prop(unlock.object, none)
   }

@@ -8,16 +8,16 @@ pub type Turns = Int where 0 <= it <= 3
 pub data Point { x: Int = 0, y: Int = 0, z: Int = 0 }
 pub Point is Json
 
+pub fn Point.is_within(self, limit: Size) -> Bool {
+  -limit <= @x <= limit and -limit <= @y <= limit and -limit <= @z <= limit
+}
+
 // A position and a facing. A pose is also a frame that others can be measured from.
 pub data Pose { x: Int = 0, y: Int = 0, z: Int = 0, turns: Turns = 0 }
 pub Pose is Json
 pub Pose is sql.Row
 
 pub fn Pose.position(self) -> Point { Point { x: @x, y: @y, z: @z } }
-
-pub fn Pose.is_within(self, limit: Size) -> Bool {
-  -limit <= @x <= limit and -limit <= @y <= limit and -limit <= @z <= limit
-}
 
 // Returns where a point is, given its offset from this frame.
 pub fn Pose.point_at(self, offset: Point) -> Point {

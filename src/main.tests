@@ -180,3 +180,16 @@ test "two artists can't make a loop between them" {
     expect statuses == [200, 409] and admin().get("/sets/1").status() == 200
   })
 }
+
+test "an aim is saved, outlasts its target's regrouping, and can be cleared" {
+  with_server(() => {
+    ann = diner()
+    _ = send(ann, `{"op":"aim","object":5,"target":3,"offset":{"x":1,"y":2,"z":3}}`)
+    _ = send(ann, `{"op":"reparent","objects":[3],"parent":0}`)
+    expect field(5, "aim")
+      == `{"target":3,"offset":{"x":1,"y":2,"z":3},"on_stage":{"x":964,"y":198,"z":703}}`
+
+    _ = send(ann, `{"op":"clear_aim","object":5}`)
+    expect not ann.get("/sets/1").contains("target")
+  })
+}

@@ -70,7 +70,7 @@ fn carry(objects: Map<Int, Object>, ids: Set<Int>, from: Pose, to: Pose) -> Map<
   for id, edit object in carried {
     if ids.has(id) {
       object.pose = object.pose.carried(from, to)
-      if not object.pose.is_within(reach) { fail Refusal.out_of_reach }
+      if not object.pose.position().is_within(reach) { fail Refusal.out_of_reach }
     }
   }
 

@@ -4,9 +4,9 @@
 // edit that regroups objects doesn't touch a pose, and `stored` works out the new relative ones.
 import json { Json }
 import sql
-import ./geometry { Pose, is_carried }
+import ./geometry { Point, Pose, is_carried }
 
-part moving, nesting, regrouping, storing
+part aiming, moving, nesting, regrouping, storing
 
 // The stage is an object too, which holds all the others. It's its own parent, and never changes.
 pub const stage = 0
@@ -14,7 +14,13 @@ pub const stage = 0
 // How far from the stage's origin an object may stand along each axis, in millimeters.
 pub const reach = 1_000_000_000
 
-pub type Kind = group | scenery | light | camera
+pub table Kind | can_aim: Bool {
+  group        | false
+  scenery      | false
+  light        | true
+  camera       | true
+}
+
 pub Kind is Json
 pub Kind is sql.Row
 
@@ -25,6 +31,7 @@ pub data Object {
   pose: Pose,          // on the stage
   rank: Size,          // It's above its parent's, so sorting by it puts parents first.
   prop: Text? = none,  // The real prop that it's locked to.
+  aim: Aim? = none,
 }
 
 pub type Scene { pub readonly objects: Map<Int, Object>, pub readonly next_id: Int }
@@ -36,7 +43,19 @@ pub type Scene { pub readonly objects: Map<Int, Object>, pub readonly next_id: I
     @objects.get(object.parent) is some(parent) and (id == stage or parent.rank < object.rank)
   }
 
-pub type Refusal = no_such_object(Int) | stage_is_fixed | out_of_reach | locked(Int) | inside_itself
+  // Nothing aims at an object that's gone.
+  claim every _, object in @objects {
+    if object.aim is some(aim) { @objects.has(aim.target) }
+  }
+
+pub type Refusal =
+  | no_such_object(Int)
+  | stage_is_fixed
+  | out_of_reach
+  | locked(Int)
+  | inside_itself
+  | cannot_aim
+  | aims_at_itself
 
 fn bare_stage() -> Object {
   Object { name: "stage", kind: :group, parent: stage, pose: Pose {}, rank: 0 }
@@ -78,7 +97,7 @@ pub fn Scene.add(edit self, name: Str, kind: Kind, parent: Int, local: Pose) -> 
 
   holder = @find(parent)
   pose = holder.pose.compose(local)
-  if not pose.is_within(reach) { fail Refusal.out_of_reach }
+  if not pose.position().is_within(reach) { fail Refusal.out_of_reach }
 
   id = @next_id
   @objects[id] = Object { name, kind, parent, pose, rank: holder.rank + 1 }

@@ -89,3 +89,19 @@ test "an object can't go inside itself" {
   expect scene.reparent([truck, room], each(room, desk, lamp)) fails :inside_itself
   expect scene.reparent([stage], truck) fails :stage_is_fixed
 }
+
+test "an aim follows its target" {
+  var scene = office()
+  aim = Aim { target: truck, offset: Point { x: 10, z: 900 } }
+  scene.set_aim(lamp, aim)
+  expect scene.spot(aim) == Point { y: -4010, z: 900 }
+  scene.move(truck, Pose { x: 50 })
+  expect scene.spot(aim) == Point { x: 60, z: 900 }
+}
+
+test "only a light or a camera aims, and at something else that exists" {
+  var scene = office()
+  expect scene.set_aim(desk, Aim { target: truck }) fails :cannot_aim
+  expect scene.set_aim(lamp, Aim { target: lamp }) fails :aims_at_itself
+  expect scene.set_aim(lamp, Aim { target: 9 }) fails :no_such_object(9)
+}

@@ -7,7 +7,7 @@ import server/owned
 import server/row_ids { Id }
 import server/verbs { Verbs }
 import ./access { Sets }
-import ./geometry { Pose }
+import ./geometry { Point, Pose }
 import ./names { Name }
 import ./scene { Kind, Object, Scene, stage }
 import ./store
@@ -29,6 +29,8 @@ fn list_sets(member: SignedIn<Text>, paging: owned.Wanted<100>) -> Page<Summary>
   db.page<Summary>(access.sets(member), "id", paging.page())
 }
 
+data AimView { target: Int, offset: Point, on_stage: Point }
+
 data ObjectView {
   id: Int,
   name: Text,
@@ -37,6 +39,7 @@ data ObjectView {
   local: Pose,
   on_stage: Pose,
   locked_to: Text?,
+  aim: AimView?,
 }
 
 data SetView is Json { id: Int, name: Text, objects: List<ObjectView> }
@@ -58,5 +61,10 @@ fn view(scene: Scene, id: Int, object: Object) -> ObjectView {
     local: scene.local_pose(object),
     on_stage: object.pose,
     locked_to: object.prop,
+    aim: object.aim.map(aim => AimView {
+      target: aim.target,
+      offset: aim.offset,
+      on_stage: scene.spot(aim),
+    }),
   }
 }

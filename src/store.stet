@@ -5,8 +5,8 @@ import server/db { Tx }
 import server/http { SignedIn }
 import server/row
 import ./access { LockedSet, VisibleSet }
-import ./geometry { Pose }
-import ./scene { Kind, Scene, Stored }
+import ./geometry { Point, Pose }
+import ./scene { Aim, Kind, Scene, Stored }
 
 // Every change loads the whole set, so this bounds a request's time and memory.
 pub const max_objects = 20_000
@@ -19,15 +19,33 @@ data ObjectRow is Row {
   parent_id: Int,
   local: Pose,
   prop: Text?,
+  target_id: Int?,
+  aim_x: Int,
+  aim_y: Int,
+  aim_z: Int,
 }
 
 fn ObjectRow.of(set_id: Int, id: Int, stored: Stored) -> ObjectRow {
-  Stored { name, kind, parent, local, prop } = stored
-  ObjectRow { set_id, id, name, kind, parent_id: parent, local, prop }
+  Stored { name, kind, parent, local, prop, aim } = stored
+  offset = aim?.offset else Point {}
+  ObjectRow {
+    set_id,
+    id,
+    name,
+    kind,
+    parent_id: parent,
+    local,
+    prop,
+    target_id: aim?.target,
+    aim_x: offset.x,
+    aim_y: offset.y,
+    aim_z: offset.z,
+  }
 }
 
 fn ObjectRow.stored(self) -> Stored {
-  Stored { name: @name, kind: @kind, parent: @parent_id, local: @local, prop: @prop }
+  aim = @target_id.map(target => Aim { target, offset: Point { x: @aim_x, y: @aim_y, z: @aim_z } })
+  Stored { name: @name, kind: @kind, parent: @parent_id, local: @local, prop: @prop, aim }
 }
 
 // Returns the id of a new set, which has nothing but its stage.
@@ -63,6 +81,8 @@ fn save_objects(edit tx: Tx, set: LockedSet, before: Map<Int, Stored>, after: Ma
   _ = tx.insert_all(set.objects(), changed, on_conflict: """
     (set_id, id) do update
     set name = excluded.name, parent_id = excluded.parent_id, prop = excluded.prop,
-      x = excluded.x, y = excluded.y, z = excluded.z, turns = excluded.turns
+      x = excluded.x, y = excluded.y, z = excluded.z, turns = excluded.turns,
+      target_id = excluded.target_id,
+      aim_x = excluded.aim_x, aim_y = excluded.aim_y, aim_z = excluded.aim_z
     """)
 }

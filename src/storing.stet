@@ -1,7 +1,7 @@
 // Converts a scene to and from the form that's stored, where each pose is relative to a parent.
 part of scene
 
-pub data Stored { name: Text, kind: Kind, parent: Int, local: Pose, prop: Text? }
+pub data Stored { name: Text, kind: Kind, parent: Int, local: Pose, prop: Text?, aim: Aim? }
 
 // The rows don't make a scene, so something other than this program has written them.
 pub data Damaged {}
@@ -12,6 +12,7 @@ spec fn describes(row: Stored, object: Object, objects: Map<Int, Object>) -> Boo
     and row.kind == object.kind
     and row.parent == object.parent
     and row.prop == object.prop
+    and row.aim == object.aim
     and objects.get(row.parent) is some(parent)
     and parent.pose.compose(row.local) == object.pose
 }
@@ -33,6 +34,7 @@ pub fn Scene.stored(self) -> Map<Int, Stored> {
       parent: object.parent,
       local: @local_pose(object),
       prop: object.prop,
+      aim: object.aim,
     }
   }
 
@@ -59,11 +61,15 @@ pub fn Scene.restore(rows: Map<Int, Stored>, next_id: Int) -> Scene {
   }
 
   if not rows.all((id, _) => objects.has(id) and stage <= id < next_id) { fail Damaged {} }
+  if objects.any((_, object) => object.aim is some(aim) and not objects.has(aim.target)) {
+    fail Damaged {}
+  }
+
   Scene { objects, next_id }
 }
 
 fn Stored.standing_at(self, pose: Pose, rank: Size) -> Object {
-  Object { name: @name, kind: @kind, parent: @parent, pose, rank, prop: @prop }
+  Object { name: @name, kind: @kind, parent: @parent, pose, rank, prop: @prop, aim: @aim }
 }
 
 // Lists what's on the stage, with each object after its parent. A row that's in a loop of parents,

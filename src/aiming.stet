@@ -1,0 +1,21 @@
+// The links from lights and cameras to what they aim at.
+part of scene
+
+// A spot that's fixed to the target, and so follows it.
+pub data Aim { target: Int, offset: Point = Point {} }
+
+// Returns where on the stage an aim points.
+pub fn Scene.spot(self, aim: Aim) -> Point { @objects[aim.target].pose.point_at(aim.offset) }
+
+// Aims a light or a camera, or clears its aim.
+pub fn Scene.set_aim(edit self, id: Int, aim: Aim?) {
+  claim if succeeds { @objects[id].aim == aim }
+
+  if not @find_editable(id).kind.can_aim { fail Refusal.cannot_aim }
+  if aim is some(link) {
+    _ = @find(link.target)
+    if link.target == id { fail Refusal.aims_at_itself }
+  }
+
+  @objects[id].aim = aim
+}
