@@ -7,6 +7,19 @@ pub data Aim { target: Int, offset: Point = Point {} }
 // Returns where on the stage an aim points.
 pub fn Scene.spot(self, aim: Aim) -> Point { @objects[aim.target].pose.point_at(aim.offset) }
 
+// True if `aim` points at the spot that `aimed` did in `before`.
+pub spec fn Scene.is_same_spot(self, aim: Aim, before: Scene, aimed: Aim) -> Bool {
+  @objects.get(aim.target) is some(target)
+    and before.objects.get(aimed.target) is some(earlier)
+    and is_same_point(target.pose, aim.offset, earlier.pose, aimed.offset)
+}
+
+spec fn is_same_point(frame: Pose, offset: Point, other_frame: Pose, other_offset: Point) -> Bool {
+  opaque
+
+  frame.point_at(offset) == other_frame.point_at(other_offset)
+}
+
 // Aims a light or a camera, or clears its aim.
 pub fn Scene.set_aim(edit self, id: Int, aim: Aim?) {
   claim if succeeds { @objects[id].aim == aim }

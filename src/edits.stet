@@ -21,6 +21,8 @@ pub type Edit =
   | rename(Rename)
   | move(Move)
   | reparent(Reparent)
+  | dissolve(OneObject)
+  | delete(OneObject)
   | aim(AimAt)
   | clear_aim(OneObject)
   | lock(Lock)
@@ -67,7 +69,7 @@ pub fn apply(edit scene: Scene, change: Edit) -> Created {
         and if scene.objects.has(aimed.target) {
           aim == aimed
         } else {
-          scene.spot(aim) == (old scene).spot(aimed)
+          scene.is_same_spot(aim, old scene, aimed)
         }
     }
   }
@@ -77,6 +79,8 @@ pub fn apply(edit scene: Scene, change: Edit) -> Created {
     :rename(rename) => scene.rename(rename.object, rename.name)
     :move(move) => scene.move(move.object, move.to, move.prop_moved)
     :reparent(reparent) => scene.reparent(reparent.objects, reparent.parent)
+    :dissolve(dissolve) => scene.dissolve(dissolve.object)
+    :delete(delete) => scene.delete(delete.object)
     :aim(aim) => scene.set_aim(aim.object, Aim { target: aim.target, offset: aim.offset })
     :clear_aim(clear) => scene.set_aim(clear.object, none)
     :lock(lock) => scene.set_prop(lock.object, lock.prop)

@@ -193,3 +193,29 @@ test "an aim is saved, outlasts its target's regrouping, and can be cleared" {
     expect not ann.get("/sets/1").contains("target")
   })
 }
+
+test "dissolving and deleting repair the links that are saved, and an id is never used again" {
+  with_server(() => {
+    ann = diner()
+    _ = send(ann, `{"op":"aim","object":5,"target":1}`)
+    _ = send(ann, `{"op":"aim","object":4,"target":3}`)
+    expect send(ann, `{"op":"dissolve","object":1}`).status() == 200
+    expect field(2, "parent") == "0" and field(2, "local") == `{"x":970,"y":200,"z":0,"turns":2}`
+    expect field(5, "aim.target") == "0" and field(5, "aim.on_stage") == `{"x":1000,"y":0,"z":0}`
+
+    expect send(ann, `{"op":"delete","object":2}`).status() == 200
+    expect field(4, "aim.on_stage") == `{"x":965,"y":200,"z":700}`
+    expect refusal(send(ann, `{"op":"delete","object":3}`)) == "no_such_object"
+
+    _ = send(ann, `{"op":"delete","object":6}`)
+    expect send(ann, `{"op":"add","name":"B","kind":"camera"}`).int_at("created") == 7
+  })
+}
+
+test "a lock and a delete that arrive together can't both succeed" {
+  with_server(() => {
+    _ = diner()
+    expect race([`{"op":"lock","object":3,"prop":"real cup"}`, `{"op":"delete","object":1}`])
+      == [200, 409]
+  })
+}

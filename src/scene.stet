@@ -6,7 +6,7 @@ import json { Json }
 import sql
 import ./geometry { Point, Pose, is_carried }
 
-part aiming, moving, nesting, regrouping, storing
+part aiming, moving, nesting, regrouping, removing, storing
 
 // The stage is an object too, which holds all the others. It's its own parent, and never changes.
 pub const stage = 0
@@ -56,6 +56,7 @@ pub type Refusal =
   | inside_itself
   | cannot_aim
   | aims_at_itself
+  | not_a_group
 
 fn bare_stage() -> Object {
   Object { name: "stage", kind: :group, parent: stage, pose: Pose {}, rank: 0 }

@@ -105,3 +105,34 @@ test "only a light or a camera aims, and at something else that exists" {
   expect scene.set_aim(lamp, Aim { target: lamp }) fails :aims_at_itself
   expect scene.set_aim(lamp, Aim { target: 9 }) fails :no_such_object(9)
 }
+
+test "dissolving a group leaves its children in place, even a locked one" {
+  var scene = office()
+  scene.set_prop(desk, "real desk")
+  scene.dissolve(room)
+  expect not scene.objects.has(room) and scene.objects[lamp].parent == desk
+  expect scene.objects[desk].parent == stage
+  expect scene.stored()[desk].local == Pose { x: 970, y: 200, turns: 2 }
+  expect scene.dissolve(desk) fails :not_a_group
+}
+
+test "nothing that's locked is removed" {
+  var scene = office()
+  scene.set_prop(lamp, "practical")
+  expect scene.delete(each(room, desk, lamp)) fails :locked(lamp)
+  scene.set_prop(room, "floor marks")
+  expect scene.dissolve(room) fails :locked(room)
+  expect scene.delete(stage) fails :stage_is_fixed
+  expect scene.dissolve(stage) fails :stage_is_fixed
+}
+
+test "an aim at something deleted holds its spot, and follows the nearest survivor" {
+  var scene = office()
+  key = scene.add("key", :light, truck, Pose {})
+  scene.set_aim(key, Aim { target: lamp, offset: Point { z: 50 } })
+  scene.delete(desk)
+  expect scene.objects.keys().sorted() == [stage, room, truck, key]
+
+  aim = Aim { target: room, offset: Point { x: 200, y: 35, z: 750 } }
+  expect scene.objects[key].aim == aim and scene.spot(aim) == Point { x: 965, y: 200, z: 750 }
+}

@@ -74,6 +74,9 @@ pub fn save_scene(edit tx: Tx, set: LockedSet, before: Scene, after: Scene) {
 
 // Writes only the rows that differ.
 fn save_objects(edit tx: Tx, set: LockedSet, before: Map<Int, Stored>, after: Map<Int, Stored>) {
+  gone = before.keys().filter(id => not after.has(id))
+  tx.execute("delete from {set.objects()} where id = any({gone})")
+
   changed = after.filter_map((id, stored) => {
     if before.get(id) == stored { none } else { ObjectRow.of(set.visible.row.id, id, stored) }
   })
