@@ -13,7 +13,8 @@ pub fn add_routes(edit router: http.Router<Text>) {
   router.change("POST /sets/:id/edits", make_edit)
 }
 
-data Outcome is Json { created: Int? }
+data Copied { original: Int, id: Int }
+data Outcome is Json { created: Int?, copies: List<Copied> }
 
 fn make_edit(member: SignedIn<Text>, edit tx: Tx, id: Int, change: Edit) -> Outcome {
   set = access.lock_set(edit tx, member, id)
@@ -25,7 +26,10 @@ fn make_edit(member: SignedIn<Text>, edit tx: Tx, id: Int, change: Edit) -> Outc
   }
 
   store.save_scene(edit tx, set, before, after)
-  Outcome { created: created.id }
+  Outcome {
+    created: created.id,
+    copies: created.copies.map((original, new) => Copied { original, id: new }),
+  }
 }
 
 fn explain(refusal: Refusal) -> error.Error {

@@ -2,7 +2,7 @@
 import json { Json }
 import ./geometry { Point, Pose }
 import ./names { Name }
-import ./scene { Aim, Kind, Scene, reach, stage }
+import ./scene { Aim, Copies, Destination, Kind, Scene, reach, stage }
 
 // An object and its parent may be at opposite ends of the stage, but no further apart.
 type LocalPose = Pose where it.position().is_within(2 * reach), "is too far from its parent"
@@ -12,6 +12,7 @@ pub data Add { name: Name, kind: Kind, parent: Int = stage, at: LocalPose = Pose
 pub data Rename { object: Int, name: Name }
 pub data Move { object: Int, to: LocalPose, prop_moved: Bool = false }
 pub data Reparent { objects: List<Int>, parent: Int }
+pub data Duplicate { object: Int, parent: Int? = none, at: LocalPose? = none }
 pub data AimAt { object: Int, target: Int, offset: Offset = Point {} }
 pub data Lock { object: Int, prop: Name }
 pub data OneObject { object: Int }
@@ -21,6 +22,7 @@ pub type Edit =
   | rename(Rename)
   | move(Move)
   | reparent(Reparent)
+  | duplicate(Duplicate)
   | dissolve(OneObject)
   | delete(OneObject)
   | aim(AimAt)
@@ -34,8 +36,8 @@ spec fn Edit.sets_aim_of(self, id: Int) -> Bool {
   (self is :aim(aim) and aim.object == id) or (self is :clear_aim(clear) and clear.object == id)
 }
 
-// What an edit made. `id` is the new object, if there's one.
-pub data Created { id: Int? = none }
+// What an edit made. `id` is the new object, or the outermost of the copies.
+pub data Created { id: Int? = none, copies: Copies = Map() }
 
 pub fn apply(edit scene: Scene, change: Edit) -> Created {
   // A locked object stays where it is, unless the edit names it and says that its prop has moved.
@@ -79,6 +81,11 @@ pub fn apply(edit scene: Scene, change: Edit) -> Created {
     :rename(rename) => scene.rename(rename.object, rename.name)
     :move(move) => scene.move(move.object, move.to, move.prop_moved)
     :reparent(reparent) => scene.reparent(reparent.objects, reparent.parent)
+    :duplicate(duplicate) => {
+      destination = Destination { parent: duplicate.parent, local: duplicate.at }
+      copies = scene.duplicate(duplicate.object, destination)
+      return Created { id: copies[duplicate.object], copies }
+    }
     :dissolve(dissolve) => scene.dissolve(dissolve.object)
     :delete(delete) => scene.delete(delete.object)
     :aim(aim) => scene.set_aim(aim.object, Aim { target: aim.target, offset: aim.offset })

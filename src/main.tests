@@ -219,3 +219,33 @@ test "a lock and a delete that arrive together can't both succeed" {
       == [200, 409]
   })
 }
+
+test "a duplicate is saved with its links repaired" {
+  with_server(() => {
+    ann = diner()
+    _ = send(ann, `{"op":"aim","object":4,"target":3}`)
+    reply = send(ann, `{"op":"duplicate","object":1,"at":{"x":5000}}`)
+    expect reply.int_at("created") == 7 and reply.json_at("copies.3") == `{"original":4,"id":10}`
+    expect field(10, "aim.target") == "9" and field(4, "aim.target") == "3"
+    expect field(9, "on_stage") == `{"x":5200,"y":35,"z":700,"turns":1}`
+  })
+}
+
+test "duplicates that arrive together get different ids" {
+  with_server(() => {
+    _ = diner()
+    change = `{"op":"duplicate","object":1}`
+    expect race([change, change, change]) == [200, 200, 200]
+    expect admin().get("/sets/1").int_at("objects.size") == 7 + 3 * 4
+  })
+}
+
+test "a retry doesn't duplicate twice, even if a reply is lost" {
+  with_server(() => {
+    ann = diner().with_header("idempotency-key", "k")
+    change = `{"op":"duplicate","object":1}`
+    _ = simulate(only: [:lost_reply], () => send(ann, change))
+    expect send(ann, change).int_at("created") == 7
+    expect admin().get("/sets/1").int_at("objects.size") == 7 + 4
+  })
+}

@@ -136,3 +136,34 @@ test "an aim at something deleted holds its spot, and follows the nearest surviv
   aim = Aim { target: room, offset: Point { x: 200, y: 35, z: 750 } }
   expect scene.objects[key].aim == aim and scene.spot(aim) == Point { x: 965, y: 200, z: 750 }
 }
+
+test "a copy aims inside itself where its original does, and otherwise at the same target" {
+  var scene = office()
+  window = scene.add("window", :light, room, Pose {})
+  key = scene.add("key", :light, truck, Pose {})
+  scene.set_aim(lamp, Aim { target: room, offset: Point { z: 1 } })
+  scene.set_aim(window, Aim { target: truck })
+  scene.set_aim(key, Aim { target: desk })
+
+  copies = scene.duplicate(room)
+  expect copies == Map.of_pairs([(room, 7), (desk, 8), (lamp, 9), (window, 10)])
+  expect scene.objects[9].aim == Aim { target: 7, offset: Point { z: 1 } }
+  expect scene.objects[10].aim == Aim { target: truck }
+  expect scene.objects[key].aim == Aim { target: desk }
+  expect copies.all((original, id) => scene.objects[id].pose == scene.objects[original].pose)
+}
+
+test "a locked object can be copied to another place, even inside itself" {
+  var scene = office()
+  scene.set_prop(lamp, "practical")
+  copies = scene.duplicate(desk, Destination { parent: lamp, local: Pose { turns: 2 } })
+  expect copies.size == 2 and scene.objects[copies[desk]].parent == lamp
+  expect scene.objects[copies[lamp]].pose == Pose { x: 970, y: 200, z: 1400 }
+  expect scene.objects[copies[lamp]].prop is none and scene.objects[lamp].prop == "practical"
+}
+
+test "a copy has to be within reach, and can't be of the stage" {
+  var scene = office()
+  expect scene.duplicate(desk, Destination { local: Pose { z: reach - 699 } }) fails :out_of_reach
+  expect scene.duplicate(stage) fails :stage_is_fixed
+}

@@ -1,0 +1,174 @@
+// Copies an object with all that's inside it.
+part of scene
+
+// The id of each original's copy.
+pub type Copies = Map<Int, Int>
+
+// Where a copy goes. It's under its original's parent and at the same place on the stage, unless
+// these say otherwise.
+pub data Destination { parent: Int? = none, local: Pose? = none }
+
+pub fn Scene.duplicate(edit self, id: Int, destination: Destination = Destination {}) -> Copies {
+  claim @extends(old self)
+  claim if succeeds {
+    every other: Int { result.has(other) == (old self).is_within(other, [id]) }
+  }
+
+  claim if succeeds { @has_copies(old self, result, id) }
+  claim if succeeds {
+    @objects[result[id]].parent == (destination.parent else (old @objects)[id].parent)
+  }
+
+  claim if succeeds {
+    @objects[result[id]].pose
+      == if destination.local is some(local) {
+        @objects[@objects[result[id]].parent].pose.compose(local)
+      } else {
+        (old @objects)[id].pose
+      }
+  }
+
+  root = @find_editable(id)
+  parent = destination.parent else root.parent
+  frame = @find(parent).pose
+  to = if destination.local is some(local) { frame.compose(local) } else { root.pose }
+
+  inside = @within([id])
+  copies = number_from(@next_id, inside.keys().sorted())
+  prove every other: Int { copies.has(other) == @is_within(other, [id]) }
+  prove every other, object in @objects {
+    copies.has(other) == (other == id or (other != stage and copies.has(object.parent)))
+  }
+
+  proof parent_is_outside(self, id)
+
+  @add_copies(copies, id, parent, to)
+  copies
+}
+
+// True if each original has a new object of its own, which is like it in all but its lock. The
+// copies are nested and arranged as the originals are, around the copy of `root`.
+pub spec fn Scene.has_copies(self, before: Scene, copies: Copies, root: Int) -> Bool {
+  copies.has(root) and are_distinct(copies) and every original, id in copies {
+    not before.objects.has(id)
+      and before.objects.get(original) is some(was)
+      and @objects.get(id) is some(now)
+      and @objects.get(copies[root]) is some(new_root)
+      and before.objects.get(root) is some(old_root)
+      and now.name == was.name
+      and now.kind == was.kind
+      and now.prop is none
+      and (original == root or copies.get(was.parent) == now.parent)
+      and is_carried(was.pose, old_root.pose, new_root.pose, now.pose)
+      and is_copied_aim(was.aim, now.aim, copies)
+  }
+}
+
+// An internal link points to the copy, and an external one keeps its target.
+spec fn is_copied_aim(was: Aim?, now: Aim?, copies: Copies) -> Bool {
+  aimed = was else return now is none
+  now is some(aim)
+    and aim.offset == aimed.offset
+    and if copies.has(aimed.target) {
+      aim.target == copies[aimed.target]
+    } else {
+      aim.target == aimed.target
+    }
+}
+
+spec fn are_distinct(copies: Copies) -> Bool {
+  every a, copy_of_a in copies {
+    every b, copy_of_b in copies { a == b or copy_of_a != copy_of_b }
+  }
+}
+
+fn number_from(first: Int, originals: [Int]) -> Copies {
+  claim every id: Int { result.has(id) == originals.has(id) }
+  claim are_distinct(result)
+  claim every _, id in result { first <= id < first + result.size }
+
+  var copies = Map<Int, Int>()
+  for at, original in originals {
+    invariant every id: Int { copies.has(id) == originals[..at].has(id) }
+    invariant are_distinct(copies)
+    invariant every _, id in copies { first <= id < first + copies.size }
+
+    if not copies.has(original) { copies[original] = first + copies.size }
+  }
+
+  copies
+}
+
+fn Scene.add_copies(edit self, copies: Copies, root: Int, parent: Int, to: Pose) {
+  proved require copies.has(root) and @objects.has(parent) and are_distinct(copies)
+  proved require every original, id in copies {
+    @objects.get(original) is some(was)
+      and original != stage
+      and copies.has(was.parent) == (original != root)
+      and @next_id <= id < @next_id + copies.size
+  }
+
+  claim @extends(old self)
+  claim if succeeds {
+    @has_copies(old self, copies, root)
+      and @objects[copies[root]].parent == parent
+      and @objects[copies[root]].pose == to
+  }
+
+  (from, lift) = (@objects[root].pose, @objects[parent].rank + 1)
+  var objects = copy @objects
+  for original, id in copies {
+    invariant every other, was in @objects { objects.get(other) == was }
+    invariant every other, _ in objects {
+      @objects.has(other)
+        or any done, its_copy in copies { its_copy == other and not _rest.has(done) }
+    }
+
+    invariant every done, its_copy in copies {
+      _rest.has(done)
+        or (objects.get(its_copy) is some(now)
+          and is_copy(@objects[done], now, copies, parent, from, to, lift))
+    }
+
+    object = @objects[original].copied(copies, parent, from, to, lift)
+    if not object.pose.position().is_within(reach) { fail Refusal.out_of_reach }
+    objects[id] = object
+  }
+
+  @objects = objects
+  @next_id += copies.size
+}
+
+spec fn is_copy(
+  was: Object,
+  now: Object,
+  copies: Copies,
+  parent: Int,
+  from: Pose,
+  to: Pose,
+  lift: Size,
+) -> Bool {
+  now.name == was.name
+    and now.kind == was.kind
+    and now.prop is none
+    and now.parent == (copies.get(was.parent) else parent)
+    and now.rank == was.rank + lift
+    and is_carried(was.pose, from, to, now.pose)
+    and (was.pose != from or now.pose == to)
+    and is_copied_aim(was.aim, now.aim, copies)
+}
+
+// A real prop is in one place, so a copy isn't locked to it.
+fn Object.copied(self, copies: Copies, parent: Int, from: Pose, to: Pose, lift: Size) -> Object {
+  claim is_copy(self, result, copies, parent, from, to, lift)
+
+  Object {
+    name: @name,
+    kind: @kind,
+    parent: copies.get(@parent) else parent,
+    pose: @pose.carried(from, to),
+    rank: @rank + lift,
+    prop: none,
+    aim: @aim.map(aim => Aim { ..aim, target: copies.get(aim.target) else aim.target }),
+  }
+}
