@@ -10,6 +10,7 @@ import server/db { Tx }
 import server/http { SignedIn, Staff }
 import server/row_ids { Id }
 import server/tables
+import server/verbs
 
 // ## Callers
 
@@ -17,6 +18,10 @@ import server/tables
 pub type Role = artist | supervisor | admin
 pub Role is Json
 pub Role is Row
+
+// A caller who is a supervisor or an admin.
+pub type Supervisor = verbs.HasRole<Text, 1>
+expect Int(Role.supervisor) == 1
 
 // The first migration adds this account, which is an admin.
 const admin_id: Str = "1"
@@ -69,9 +74,16 @@ Objects is tables.Shared {
   fixed = ["set_id", "id"]
 }
 
+pub type ShotRows {}
+
+ShotRows is tables.Shared {
+  name = "shot"
+  fixed = ["set_id", "id"]
+}
+
 // ## One set's rows
 
-pub data SetRow is Row { id: Int, name: Text, next_object_id: Int }
+pub data SetRow is Row { id: Int, name: Text, next_object_id: Int, next_shot_id: Int }
 
 // A set that exists, and that the caller may read.
 pub type VisibleSet { pub readonly row: SetRow }
@@ -82,6 +94,10 @@ pub fn find_set(edit tx: Tx, member: SignedIn<Text>, id: Int) -> VisibleSet {
 
 pub fn VisibleSet.objects(self) -> sql.Rows<Objects> {
   Objects.rows().where("set_id = {@row.id}").read_only()
+}
+
+pub fn VisibleSet.shots(self) -> sql.Rows<ShotRows> {
+  ShotRows.rows().where("set_id = {@row.id}").read_only()
 }
 
 // A set that no other transaction can change until this one ends. Only this gives out a set's
@@ -100,4 +116,8 @@ pub fn LockedSet.own_row(self) -> sql.Writable<Sets, sql.Everyone> {
 
 pub fn LockedSet.objects(self) -> sql.Writable<Objects, sql.Everyone> {
   Objects.rows().where("set_id = {@visible.row.id}")
+}
+
+pub fn LockedSet.shots(self) -> sql.Writable<ShotRows, sql.Everyone> {
+  ShotRows.rows().where("set_id = {@visible.row.id}")
 }

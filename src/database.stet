@@ -59,5 +59,20 @@ pub Migrations is db.Schema {
         create index object_by_target on object (set_id, target_id)
         """,
     ),
+    db.step(
+      "create_shot",
+      """
+        alter table film_set add next_shot_id bigint not null default 1;
+        create table shot (
+          set_id bigint not null references film_set,
+          id bigint not null,
+          name text not null,
+          camera_id bigint,
+          subject_ids bigint[] not null,
+          primary key (set_id, id),
+          foreign key (set_id, camera_id) references object deferrable initially deferred);
+        create index shot_by_camera on shot (set_id, camera_id)
+        """,
+    ),
   ]
 }

@@ -12,12 +12,14 @@ import ./access { Role }
 import ./accounts
 import ./database
 import ./editing
+import ./planning
 import ./sets
 
 fn add_routes(edit router: http.Router<Text>) {
   accounts.add_routes(edit router)
   sets.add_routes(edit router)
   editing.add_routes(edit router)
+  planning.add_routes(edit router)
   router.health("/healthz", () => true)
 }
 

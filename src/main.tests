@@ -249,3 +249,49 @@ test "a retry doesn't duplicate twice, even if a reply is lost" {
     expect admin().get("/sets/1").int_at("objects.size") == 7 + 4
   })
 }
+
+test "supervisors plan shots, and artists only read them" {
+  with_server(() => {
+    (ann, sue) = (diner(), hire("sue", :supervisor))
+    wide = `{"name":"wide","camera":6,"subjects":[5,1,5]}`
+    expect ann.post("/sets/1/shots", wide).status() == 403
+    expect sue.post("/sets/1/shots", wide).int_at("id") == 1
+    expect ann.get("/sets/1/shots").json_at("shots")
+      == `[{"id":1,"name":"wide","camera":6,"subjects":[1,5]}]`
+
+    close = `{"name":"close","camera":6,"subjects":[3]}`
+    expect ann.put("/sets/1/shots/1", close).status() == 403
+    expect sue.put("/sets/1/shots/2", close).status() == 404
+    expect sue.put("/sets/1/shots/1", close).status() == 204
+    expect ann.get("/sets/1/shots").json_at("shots")
+      == `[{"id":1,"name":"close","camera":6,"subjects":[3]}]`
+
+    expect ann.delete("/sets/1/shots/1").status() == 403
+    expect sue.delete("/sets/1/shots/1").status() == 204
+    expect sue.delete("/sets/1/shots/1").status() == 404
+    expect sue.post("/sets/1/shots", wide).int_at("id") == 2
+  })
+}
+
+test "a shot needs a camera, and subjects that exist" {
+  with_server(() => {
+    _ = diner()
+    expect refusal(admin().post("/sets/1/shots", `{"name":"a","camera":5}`)) == "not_a_camera"
+    expect refusal(admin().post("/sets/1/shots", `{"name":"a","camera":9}`)) == "no_such_object"
+    expect refusal(admin().post("/sets/1/shots", `{"name":"a","camera":6,"subjects":[9]}`))
+      == "no_such_object"
+  })
+}
+
+test "a shot keeps a dissolved group's children, and loses what's deleted" {
+  with_server(() => {
+    ann = diner()
+    _ = admin().post("/sets/1/shots", `{"name":"wide","camera":6,"subjects":[1]}`)
+    _ = send(ann, `{"op":"dissolve","object":1}`)
+    expect ann.get("/sets/1/shots").json_at("shots.0.subjects") == "[2,4]"
+
+    _ = send(ann, `{"op":"delete","object":2}`)
+    _ = send(ann, `{"op":"delete","object":6}`)
+    expect ann.get("/sets/1/shots").json_at("shots") == `[{"id":1,"name":"wide","subjects":[4]}]`
+  })
+}

@@ -6,10 +6,19 @@ import server/http { SignedIn }
 import server/row
 import ./access { LockedSet, VisibleSet }
 import ./geometry { Point, Pose }
+import ./quotas
 import ./scene { Aim, Kind, Scene, Stored }
+import ./shots { Shot, Shots }
 
-// Every change loads the whole set, so this bounds a request's time and memory.
-pub const max_objects = 20_000
+pub data Contents { scene: Scene, shots: Shots, next_shot_id: Int }
+
+pub fn Contents.check_quotas(self) {
+  quotas.check_objects(@scene.objects.size - 1)
+  quotas.check_shots(@shots.size)
+  quotas.check_subjects(@shots.map((_, shot) => shot.subjects.size).sum())
+}
+
+data ShotRow is Row { set_id: Int, id: Int, name: Text, camera_id: Int?, subject_ids: Set<Int> }
 
 data ObjectRow is Row {
   set_id: Int,
@@ -67,12 +76,34 @@ pub fn load_scene(edit tx: Tx, set: VisibleSet) -> Scene {
   }
 }
 
-pub fn save_scene(edit tx: Tx, set: LockedSet, before: Scene, after: Scene) {
-  save_objects(edit tx, set, before.stored(), after.stored())
-  tx.must_change("update {set.own_row()} set next_object_id = {after.next_id} where true")
+pub fn load_shots(edit tx: Tx, set: VisibleSet) -> Shots {
+  rows = tx.all<ShotRow>("select * from {set.shots()} order by id")
+  Map.of(
+    rows,
+    each => (each.id, Shot { name: each.name, camera: each.camera_id, subjects: each.subject_ids }),
+  )
 }
 
-// Writes only the rows that differ.
+pub fn load(edit tx: Tx, set: VisibleSet) -> Contents {
+  Contents {
+    scene: load_scene(edit tx, set),
+    shots: load_shots(edit tx, set),
+    next_shot_id: set.row.next_shot_id,
+  }
+}
+
+// `before` is what `load` returned in this transaction. Only the rows that differ are written.
+pub fn save(edit tx: Tx, set: LockedSet, before: Contents, after: Contents) {
+  after.check_quotas()
+  save_objects(edit tx, set, before.scene.stored(), after.scene.stored())
+  save_shots(edit tx, set, before.shots, after.shots)
+  tx.must_change("""
+    update {set.own_row()}
+    set next_object_id = {after.scene.next_id}, next_shot_id = {after.next_shot_id}
+    where true
+    """)
+}
+
 fn save_objects(edit tx: Tx, set: LockedSet, before: Map<Int, Stored>, after: Map<Int, Stored>) {
   gone = before.keys().filter(id => not after.has(id))
   tx.execute("delete from {set.objects()} where id = any({gone})")
@@ -87,5 +118,26 @@ fn save_objects(edit tx: Tx, set: LockedSet, before: Map<Int, Stored>, after: Ma
       x = excluded.x, y = excluded.y, z = excluded.z, turns = excluded.turns,
       target_id = excluded.target_id,
       aim_x = excluded.aim_x, aim_y = excluded.aim_y, aim_z = excluded.aim_z
+    """)
+}
+
+fn save_shots(edit tx: Tx, set: LockedSet, before: Shots, after: Shots) {
+  gone = before.keys().filter(id => not after.has(id))
+  tx.execute("delete from {set.shots()} where id = any({gone})")
+
+  changed = after.filter_map((id, shot) => {
+    if before.get(id) == shot { return none }
+    ShotRow {
+      set_id: set.visible.row.id,
+      id,
+      name: shot.name,
+      camera_id: shot.camera,
+      subject_ids: shot.subjects,
+    }
+  })
+
+  _ = tx.insert_all(set.shots(), changed, on_conflict: """
+    (set_id, id) do update
+    set name = excluded.name, camera_id = excluded.camera_id, subject_ids = excluded.subject_ids
     """)
 }
