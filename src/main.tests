@@ -295,3 +295,37 @@ test "a shot keeps a dissolved group's children, and loses what's deleted" {
     expect ann.get("/sets/1/shots").json_at("shots") == `[{"id":1,"name":"wide","subjects":[4]}]`
   })
 }
+
+fn preview(client: TestClient, change: Str) -> Reply { client.post("/sets/1/previews", change) }
+
+test "a preview saves nothing, and says what the edit then does" {
+  with_server(() => {
+    ann = diner()
+    _ = send(ann, `{"op":"aim","object":5,"target":3}`)
+    for (change, changes) in [
+      (
+        `{"op":"move","object":2,"to":{}}`,
+        `{"added":[],"removed":[],"regrouped":[],"moved":[2,3],"reaimed":[5]}`,
+      ),
+      (
+        `{"op":"duplicate","object":2}`,
+        `{"added":[7,8],"removed":[],"regrouped":[],"moved":[],"reaimed":[]}`,
+      ),
+      (
+        `{"op":"dissolve","object":1}`,
+        `{"added":[],"removed":[1],"regrouped":[2,4,7],"moved":[],"reaimed":[]}`,
+      ),
+      (
+        `{"op":"delete","object":2}`,
+        `{"added":[],"removed":[2,3],"regrouped":[],"moved":[],"reaimed":[5]}`,
+      ),
+    ] {
+      before = ann.get("/sets/1").body
+      foreseen = preview(ann, change)
+      expect foreseen.json_at("changes") == changes and ann.get("/sets/1").body == before
+      expect send(ann, change).body == foreseen.body
+    }
+
+    expect refusal(preview(ann, `{"op":"delete","object":0}`)) == "stage_is_fixed"
+  })
+}
