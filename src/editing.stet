@@ -6,6 +6,7 @@ import server/verbs { Verbs }
 import ./access
 import ./changes { Changes }
 import ./edits { Edit }
+import ./impact { AffectedShot, Side }
 import ./refusals
 import ./shots
 import ./store { Contents }
@@ -16,7 +17,13 @@ pub fn add_routes(edit router: http.Router<Text>) {
 }
 
 data Copied { original: Int, id: Int }
-data Report is Json { created: Int?, copies: List<Copied>, changes: Changes }
+
+data Report is Json {
+  created: Int?,
+  copies: List<Copied>,
+  changes: Changes,
+  shots: List<AffectedShot>,
+}
 
 fn make_edit(member: SignedIn<Text>, edit tx: Tx, id: Int, change: Edit) -> Report {
   set = access.lock_set(edit tx, member, id)
@@ -42,11 +49,15 @@ fn work_out(before: Contents, change: Edit) -> (Contents, Report) {
   }
 
   after.check_quotas()
+  changed = changes.between(before.scene, after.scene)
   report = Report {
     created: created.id,
     copies: created.copies.map((original, id) => Copied { original, id }),
-    changes: changes.between(before.scene, after.scene),
+    shots: impact.affected_shots(side(before), side(after), changed),
+    changes: changed,
   }
 
   (after, report)
 }
+
+fn side(contents: Contents) -> Side { Side { scene: contents.scene, shots: contents.shots } }

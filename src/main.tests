@@ -329,3 +329,23 @@ test "a preview saves nothing, and says what the edit then does" {
     expect refusal(preview(ann, `{"op":"delete","object":0}`)) == "stage_is_fixed"
   })
 }
+
+test "a supervisor asks which shots an edit would affect" {
+  with_server(() => {
+    (_, sue) = (diner(), hire("sue", :supervisor))
+    _ = sue.post("/sets/1/shots", `{"name":"empty room","camera":6}`)
+    _ = sue.post("/sets/1/shots", `{"name":"insert","camera":6,"subjects":[3]}`)
+    expect preview(sue, `{"op":"move","object":1,"to":{}}`).json_at("shots")
+      == `[{"id":2,"cause_count":1,"causes":[{"object":3,"reason":"moved"}]}]`
+  })
+}
+
+test "a shot's causes are all counted, and the first ten are listed" {
+  with_server(() => {
+    ann = diner()
+    for _ in 0..4 { _ = send(ann, `{"op":"duplicate","object":2,"parent":2}`) }
+    _ = admin().post("/sets/1/shots", `{"name":"stack","camera":6,"subjects":[2]}`)
+    reply = send(ann, `{"op":"delete","object":1}`)
+    expect reply.int_at("shots.0.cause_count") == 32 and reply.int_at("shots.0.causes.size") == 10
+  })
+}

@@ -10,7 +10,7 @@ pub spec fn Scene.is_within(self, id: Int, roots: [Int]) -> Bool {
 }
 
 // Returns every id, with each object's after its parent's.
-fn Scene.top_down(self) -> List<Int> {
+pub fn Scene.top_down(self) -> List<Int> {
   claim every id: Int { result.has(id) == @objects.has(id) }
   claim every at, id in result { id == stage or result[..at].has(@objects[id].parent) }
 

@@ -1,0 +1,90 @@
+import ./edits { Edit }
+
+const table_top = 2
+const cup = 3
+const street = 5
+const car = 6
+const key_light = 7
+const camera_a = 8
+const camera_b = 9
+
+// Shot 1 is through camera A, which aims at the table. Shot 2 is of the street, through camera B.
+// The key light aims at the booth, which holds the table.
+fn diner() -> (Scene, Shots) {
+  var scene = Scene.empty()
+  for change in [
+    `{"op":"add","name":"booth","kind":"group"}`,
+    `{"op":"add","name":"table","kind":"scenery","parent":1}`,
+    `{"op":"add","name":"cup","kind":"scenery","parent":2}`,
+    `{"op":"add","name":"bench","kind":"scenery","parent":1}`,
+    `{"op":"add","name":"street","kind":"group"}`,
+    `{"op":"add","name":"car","kind":"scenery","parent":5}`,
+    `{"op":"add","name":"key","kind":"light"}`,
+    `{"op":"add","name":"A","kind":"camera","parent":5}`,
+    `{"op":"add","name":"B","kind":"camera"}`,
+    `{"op":"aim","object":7,"target":1}`,
+    `{"op":"aim","object":8,"target":2}`,
+  ] {
+    _ = edits.apply(edit scene, json.decode<Edit>(change))
+  }
+
+  close = Shot { name: "close", camera: camera_a, subjects: Set() }
+  outside = Shot { name: "outside", camera: camera_b, subjects: Set.of([street]) }
+  (scene, Map.of_pairs([(1, close), (2, outside)]))
+}
+
+fn affected_by(change: Str) -> List<AffectedShot> {
+  (before, planned) = diner()
+  var after = copy before
+  _ = edits.apply(edit after, json.decode<Edit>(change))
+  repaired = shots.repaired(planned, before, after)
+  affected_shots(
+    Side { scene: before, shots: planned },
+    Side { scene: after, shots: repaired },
+    changes.between(before, after),
+  )
+}
+
+// Returns each cause as its shot, its object and its reason.
+fn causes_of(change: Str) -> List<(Int, Int, Reason)> {
+  affected_by(change)
+    .flat_map(shot => shot.causes.map(cause => (shot.id, cause.object, cause.reason)))
+}
+
+test "a move affects the shots of whatever it carries" {
+  expect causes_of(`{"op":"move","object":3,"to":{"x":1}}`) == [(1, cup, :moved)]
+  expect causes_of(`{"op":"move","object":1,"to":{"x":1}}`)
+    == [(1, table_top, :moved), (1, cup, :moved), (1, key_light, :reaimed), (1, camera_a, :reaimed)]
+  expect causes_of(`{"op":"move","object":5,"to":{"turns":1}}`)
+    == [(1, camera_a, :moved), (2, street, :moved), (2, car, :moved)]
+}
+
+test "a light affects the shots of what it's aimed at" {
+  expect causes_of(`{"op":"move","object":7,"to":{"x":1}}`) == [(1, key_light, :moved)]
+  expect causes_of(`{"op":"duplicate","object":7}`) == [(1, 10, :entered)]
+  expect causes_of(`{"op":"aim","object":7,"target":4}`) == [(1, key_light, :left)]
+}
+
+test "regrouping affects a shot that gains or loses an object" {
+  expect causes_of(`{"op":"reparent","objects":[3],"parent":6}`)
+    == [(1, cup, :left), (2, cup, :entered)]
+}
+
+test "a shot is affected when something that it names is removed" {
+  expect causes_of(`{"op":"delete","object":9}`) == [(2, camera_b, :left)]
+  expect causes_of(`{"op":"dissolve","object":5}`).has((2, street, :left))
+}
+
+test "an edit that a shot can't see doesn't affect it" {
+  change = each(
+    `{"op":"move","object":4,"to":{"x":1}}`,
+    `{"op":"move","object":3,"to":{}}`,
+    `{"op":"reparent","objects":[4],"parent":0}`,
+    `{"op":"add","name":"empty","kind":"group","parent":2}`,
+    `{"op":"add","name":"C","kind":"camera","parent":5}`,
+    `{"op":"rename","object":3,"name":"mug"}`,
+    `{"op":"lock","object":3,"prop":"real cup"}`,
+  )
+
+  expect affected_by(change).is_empty()
+}
