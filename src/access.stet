@@ -83,7 +83,13 @@ ShotRows is tables.Shared {
 
 // ## One set's rows
 
-pub data SetRow is Row { id: Int, name: Text, next_object_id: Int, next_shot_id: Int }
+pub data SetRow is Row {
+  id: Int,
+  name: Text,
+  revision: Int,
+  next_object_id: Int,
+  next_shot_id: Int,
+}
 
 // A set that exists, and that the caller may read.
 pub type VisibleSet { pub readonly row: SetRow }

@@ -74,5 +74,6 @@ pub Migrations is db.Schema {
         create index shot_by_camera on shot (set_id, camera_id)
         """,
     ),
+    db.step("add_revision", "alter table film_set add revision bigint not null default 0"),
   ]
 }

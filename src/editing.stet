@@ -1,4 +1,5 @@
 // The routes that edit a set, or say what an edit would do.
+import error
 import json { Json }
 import server/db { Tx }
 import server/http { SignedIn }
@@ -19,27 +20,44 @@ pub fn add_routes(edit router: http.Router<Text>) {
 data Copied { original: Int, id: Int }
 
 data Report is Json {
+  based_on: Int,  // The set's revision before the edit. Saving the edit adds one to it.
   created: Int?,
   copies: List<Copied>,
   changes: Changes,
   shots: List<AffectedShot>,
 }
 
-fn make_edit(member: SignedIn<Text>, edit tx: Tx, id: Int, change: Edit) -> Report {
+// A client passes a preview's `based_on`, so that the edit can't do anything that wasn't previewed.
+data Condition { based_on: Int? = none }
+Condition is http.Query { null_is_none = false }
+
+fn make_edit(
+  member: SignedIn<Text>,
+  edit tx: Tx,
+  id: Int,
+  condition: Condition,
+  change: Edit,
+) -> Report {
   set = access.lock_set(edit tx, member, id)
+  revision = set.visible.row.revision
+  if condition.based_on is some(expected) and expected != revision {
+    fail error.conflict("the set is now at revision {revision}", code: "stale")
+  }
+
   before = store.load(edit tx, set.visible)
-  (after, report) = work_out(before, change)
+  (after, report) = work_out(before, revision, change)
   store.save(edit tx, set, before, after)
   report
 }
 
 fn preview_edit(member: SignedIn<Text>, edit tx: Tx, id: Int, change: Edit) -> Report {
-  (_, report) = work_out(store.load(edit tx, access.find_set(edit tx, member, id)), change)
+  set = access.find_set(edit tx, member, id)
+  (_, report) = work_out(store.load(edit tx, set), set.row.revision, change)
   report
 }
 
 // Every decision about an edit is made here, so a preview can't differ from the real thing.
-fn work_out(before: Contents, change: Edit) -> (Contents, Report) {
+fn work_out(before: Contents, revision: Int, change: Edit) -> (Contents, Report) {
   var scene = copy before.scene
   created = edits.apply(edit scene, change) catch refusal { fail refusals.explain(refusal) }
   after = Contents {
@@ -51,6 +69,7 @@ fn work_out(before: Contents, change: Edit) -> (Contents, Report) {
   after.check_quotas()
   changed = changes.between(before.scene, after.scene)
   report = Report {
+    based_on: revision,
     created: created.id,
     copies: created.copies.map((original, id) => Copied { original, id }),
     shots: impact.affected_shots(side(before), side(after), changed),

@@ -349,3 +349,15 @@ test "a shot's causes are all counted, and the first ten are listed" {
     expect reply.int_at("shots.0.cause_count") == 32 and reply.int_at("shots.0.causes.size") == 10
   })
 }
+
+test "an edit can insist that nothing has changed since its preview, not even a shot" {
+  with_server(() => {
+    (ann, change) = (diner(), `{"op":"delete","object":2}`)
+    expect preview(ann, change).int_at("based_on") == 6
+    _ = admin().post("/sets/1/shots", `{"name":"insert","camera":6,"subjects":[3]}`)
+    expect refusal(ann.post("/sets/1/edits?based_on=6", change)) == "stale"
+    expect ann.post("/sets/1/edits?based_on=", change).status() == 400
+    expect ann.post("/sets/1/edits?based_on=7", change).status() == 200
+    expect ann.get("/sets/1").int_at("revision") == 8
+  })
+}

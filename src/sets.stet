@@ -42,14 +42,14 @@ data ObjectView {
   aim: AimView?,
 }
 
-data SetView is Json { id: Int, name: Text, objects: List<ObjectView> }
+data SetView is Json { id: Int, name: Text, revision: Int, objects: List<ObjectView> }
 
 fn show_set(member: SignedIn<Text>, edit tx: Tx, id: Int) -> SetView {
   set = access.find_set(edit tx, member, id)
   scene = store.load_scene(edit tx, set)
   var objects = scene.objects.map((object_id, object) => view(scene, object_id, object))
   objects.sort_by_int(object => object.id)
-  SetView { id, name: set.row.name, objects }
+  SetView { id, name: set.row.name, revision: set.row.revision, objects }
 }
 
 fn view(scene: Scene, id: Int, object: Object) -> ObjectView {

@@ -99,7 +99,8 @@ pub fn save(edit tx: Tx, set: LockedSet, before: Contents, after: Contents) {
   save_shots(edit tx, set, before.shots, after.shots)
   tx.must_change("""
     update {set.own_row()}
-    set next_object_id = {after.scene.next_id}, next_shot_id = {after.next_shot_id}
+    set revision = revision + 1,
+      next_object_id = {after.scene.next_id}, next_shot_id = {after.next_shot_id}
     where true
     """)
 }
