@@ -81,6 +81,13 @@ ShotRows is tables.Shared {
   fixed = ["set_id", "id"]
 }
 
+pub type History {}
+
+History is tables.Shared {
+  name = "history"
+  fixed = ["set_id", "revision"]
+}
+
 // ## One set's rows
 
 pub data SetRow is Row {
@@ -106,6 +113,10 @@ pub fn VisibleSet.shots(self) -> sql.Rows<ShotRows> {
   ShotRows.rows().where("set_id = {@row.id}").read_only()
 }
 
+pub fn VisibleSet.history(self) -> sql.Rows<History> {
+  History.rows().where("set_id = {@row.id}").read_only()
+}
+
 // A set that no other transaction can change until this one ends. Only this gives out a set's
 // contents to write, so its changes take turns, and each sees what the last one left.
 pub type LockedSet { pub readonly visible: VisibleSet }
@@ -126,4 +137,8 @@ pub fn LockedSet.objects(self) -> sql.Writable<Objects, sql.Everyone> {
 
 pub fn LockedSet.shots(self) -> sql.Writable<ShotRows, sql.Everyone> {
   ShotRows.rows().where("set_id = {@visible.row.id}")
+}
+
+pub fn LockedSet.history(self) -> sql.Writable<History, sql.Everyone> {
+  History.rows().where("set_id = {@visible.row.id}")
 }

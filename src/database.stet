@@ -75,5 +75,19 @@ pub Migrations is db.Schema {
         """,
     ),
     db.step("add_revision", "alter table film_set add revision bigint not null default 0"),
+    db.step(
+      "create_history",
+      """
+        create table history (
+          set_id bigint not null references film_set,
+          revision bigint not null,
+          author_id bigint not null references account,
+          made_at timestamptz not null default now(),
+          shot_ids bigint[] not null,
+          request text not null,
+          report text not null,
+          primary key (set_id, revision))
+        """,
+    ),
   ]
 }

@@ -7,6 +7,7 @@ import server/verbs { Verbs }
 import ./access
 import ./changes { Changes }
 import ./edits { Edit }
+import ./history
 import ./impact { AffectedShot, Side }
 import ./refusals
 import ./shots
@@ -47,6 +48,13 @@ fn make_edit(
   before = store.load(edit tx, set.visible)
   (after, report) = work_out(before, revision, change)
   store.save(edit tx, set, before, after)
+  history.record(edit tx, set, member, history.Entry {
+    revision: revision + 1,
+    shot_ids: report.shots.map(shot => shot.id),
+    request: json.encode_raw(change),
+    report: json.encode_raw(report),
+  })
+
   report
 }
 

@@ -12,6 +12,7 @@ import ./access { Role }
 import ./accounts
 import ./database
 import ./editing
+import ./history
 import ./planning
 import ./sets
 
@@ -19,6 +20,7 @@ fn add_routes(edit router: http.Router<Text>) {
   accounts.add_routes(edit router)
   sets.add_routes(edit router)
   editing.add_routes(edit router)
+  history.add_routes(edit router)
   planning.add_routes(edit router)
   router.health("/healthz", () => true)
 }

@@ -361,3 +361,26 @@ test "an edit can insist that nothing has changed since its preview, not even a 
     expect ann.get("/sets/1").int_at("revision") == 8
   })
 }
+
+test "a supervisor asks afterward which shots an edit affected" {
+  with_server(() => {
+    (ann, sue) = (diner(), hire("sue", :supervisor))
+    _ = sue.post("/sets/1/shots", `{"name":"insert","camera":6,"subjects":[3]}`)
+    made = send(ann, `{"op":"delete","object":2}`)
+    _ = send(ann, `{"op":"delete","object":4}`)
+    expect send(ann, `{"op":"delete","object":4}`).status() == 409
+
+    all = sue.get("/sets/1/edits?limit=5")
+    expect all.int_at("items.0.revision") == 9 and all.json_at("items.0.shots") == "[]"
+    expect sue.get("/sets/1/edits?after={all.text_at("next")}").int_at("items.size") == 3
+
+    for_shot = sue.get("/sets/1/edits?shot=1")
+    expect for_shot.int_at("items.size") == 1 and for_shot.int_at("items.0.revision") == 8
+
+    detail = sue.get("/sets/1/edits/8")
+    expect detail.int_at("author") == 2 and detail.json_at("shots") == "[1]"
+    expect detail.json_at("request") == `{"op":"delete","object":2}`
+    expect detail.json_at("report") == made.body
+    expect sue.get("/sets/1/edits/7").status() == 404
+  })
+}
