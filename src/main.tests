@@ -2,6 +2,7 @@
 import json
 import keys { FakeKeys }
 import tasks
+import server/access_test { Customer }
 import server/db { Schema }
 import server/scenarios { Reply, TestClient, anonymous, as_user }
 import server/test_db
@@ -383,4 +384,62 @@ test "a supervisor asks afterward which shots an edit affected" {
     expect detail.json_at("report") == made.body
     expect sue.get("/sets/1/edits/7").status() == 404
   })
+}
+
+// Each run has other faults. The edit deletes an object, updates two more, and changes a shot.
+test "an edit is saved whole or not at all, whatever fails" {
+  set_time_limit(5m)
+  with_server(() => {
+    ann = diner()
+    _ = admin().post("/sets/1/shots", `{"name":"wide","camera":6,"subjects":[1]}`)
+    reply = simulate(() => send(ann, `{"op":"dissolve","object":1}`))
+
+    is_saved = ann.get("/sets/1").int_at("revision") == 8
+    expect is_saved or reply.end is not :status(200)
+    expect field(2, "parent") == if is_saved { "0" } else { "1" }
+    expect field(3, "on_stage") == `{"x":965,"y":200,"z":700,"turns":2}`
+    expect ann.get("/sets/1/shots").json_at("shots.0.subjects")
+      == if is_saved { "[2,4]" } else { "[1]" }
+    expect ann.get("/sets/1/edits/8").status() == if is_saved { 200 } else { 404 }
+  })
+}
+
+test "edits and shots in one set leave another alone" {
+  with_server(() => {
+    ann = diner()
+    _ = admin().post("/sets/1/shots", `{"name":"wide","camera":6,"subjects":[1]}`)
+    paths = ["/sets/1", "/sets/1/shots", "/sets/1/edits"]
+    before = paths.map(path => ann.get(path).body)
+
+    _ = ann.post("/sets", `{"name":"Street"}`)
+    _ = ann.post("/sets/2/edits", `{"op":"add","name":"B","kind":"camera"}`)
+    expect admin().post("/sets/2/shots", `{"name":"b","camera":1}`).int_at("id") == 1
+    expect ann.post("/sets/2/edits", `{"op":"delete","object":1}`).status() == 200
+    expect admin().delete("/sets/2/shots/1").status() == 204
+    expect paths.map(path => ann.get(path).body) == before
+  })
+}
+
+fn set_up_crew(name: Str) -> Customer {
+  (artist, supervisor) = (hire("{name} artist", :artist), hire("{name} supervisor", :supervisor))
+  set = "/sets/{artist.post("/sets", json.object().text("name", name).finish()).int_at("id")}"
+  camera = `{"op":"add","name":"A","kind":"camera"}`
+  _ = artist.post("{set}/previews", camera)
+  _ = artist.post("{set}/edits", camera)
+  _ = artist.get("{set}/edits/1")
+  _ = supervisor.post("{set}/shots", `{"name":"wide","camera":1}`)
+  _ = supervisor.put("{set}/shots/1", `{"name":"close","camera":1}`)
+  Customer {
+    people: [supervisor, artist],
+    refused: [(artist, "POST PUT DELETE /sets/:id/shots/*")],
+  }
+}
+
+// This finds each route by itself, including any that's added later.
+test "strangers get nothing, and artists can't change the plan" {
+  set_time_limit(5m)
+  access_test.run(with_server, set_up_crew, [
+    :shared("/sets/*"),
+    :untested("/accounts/*"),  // Only admins can call these, which the first test checks.
+  ])
 }
