@@ -31,20 +31,33 @@ pub fn affected_shots(before: Side, after: Side, changes: Changes) -> List<Affec
   for id in changes.moved { own_change[slots[id]] = :moved }
 
   var affected = List<AffectedShot>()
-  for shot_id, shot in before.shots {
-    (did, does) = (earlier.dependencies(shot), later.dependencies(after.shots[shot_id]))
-    var found = AffectedShot { id: shot_id, cause_count: 0, causes: [] }
+  for batch in before.shots.keys().chunks(batch_size) {
+    did = earlier.dependents(batch.map(id => before.shots[id]))
+    does = later.dependents(batch.map(id => after.shots[id]))
+    var found = batch.map(id => AffectedShot { id, cause_count: 0, causes: [] })
     for slot, object in ids {
-      reason = reason_for(did[slot], does[slot], own_change[slot]) else continue
-      found.cause_count += 1
-      if found.causes.size < max_causes { found.causes.push(Cause { object, reason }) }
+      if (did[slot] | does[slot]) == 0 { continue }
+      for at, edit shot in found {
+        reason = reason_for(has_shot(did[slot], at), has_shot(does[slot], at), own_change[slot])
+          else continue
+        shot.cause_count += 1
+        if shot.causes.size < max_causes { shot.causes.push(Cause { object, reason }) }
+      }
     }
 
-    if found.cause_count > 0 { affected.push(found) }
+    affected.append(found.filter(shot => shot.cause_count > 0))
   }
 
   affected
 }
+
+// Shots are traced a batch at a time, so that a full set takes few passes over its objects. A mask
+// has a bit for each of a batch's shots.
+const batch_size = 64
+type Mask = u64
+
+fn only_shot(at: Int) -> Mask { u64(1) << at }
+fn has_shot(mask: Mask, at: Int) -> Bool { (mask & only_shot(at)) != 0 }
 
 fn reason_for(did_depend: Bool, does_depend: Bool, own_change: Reason?) -> Reason? {
   match (did_depend, does_depend) {
@@ -55,7 +68,7 @@ fn reason_for(did_depend: Bool, does_depend: Bool, own_change: Reason?) -> Reaso
   }
 }
 
-// A scene's links, between *slots*, which number the objects on both sides of an edit. Every shot
+// A scene's links, between *slots*, which number the objects on both sides of an edit. Every batch
 // visits every object, and this lets it do that without looking each one up.
 type Layout {
   scene: read Scene,
@@ -81,29 +94,24 @@ fn Layout.of(scene: Scene, slots: Map<Int, Int>) -> Layout {
   layout
 }
 
-// Says, for each slot, whether the shot depends on that object.
-fn Layout.dependencies(self, shot: Shot) -> List<Bool> {
-  var named = shot.subjects.map(id => @slots[id]), covered = List.filled(@slots.size, false)
-  if shot.camera is some(camera) {
-    named.push(@slots[camera])
-    if @scene.objects[camera].aim is some(aim) { covered[@slots[aim.target]] = true }
+// Returns, for each slot, which of these shots depend on that object.
+fn Layout.dependents(self, batch: [Shot]) -> List<Mask> {
+  var named = List<Mask>.filled(@slots.size, 0), covered = List<Mask>.filled(@slots.size, 0)
+  for at, shot in batch {
+    for id in shot.subjects { named[@slots[id]] |= only_shot(at) }
+    camera = shot.camera else continue
+    named[@slots[camera]] |= only_shot(at)
+    if @scene.objects[camera].aim is some(aim) { covered[@slots[aim.target]] |= only_shot(at) }
   }
 
-  for slot in named { covered[slot] = true }
-  for link in @top_down {
-    if covered[link.to] { covered[link.from] = true }
-  }
+  for link in @top_down { covered[link.from] |= named[link.from] | covered[link.to] }
 
   var holds_covered = copy covered
-  for link in reverse @top_down {
-    if holds_covered[link.from] { holds_covered[link.to] = true }
-  }
+  for link in reverse @top_down { holds_covered[link.to] |= holds_covered[link.from] }
 
-  var depends = List.filled_by(covered.size, slot => covered[slot] and @shows[slot])
-  for slot in named { depends[slot] = true }
-  for link in @lights {
-    if holds_covered[link.to] { depends[link.from] = true }
-  }
+  var depends =
+    List.filled_by(named.size, slot => if @shows[slot] { covered[slot] } else { named[slot] })
+  for link in @lights { depends[link.from] |= holds_covered[link.to] }
 
   depends
 }

@@ -88,3 +88,22 @@ test "an edit that a shot can't see doesn't affect it" {
 
   expect affected_by(change).is_empty()
 }
+
+test "shots are told apart across batches" {
+  (before, _) = diner()
+  var after = copy before
+  after.delete(car)
+  planned = Map.of(List.filled_by(200, id => id), id => {
+    subjects = Set.of([if id % 3 == 0 { car } else { cup }])
+    (id, Shot { name: "take", camera: camera_b, subjects })
+  })
+
+  repaired = shots.repaired(planned, before, after)
+  affected = affected_shots(
+    Side { scene: before, shots: planned },
+    Side { scene: after, shots: repaired },
+    changes.between(before, after),
+  )
+
+  expect affected.map(shot => shot.id) == planned.keys().filter(id => id % 3 == 0)
+}

@@ -18,10 +18,15 @@ import ./sets
 
 fn add_routes(edit router: http.Router<Text>) {
   accounts.add_routes(edit router)
-  sets.add_routes(edit router)
-  editing.add_routes(edit router)
   history.add_routes(edit router)
-  planning.add_routes(edit router)
+
+  // These load a whole set, and a full one can take longer than the usual limit.
+  router.with(http.Options { cpu: 2s }, group => {
+    sets.add_routes(edit group)
+    editing.add_routes(edit group)
+    planning.add_routes(edit group)
+  })
+
   router.health("/healthz", () => true)
 }
 
