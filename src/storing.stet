@@ -88,3 +88,15 @@ fn parents_first(rows: Map<Int, Stored>) -> List<Int> {
 
   order
 }
+
+// Rows leave no doubt about where anything stands. So a scene that's stored and then restored has
+// each object at the same pose on the stage, whatever its parents now are.
+pub proof fn rows_fix_every_pose(saved: Scene, loaded: Scene, rows: Map<Int, Stored>, id: Int) {
+  require saved.is_stored_as(rows), loaded.is_stored_as(rows), saved.objects.has(id)
+  decreases saved.objects[id].rank
+  claim loaded.objects.has(id) and loaded.objects[id].pose == saved.objects[id].pose
+
+  if id != stage {
+    rows_fix_every_pose(saved, loaded, rows, saved.objects[id].parent)
+  }
+}
