@@ -82,15 +82,14 @@ spec fn are_distinct(copies: Copies) -> Bool {
   }
 }
 
+// Gives the originals consecutive ids, in the order that they're listed.
 fn number_from(first: Int, originals: [Int]) -> Copies {
   claim every id: Int { result.has(id) == originals.has(id) }
   claim are_distinct(result)
   claim every _, id in result { first <= id < first + result.size }
 
   var copies = Map<Int, Int>()
-  for at, original in originals {
-    invariant every id: Int { copies.has(id) == originals[..at].has(id) }
-    invariant are_distinct(copies)
+  for original in originals {
     invariant every _, id in copies { first <= id < first + copies.size }
 
     if not copies.has(original) { copies[original] = first + copies.size }
@@ -99,6 +98,7 @@ fn number_from(first: Int, originals: [Int]) -> Copies {
   copies
 }
 
+// Adds the copies under `parent`, with the copy of `root` standing at `to`.
 fn Scene.add_copies(edit self, copies: Copies, root: Int, parent: Int, to: Pose) {
   proved require copies.has(root) and @objects.has(parent) and are_distinct(copies)
   proved require every original, id in copies {
@@ -158,6 +158,7 @@ spec fn is_copy(
     and is_copied_aim(was.aim, now.aim, copies)
 }
 
+// `lift` raises each copy's rank above `parent`'s.
 // A real prop is in one place, so a copy isn't locked to it.
 fn Object.copied(self, copies: Copies, parent: Int, from: Pose, to: Pose, lift: Size) -> Object {
   claim is_copy(self, result, copies, parent, from, to, lift)

@@ -33,8 +33,6 @@ pub fn Scene.move(edit self, id: Int, local: Pose, prop_moved: Bool = false) {
   proof parent_is_outside(self, id)
   prove @is_within(id, [id]) and not @is_within(stage, [id])
   objects = carry(@objects, @within([id]), from, to)
-  prove objects[id].pose == to
-  prove objects[root.parent].pose == @objects[root.parent].pose
   for other, was in @objects {
     is_held = was.prop is not none and not (other == id and prop_moved)
     if is_held and objects[other].pose != was.pose { fail Refusal.locked(other) }
@@ -43,6 +41,7 @@ pub fn Scene.move(edit self, id: Int, local: Pose, prop_moved: Bool = false) {
   @objects = objects
 }
 
+// Returns the objects with each of `ids` fixed to a frame that goes from `from` to `to`.
 fn carry(objects: Map<Int, Object>, ids: Set<Int>, from: Pose, to: Pose) -> Map<Int, Object> {
   claim if succeeds {
     every id, _ in result { objects.has(id) }

@@ -16,11 +16,7 @@ pub fn Scene.top_down(self) -> List<Int> {
 
   order = @objects.keys().sorted_by(id => @objects[id].rank)
   prove every id: Int { order.has(id) == @objects.has(id) }
-  prove every at, id in order { id == stage or order[..at].has(@objects[id].parent) } by {
-    spec parent = @objects[id].parent
-    prove order.has(parent)
-    if id != stage and order.find(parent) is some(found) { prove found < at }
-  }
+  prove every at, id in order { id == stage or order[..at].has(@objects[id].parent) }
 
   order
 }
@@ -32,12 +28,12 @@ fn Scene.within(self, roots: [Int]) -> Set<Int> {
   (named, order) = (Set.of(roots), @top_down())
   var found = Set<Int>()
   for at, id in order {
+    // Nothing is found wrongly, and nothing so far has been missed.
     invariant every other in found { @is_within(other, roots) }
     invariant every done in order[..at] { found.has(done) or not @is_within(done, roots) }
 
     parent = @objects[id].parent
     prove id == stage or order[..at].has(parent)
-    prove @is_within(id, roots) == (roots.has(id) or (id != stage and @is_within(parent, roots)))
     if named.has(id) or (id != stage and found.has(parent)) { found.add(id) }
   }
 

@@ -29,6 +29,7 @@ pub fn Scene.reparent(edit self, ids: [Int], parent: Int) {
     inside.has(id) == (named.has(id) or (id != stage and inside.has(object.parent)))
   }
 
+  // All that goes is lifted above the new parent, and stays in the same order among itself.
   set_parents(edit @objects, named, parent)
   raise_ranks(edit @objects, inside, lift)
 }

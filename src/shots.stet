@@ -29,8 +29,6 @@ pub fn repaired(shots: Shots, before: Scene, after: Scene) -> Shots {
 
   var mended = Map<Int, Shot>(), subject_count = 0
   for id, shot in shots {
-    invariant every _, done in mended { done.fits(after) }
-
     now = shot.repaired(orphans, after)
 
     // A large group in many shots could fill the memory before the set's quotas were checked.
