@@ -13,3 +13,16 @@
 5. Every object stands on the stage through a chain of parents. None is inside itself, or left without its parent.
 6. A supervisor is told of every shot that an edit affects, and a preview says just what the edit would then do.
 7. An edit happens whole or not at all, and edits that arrive together can't break a rule between them.
+
+## Other rules
+- A locked object can't be deleted or dissolved, even by name, until it's unlocked. Anyone in the crew may lock or unlock one.
+- A lock holds the object's position and facing. It doesn't hold what's inside it, or a light's or a camera's aim. Several objects may be locked to one prop.
+- A move that leaves everything where it was isn't refused by a lock.
+- A copy is never locked, and keeps its original's name. Shots go on naming the originals.
+- Aiming doesn't change an object's `turns`.
+- A repaired aim counts as `reaimed`, so its shots are reported. If it now belongs to the stage, a light counts for every shot and a camera covers the whole set, until someone aims it again.
+- When a shot's subject is dissolved, its children become subjects. A deleted subject is dropped, and a shot whose camera is deleted stays in the plan without one.
+- A group or another camera affects a shot through its own position only if the shot names it.
+- Each saved edit, and each change to a shot, adds one to the set's revision. Only edits are in its history, which is kept for good. Ids are never used again.
+- A set may have 20,000 objects, nested to any depth, and 1,000 shots with 200,000 subjects in all. A dissolve that would pass that last limit is refused.
+- An object stands within 1,000 km of the stage's origin along each axis. A name has 1 to 200 characters.

@@ -1,3 +1,85 @@
 # Virtual set
 
-An HTTP service, on Postgres, that keeps a film crew's virtual sets. SPEC.md says what it's for.
+An HTTP service, on Postgres, that keeps a film crew's virtual sets. Artists regroup, dissolve, duplicate and delete nested scenery, and it keeps the objects in place and the lights and cameras on their targets. Supervisors plan shots, and ask which of them an edit affects, before or after it's made.
+
+## Running it
+Build it with `stet build`, which writes tmp/main. With DATABASE_URL naming a Postgres 14 or later, it makes its own tables and listens on 127.0.0.1:8080, or on HOST and PORT. Any number of copies can share the database. Without DATABASE_URL, this starts a development database for it:
+
+    export ADMIN_TOKEN=$(openssl rand -hex 16)
+    kit/bin/with-database tmp/main &
+
+Once it's listening, dress a set, plan a shot, and try some edits:
+
+    call() { curl -sS -w '\n' -H "Authorization: Bearer $ADMIN_TOKEN" "127.0.0.1:${PORT:-8080}$1" ${2:+--json} ${2:+"$2"}; }
+    call /sets '{"name": "Diner"}'
+    call /sets/1/edits '{"op": "add", "name": "booth", "kind": "group", "at": {"x": 1000, "turns": 1}}'
+    call /sets/1/edits '{"op": "add", "name": "table", "kind": "scenery", "parent": 1, "at": {"x": 200}}'
+    call /sets/1/edits '{"op": "add", "name": "lamp", "kind": "light", "parent": 1, "at": {"z": 2000}}'
+    call /sets/1/edits '{"op": "add", "name": "A", "kind": "camera", "at": {"y": -4000}}'
+    call /sets/1/edits '{"op": "aim", "object": 3, "target": 2}'
+    call /sets/1/shots '{"name": "Breakfast", "camera": 4, "subjects": [2]}'
+    call /sets/1/previews '{"op": "move", "object": 1, "to": {"x": 1500}}'    # It would affect shot 1.
+    call /sets/1/edits '{"op": "duplicate", "object": 1, "at": {"x": 5000}}'  # Lamp 7 aims at table 6.
+    call /sets/1/edits '{"op": "lock", "object": 2, "prop": "oak table"}'
+    call /sets/1/edits '{"op": "move", "object": 1, "to": {"x": 1500}}'       # Refused: it holds the table.
+    call /sets/1/edits '{"op": "dissolve", "object": 1}'                      # Nothing moves.
+    call /sets/1
+
+## Routes
+Each takes a bearer token. The whole crew sees every set. A supervisor may do all that an artist may, and an admin all that a supervisor may.
+
+| Route | Who | What it does |
+|-|-|-|
+| `POST /accounts` | admin | Adds `{name, role}`, where the role is `artist`, `supervisor` or `admin` |
+| `POST /accounts/:id/token` | admin | Returns a new token, and ends the account's last one |
+| `POST /sets`, `GET /sets` | artist | Adds `{name}`, or lists the sets |
+| `GET /sets/:id` | artist | Shows its `revision`, and each object with its `local` and `on_stage` poses, `aim` and `locked_to` |
+| `POST /sets/:id/edits` | artist | Makes an edit, and returns its report. With `?based_on=N`, it's refused unless the set is still at that revision |
+| `POST /sets/:id/previews` | artist | Returns the same report or refusal, and saves nothing |
+| `GET /sets/:id/edits` | artist | Lists the edits, newest first. `?shot=N` keeps those that affected one shot |
+| `GET /sets/:id/edits/:revision` | artist | Shows the edit that made that revision, with its author and its report |
+| `GET /sets/:id/shots` | artist | Lists the planned shots |
+| `POST /sets/:id/shots` | supervisor | Plans `{name, camera, subjects}` |
+| `PUT` or `DELETE /sets/:id/shots/:shot` | supervisor | Replaces or drops a shot |
+
+The lists of sets and edits come in pages: pass one's `next` as `?after=`. A write that's sent again with the same `idempotency-key` header isn't done twice. `GET /healthz` needs no token.
+
+## Edits
+An object is a `group`, `scenery`, a `light` or a `camera`, and any of them can hold others. Object 0 is the stage. A pose is `{x, y, z, turns}`, relative to the parent, and a field that's left out is 0. Lengths are in millimeters, z is up, and `turns` is 0 to 3 quarter turns about z, counterclockwise from above.
+
+| `op` | Fields (`?` is optional) | What it does |
+|-|-|-|
+| `add` | `name`, `kind`, `parent?`, `at?` | Adds an object, on the stage unless it has a parent |
+| `rename` | `object`, `name` | |
+| `move` | `object`, `to`, `prop_moved?` | Gives it a new pose, and carries what's inside. A locked object needs `"prop_moved": true` |
+| `reparent` | `objects`, `parent` | Changes their parent, and leaves them where they stand |
+| `dissolve` | `object` | Removes a group, and hands its children to its parent |
+| `duplicate` | `object`, `parent?`, `at?` | Copies it with all that's inside, by default under the same parent and at the same place on the stage |
+| `delete` | `object` | Removes it with all that's inside |
+| `aim`, `clear_aim` | `object`, and to aim, `target`, `offset?` | Aims a light or a camera at a target, or at `{x, y, z}` from it |
+| `lock`, `unlock` | `object`, and to lock, `prop` | Locks it to the named real prop |
+
+A report has:
+- `based_on`, the revision before the edit, and `created` and `copies`, the ids of what it made.
+- `changes`, which lists the objects that were `added`, `removed`, `regrouped`, `moved` on the stage or `reaimed`.
+- `shots`, with each affected shot's `id`, its `cause_count`, and its first ten `causes`. A cause is an object that `entered` or `left` the shot, or was `moved` or `reaimed`.
+
+A shot covers its camera, its subjects, its camera's target, and all that's inside those. It's affected through what it names, the scenery and lights that it covers, and any light that's aimed at a covered object or at something that holds one.
+
+A malformed request gets 400. One that the set can't take gets 409, with a `code`: `no_such_object`, `locked`, `inside_itself`, `not_a_group`, `not_a_camera`, `cannot_aim`, `aims_at_itself`, `stage_is_fixed`, `out_of_reach`, `set_full` or `stale`.
+
+## What's proved, and what's tested
+These are proved of the code that edits a set in memory, for every edit that runs to its end:
+- Only a `move` changes where an existing object stands or faces. It carries what's inside the object, and nothing else.
+- No edit removes a locked object, or moves it, unless it's a `move` of that very object with `prop_moved`.
+- A `reparent` gives the objects their new parent. It's refused only if one of them is missing or is the stage, the parent is missing, or it would put one inside itself.
+- In a duplicate, each object has its own copy, nested and arranged like the originals. Internal aims point to the copies, external ones keep their targets, and no original changes.
+- An aim changes only by `aim` or `clear_aim`, or when its target is removed, and then it points at the same spot on the stage.
+- Every object's parents lead to the stage, and no aim or repaired shot names an object that's gone.
+- If a set is turned into relative poses and read back, every object stands where it did. That it can be read back is checked on every load.
+
+These are only tested:
+- Which shots an edit affects, what a repaired shot keeps, which way a quarter turn goes, and that the other edits are refused only when they should be. Generated edits are compared with a separate, plain model.
+- The routes, the roles, the reports, and the SQL that saves and loads the rows.
+- That an edit is saved whole or not at all, under simulated faults, and that edits take turns, through two real servers.
+- That a full set fits in a request's limits. Its slowest edit took about a second.

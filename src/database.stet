@@ -1,4 +1,4 @@
-// The tables. `stet test` checks every statement in the program against them.
+// The tables, which every statement in the program is checked against.
 import server/db
 import server/idempotency_sql
 
