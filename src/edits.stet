@@ -76,6 +76,13 @@ pub fn apply(edit scene: Scene, change: Edit) -> Created {
     }
   }
 
+  // An object that aims at nothing doesn't start to by itself.
+  claim every id, was in (old scene).objects {
+    if was.aim is none and scene.objects.get(id) is some(now) {
+      now.aim is none or change.sets_aim_of(id)
+    }
+  }
+
   match change {
     :add(new) => return Created { id: scene.add(new.name, new.kind, new.parent, new.at) }
     :rename(rename) => scene.rename(rename.object, rename.name)
