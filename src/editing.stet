@@ -18,9 +18,9 @@ pub fn add_routes(edit router: http.Router<Text>) {
   router.query("POST /sets/:id/previews", preview_edit)
 }
 
-data Copied { original: Int, id: Int }
+pub data Copied { original: Int, id: Int }
 
-data Report is Json {
+pub data Report is Json {
   based_on: Int,  // The set's revision before the edit. Saving the edit adds one to it.
   created: Int?,
   copies: List<Copied>,

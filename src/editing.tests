@@ -1,58 +1,9 @@
 // Runs generated edits on both the program and the model, and compares them after each.
-import ./edits { Add, AimAt, Duplicate, Lock, Move, OneObject, Rename, Reparent }
-import ./geometry { Point, Pose, Turns }
+import ./generated { Dressing, Steps }
+import ./geometry { Point, Pose }
 import ./model { Model }
 import ./scene { Aim, Kind, Scene }
 import ./shots { Shot }
-
-// Chooses among the objects that exist, and one that doesn't.
-type Pick = u8
-data Near { x: i8, y: i8, z: i8, turns: Turns }
-
-type Step =
-  | add(Kind, Pick, Near)
-  | rename(Pick)
-  | move(Pick, Near, Bool)
-  | reparent(Pick, Pick, Pick)
-  | duplicate(Pick, Pick?, Near?)
-  | dissolve(Pick)
-  | delete(Pick)
-  | aim(Pick, Pick, Near)
-  | clear_aim(Pick)
-  | lock(Pick)
-  | unlock(Pick)
-
-type Steps = List<Step> where it.size <= 16
-
-fn Near.pose(self) -> Pose { Pose { x: @x, y: @y, z: @z, turns: @turns } }
-
-fn pick(ids: [Int], choice: Pick) -> Int { ids.get(Int(choice) % (ids.size + 1)) else -1 }
-
-fn Step.edit_of(self, ids: [Int]) -> Edit {
-  match self {
-    :add(kind, parent, at) =>
-      :add(Add { name: "new", kind, parent: pick(ids, parent), at: at.pose() })
-    :rename(id) => :rename(Rename { object: pick(ids, id), name: "renamed" })
-    :move(id, to, prop_moved) => :move(Move { object: pick(ids, id), to: to.pose(), prop_moved })
-    :reparent(a, b, parent) =>
-      :reparent(Reparent { objects: [pick(ids, a), pick(ids, b)], parent: pick(ids, parent) })
-    :duplicate(id, parent, at) => :duplicate(Duplicate {
-      object: pick(ids, id),
-      parent: parent.map(choice => pick(ids, choice)),
-      at: at.map(near => near.pose()),
-    })
-    :dissolve(id) => :dissolve(OneObject { object: pick(ids, id) })
-    :delete(id) => :delete(OneObject { object: pick(ids, id) })
-    :aim(id, target, offset) => :aim(AimAt {
-      object: pick(ids, id),
-      target: pick(ids, target),
-      offset: offset.pose().position(),
-    })
-    :clear_aim(id) => :clear_aim(OneObject { object: pick(ids, id) })
-    :lock(id) => :lock(Lock { object: pick(ids, id), prop: "real" })
-    :unlock(id) => :unlock(OneObject { object: pick(ids, id) })
-  }
-}
 
 // Nested groups that are turned, with aims into them, out of them and at them.
 fn dressed_set() -> Contents {
@@ -87,6 +38,24 @@ fn dressed_set() -> Contents {
   Contents { scene, shots, next_shot_id: 4 }
 }
 
+// Makes one edit in both, or sees both refuse it.
+fn edit_both(edit contents: Contents, edit model: Model, change: Edit) {
+  next = model.after(change) else {
+    expect work_out(contents, 0, change) fails error.Error { status: 409, .. }
+    return
+  }
+
+  (after, report) = work_out(contents, 0, change)
+  expect after.scene.stored() == next.rows and after.shots == next.shots
+  expect after.scene.next_id == next.next_id
+  expect after.scene.objects.all((id, object) => object.pose == next.pose(id))
+  expect report == model.report(change, next, based_on: 0)
+
+  // The server starts each edit from the stored rows.
+  contents = Contents { ..after, scene: Scene.restore(next.rows, after.scene.next_id) }
+  model = next
+}
+
 test "edits agree with the model" (steps: Steps) {
   var contents = dressed_set()
   var model = Model {
@@ -96,26 +65,25 @@ test "edits agree with the model" (steps: Steps) {
   }
 
   for step in steps {
-    change = step.edit_of(model.ids())
-    next = model.after(change) else {
-      expect work_out(contents, 0, change) fails error.Error { status: 409, .. }
-      continue
-    }
+    edit_both(edit contents, edit model, step.edit_of(model.ids()))
+  }
+}
 
-    (after, report) = work_out(contents, 0, change)
-    expect after.scene.stored() == next.rows and after.shots == next.shots
-    expect after.scene.objects.all((id, object) => object.pose == next.pose(id))
+test "edits agree with the model in a set of any shape" (dressing: Dressing, steps: Steps) {
+  var contents = Contents { scene: Scene.empty(), shots: Map(), next_shot_id: 1 }
+  var model = Model.empty()
+  (opening, planned) = dressing.opening()
+  for change in opening {
+    expect model.after(change) is not none
+    edit_both(edit contents, edit model, change)
+  }
 
-    expected = model.shots.filter_map((id, _) => {
-      causes = model.causes(next, id)
-      if causes.is_empty() { return none }
-      AffectedShot { id, cause_count: causes.size, causes: copy causes.first_items(10) }
-    })
+  for at, shot in planned {
+    model.shots[at + 1] = Shot { name: "a", camera: shot.camera, subjects: Set.of(shot.subjects) }
+  }
 
-    expect report.shots == expected
-
-    // The server starts each edit from the stored rows.
-    contents = Contents { ..after, scene: Scene.restore(next.rows, after.scene.next_id) }
-    model = next
+  contents.shots = model.shots
+  for step in steps {
+    edit_both(edit contents, edit model, step.edit_of(model.ids()))
   }
 }

@@ -1,12 +1,19 @@
 // A slow, plain version of the rules in SPEC.md, README.md and NOTES.md. It calls none of the
 // program's code, and only borrows its types. Unlike a Scene, it keeps relative poses.
+import ./changes { Changes }
+import ./editing { Copied, Report }
 import ./edits { Edit }
 import ./geometry { Point, Pose }
-import ./impact { Cause, Reason }
+import ./impact { AffectedShot, Cause, Reason }
 import ./scene { Aim, Stored }
 import ./shots { Shots }
 
 pub data Model { rows: Map<Int, Stored>, shots: Shots, next_id: Int }
+
+pub fn Model.empty() -> Model {
+  stage = Stored { name: "stage", kind: :group, parent: 0, local: Pose {}, prop: none, aim: none }
+  Model { rows: Map.of_pairs([(0, stage)]), shots: Map(), next_id: 1 }
+}
 
 fn turned(pose: Pose, times: Int) -> Pose {
   if times == 0 { return pose }
@@ -122,6 +129,11 @@ pub fn Model.after(self, change: Edit) -> Model? {
     if not next.rows.has(id) or next.pose(id) != @pose(id) { return none }
   }
 
+  for id in next.ids() {
+    Pose { x, y, z, .. } = next.pose(id)
+    if [x, y, z].any(length => length.abs() > 1000 * 1000 * 1000) { return none }
+  }
+
   next
 }
 
@@ -181,15 +193,14 @@ fn Model.depends_on(self, shot_id: Int, id: Int) -> Bool {
       and covered.any(other => @holds(aim.target, other)))
 }
 
-pub fn Model.causes(self, next: Model, shot_id: Int) -> List<Cause> {
+fn Model.causes(self, next: Model, shot_id: Int) -> List<Cause> {
   List.filled_by(next.next_id, id => id).filter_map(object => {
     (did, does) = (@depends_on(shot_id, object), next.depends_on(shot_id, object))
     reason: Reason = if did != does {
       if does { :entered } else { :left }
     } else if did and @pose(object) != next.pose(object) {
       :moved
-    } else if did
-        and (@rows[object].aim != next.rows[object].aim or @spot(object) != next.spot(object)) {
+    } else if did and @is_reaimed(next, object) {
       :reaimed
     } else {
       return none
@@ -197,4 +208,32 @@ pub fn Model.causes(self, next: Model, shot_id: Int) -> List<Cause> {
 
     Cause { object, reason }
   })
+}
+
+fn Model.is_reaimed(self, next: Model, id: Int) -> Bool {
+  @rows[id].aim != next.rows[id].aim or @spot(id) != next.spot(id)
+}
+
+// Returns the report of the edit that led to `next`.
+pub fn Model.report(self, change: Edit, next: Model, based_on: Int) -> Report {
+  (added, kept) =
+    (next.ids().filter(id => not @rows.has(id)), @ids().filter(id => next.rows.has(id)))
+  originals = @ids().filter(id => change is :duplicate(it) and @holds(it.object, id))
+  Report {
+    based_on,
+    created: added.first_where(id => @rows.has(next.rows[id].parent)),
+    copies: List.filled_by(originals.size, at => Copied { original: originals[at], id: added[at] }),
+    changes: Changes {
+      added,
+      removed: @ids().filter(id => not next.rows.has(id)),
+      regrouped: kept.filter(id => @rows[id].parent != next.rows[id].parent),
+      moved: kept.filter(id => @pose(id) != next.pose(id)),
+      reaimed: kept.filter(id => @is_reaimed(next, id)),
+    },
+    shots: @shots.keys().sorted().filter_map(id => {
+      causes = @causes(next, id)
+      if causes.is_empty() { return none }
+      AffectedShot { id, cause_count: causes.size, causes: copy causes.first_items(10) }
+    }),
+  }
 }
