@@ -1,11 +1,17 @@
 // These tests run the real server beside an empty database, on a simulated network and clock.
-import json
+import json { Json }
 import keys { FakeKeys }
 import tasks
 import server/access_test { Customer }
 import server/db { Schema }
 import server/scenarios { Reply, TestClient, anonymous, as_user }
 import server/test_db
+import ./generated { Dressing, Steps }
+import ./geometry { Point, Pose }
+import ./edits { Edit }
+import ./model { Model }
+import ./scene { Aim, Kind, Stored }
+import ./shots { Shot }
 
 with scenarios
 
@@ -417,6 +423,105 @@ test "edits and shots in one set leave another alone" {
     expect ann.post("/sets/2/edits", `{"op":"delete","object":1}`).status() == 200
     expect admin().delete("/sets/2/shots/1").status() == 204
     expect paths.map(path => ann.get(path).body) == before
+  })
+}
+
+data ShownAim { target: Int, offset: Point, on_stage: Point }
+
+data ShownObject {
+  id: Int,
+  name: Text,
+  kind: Kind,
+  parent: Int?,
+  local: Pose,
+  on_stage: Pose,
+  locked_to: Text?,
+  aim: ShownAim?,
+}
+
+data ShownSet is Json { revision: Int, objects: List<ShownObject> }
+data ShownShot { id: Int, name: Text, camera: Int?, subjects: List<Int> }
+data ShownPlan is Json { shots: List<ShownShot> }
+
+fn expect_shown_as(model: Model, revision: Int) {
+  objects = model.ids().map(id => {
+    Stored { name, kind, parent, local, prop, aim } = model.rows[id]
+    ShownObject {
+      id,
+      name,
+      kind,
+      parent: if id == 0 { none } else { parent },
+      local,
+      on_stage: model.pose(id),
+      locked_to: prop,
+      aim: model.spot(id).map(spot => {
+        Aim { target, offset } = aim else panic("only an aim has a spot")
+        ShownAim { target, offset, on_stage: Point { x: spot.x, y: spot.y, z: spot.z } }
+      }),
+    }
+  })
+
+  expect json.decode<ShownSet>(admin().get("/sets/1").body) == ShownSet { revision, objects }
+  expect json.decode<ShownPlan>(admin().get("/sets/1/shots").body).shots
+    == model.shots.map((id, shot) => {
+      ShownShot {
+        id,
+        name: shot.name,
+        camera: shot.camera,
+        subjects: shot.subjects.keys().sorted(),
+      }
+    })
+}
+
+// Previews an edit and makes it, in both the server and the model, or sees both refuse it. Returns
+// the shots that it affected.
+fn send_to_both(edit model: Model, edit revision: Int, change: Edit) -> List<Int> {
+  foreseen = preview(admin(), json.encode(change))
+  reply = send(admin(), json.encode(change))
+  next = model.after(change) else {
+    expect refusal(reply) == refusal(foreseen)
+    return []
+  }
+
+  report = model.report(change, next, based_on: revision)
+  expect reply.body == json.encode(report) and foreseen.body == reply.body
+  model = next
+  revision += 1
+  expect admin().get("/sets/1/edits/{revision}").json_at("report") == reply.body
+  report.shots.map(shot => shot.id)
+}
+
+test "what's saved agrees with the model" (dressing: Dressing, steps: Steps) {
+  set_time_limit(5m)
+  with_server(() => {
+    _ = admin().post("/sets", `{"name":"Generated"}`)
+    var model = Model.empty(), revision = 0
+    (opening, planned) = dressing.opening()
+    for change in opening { _ = send_to_both(edit model, edit revision, change) }
+    for shot in planned {
+      body =
+        json.object().put("name", "a").put("camera", shot.camera).put("subjects", shot.subjects)
+      id = admin().post("/sets/1/shots", body.finish()).int_at("id")
+      model.shots[id] = Shot { name: "a", camera: shot.camera, subjects: Set.of(shot.subjects) }
+      revision += 1
+    }
+
+    expect_shown_as(model, revision)
+    var affecting = List<(Int, Int)>()  // a shot, and a revision that affected it
+    for step in steps {
+      for shot in send_to_both(edit model, edit revision, step.edit_of(model.ids())) {
+        affecting.push((shot, revision))
+      }
+
+      expect_shown_as(model, revision)
+    }
+
+    // A supervisor who asks afterward is told of the same edits as at the time.
+    for id, _ in model.shots {
+      listed = admin().get("/sets/1/edits?shot={id}")
+      expect List.filled_by(listed.int_at("items.size"), at => listed.int_at("items.{at}.revision"))
+        == affecting.filter(pair => pair.0 == id).map(pair => pair.1).reversed()
+    }
   })
 }
 

@@ -39,7 +39,7 @@ fn Model.inward(self, id: Int, pose: Pose) -> Pose {
 
 pub fn Model.pose(self, id: Int) -> Pose { @outward(id, Pose {}) }
 
-fn Model.spot(self, id: Int) -> Pose? {
+pub fn Model.spot(self, id: Int) -> Pose? {
   aim = try @rows[id].aim
   Pose {
     ..@outward(aim.target, Pose { x: aim.offset.x, y: aim.offset.y, z: aim.offset.z }),
