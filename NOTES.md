@@ -3,6 +3,7 @@
 ## Open questions about the spec
 - **May a locked object be moved directly?** The spec only forbids moving it indirectly, but it also has to line up with its prop. So a move that names the object is allowed only if it says that the real prop has moved too.
 - **Where does a light or a camera aim once its target is dissolved or deleted?** The spec says that the link is repaired, and not how. It keeps pointing at the same spot, which from then on belongs to the nearest surviving object that the target was inside.
+- **May a light or a camera be its own target?** Only through that repair, when its target was inside it, or as a copy of one that is. It carried the spot around with it before, and this way it still does, where any other target would make it swing at its next move. An `aim` that names the object as its own target is still refused, as a likely slip.
 - **What makes a shot affected?** Objects have no size and cameras no lens, so the service can't tell what is in frame. It goes by what the shot names, and by nesting and aiming links.
 
 ## Rules that must always hold

@@ -83,6 +83,15 @@ pub fn apply(edit scene: Scene, change: Edit) -> Created {
     }
   }
 
+  // An object comes to aim at itself only by losing a target that was inside it.
+  claim every id, was in (old scene).objects {
+    if scene.objects.get(id) is some(now) and now.aim is some(aim) and aim.target == id {
+      was.aim is some(aimed)
+        and (aimed.target == id
+          or (not scene.objects.has(aimed.target) and (old scene).is_within(aimed.target, [id])))
+    }
+  }
+
   match change {
     :add(new) => return Created { id: scene.add(new.name, new.kind, new.parent, new.at) }
     :rename(rename) => scene.rename(rename.object, rename.name)

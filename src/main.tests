@@ -219,6 +219,23 @@ test "dissolving and deleting repair the links that are saved, and an id is neve
   })
 }
 
+test "a light that loses a target inside it keeps the spot, and goes on carrying it" {
+  with_server(() => {
+    ann = diner()
+    _ = send(ann, `{"op":"add","name":"flag","kind":"scenery","parent":5,"at":{"x":400}}`)
+    _ = send(ann, `{"op":"aim","object":5,"target":7}`)
+    expect send(ann, `{"op":"delete","object":7}`).json_at("changes.reaimed") == "[5]"
+    expect field(5, "aim")
+      == `{"target":5,"offset":{"x":400,"y":0,"z":0},"on_stage":{"x":400,"y":-3000,"z":3000}}`
+
+    _ = send(ann, `{"op":"move","object":5,"to":{"turns":1}}`)
+    expect field(5, "aim.on_stage") == `{"x":0,"y":400,"z":0}`
+    expect send(ann, `{"op":"duplicate","object":5}`).int_at("created") == 8
+    expect field(8, "aim.target") == "8"
+    expect refusal(send(ann, `{"op":"aim","object":5,"target":5}`)) == "aims_at_itself"
+  })
+}
+
 test "a lock and a delete that arrive together can't both succeed" {
   with_server(() => {
     _ = diner()

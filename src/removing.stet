@@ -28,12 +28,19 @@ pub fn Scene.delete(edit self, id: Int) {
   claim if succeeds { @remains_of(old self, heir: (old @objects)[id].parent) }
 
   heir = @find_editable(id).parent
+  prove every other: Int {
+    if @is_within(other, [id]) { @is_within(other, [heir]) }
+  } by {
+    is_within_parent(self, other, id)
+  }
+
   proof parent_is_outside(self, id)
   @remove(@within([id]), heir)
 }
 
 // True if only unlocked objects have gone since `before`, and the rest have changed only in their
-// links to those. Each such link now leads to `heir`, and an aim still points at the same spot.
+// links to those. Each such link now leads to `heir`, which each of them was inside, and an aim
+// still points at the same spot. If it's the heir's own aim, the heir becomes its own target.
 pub spec fn Scene.remains_of(self, before: Scene, heir: Int) -> Bool {
   every id, was in before.objects {
     if @objects.get(id) is some(now) {
@@ -45,7 +52,7 @@ pub spec fn Scene.remains_of(self, before: Scene, heir: Int) -> Bool {
           now.aim == was.aim
         }
     } else {
-      was.prop is none
+      was.prop is none and before.is_within(id, [heir])
     }
   }
 }
@@ -54,6 +61,10 @@ fn Scene.remove(edit self, gone: Set<Int>, heir: Int) {
   proved require @objects.has(heir) and not gone.has(heir) and not gone.has(stage)
   proved require every _, object in @objects {
     if gone.has(object.parent) { @objects[heir].rank < object.rank }
+  }
+
+  proved require every id, _ in @objects {
+    if gone.has(id) { @is_within(id, [heir]) }
   }
 
   claim if fails { identical(self, old self) }
