@@ -11,22 +11,12 @@ pub data Destination { parent: Int? = none, local: Pose? = none }
 pub fn Scene.duplicate(edit self, id: Int, destination: Destination = Destination {}) -> Copies {
   claim @extends(old self)
   claim if succeeds {
-    every other: Int { result.has(other) == (old self).is_within(other, [id]) }
+    @has_duplicated(old self, id, destination.parent, destination.local, result)
   }
 
-  claim if succeeds { @has_copies(old self, result, id) }
-  claim if succeeds {
-    @objects[result[id]].parent == (destination.parent else (old @objects)[id].parent)
-  }
-
-  claim if succeeds {
-    @objects[result[id]].pose
-      == if destination.local is some(local) {
-        @objects[@objects[result[id]].parent].pose.compose(local)
-      } else {
-        (old @objects)[id].pose
-      }
-  }
+  claim if fails { identical(self, old self) }
+  claim @next_id >= old @next_id
+  claim every other, _ in @objects { (old @objects).has(other) or other >= old @next_id }
 
   root = @find_editable(id)
   parent = destination.parent else root.parent
@@ -44,6 +34,33 @@ pub fn Scene.duplicate(edit self, id: Int, destination: Destination = Destinatio
 
   @add_copies(copies, id, parent, to)
   copies
+}
+
+// True if this is `before` with a copy of the object and of all that's inside it, and nothing more.
+pub spec fn Scene.has_duplicated(
+  self,
+  before: Scene,
+  id: Int,
+  parent: Int?,
+  local: Pose?,
+  copies: Copies,
+) -> Bool {
+  @extends(before)
+    and @has_copies(before, copies, id)
+    and (every other: Int { copies.has(other) == before.is_within(other, [id]) })
+    and @has_only_gained(before, copies)
+    and @objects[copies[id]].parent == (parent else before.objects[id].parent)
+    and if local is some(pose) {
+      @stands_at(copies[id], pose)
+    } else {
+      @objects[copies[id]].pose == before.objects[id].pose
+    }
+}
+
+spec fn Scene.has_only_gained(self, before: Scene, copies: Copies) -> Bool {
+  every id, _ in @objects {
+    before.objects.has(id) or any _, its_copy in copies { its_copy == id }
+  }
 }
 
 // True if each original has a new object of its own, which is like it in all but its lock. The
@@ -109,6 +126,11 @@ fn Scene.add_copies(edit self, copies: Copies, root: Int, parent: Int, to: Pose)
   }
 
   claim @extends(old self)
+  claim if fails { identical(self, old self) }
+  claim if succeeds {
+    @has_only_gained(old self, copies) and @next_id >= old @next_id
+  }
+
   claim if succeeds {
     @has_copies(old self, copies, root)
       and @objects[copies[root]].parent == parent

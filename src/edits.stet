@@ -2,7 +2,9 @@
 import json { Json }
 import ./geometry { Point, Pose }
 import ./names { Name }
-import ./scene { Aim, Copies, Destination, Kind, Scene, reach, stage }
+import ./scene { Aim, Copies, Destination, Kind, Object, Scene, reach, stage }
+
+part effects
 
 // An object and its parent may be at opposite ends of the stage, but no further apart.
 type LocalPose = Pose where it.position().is_within(2 * reach), "is too far from its parent"
@@ -40,6 +42,15 @@ spec fn Edit.sets_aim_of(self, id: Int) -> Bool {
 pub data Created { id: Int? = none, copies: Copies = Map() }
 
 pub fn apply(edit scene: Scene, change: Edit) -> Created {
+  claim if succeeds { change.leads(old scene, scene, result) }
+  claim if fails { identical(scene, old scene) }
+
+  // An id is never used again, even after its object has gone.
+  claim scene.next_id >= (old scene).next_id
+  claim every id, _ in scene.objects { (old scene).objects.has(id) or id >= (old scene).next_id }
+
+  // The rest are about harm, and don't depend on what each edit is meant to do.
+
   // A locked object stays where it is, unless the edit names it and says that its prop has moved.
   claim every id, was in (old scene).objects {
     if was.prop is not none {

@@ -6,21 +6,7 @@ part of scene
 // lock.
 pub fn Scene.move(edit self, id: Int, local: Pose, prop_moved: Bool = false) {
   claim if fails { identical(self, old self) }
-  claim if succeeds {
-    @objects[id].pose == @objects[@objects[id].parent].pose.compose(local)
-  }
-
-  claim if succeeds {
-    every other, was in old @objects {
-      @objects.get(other) is some(now)
-        and now == Object { ..was, pose: now.pose }
-        and if (old self).is_within(other, [id]) {
-          is_carried(was.pose, (old @objects)[id].pose, @objects[id].pose, now.pose)
-        } else {
-          now.pose == was.pose
-        }
-    }
-  }
+  claim if succeeds { @has_moved(old self, id, local) }
 
   claim every other, was in old @objects {
     if was.prop is not none and not (other == id and prop_moved) {
@@ -34,11 +20,35 @@ pub fn Scene.move(edit self, id: Int, local: Pose, prop_moved: Bool = false) {
   prove @is_within(id, [id]) and not @is_within(stage, [id])
   objects = carry(@objects, @within([id]), from, to)
   for other, was in @objects {
+    // Each lock that's been looked at holds.
+    invariant every done, held in @objects {
+      if not _rest.has(done) and held.prop is not none and not (done == id and prop_moved) {
+        objects[done].pose == held.pose
+      }
+    }
+
     is_held = was.prop is not none and not (other == id and prop_moved)
     if is_held and objects[other].pose != was.pose { fail Refusal.locked(other) }
   }
 
   @objects = objects
+}
+
+// True if the object now stands at `local` and has carried what's inside it, and nothing else has
+// changed since `before`.
+pub spec fn Scene.has_moved(self, before: Scene, id: Int, local: Pose) -> Bool {
+  before.objects.has(id)
+    and @stands_at(id, local)
+    and (every other, _ in @objects { before.objects.has(other) })
+    and every other, was in before.objects {
+      @objects.get(other) is some(now)
+        and now == Object { ..was, pose: now.pose }
+        and if before.is_within(other, [id]) {
+          is_carried(was.pose, before.objects[id].pose, @objects[id].pose, now.pose)
+        } else {
+          now.pose == was.pose
+        }
+    }
 }
 
 // Returns the objects with each of `ids` fixed to a frame that goes from `from` to `to`.

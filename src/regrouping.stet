@@ -11,13 +11,7 @@ pub fn Scene.reparent(edit self, ids: [Int], parent: Int) {
       and (old @objects).has(parent)
       and not (old self).is_within(parent, ids))
 
-  claim if succeeds {
-    every id, was in old @objects {
-      @objects.get(id) is some(now)
-        and now
-          == Object { ..was, parent: if ids.has(id) { parent } else { was.parent }, rank: now.rank }
-    }
-  }
+  claim if succeeds { @has_reparented(old self, ids, parent) }
 
   for id in ids { _ = @find_editable(id) }
   lift = @find(parent).rank + 1
@@ -32,6 +26,15 @@ pub fn Scene.reparent(edit self, ids: [Int], parent: Int) {
   // All that goes is lifted above the new parent, and stays in the same order among itself.
   set_parents(edit @objects, named, parent)
   raise_ranks(edit @objects, inside, lift)
+}
+
+// True if each of `ids` is now a child of `parent`, and nothing else has changed since `before`.
+pub spec fn Scene.has_reparented(self, before: Scene, ids: [Int], parent: Int) -> Bool {
+  (every id, _ in @objects { before.objects.has(id) }) and every id, was in before.objects {
+    @objects.get(id) is some(now)
+      and now
+        == Object { ..was, parent: if ids.has(id) { parent } else { was.parent }, rank: now.rank }
+  }
 }
 
 fn set_parents(edit objects: Map<Int, Object>, ids: Set<Int>, parent: Int) {

@@ -4,13 +4,7 @@ part of scene
 // Removes a group, and hands its children to its parent.
 pub fn Scene.dissolve(edit self, id: Int) {
   claim if fails { identical(self, old self) }
-  claim if succeeds {
-    every other: Int {
-      @objects.has(other) == ((old @objects).has(other) and other != id)
-    }
-  }
-
-  claim if succeeds { @remains_of(old self, heir: (old @objects)[id].parent) }
+  claim if succeeds { @has_dissolved(old self, id) }
 
   if @find_editable(id).kind != :group { fail Refusal.not_a_group }
   @remove(Set.of([id]), heir: @objects[id].parent)
@@ -19,13 +13,7 @@ pub fn Scene.dissolve(edit self, id: Int) {
 // Removes an object and all that's inside it.
 pub fn Scene.delete(edit self, id: Int) {
   claim if fails { identical(self, old self) }
-  claim if succeeds {
-    every other: Int {
-      @objects.has(other) == ((old @objects).has(other) and not (old self).is_within(other, [id]))
-    }
-  }
-
-  claim if succeeds { @remains_of(old self, heir: (old @objects)[id].parent) }
+  claim if succeeds { @has_deleted(old self, id) }
 
   heir = @find_editable(id).parent
   prove every other: Int {
@@ -36,6 +24,22 @@ pub fn Scene.delete(edit self, id: Int) {
 
   proof parent_is_outside(self, id)
   @remove(@within([id]), heir)
+}
+
+pub spec fn Scene.has_dissolved(self, before: Scene, id: Int) -> Bool {
+  before.objects.get(id) is some(group)
+    and @remains_of(before, heir: group.parent)
+    and every other: Int {
+      @objects.has(other) == (before.objects.has(other) and other != id)
+    }
+}
+
+pub spec fn Scene.has_deleted(self, before: Scene, id: Int) -> Bool {
+  before.objects.get(id) is some(root)
+    and @remains_of(before, heir: root.parent)
+    and every other: Int {
+      @objects.has(other) == (before.objects.has(other) and not before.is_within(other, [id]))
+    }
 }
 
 // True if only unlocked objects have gone since `before`, and the rest have changed only in their

@@ -87,14 +87,39 @@ pub spec fn Scene.extends(self, before: Scene) -> Bool {
   every id, object in before.objects { @objects.get(id) == object }
 }
 
-// Returns the new object's id.
-pub fn Scene.add(edit self, name: Str, kind: Kind, parent: Int, local: Pose) -> Int {
-  claim @extends(old self)
-  claim if succeeds {
-    not (old @objects).has(result)
-      and @objects[result].parent == parent
-      and @objects[result].pose == @objects[parent].pose.compose(local)
+// True if this is `before`, but with `object` under that id.
+pub spec fn Scene.has_replaced(self, before: Scene, id: Int, object: Object) -> Bool {
+  every other: Int {
+    @objects.get(other) == if other == id { some(object) } else { before.objects.get(other) }
   }
+}
+
+// True if this is `before` with one more object, which stands at `local` relative to its parent.
+pub spec fn Scene.has_added(
+  self,
+  before: Scene,
+  id: Int,
+  name: Text,
+  kind: Kind,
+  parent: Int,
+  local: Pose,
+) -> Bool {
+  not before.objects.has(id)
+    and @objects.get(id) is some(new)
+    and new == Object { name, kind, parent, pose: new.pose, rank: new.rank }
+    and @stands_at(id, local)
+    and @has_replaced(before, id, new)
+}
+
+// True if an object has this pose relative to its parent.
+spec fn Scene.stands_at(self, id: Int, local: Pose) -> Bool {
+  @objects.get(id) is some(object) and object.pose == @objects[object.parent].pose.compose(local)
+}
+
+// Returns the new object's id.
+pub fn Scene.add(edit self, name: Text, kind: Kind, parent: Int, local: Pose) -> Int {
+  claim @extends(old self)
+  claim if succeeds { @has_added(old self, result, name, kind, parent, local) }
 
   holder = @find(parent)
   pose = holder.pose.compose(local)

@@ -1,0 +1,31 @@
+// What each edit does, as README.md describes it. `apply` is proved to do just this.
+part of edits
+
+// True if `after` is `before` with this edit made, and `created` says what it made.
+pub spec fn Edit.leads(self, before: Scene, after: Scene, created: Created) -> Bool {
+  (self is :add(_) | :duplicate(_) or created.id is none)
+    and (self is :duplicate(_) or created.copies.is_empty())
+    and match self {
+      :add(it) =>
+        created.id is some(id) and after.has_added(before, id, it.name, it.kind, it.parent, it.at)
+      :rename(it) => before.objects.get(it.object) is some(was)
+        and after.has_replaced(before, it.object, Object { ..was, name: it.name })
+      :move(it) => after.has_moved(before, it.object, it.to)
+      :reparent(it) => after.has_reparented(before, it.objects, it.parent)
+      :duplicate(it) => created.id == created.copies.get(it.object)
+        and after.has_duplicated(before, it.object, it.parent, it.at, created.copies)
+      :dissolve(it) => after.has_dissolved(before, it.object)
+      :delete(it) => after.has_deleted(before, it.object)
+      :aim(it) => before.objects.get(it.object) is some(was)
+        and after.has_replaced(before, it.object, Object {
+          ..was,
+          aim: Aim { target: it.target, offset: it.offset },
+        })
+      :clear_aim(it) => before.objects.get(it.object) is some(was)
+        and after.has_replaced(before, it.object, Object { ..was, aim: none })
+      :lock(it) => before.objects.get(it.object) is some(was)
+        and after.has_replaced(before, it.object, Object { ..was, prop: it.prop })
+      :unlock(it) => before.objects.get(it.object) is some(was)
+        and after.has_replaced(before, it.object, Object { ..was, prop: none })
+    }
+}
