@@ -20,6 +20,10 @@ spec fn is_same_point(frame: Pose, offset: Point, other_frame: Pose, other_offse
   frame.point_at(offset) == other_frame.point_at(other_offset)
 }
 
+pub spec fn Scene.can_aim(self, id: Int) -> Bool {
+  @can_edit(id) and @objects[id].kind is :light | :camera
+}
+
 // Aims a light or a camera, or clears its aim.
 pub fn Scene.set_aim(edit self, id: Int, aim: Aim?) {
   claim if succeeds { @objects[id].aim == aim }

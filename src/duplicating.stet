@@ -9,6 +9,7 @@ pub type Copies = Map<Int, Int>
 pub data Destination { parent: Int? = none, local: Pose? = none }
 
 pub fn Scene.duplicate(edit self, id: Int, destination: Destination = Destination {}) -> Copies {
+  claim succeeds == (old self).can_duplicate(id, destination.parent, destination.local)
   claim @extends(old self)
   claim if succeeds {
     @has_duplicated(old self, id, destination.parent, destination.local, result)
@@ -34,6 +35,17 @@ pub fn Scene.duplicate(edit self, id: Int, destination: Destination = Destinatio
 
   @add_copies(copies, id, parent, to)
   copies
+}
+
+// It's refused only if it names something that it can't, or a copy would be out of reach.
+pub spec fn Scene.can_duplicate(self, id: Int, parent: Int?, local: Pose?) -> Bool {
+  if not @can_edit(id) { return false }
+  holder = @objects.get(parent else @objects[id].parent) else return false
+  from = @objects[id].pose
+  to = if local is some(pose) { holder.pose.compose(pose) } else { from }
+  every other, was in @objects {
+    if @is_within(other, [id]) { is_in_reach(was.pose.carried(from, to)) }
+  }
 }
 
 // True if this is `before` with a copy of the object and of all that's inside it, and nothing more.
@@ -127,6 +139,10 @@ fn Scene.add_copies(edit self, copies: Copies, root: Int, parent: Int, to: Pose)
 
   claim @extends(old self)
   claim if fails { identical(self, old self) }
+  claim succeeds == every original, _ in copies {
+    is_in_reach((old @objects)[original].pose.carried((old @objects)[root].pose, to))
+  }
+
   claim if succeeds {
     @has_only_gained(old self, copies) and @next_id >= old @next_id
   }
@@ -184,6 +200,7 @@ spec fn is_copy(
 // A real prop is in one place, so a copy isn't locked to it.
 fn Object.copied(self, copies: Copies, parent: Int, from: Pose, to: Pose, lift: Size) -> Object {
   claim is_copy(self, result, copies, parent, from, to, lift)
+  claim result.pose == @pose.carried(from, to)
 
   Object {
     name: @name,

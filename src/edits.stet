@@ -4,7 +4,7 @@ import ./geometry { Point, Pose }
 import ./names { Name }
 import ./scene { Aim, Copies, Destination, Kind, Object, Scene, reach, stage }
 
-part effects
+part effects, validity
 
 // An object and its parent may be at opposite ends of the stage, but no further apart.
 type LocalPose = Pose where it.position().is_within(2 * reach), "is too far from its parent"
@@ -42,6 +42,7 @@ spec fn Edit.sets_aim_of(self, id: Int) -> Bool {
 pub data Created { id: Int? = none, copies: Copies = Map() }
 
 pub fn apply(edit scene: Scene, change: Edit) -> Created {
+  claim succeeds == change.is_valid(old scene)
   claim if succeeds { change.leads(old scene, scene, result) }
   claim if fails { identical(scene, old scene) }
 

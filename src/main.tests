@@ -130,6 +130,22 @@ test "an edit can't name another set's object" {
   })
 }
 
+test "a refusal says why" {
+  with_server(() => {
+    ann = diner()
+    for (change, code) in [
+      (`{"op":"rename","object":9,"name":"a"}`, "no_such_object"),
+      (`{"op":"lock","object":0,"prop":"floor"}`, "stage_is_fixed"),
+      (`{"op":"reparent","objects":[1],"parent":3}`, "inside_itself"),
+      (`{"op":"dissolve","object":2}`, "not_a_group"),
+      (`{"op":"aim","object":2,"target":3}`, "cannot_aim"),
+      (`{"op":"duplicate","object":2,"at":{"z":999999301}}`, "out_of_reach"),
+    ] {
+      expect refusal(send(ann, change)) == code
+    }
+  })
+}
+
 test "a move and a new name are saved" {
   with_server(() => {
     ann = diner()

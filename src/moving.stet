@@ -6,6 +6,7 @@ part of scene
 // lock.
 pub fn Scene.move(edit self, id: Int, local: Pose, prop_moved: Bool = false) {
   claim if fails { identical(self, old self) }
+  claim succeeds == (old self).can_move(id, local, prop_moved)
   claim if succeeds { @has_moved(old self, id, local) }
 
   claim every other, was in old @objects {
@@ -34,6 +35,20 @@ pub fn Scene.move(edit self, id: Int, local: Pose, prop_moved: Bool = false) {
   @objects = objects
 }
 
+// It's refused only if something that it carries would be out of reach, or is held by a lock.
+pub spec fn Scene.can_move(self, id: Int, local: Pose, prop_moved: Bool) -> Bool {
+  if not @can_edit(id) { return false }
+  (from, to) = (@objects[id].pose, @objects[@objects[id].parent].pose.compose(local))
+  every other, was in @objects {
+    if @is_within(other, [id]) {
+      is_in_reach(was.pose.carried(from, to))
+        and (was.prop is none
+          or (other == id and prop_moved)
+          or was.pose.carried(from, to) == was.pose)
+    }
+  }
+}
+
 // True if the object now stands at `local` and has carried what's inside it, and nothing else has
 // changed since `before`.
 pub spec fn Scene.has_moved(self, before: Scene, id: Int, local: Pose) -> Bool {
@@ -53,6 +68,16 @@ pub spec fn Scene.has_moved(self, before: Scene, id: Int, local: Pose) -> Bool {
 
 // Returns the objects with each of `ids` fixed to a frame that goes from `from` to `to`.
 fn carry(objects: Map<Int, Object>, ids: Set<Int>, from: Pose, to: Pose) -> Map<Int, Object> {
+  claim succeeds == every id, was in objects {
+    if ids.has(id) { is_in_reach(was.pose.carried(from, to)) }
+  }
+
+  claim if succeeds {
+    every id, was in objects {
+      if ids.has(id) { result[id].pose == was.pose.carried(from, to) }
+    }
+  }
+
   claim if succeeds {
     every id, _ in result { objects.has(id) }
   }

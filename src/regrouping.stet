@@ -4,13 +4,7 @@ part of scene
 // Makes each of `ids` a child of `parent`.
 pub fn Scene.reparent(edit self, ids: [Int], parent: Int) {
   claim if fails { identical(self, old self) }
-
-  // It's refused only if it names something that it can't, or would put an object inside itself.
-  claim succeeds
-    == ((every id in ids { id != stage and (old @objects).has(id) })
-      and (old @objects).has(parent)
-      and not (old self).is_within(parent, ids))
-
+  claim succeeds == (old self).can_reparent(ids, parent)
   claim if succeeds { @has_reparented(old self, ids, parent) }
 
   for id in ids { _ = @find_editable(id) }
@@ -26,6 +20,11 @@ pub fn Scene.reparent(edit self, ids: [Int], parent: Int) {
   // All that goes is lifted above the new parent, and stays in the same order among itself.
   set_parents(edit @objects, named, parent)
   raise_ranks(edit @objects, inside, lift)
+}
+
+// It's refused only if it names something that it can't, or would put an object inside itself.
+pub spec fn Scene.can_reparent(self, ids: [Int], parent: Int) -> Bool {
+  (every id in ids { @can_edit(id) }) and @objects.has(parent) and not @is_within(parent, ids)
 }
 
 // True if each of `ids` is now a child of `parent`, and nothing else has changed since `before`.

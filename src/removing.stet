@@ -4,6 +4,7 @@ part of scene
 // Removes a group, and hands its children to its parent.
 pub fn Scene.dissolve(edit self, id: Int) {
   claim if fails { identical(self, old self) }
+  claim succeeds == (old self).can_dissolve(id)
   claim if succeeds { @has_dissolved(old self, id) }
 
   if @find_editable(id).kind != :group { fail Refusal.not_a_group }
@@ -13,6 +14,7 @@ pub fn Scene.dissolve(edit self, id: Int) {
 // Removes an object and all that's inside it.
 pub fn Scene.delete(edit self, id: Int) {
   claim if fails { identical(self, old self) }
+  claim succeeds == (old self).can_delete(id)
   claim if succeeds { @has_deleted(old self, id) }
 
   heir = @find_editable(id).parent
@@ -24,6 +26,16 @@ pub fn Scene.delete(edit self, id: Int) {
 
   proof parent_is_outside(self, id)
   @remove(@within([id]), heir)
+}
+
+pub spec fn Scene.can_dissolve(self, id: Int) -> Bool {
+  @can_edit(id) and @objects[id].kind == :group and @objects[id].prop is none
+}
+
+pub spec fn Scene.can_delete(self, id: Int) -> Bool {
+  @can_edit(id) and every other, object in @objects {
+    if @is_within(other, [id]) { object.prop is none }
+  }
 }
 
 pub spec fn Scene.has_dissolved(self, before: Scene, id: Int) -> Bool {
@@ -72,6 +84,7 @@ fn Scene.remove(edit self, gone: Set<Int>, heir: Int) {
   }
 
   claim if fails { identical(self, old self) }
+  claim succeeds == every id, was in old @objects { not gone.has(id) or was.prop is none }
   claim if succeeds {
     every id: Int {
       @objects.has(id) == ((old @objects).has(id) and not gone.has(id))

@@ -72,6 +72,12 @@ pub fn Scene.find(self, id: Int) -> read Object {
   @objects.get(id) else fail Refusal.no_such_object(id)
 }
 
+pub spec fn Scene.can_edit(self, id: Int) -> Bool { id != stage and @objects.has(id) }
+
+spec fn is_in_reach(pose: Pose) -> Bool {
+  -reach <= pose.x <= reach and -reach <= pose.y <= reach and -reach <= pose.z <= reach
+}
+
 fn Scene.find_editable(self, id: Int) -> read Object {
   if id == stage { fail Refusal.stage_is_fixed }
   @find(id)
@@ -116,8 +122,13 @@ spec fn Scene.stands_at(self, id: Int, local: Pose) -> Bool {
   @objects.get(id) is some(object) and object.pose == @objects[object.parent].pose.compose(local)
 }
 
+pub spec fn Scene.can_add(self, parent: Int, local: Pose) -> Bool {
+  @objects.get(parent) is some(holder) and is_in_reach(holder.pose.compose(local))
+}
+
 // Returns the new object's id.
 pub fn Scene.add(edit self, name: Text, kind: Kind, parent: Int, local: Pose) -> Int {
+  claim succeeds == (old self).can_add(parent, local)
   claim @extends(old self)
   claim if succeeds { @has_added(old self, result, name, kind, parent, local) }
 
