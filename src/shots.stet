@@ -10,26 +10,51 @@ pub data Shot {
 
 pub type Shots = Map<Int, Shot>
 
-spec fn Shot.fits(self, scene: Scene) -> Bool {
+pub spec fn Shot.fits(self, scene: Scene) -> Bool {
   (if @camera is some(camera) { scene.objects.has(camera) } else { true })
     and every id in @subjects { scene.objects.has(id) }
+}
+
+// True if this keeps all that's left of what `was` named, and has gained just the children of its
+// subjects that have gone.
+spec fn Shot.is_repair_of(self, was: Shot, before: Scene, after: Scene) -> Bool {
+  opaque
+
+  @name == was.name
+    and @camera
+      == (if was.camera is some(camera) and after.objects.has(camera) { was.camera } else { none })
+    and every id: Int {
+      @subjects.has(id)
+        == (after.objects.has(id)
+          and (was.subjects.has(id)
+            or (before.objects.get(id) is some(child)
+              and was.subjects.has(child.parent)
+              and not after.objects.has(child.parent))))
+    }
+}
+
+pub spec fn are_repaired(now: Shots, was: Shots, before: Scene, after: Scene) -> Bool {
+  (every id, shot in now { was.has(id) and shot.fits(after) }) and every id, planned in was {
+    now.get(id) is some(shot) and shot.is_repair_of(planned, before, after)
+  }
 }
 
 // Returns the shots without the objects that an edit removed. A dissolved group's children take its
 // place, so that the shot is still of the same things.
 pub fn repaired(shots: Shots, before: Scene, after: Scene) -> Shots {
-  claim if succeeds {
-    every _, shot in result { shot.fits(after) }
-  }
+  claim if succeeds { are_repaired(result, shots, before, after) }
 
-  var orphans = Map<Int, List<Int>>()
-  for id, was in before.objects {
-    if not after.objects.has(was.parent) { orphans.get_or_insert(was.parent, []).push(id) }
-  }
-
+  orphans = find_orphans(before, after)
   var mended = Map<Int, Shot>(), subject_count = 0
   for id, shot in shots {
+    invariant every done, now in mended { shots.has(done) and now.fits(after) }
+    invariant every done, planned in shots {
+      _rest.has(done)
+        or (mended.get(done) is some(now) and now.is_repair_of(planned, before, after))
+    }
+
     now = shot.repaired(orphans, after)
+    prove now.is_repair_of(shot, before, after)
 
     // A large group in many shots could fill the memory before the set's quotas were checked.
     subject_count += now.subjects.size
@@ -40,12 +65,54 @@ pub fn repaired(shots: Shots, before: Scene, after: Scene) -> Shots {
   mended
 }
 
-// `orphans` has the children of each object that has gone.
-fn Shot.repaired(self, orphans: Map<Int, List<Int>>, after: Scene) -> Shot {
+// The children of each object that has gone.
+type Orphans = Map<Int, List<Int>>
+
+spec fn is_orphan_of(orphans: Orphans, parent: Int, id: Int) -> Bool {
+  orphans.get(parent) is some(children) and children.has(id)
+}
+
+fn find_orphans(before: Scene, after: Scene) -> Orphans {
+  claim every parent: Int, id: Int {
+    is_orphan_of(result, parent, id)
+      == (before.objects.get(id) is some(was)
+        and was.parent == parent
+        and not after.objects.has(parent))
+  }
+
+  var orphans = Map<Int, List<Int>>()
+  for id, was in before.objects {
+    invariant every parent: Int, child: Int {
+      is_orphan_of(orphans, parent, child)
+        == (before.objects.get(child) is some(done)
+          and not _rest.has(child)
+          and done.parent == parent
+          and not after.objects.has(parent))
+    }
+
+    if not after.objects.has(was.parent) { orphans.get_or_insert(was.parent, []).push(id) }
+  }
+
+  orphans
+}
+
+fn Shot.repaired(self, orphans: Orphans, after: Scene) -> Shot {
   claim result.fits(after)
+  claim every id: Int {
+    result.subjects.has(id)
+      == (after.objects.has(id)
+        and (@subjects.has(id) or any parent in @subjects { is_orphan_of(orphans, parent, id) }))
+  }
 
   var named = @subjects.keys()
   for id in @subjects {
+    invariant every other: Int {
+      named.has(other)
+        == (@subjects.has(other) or any parent in @subjects {
+          not _rest.has(parent) and is_orphan_of(orphans, parent, other)
+        })
+    }
+
     if orphans.get(id) is some(children) { named.extend(children) }
   }
 
