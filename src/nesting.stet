@@ -57,7 +57,7 @@ proof fn rank_rises_inward(scene: Scene, inner: Int, outer: Int) {
   if inner != stage { rank_rises_inward(scene, scene.objects[inner].parent, outer) }
 }
 
-proof fn is_within_parent(scene: Scene, inner: Int, outer: Int) {
+pub proof fn is_within_parent(scene: Scene, inner: Int, outer: Int) {
   require scene.objects.has(outer) and outer != stage
   decreases scene.objects.get(inner)?.rank else 0
   claim if scene.is_within(inner, [outer]) { scene.is_within(inner, [scene.objects[outer].parent]) }

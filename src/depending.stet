@@ -1,0 +1,41 @@
+// What a shot depends on, in the plainest terms. The code that finds it is proved against these.
+part of impact
+
+spec fn names(shot: Shot, id: Int) -> Bool { shot.camera == id or shot.subjects.has(id) }
+
+spec fn looks_at(scene: Scene, shot: Shot, id: Int) -> Bool {
+  shot.camera is some(camera)
+    and scene.objects.get(camera) is some(object)
+    and object.aim is some(aim)
+    and aim.target == id
+}
+
+// A shot covers its camera, its subjects, its camera's target, and all that's inside those.
+spec fn covers(scene: Scene, shot: Shot, id: Int) -> Bool {
+  decreases scene.objects.get(id)?.rank else 0
+
+  object = scene.objects.get(id) else return false
+  names(shot, id)
+    or looks_at(scene, shot, id)
+    or (id != stage and covers(scene, shot, object.parent))
+}
+
+// True if the shot covers this object, or anything inside it.
+spec fn holds_covered(scene: Scene, shot: Shot, id: Int) -> Bool {
+  opaque
+
+  any inner, _ in scene.objects { covers(scene, shot, inner) and scene.is_within(inner, [id]) }
+}
+
+// A shot depends on what it names, the scenery and lights that it covers, and each light that's
+// aimed at a covered object or at something that holds one.
+spec fn depends_on(scene: Scene, shot: Shot, id: Int) -> Bool {
+  opaque
+
+  if names(shot, id) { return true }
+  object = scene.objects.get(id) else return false
+  (object.kind is :scenery | :light and covers(scene, shot, id))
+    or (object.kind == :light
+      and object.aim is some(aim)
+      and holds_covered(scene, shot, aim.target))
+}

@@ -1,0 +1,341 @@
+// Finds which of a batch of shots depend on each object.
+part of impact
+
+// Shots are traced a batch at a time, so that a full set takes few passes over its objects. A mask
+// has a bit for each of a batch's shots.
+const batch_size = 64
+type Mask = u64
+
+fn has_shot(mask: Mask, at: Int) -> Bool {
+  claim result == has_bit(mask, at)
+
+  (mask & (u64(1) << at)) != 0
+}
+
+fn with_shot(mask: Mask, at: Int) -> Mask {
+  claim every other in 0..64 {
+    has_bit(result, other) == (has_bit(mask, other) or other == at)
+  }
+
+  mask | (u64(1) << at)
+}
+
+fn either(a: Mask, b: Mask) -> Mask {
+  claim every at in 0..64 { has_bit(result, at) == (has_bit(a, at) or has_bit(b, at)) }
+
+  a | b
+}
+
+// Numbers the objects on both sides of an edit, so that a list can have a mask for each.
+type Slots { ids: List<Int>, of: Map<Int, Int> }
+  claim every id, slot in @of { 0 <= slot < @ids.size and @ids[slot] == id }
+  claim every slot, id in @ids { @of.get(id) == slot }
+
+fn Slots.numbering(ids: [Int]) -> Slots {
+  claim every id in ids { result.of.has(id) }
+
+  var slots = Slots { ids: [], of: Map() }
+  for id in ids { slots.add(id) }
+  slots
+}
+
+fn Slots.add(edit self, id: Int) {
+  if @of.has(id) { return }
+  @of[id] = @ids.size
+  @ids.push(id)
+}
+
+// A scene's links, between slots. Every batch visits every object, and this lets it do that without
+// looking each one up.
+type Layout {
+  scene: read Scene,
+  slots: read Slots,
+  order: List<Int>,      // the ids, with each after its parent's
+  top_down: List<Link>,  // from each of those to its parent
+  roles: List<Role>,     // for each slot
+}
+  claim every id: Int { @order.has(id) == @scene.objects.has(id) }
+  claim every id, _ in @scene.objects { @slots.of.has(id) }
+  claim every at, id in @order {
+    @scene.objects.get(id) is some(object)
+      and (id == stage or @order[..at].has(object.parent))
+      and @top_down.get(at) is some(link)
+      and @slots.of.get(id) == link.from
+      and @slots.of.get(object.parent) == link.to
+  }
+  claim @top_down.size == @order.size and @roles.size == @slots.ids.size
+  claim every slot, id in @slots.ids {
+    @roles.get(slot) is some(role) and role.is_of(@scene, @slots, id)
+  }
+
+data Link { from: Int, to: Int }
+
+data Role {
+  shows: Bool = false,  // Groups and cameras don't show in a picture.
+  lights: Int? = none,  // the slot of a light's target
+}
+
+spec fn Role.is_of(self, scene: Scene, slots: Slots, id: Int) -> Bool {
+  object = scene.objects.get(id) else return self == Role {}
+  @shows == (object.kind is :scenery | :light)
+    and @lights
+      == if object.kind == :light and object.aim is some(aim) {
+        slots.of.get(aim.target)
+      } else {
+        none
+      }
+}
+
+fn Role.of(scene: Scene, slots: Slots, id: Int) -> Role {
+  claim result.is_of(scene, slots, id)
+
+  object = scene.objects.get(id) else return Role {}
+  Role {
+    shows: object.kind is :scenery | :light,
+    lights: if object.kind == :light { object.aim.map(aim => slots.of[aim.target]) } else { none },
+  }
+}
+
+fn Layout.of(scene: Scene, slots: Slots) -> Layout {
+  proved require every id, _ in scene.objects { slots.of.has(id) }
+  claim identical(result.scene, scene) and identical(result.slots, slots)
+
+  order = scene.top_down()
+  top_down = order.map(id => Link { from: slots.of[id], to: slots.of[scene.objects[id].parent] })
+  Layout { scene, slots, order, top_down, roles: slots.ids.map(id => Role.of(scene, slots, id)) }
+}
+
+// Returns, for each slot, which of these shots depend on that object.
+fn Layout.dependents(self, batch: [Shot]) -> List<Mask> {
+  proved require batch.size <= batch_size
+  claim result.size == @slots.ids.size
+  claim every at, shot in batch {
+    every id: Int { @slots.marks(result, id, at) == depends_on(@scene, shot, id) }
+  }
+
+  named = @naming(batch)
+  covered = @covering(batch, named)
+  holding = @holding(batch, covered)
+  depends = List.filled_by(named.size, slot => {
+    role = @roles[slot]
+    own = if role.shows { covered[slot] } else { named[slot] }
+    if role.lights is some(target) { either(own, holding[target]) } else { own }
+  })
+
+  depends
+}
+
+// True if the mask for this object has the batch's shot `at`.
+spec fn Slots.marks(self, masks: [Mask], id: Int, at: Int) -> Bool {
+  @of.get(id) is some(slot) and masks.get(slot) is some(mask) and has_bit(mask, at)
+}
+
+fn Slots.mark(self, edit masks: List<Mask>, id: Int, at: Int) {
+  claim masks.size == (old masks).size
+  claim every other: Int, shot: Int {
+    @marks(masks, other, shot) == (@marks(old masks, other, shot) or (other == id and shot == at))
+  }
+
+  slot = @of[id]
+  masks[slot] = with_shot(masks[slot], at)
+}
+
+fn Layout.naming(self, batch: [Shot]) -> List<Mask> {
+  proved require batch.size <= batch_size
+  claim result.size == @slots.ids.size
+  claim every at, shot in batch {
+    every id: Int { @slots.marks(result, id, at) == names(shot, id) }
+  }
+
+  var named = List<Mask>.filled(@slots.ids.size, 0)
+  for at, shot in batch {
+    invariant named.size == @slots.ids.size
+    invariant every other, earlier in batch {
+      every id: Int {
+        @slots.marks(named, id, other) == (other < at and names(earlier, id))
+      }
+    }
+
+    spec was = named
+    for id in shot.subjects {
+      invariant named.size == @slots.ids.size
+      invariant every object: Int, other: Int {
+        @slots.marks(named, object, other)
+          == (@slots.marks(was, object, other)
+            or (other == at and shot.subjects.has(object) and not _rest.has(object)))
+      }
+
+      @slots.mark(edit named, id, at)
+    }
+
+    if shot.camera is some(camera) { @slots.mark(edit named, camera, at) }
+  }
+
+  named
+}
+
+// Adds the shots of slot `from` to those of slot `to`.
+fn Slots.spread(self, edit masks: List<Mask>, from: Int, to: Int) {
+  proved require masks.size == @ids.size
+  claim masks.size == (old masks).size
+  claim every id: Int, at: Int {
+    @marks(masks, id, at)
+      == (@marks(old masks, id, at) or (id == @ids[to] and @marks(old masks, @ids[from], at)))
+  }
+
+  masks[to] = either(masks[to], masks[from])
+}
+
+fn Layout.covering(self, batch: [Shot], named: List<Mask>) -> List<Mask> {
+  proved require named.size == @slots.ids.size
+  proved require every at, shot in batch {
+    every id: Int { @slots.marks(named, id, at) == names(shot, id) }
+  }
+
+  claim result.size == @slots.ids.size
+  claim every at, shot in batch {
+    every id, _ in @scene.objects { @slots.marks(result, id, at) == covers(@scene, shot, id) }
+  }
+
+  var covered = copy named
+  for at, shot in batch {
+    invariant covered.size == @slots.ids.size
+    invariant every other, earlier in batch {
+      every id: Int {
+        @slots.marks(covered, id, other)
+          == (names(earlier, id) or (other < at and looks_at(@scene, earlier, id)))
+      }
+    }
+
+    if shot.camera is some(camera) and @scene.objects[camera].aim is some(aim) {
+      @slots.mark(edit covered, aim.target, at)
+    }
+  }
+
+  for done, link in @top_down {
+    invariant covered.size == @slots.ids.size
+    invariant every at, shot in batch {
+      every id, _ in @scene.objects {
+        @slots.marks(covered, id, at)
+          == if @order[..done].has(id) {
+            covers(@scene, shot, id)
+          } else {
+            names(shot, id) or looks_at(@scene, shot, id)
+          }
+      }
+    }
+
+    spec object = @order[done]
+    prove @slots.ids[link.from] == object and @slots.ids[link.to] == @scene.objects[object].parent
+    prove object == stage or @order[..done].has(@scene.objects[object].parent)
+    @slots.spread(edit covered, from: link.to, to: link.from)
+  }
+
+  covered
+}
+
+fn Layout.holding(self, batch: [Shot], covered: List<Mask>) -> List<Mask> {
+  proved require covered.size == @slots.ids.size
+  proved require every at, shot in batch {
+    every id, _ in @scene.objects { @slots.marks(covered, id, at) == covers(@scene, shot, id) }
+  }
+
+  claim result.size == @slots.ids.size
+  claim every at, shot in batch {
+    every id, _ in @scene.objects {
+      @slots.marks(result, id, at) == holds_covered(@scene, shot, id)
+    }
+  }
+
+  var holding = copy covered
+  for left, link in reverse @top_down {
+    invariant holding.size == @slots.ids.size
+    invariant every at, shot in batch {
+      every id, _ in @scene.objects {
+        (not covers(@scene, shot, id) or @slots.marks(holding, id, at))
+          and (not @slots.marks(holding, id, at) or holds_covered(@scene, shot, id))
+      }
+    }
+
+    invariant every at in 0..batch.size {
+      every id, object in @scene.objects {
+        if not @order[..left].has(id) and @slots.marks(holding, id, at) {
+          @slots.marks(holding, object.parent, at)
+        }
+      }
+    }
+
+    spec child = @order[left]
+    prove @slots.ids[link.from] == child and @slots.ids[link.to] == @scene.objects[child].parent
+    prove child == stage or @order[..left].has(@scene.objects[child].parent)
+    prove every _, shot in batch {
+      if holds_covered(@scene, shot, child) {
+        holds_covered(@scene, shot, @scene.objects[child].parent)
+      }
+    } by {
+      parent_holds_covered(@scene, shot, child)
+    }
+
+    @slots.spread(edit holding, link.from, link.to)
+  }
+
+  prove every at, shot in batch {
+    every id, _ in @scene.objects {
+      if holds_covered(@scene, shot, id) { @slots.marks(holding, id, at) }
+    }
+  } by {
+    marks_all_holders(@scene, @slots, holding, shot, at)
+  }
+
+  holding
+}
+
+proof fn parent_holds_covered(scene: Scene, shot: Shot, id: Int) {
+  require scene.objects.has(id)
+  claim if holds_covered(scene, shot, id) { holds_covered(scene, shot, scene.objects[id].parent) }
+
+  if id != stage {
+    prove every inner, _ in scene.objects {
+      if scene.is_within(inner, [id]) { scene.is_within(inner, [scene.objects[id].parent]) }
+    } by {
+      is_within_parent(scene, inner, id)
+    }
+  }
+}
+
+spec fn Slots.passes_outward(self, scene: Scene, masks: [Mask], at: Int) -> Bool {
+  every id, object in scene.objects {
+    if @marks(masks, id, at) { @marks(masks, object.parent, at) }
+  }
+}
+
+proof fn marks_all_holders(scene: Scene, slots: Slots, masks: [Mask], shot: Shot, at: Int) {
+  require slots.passes_outward(scene, masks, at)
+  require every id, _ in scene.objects {
+    if covers(scene, shot, id) { slots.marks(masks, id, at) }
+  }
+
+  claim every id, _ in scene.objects {
+    if holds_covered(scene, shot, id) { slots.marks(masks, id, at) }
+  }
+
+  prove every inner: Int, outer: Int {
+    if slots.marks(masks, inner, at) and scene.is_within(inner, [outer]) {
+      slots.marks(masks, outer, at)
+    }
+  } by {
+    marks_holder(scene, slots, masks, at, inner, outer)
+  }
+}
+
+proof fn marks_holder(scene: Scene, slots: Slots, masks: [Mask], at: Int, inner: Int, outer: Int) {
+  require slots.passes_outward(scene, masks, at)
+  decreases scene.objects.get(inner)?.rank else 0
+  claim if slots.marks(masks, inner, at) and scene.is_within(inner, [outer]) {
+    slots.marks(masks, outer, at)
+  }
+
+  if scene.objects.get(inner) is some(object) and inner != stage {
+    marks_holder(scene, slots, masks, at, object.parent, outer)
+  }
+}
