@@ -17,7 +17,7 @@ pub spec fn Scene.is_same_spot(self, aim: Aim, before: Scene, aimed: Aim) -> Boo
 spec fn is_same_point(frame: Pose, offset: Point, other_frame: Pose, other_offset: Point) -> Bool {
   opaque
 
-  frame.point_at(offset) == other_frame.point_at(other_offset)
+  frame.exact_point_at(offset) == other_frame.exact_point_at(other_offset)
 }
 
 pub spec fn Scene.can_aim(self, id: Int) -> Bool {

@@ -19,8 +19,22 @@ pub Pose is sql.Row
 
 pub fn Pose.position(self) -> Point { Point { x: @x, y: @y, z: @z } }
 
+pub spec data ExactPoint { x: Int, y: Int, z: Int }
+
+// `point_at` for claims. It can't overflow, so it has a value for every offset.
+pub spec fn Pose.exact_point_at(self, offset: Point) -> ExactPoint {
+  (x, y) = if @turns % 2 == 1 { (-offset.y, offset.x) } else { (offset.x, offset.y) }
+  if @turns >= 2 {
+    ExactPoint { x: @x - x, y: @y - y, z: @z + offset.z }
+  } else {
+    ExactPoint { x: @x + x, y: @y + y, z: @z + offset.z }
+  }
+}
+
 // Returns where a point is, given its offset from this frame.
 pub fn Pose.point_at(self, offset: Point) -> Point {
+  claim @exact_point_at(offset) == ExactPoint { x: result.x, y: result.y, z: result.z }
+
   (x, y) = match @turns {
     0 => (offset.x, offset.y)
     1 => (-offset.y, offset.x)

@@ -3,11 +3,11 @@
 // A shot is affected if it gains or loses an object that it depends on, or if one of those is moved
 // or reaimed.
 import json { Json }
-import ./changes { Changes }
+import ./changes { Changes, is_moved, is_reaimed }
 import ./scene { Scene, is_within_parent, stage }
 import ./shots { Shot, Shots }
 
-part depending, tracing
+part causes, depending, tracing
 
 pub type Reason = entered | left | moved | reaimed
 pub data Cause { object: Int, reason: Reason }
@@ -21,43 +21,84 @@ const max_causes = 10
 // A scene and its shots, on one side of an edit.
 pub data Side { scene: read Scene, shots: read Shots }
 
+// Returns how an object makes an edit affect a shot, if it does.
+spec fn reason_of(before: Side, after: Side, shot_id: Int, object: Int) -> Reason? {
+  was = try before.shots.get(shot_id)
+  now = try after.shots.get(shot_id)
+  (did, does) = (depends_on(before.scene, was, object), depends_on(after.scene, now, object))
+  if did != does {
+    return if does { :entered } else { :left }
+  }
+
+  if did { own_change_of(before.scene, after.scene, object) } else { none }
+}
+
+spec fn own_change_of(before: Scene, after: Scene, id: Int) -> Reason? {
+  if is_moved(before, after, id) {
+    :moved
+  } else if is_reaimed(before, after, id) {
+    :reaimed
+  } else {
+    none
+  }
+}
+
+spec fn is_affected(before: Side, after: Side, shot_id: Int) -> Bool {
+  opaque
+
+  any object: Int { reason_of(before, after, shot_id, object) is not none }
+}
+
+// True if each listed cause is a real one, and none is left out unless the list is full.
+spec fn AffectedShot.is_explained(self, before: Side, after: Side) -> Bool {
+  opaque
+
+  @causes.size == min(@cause_count, 10)
+    and (every cause in @causes { reason_of(before, after, @id, cause.object) == cause.reason })
+    and (@cause_count > 10 or every object: Int {
+      reason_of(before, after, @id, object) is none
+        or any cause in @causes { cause.object == object }
+    })
+}
+
+// True if `told` has every shot that's affected, and no other.
+pub spec fn tells_all(told: [AffectedShot], before: Side, after: Side) -> Bool {
+  (every shot in told { shot.cause_count > 0 and shot.is_explained(before, after) })
+    and every id, _ in before.shots {
+      if is_affected(before, after, id) {
+        any shot in told { shot.id == id }
+      }
+    }
+}
+
 pub fn affected_shots(before: Side, after: Side, changes: Changes) -> List<AffectedShot> {
   proved require changes.are_between(before.scene, after.scene)
+  claim tells_all(result, before, after)
 
   slots = Slots.numbering((before.scene.objects.keys() + changes.added).sorted())
-  ids = slots.ids
   (earlier, later) = (Layout.of(before.scene, slots), Layout.of(after.scene, slots))
+  own_changes = slots.own_changes(changes)
+  prove every slot, id in slots.ids {
+    own_changes[slot] == own_change_of(before.scene, after.scene, id)
+  }
 
-  var own_change = List<Reason?>.filled(ids.size, none)
-  for id in changes.reaimed { own_change[slots.of[id]] = :reaimed }
-  for id in changes.moved { own_change[slots.of[id]] = :moved }
-
-  var affected = List<AffectedShot>()
-  for batch in before.shots.keys().chunks(batch_size) {
-    did = earlier.dependents(batch.map(id => before.shots[id]))
-    does = later.dependents(batch.map(id => after.shots[id]))
-    var found = batch.map(id => AffectedShot { id, cause_count: 0, causes: [] })
-    for slot, object in ids {
-      if (did[slot] | does[slot]) == 0 { continue }
-      for at, edit shot in found {
-        reason = reason_for(has_shot(did[slot], at), has_shot(does[slot], at), own_change[slot])
-          else continue
-        shot.cause_count += 1
-        if shot.causes.size < max_causes { shot.causes.push(Cause { object, reason }) }
+  shot_ids = before.shots.keys()
+  var affected = List<AffectedShot>(), start = 0
+  while start < shot_ids.size {
+    invariant 0 <= start <= shot_ids.size
+    invariant every shot in affected { shot.cause_count > 0 and shot.is_explained(before, after) }
+    invariant every id in shot_ids[..start] {
+      if is_affected(before, after, id) {
+        any shot in affected { shot.id == id }
       }
     }
 
-    affected.append(found.filter(shot => shot.cause_count > 0))
+    end = min(start + batch_size, shot_ids.size)
+    batch = shot_ids[start..end]
+    suspects = suspects_for(batch, before, after, earlier, later, own_changes)
+    affected.append(affected_among(batch, suspects, before, after))
+    start = end
   }
 
   affected
-}
-
-fn reason_for(did_depend: Bool, does_depend: Bool, own_change: Reason?) -> Reason? {
-  match (did_depend, does_depend) {
-    (false, false) => none
-    (false, true) => :entered
-    (true, false) => :left
-    (true, true) => own_change
-  }
 }

@@ -109,9 +109,7 @@ fn Layout.of(scene: Scene, slots: Slots) -> Layout {
 fn Layout.dependents(self, batch: [Shot]) -> List<Mask> {
   proved require batch.size <= batch_size
   claim result.size == @slots.ids.size
-  claim every at, shot in batch {
-    every id: Int { @slots.marks(result, id, at) == depends_on(@scene, shot, id) }
-  }
+  claim every at, shot in batch { @slots.traces(result, at, @scene, shot) }
 
   named = @naming(batch)
   covered = @covering(batch, named)
@@ -123,6 +121,13 @@ fn Layout.dependents(self, batch: [Shot]) -> List<Mask> {
   })
 
   depends
+}
+
+// True if bit `at` is set for just the objects that this shot depends on.
+spec fn Slots.traces(self, masks: [Mask], at: Int, scene: Scene, shot: Shot) -> Bool {
+  opaque
+
+  every id: Int { @marks(masks, id, at) == depends_on(scene, shot, id) }
 }
 
 // True if the mask for this object has the batch's shot `at`.
