@@ -120,6 +120,19 @@ test "a pose is whole millimeters and quarter turns, within reach" {
   })
 }
 
+test "a set loads with a parent and its child at opposite corners of the stage" {
+  with_server(() => {
+    ann = diner()
+    corner = `{"x":1000000000,"y":-1000000000,"z":1000000000,"turns":3}`
+    opposite = `{"x":-1000000000,"y":1000000000,"z":-1000000000,"turns":0}`
+    _ = send(ann, `{"op":"move","object":5,"to":` + corner + "}")
+    _ = send(ann, `{"op":"move","object":6,"to":` + opposite + "}")
+    _ = send(ann, `{"op":"reparent","objects":[6],"parent":5}`)
+    expect field(6, "local") == `{"x":-2000000000,"y":-2000000000,"z":-2000000000,"turns":1}`
+    expect field(5, "on_stage") == corner and field(6, "on_stage") == opposite
+  })
+}
+
 test "an edit can't name another set's object" {
   with_server(() => {
     ann = diner()

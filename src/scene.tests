@@ -36,6 +36,18 @@ test "rows with a loop or a missing parent are refused" {
   expect Scene.restore(rows, 5) fails Damaged {}
 }
 
+test "rows with a dangling aim, a stray id or a shifted stage are refused" {
+  var rows = office().stored()
+  match each(0..4) {
+    0 => rows[lamp].aim = Aim { target: 9 }
+    1 => rows[5] = rows[truck]
+    2 => rows[stage].local = Pose { turns: 1 }
+    else => _ = rows.swap_remove(stage)
+  }
+
+  expect Scene.restore(rows, 5) fails Damaged {}
+}
+
 test "a move carries what's inside, and nothing else" {
   var scene = office()
   scene.move(desk, Pose { x: 100 })
