@@ -8,3 +8,9 @@ limits src/main.stet
   // One file says which rows a statement can reach. Plain SQL can reach any (stet doc POSTGRES).
   only src/access may use server/tables
   nobody may use db.unchecked
+
+  // Every write to a set goes through src/store, whose callers have to prove that it keeps the rules.
+  only src/store may use src/access.LockedSet.objects, src/access.LockedSet.shots
+  only src/store may use src/access.LockedSet.own_row, src/history.record
+  only src/access, src/store may use src/access.writable_sets
+  only src/history may use src/access.LockedSet.history

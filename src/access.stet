@@ -65,7 +65,8 @@ pub Sets is row_ids.Table {
   fn column() -> row_ids.Column { Sets.whole().ids_in("id") }
 }
 
-pub fn sets(_: SignedIn<Text>) -> sql.Writable<Sets, sql.Everyone> { Sets.rows() }
+pub fn sets(_: SignedIn<Text>) -> sql.Rows<Sets> { Sets.rows().read_only() }
+pub fn writable_sets(_: SignedIn<Text>) -> sql.Writable<Sets, sql.Everyone> { Sets.rows() }
 
 pub type Objects {}
 
@@ -123,7 +124,7 @@ pub type LockedSet { pub readonly visible: VisibleSet }
 
 pub fn lock_set(edit tx: Tx, member: SignedIn<Text>, id: Int) -> LockedSet {
   LockedSet {
-    visible: VisibleSet { row: error.found(tx.find_for_update<SetRow>(sets(member), id)) },
+    visible: VisibleSet { row: error.found(tx.find_for_update<SetRow>(writable_sets(member), id)) },
   }
 }
 

@@ -1,31 +1,20 @@
 // The routes that edit a set, or say what an edit would do.
 import error
-import json { Json }
 import server/db { Tx }
 import server/http { SignedIn }
 import server/verbs { Verbs }
 import ./access
-import ./changes { Changes }
-import ./edits { Edit }
-import ./history
-import ./impact { AffectedShot, Side }
+import ./changes
+import ./contents { Contents, Copied, Report }
+import ./edits { Created, Edit }
+import ./impact
 import ./refusals
 import ./shots
-import ./store { Contents }
+import ./store
 
 pub fn add_routes(edit router: http.Router<Text>) {
   router.change("POST /sets/:id/edits", make_edit)
   router.query("POST /sets/:id/previews", preview_edit)
-}
-
-pub data Copied { original: Int, id: Int }
-
-pub data Report is Json {
-  based_on: Int,  // The set's revision before the edit. Saving the edit adds one to it.
-  created: Int?,
-  copies: List<Copied>,
-  changes: Changes,
-  shots: List<AffectedShot>,
 }
 
 // A client passes a preview's `based_on`, so that the edit can't do anything that wasn't previewed.
@@ -45,16 +34,9 @@ fn make_edit(
     fail error.conflict("the set is now at revision {revision}", code: "stale")
   }
 
-  before = store.load(edit tx, set.visible)
-  (after, report) = work_out(before, revision, change)
-  store.save(edit tx, set, before, after)
-  history.record(edit tx, set, member, history.Entry {
-    revision: revision + 1,
-    shot_ids: report.shots.map(shot => shot.id),
-    request: json.encode_raw(change),
-    report: json.encode_raw(report),
-  })
-
+  opened = store.open(edit tx, set)
+  (after, report) = work_out(opened.contents, revision, change)
+  store.save_edit(edit tx, opened, member, change, after, report)
   report
 }
 
@@ -66,6 +48,17 @@ fn preview_edit(member: SignedIn<Text>, edit tx: Tx, id: Int, change: Edit) -> R
 
 // Every decision about an edit is made here, so a preview can't differ from the real thing.
 fn work_out(before: Contents, revision: Int, change: Edit) -> (Contents, Report) {
+  claim if succeeds { result.0.may_follow(before, change) }
+  claim if succeeds {
+    result.1.is_true_of(before, result.0) and result.1.based_on == revision
+  }
+
+  claim if succeeds {
+    change.is_valid(before.scene) and any created: Created {
+      created.id == result.1.created and change.leads(before.scene, result.0.scene, created)
+    }
+  }
+
   var scene = copy before.scene
   created = edits.apply(edit scene, change) catch refusal { fail refusals.explain(refusal) }
   after = Contents {
@@ -80,11 +73,9 @@ fn work_out(before: Contents, revision: Int, change: Edit) -> (Contents, Report)
     based_on: revision,
     created: created.id,
     copies: created.copies.map((original, id) => Copied { original, id }),
-    shots: impact.affected_shots(side(before), side(after), changed),
+    shots: impact.affected_shots(before.side(), after.side(), changed),
     changes: changed,
   }
 
   (after, report)
 }
-
-fn side(contents: Contents) -> Side { Side { scene: contents.scene, shots: contents.shots } }

@@ -4,7 +4,7 @@ import ./geometry { Point, Pose }
 import ./names { Name }
 import ./scene { Aim, Copies, Destination, Kind, Object, Scene, reach, stage }
 
-part effects, validity
+part effects, harms, validity
 
 // An object and its parent may be at opposite ends of the stage, but no further apart.
 type LocalPose = Pose where it.position().is_within(2 * reach), "is too far from its parent"
@@ -34,10 +34,6 @@ pub type Edit =
 
 pub Edit is Json { tag = :member("op") }
 
-spec fn Edit.sets_aim_of(self, id: Int) -> Bool {
-  (self is :aim(aim) and aim.object == id) or (self is :clear_aim(clear) and clear.object == id)
-}
-
 // What an edit made. `id` is the new object, or the outermost of the copies.
 pub data Created { id: Int? = none, copies: Copies = Map() }
 
@@ -50,59 +46,11 @@ pub fn apply(edit scene: Scene, change: Edit) -> Created {
   claim scene.next_id >= (old scene).next_id
   claim every id, _ in scene.objects { (old scene).objects.has(id) or id >= (old scene).next_id }
 
-  // The rest are about harm, and don't depend on what each edit is meant to do.
-
-  // A locked object stays where it is, unless the edit names it and says that its prop has moved.
-  claim every id, was in (old scene).objects {
-    if was.prop is not none {
-      scene.objects.get(id) is some(now)
-        and (now.pose == was.pose
-          or (change is :move(move) and move.object == id and move.prop_moved))
-    }
-  }
-
-  // A lock only changes by an edit that's for just that.
-  claim every id, was in (old scene).objects {
-    if scene.objects.get(id) is some(now) and now.prop != was.prop {
-      (change is :lock(lock) and lock.object == id)
-        or (change is :unlock(unlock) and unlock.object == id)
-    }
-  }
-
-  // Only a move changes where anything stands or faces.
-  claim every id, was in (old scene).objects {
-    if scene.objects.get(id) is some(now) { now.pose == was.pose or change is :move(_) }
-  }
-
-  // An aim keeps its target while that exists, and after that the same spot on the stage.
-  claim every id, was in (old scene).objects {
-    if was.aim is some(aimed)
-        and scene.objects.get(id) is some(now)
-        and not change.sets_aim_of(id) {
-      now.aim is some(aim)
-        and if scene.objects.has(aimed.target) {
-          aim == aimed
-        } else {
-          scene.is_same_spot(aim, old scene, aimed)
-        }
-    }
-  }
-
-  // An object that aims at nothing doesn't start to by itself.
-  claim every id, was in (old scene).objects {
-    if was.aim is none and scene.objects.get(id) is some(now) {
-      now.aim is none or change.sets_aim_of(id)
-    }
-  }
-
-  // An object comes to aim at itself only by losing a target that was inside it.
-  claim every id, was in (old scene).objects {
-    if scene.objects.get(id) is some(now) and now.aim is some(aim) and aim.target == id {
-      was.aim is some(aimed)
-        and (aimed.target == id
-          or (not scene.objects.has(aimed.target) and (old scene).is_within(aimed.target, [id])))
-    }
-  }
+  // These are about harm, and don't depend on what each edit is meant to do.
+  claim change.keeps_locks(old scene, scene)
+  claim change.keeps_poses(old scene, scene)
+  claim change.keeps_aims(old scene, scene)
+  claim aims_at_itself_only_by_repair(old scene, scene)
 
   match change {
     :add(new) => return Created { id: scene.add(new.name, new.kind, new.parent, new.at) }

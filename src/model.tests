@@ -1,7 +1,7 @@
 // A slow, plain version of the rules in SPEC.md, README.md and NOTES.md. It calls none of the
 // program's code, and only borrows its types. Unlike a Scene, it keeps relative poses.
 import ./changes { Changes }
-import ./editing { Copied, Report }
+import ./contents { Copied, Report }
 import ./edits { Edit }
 import ./geometry { Point, Pose }
 import ./impact { AffectedShot, Cause, Reason }

@@ -37,35 +37,34 @@ data NewShot is Json { name: Name, camera: Int, subjects: List<Int> = [] }
 data Added is Json { id: Int }
 
 fn add_shot(supervisor: Supervisor, edit tx: Tx, id: Int, new: NewShot) -> Created<Added> {
-  set = access.lock_set(edit tx, supervisor.caller, id)
-  before = store.load(edit tx, set.visible)
-  var after = copy before
+  set = store.open(edit tx, access.lock_set(edit tx, supervisor.caller, id))
+  var after = copy set.contents
   shot_id = after.next_shot_id
   after.next_shot_id += 1
-  after.shots[shot_id] = new.checked(before.scene)
-  store.save(edit tx, set, before, after)
+  after.shots[shot_id] = new.checked(after.scene)
+  store.save_plan(edit tx, set, after)
   Created(Added { id: shot_id })
 }
 
 fn replace_shot(supervisor: Supervisor, edit tx: Tx, id: Int, shot_id: Int, new: NewShot) {
-  set = access.lock_set(edit tx, supervisor.caller, id)
-  before = store.load(edit tx, set.visible)
-  if not before.shots.has(shot_id) { fail error.not_found() }
+  set = store.open(edit tx, access.lock_set(edit tx, supervisor.caller, id))
+  if not set.contents.shots.has(shot_id) { fail error.not_found() }
 
-  var after = copy before
-  after.shots[shot_id] = new.checked(before.scene)
-  store.save(edit tx, set, before, after)
+  var after = copy set.contents
+  after.shots[shot_id] = new.checked(after.scene)
+  store.save_plan(edit tx, set, after)
 }
 
 fn drop_shot(supervisor: Supervisor, edit tx: Tx, id: Int, shot_id: Int) {
-  set = access.lock_set(edit tx, supervisor.caller, id)
-  before = store.load(edit tx, set.visible)
-  var after = copy before
+  set = store.open(edit tx, access.lock_set(edit tx, supervisor.caller, id))
+  var after = copy set.contents
   _ = error.found(after.shots.swap_remove(shot_id))
-  store.save(edit tx, set, before, after)
+  store.save_plan(edit tx, set, after)
 }
 
 fn NewShot.checked(self, scene: Scene) -> Shot {
+  claim if succeeds { result.fits(scene) }
+
   camera = scene.find(@camera) catch refusal { fail refusals.explain(refusal) }
   if camera.kind != :camera {
     fail error.conflict("object {@camera} isn't a camera", code: "not_a_camera")

@@ -1,22 +1,18 @@
-// Loads a set from the database, and saves what a change does to it.
+// Loads a set from the database, and saves what a change does to it. No other module may write a
+// set's contents (package.stet), so what `save_edit` and `save_plan` require holds for every route.
 import error
+import json
 import sql { Row }
 import server/db { Tx }
 import server/http { SignedIn }
 import server/row
 import ./access { LockedSet, VisibleSet }
+import ./contents { Contents, Report }
+import ./edits { Edit }
 import ./geometry { Point, Pose }
-import ./quotas
+import ./history
 import ./scene { Aim, Kind, Scene, Stored }
 import ./shots { Shot, Shots }
-
-pub data Contents { scene: Scene, shots: Shots, next_shot_id: Int }
-
-pub fn Contents.check_quotas(self) {
-  quotas.check_objects(@scene.objects.size - 1)
-  quotas.check_shots(@shots.size)
-  quotas.check_subjects(@shots.map((_, shot) => shot.subjects.size).sum())
-}
 
 data ShotRow is Row { set_id: Int, id: Int, name: Text, camera_id: Int?, subject_ids: Set<Int> }
 
@@ -61,7 +57,7 @@ fn ObjectRow.stored(self) -> Stored {
 pub fn create(edit tx: Tx, member: SignedIn<Text>, name: Str) -> Int {
   empty = Scene.empty()
   id = row.required(tx.execute_one<Int>("""
-    insert into {access.sets(member)} (name, next_object_id) values ({name}, {empty.next_id})
+    insert into {access.writable_sets(member)} (name, next_object_id) values ({name}, {empty.next_id})
     returning id
     """))
 
@@ -92,17 +88,62 @@ pub fn load(edit tx: Tx, set: VisibleSet) -> Contents {
   }
 }
 
-// `before` is what `load` returned in this transaction. Only the rows that differ are written.
-pub fn save(edit tx: Tx, set: LockedSet, before: Contents, after: Contents) {
+// A locked set, and what was in it. Only `open` makes one, so a route can't misstate what it found.
+pub type OpenSet { locked: LockedSet, pub readonly contents: Contents }
+
+pub fn open(edit tx: Tx, take set: LockedSet) -> OpenSet {
+  OpenSet { contents: load(edit tx, set.visible), locked: set }
+}
+
+// Saves what an edit did, and adds it to the history. Only the rows that differ are written.
+pub fn save_edit(
+  edit tx: Tx,
+  set: OpenSet,
+  author: SignedIn<Text>,
+  change: Edit,
+  after: Contents,
+  report: Report,
+) {
+  proved require after.may_follow(set.contents, change)
+  proved require report.is_true_of(set.contents, after)
+
+  revision = save(edit tx, set, after)
+  history.record(edit tx, set.locked, author, history.Entry {
+    revision,
+    shot_ids: report.shots.map(shot => shot.id),
+    request: json.encode_raw(change),
+    report: json.encode_raw(report),
+  })
+}
+
+// Saves a change to the plan, which can't touch an object or give a shot one that's missing.
+pub fn save_plan(edit tx: Tx, set: OpenSet, after: Contents) {
+  proved require identical(after.scene, set.contents.scene)
+  proved require after.next_shot_id >= set.contents.next_shot_id
+  proved require every id, shot in after.shots {
+    shot.fits(after.scene) or (set.contents.shots.get(id) is some(was) and identical(was, shot))
+  }
+
+  _ = save(edit tx, set, after)
+}
+
+// Returns the set's new revision.
+fn save(edit tx: Tx, set: OpenSet, after: Contents) -> Int {
   after.check_quotas()
-  save_objects(edit tx, set, before.scene.stored(), after.scene.stored())
-  save_shots(edit tx, set, before.shots, after.shots)
-  tx.must_change("""
-    update {set.own_row()}
+
+  // A second save would be checked against contents that the first has replaced.
+  revision = tx.execute_one<Int>("""
+    update {set.locked.own_row()}
     set revision = revision + 1,
       next_object_id = {after.scene.next_id}, next_shot_id = {after.next_shot_id}
-    where true
+    where revision = {set.locked.visible.row.revision}
+    returning revision
     """)
+    else panic("an open set is saved only once")
+
+  save_objects(edit tx, set.locked, set.contents.scene.stored(), after.scene.stored())
+  save_shots(edit tx, set.locked, set.contents.shots, after.shots)
+  revision
 }
 
 fn save_objects(edit tx: Tx, set: LockedSet, before: Map<Int, Stored>, after: Map<Int, Stored>) {

@@ -1,0 +1,45 @@
+// All that's in a set, and the rules for changing it. `store` saves only what's proved to keep
+// them.
+import json { Json }
+import ./changes { Changes }
+import ./edits { Edit }
+import ./impact { AffectedShot, Side }
+import ./quotas
+import ./scene { Scene }
+import ./shots { Shots }
+
+pub data Contents { scene: Scene, shots: Shots, next_shot_id: Int }
+
+pub fn Contents.check_quotas(self) {
+  quotas.check_objects(@scene.objects.size - 1)
+  quotas.check_shots(@shots.size)
+  quotas.check_subjects(@shots.map((_, shot) => shot.subjects.size).sum())
+}
+
+pub data Copied { original: Int, id: Int }
+
+pub data Report is Json {
+  based_on: Int,  // The set's revision before the edit. Saving the edit adds one to it.
+  created: Int?,
+  copies: List<Copied>,
+  changes: Changes,
+  shots: List<AffectedShot>,
+}
+
+// True if an edit that leads from `before` to these contents harms no lock, pose, aim or shot.
+pub spec fn Contents.may_follow(self, before: Contents, change: Edit) -> Bool {
+  change.keeps_locks(before.scene, @scene)
+    and change.keeps_poses(before.scene, @scene)
+    and change.keeps_aims(before.scene, @scene)
+    and shots.are_repaired(@shots, before.shots, before.scene, @scene)
+    and @scene.next_id >= before.scene.next_id
+    and @next_shot_id == before.next_shot_id
+}
+
+// True if this tells of every change and every affected shot, and of no other.
+pub spec fn Report.is_true_of(self, before: Contents, after: Contents) -> Bool {
+  @changes.are_between(before.scene, after.scene)
+    and impact.tells_all(@shots, before.side(), after.side())
+}
+
+pub fn Contents.side(self) -> Side { Side { scene: @scene, shots: @shots } }

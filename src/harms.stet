@@ -1,0 +1,56 @@
+// What no edit may do to a scene. `apply` is proved to keep these, and so is whatever is saved.
+part of edits
+
+// A locked object stays where it is, unless the edit names it and says that its prop has moved. And
+// a lock only changes by an edit that's for just that.
+pub spec fn Edit.keeps_locks(self, before: Scene, after: Scene) -> Bool {
+  (every id, was in before.objects {
+    if was.prop is not none {
+      after.objects.get(id) is some(now)
+        and (now.pose == was.pose
+          or (self is :move(move) and move.object == id and move.prop_moved))
+    }
+  })
+    and every id, was in before.objects {
+      if after.objects.get(id) is some(now) and now.prop != was.prop {
+        (self is :lock(lock) and lock.object == id)
+          or (self is :unlock(unlock) and unlock.object == id)
+      }
+    }
+}
+
+// Only a move changes where anything stands or faces.
+pub spec fn Edit.keeps_poses(self, before: Scene, after: Scene) -> Bool {
+  every id, was in before.objects {
+    if after.objects.get(id) is some(now) { now.pose == was.pose or self is :move(_) }
+  }
+}
+
+// An aim keeps its target while that exists, and after that the same spot on the stage. An object
+// that aims at nothing doesn't start to by itself.
+pub spec fn Edit.keeps_aims(self, before: Scene, after: Scene) -> Bool {
+  every id, was in before.objects {
+    if after.objects.get(id) is some(now) and not @sets_aim_of(id) {
+      if was.aim is some(aimed) and not after.objects.has(aimed.target) {
+        now.aim is some(aim) and after.is_same_spot(aim, before, aimed)
+      } else {
+        now.aim == was.aim
+      }
+    }
+  }
+}
+
+spec fn Edit.sets_aim_of(self, id: Int) -> Bool {
+  (self is :aim(aim) and aim.object == id) or (self is :clear_aim(clear) and clear.object == id)
+}
+
+// An object comes to aim at itself only by losing a target that was inside it.
+spec fn aims_at_itself_only_by_repair(before: Scene, after: Scene) -> Bool {
+  every id, was in before.objects {
+    if after.objects.get(id) is some(now) and now.aim is some(aim) and aim.target == id {
+      was.aim is some(aimed)
+        and (aimed.target == id
+          or (not after.objects.has(aimed.target) and before.is_within(aimed.target, [id])))
+    }
+  }
+}
