@@ -1,6 +1,7 @@
 // These tests run the real server beside an empty database, on a simulated network and clock.
 import json { Json }
 import keys { FakeKeys }
+import sql
 import tasks
 import server/access_test { Customer }
 import server/db { Schema }
@@ -453,6 +454,31 @@ test "an edit is saved whole or not at all, whatever fails" {
     expect ann.get("/sets/1/shots").json_at("shots.0.subjects")
       == if is_saved { "[2,4]" } else { "[1]" }
     expect ann.get("/sets/1/edits/8").status() == if is_saved { 200 } else { 404 }
+  })
+}
+
+// These stand for an update that leaves a column out.
+const forgetful_updates: Sql = """
+  create function keep_x() returns trigger language plpgsql
+    as 'begin new.x := old.x; return new; end';
+  create trigger keep_x before update on object for each row execute function keep_x();
+  create function keep_subjects() returns trigger language plpgsql
+    as 'begin new.subject_ids := old.subject_ids; return new; end';
+  create trigger keep_subjects before update on shot for each row execute function keep_subjects()
+  """
+
+test "an edit isn't saved unless its rows read back as they were written" {
+  test_db.run(main, database.Migrations.steps, inserts: [forgetful_updates], () => {
+    ann = diner()
+    _ = admin().post("/sets/1/shots", `{"name":"insert","camera":6,"subjects":[3]}`)
+    _ = send(ann, `{"op":"lock","object":4,"prop":"practical"}`)
+    paths = ["/sets/1", "/sets/1/shots", "/sets/1/edits"]
+    before = paths.map(path => ann.get(path).body)
+
+    // The first would move the locked lamp, and the second would leave the shot a missing subject.
+    change = each(`{"op":"reparent","objects":[4],"parent":0}`, `{"op":"delete","object":3}`)
+    expect send(ann, change).status() == 500
+    expect paths.map(path => ann.get(path).body) == before
   })
 }
 

@@ -16,6 +16,16 @@ import ./shots { Shot, Shots }
 
 data ShotRow is Row { set_id: Int, id: Int, name: Text, camera_id: Int?, subject_ids: Set<Int> }
 
+fn ShotRow.of(set_id: Int, id: Int, shot: Shot) -> ShotRow {
+  claim result.id == id and result.shot() == shot
+
+  ShotRow { set_id, id, name: shot.name, camera_id: shot.camera, subject_ids: shot.subjects }
+}
+
+fn ShotRow.shot(self) -> Shot {
+  Shot { name: @name, camera: @camera_id, subjects: @subject_ids }
+}
+
 data ObjectRow is Row {
   set_id: Int,
   id: Int,
@@ -31,6 +41,8 @@ data ObjectRow is Row {
 }
 
 fn ObjectRow.of(set_id: Int, id: Int, stored: Stored) -> ObjectRow {
+  claim result.id == id and result.stored() == stored
+
   Stored { name, kind, parent, local, prop, aim } = stored
   offset = aim?.offset else Point {}
   ObjectRow {
@@ -74,10 +86,7 @@ pub fn load_scene(edit tx: Tx, set: VisibleSet) -> Scene {
 
 pub fn load_shots(edit tx: Tx, set: VisibleSet) -> Shots {
   rows = tx.all<ShotRow>("select * from {set.shots()} order by id")
-  Map.of(
-    rows,
-    each => (each.id, Shot { name: each.name, camera: each.camera_id, subjects: each.subject_ids }),
-  )
+  Map.of(rows, each => (each.id, each.shot()))
 }
 
 pub fn load(edit tx: Tx, set: VisibleSet) -> Contents {
@@ -150,36 +159,45 @@ fn save_objects(edit tx: Tx, set: LockedSet, before: Map<Int, Stored>, after: Ma
   gone = before.keys().filter(id => not after.has(id))
   tx.execute("delete from {set.objects()} where id = any({gone})")
 
-  changed = after.filter_map((id, stored) => {
-    if before.get(id) == stored { none } else { ObjectRow.of(set.visible.row.id, id, stored) }
-  })
+  ids = after.filter_map((id, stored) => if before.get(id) == stored { none } else { id })
+  if ids.is_empty() { return }
 
-  _ = tx.insert_all(set.objects(), changed, on_conflict: """
+  rows = ids.map(id => ObjectRow.of(set.visible.row.id, id, after[id]))
+  _ = tx.insert_all(set.objects(), rows, on_conflict: """
     (set_id, id) do update
-    set name = excluded.name, parent_id = excluded.parent_id, prop = excluded.prop,
+    set name = excluded.name, kind = excluded.kind, parent_id = excluded.parent_id,
       x = excluded.x, y = excluded.y, z = excluded.z, turns = excluded.turns,
-      target_id = excluded.target_id,
+      prop = excluded.prop, target_id = excluded.target_id,
       aim_x = excluded.aim_x, aim_y = excluded.aim_y, aim_z = excluded.aim_z
     """)
+
+  saved = tx.all<ObjectRow>("select * from {set.objects()} where id = any({ids})")
+  if saved.size != ids.size or saved.any(each => each.stored() != after[each.id]) {
+    fail not_as_written(set)
+  }
 }
 
 fn save_shots(edit tx: Tx, set: LockedSet, before: Shots, after: Shots) {
   gone = before.keys().filter(id => not after.has(id))
   tx.execute("delete from {set.shots()} where id = any({gone})")
 
-  changed = after.filter_map((id, shot) => {
-    if before.get(id) == shot { return none }
-    ShotRow {
-      set_id: set.visible.row.id,
-      id,
-      name: shot.name,
-      camera_id: shot.camera,
-      subject_ids: shot.subjects,
-    }
-  })
+  ids = after.filter_map((id, shot) => if before.get(id) == shot { none } else { id })
+  if ids.is_empty() { return }
 
-  _ = tx.insert_all(set.shots(), changed, on_conflict: """
+  rows = ids.map(id => ShotRow.of(set.visible.row.id, id, after[id]))
+  _ = tx.insert_all(set.shots(), rows, on_conflict: """
     (set_id, id) do update
     set name = excluded.name, camera_id = excluded.camera_id, subject_ids = excluded.subject_ids
     """)
+
+  saved = tx.all<ShotRow>("select * from {set.shots()} where id = any({ids})")
+  if saved.size != ids.size or saved.any(each => each.shot() != after[each.id]) {
+    fail not_as_written(set)
+  }
+}
+
+// No proof can see what a statement does, so each row that's written is read back before the
+// commit. A column that an update leaves out then fails the request, and doesn't damage the set.
+fn not_as_written(set: LockedSet) -> error.Error {
+  error.new(500, "the rows of set {set.visible.row.id} don't read back as they were written")
 }
