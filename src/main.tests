@@ -5,7 +5,7 @@ import sql
 import tasks
 import server/access_test { Customer }
 import server/db { Schema }
-import server/scenarios { Reply, TestClient, anonymous, as_user }
+import server/scenarios { Reply, TestClient, anonymous, as_user, set_peer, wait }
 import server/test_db
 import ./generated { Dressing, Steps }
 import ./geometry { Point, Pose }
@@ -454,6 +454,39 @@ test "an edit is saved whole or not at all, whatever fails" {
     expect ann.get("/sets/1/shots").json_at("shots.0.subjects")
       == if is_saved { "[2,4]" } else { "[1]" }
     expect ann.get("/sets/1/edits/8").status() == if is_saved { 200 } else { 404 }
+  })
+}
+
+fn look(client: TestClient, is_preview: Bool) -> Text {
+  reply = if is_preview {
+    preview(client, `{"op":"move","object":2,"to":{}}`)
+  } else {
+    client.get("/sets/1")
+  }
+
+  expect reply.status() == 200
+  reply.body
+}
+
+// The edit changes the revision, the objects and a shot, which are read by separate statements.
+// Each look starts a little later than the last, so the commit falls between each two of those.
+test "a read or a preview sees just one revision while an edit arrives" {
+  with_server(() => {
+    ann = diner()
+    _ = admin().post("/sets/1/shots", `{"name":"insert","camera":6,"subjects":[3]}`)
+    is_preview = each(false, true)
+    before = look(ann, is_preview)
+
+    set_peer("sql", :slow(20ms))
+    replies = tasks.map_index(40, at => {
+      if at == 0 { return send(admin(), `{"op":"delete","object":3}`).body }
+      wait(15ms * at)
+      look(admin(), is_preview)
+    })
+
+    (seen, after) = (replies[1..], look(ann, is_preview))
+    expect seen.all(body => body == before or body == after)
+    expect after != before and seen.has(before) and seen.has(after)
   })
 }
 

@@ -1,6 +1,7 @@
 #!/usr/bin/env python3
 """Has eight artists edit one set at once, through two servers that share a database. The result has
-to be what the recorded edits give one at a time, and the locked object has to be where it began."""
+to be what the recorded edits give one at a time, and the locked object has to be where it began.
+Each read and preview that they made on the way has to be what its revision alone gives."""
 import os
 import random
 from concurrent.futures import ThreadPoolExecutor
@@ -28,16 +29,23 @@ def random_edit(rng, ids):
 
 
 def work(server, path, seed):
-    """Returns how many of its edits were saved."""
+    """Returns how many of its edits were saved, and adds to `reads` and `previews`."""
     rng, saved = random.Random(seed), 0
     for _ in range(60):
-        ids = [each["id"] for each in server.must("GET", path)["objects"]]
-        status, reply = server.call("POST", path + "/edits", random_edit(rng, ids))
+        shown = server.must("GET", path)
+        reads.append((shown["revision"], shown["objects"]))
+        change = random_edit(rng, [each["id"] for each in shown["objects"]])
+        status, reply = server.call("POST", path + "/previews", change)
+        assert status in (200, 409), (status, reply)
+        if status == 200:
+            previews.append((reply["based_on"], change, reply))
+        status, reply = server.call("POST", path + "/edits", change)
         assert status in (200, 409), (status, reply)
         saved += status == 200
     return saved
 
 
+reads, previews = [], []
 port = int(os.environ["PORT"])
 with running(port) as one, running(port + 1) as other:
     path = one.new_set("raced")
@@ -56,4 +64,8 @@ with running(port) as one, running(port + 1) as other:
     for revision in range(1, raced["revision"] + 1):
         entry = one.must("GET", f"{path}/edits/{revision}")
         assert one.must("POST", again + "/edits", entry["request"]) == entry["report"], entry
+        objects = one.must("GET", again)["objects"]
+        assert all(seen == objects for at, seen in reads if at == revision), revision
+        for at, change, report in previews:
+            assert at != revision or one.must("POST", again + "/previews", change) == report, report
     assert one.must("GET", again)["objects"] == raced["objects"]
