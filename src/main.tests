@@ -1,11 +1,12 @@
 // These tests run the real server beside an empty database, on a simulated network and clock.
+import codec
 import json { Json }
 import keys { FakeKeys }
 import sql
 import tasks
 import server/access_test { Customer }
 import server/db { Schema }
-import server/scenarios { Reply, TestClient, anonymous, as_user, set_peer, wait }
+import server/scenarios { Reply, TestClient, anonymous, as_user, checkpoint, set_peer, wait }
 import server/test_db
 import ./generated { Dressing, Steps }
 import ./geometry { Point, Pose }
@@ -42,8 +43,33 @@ test "only admins hand out tokens, and a new token ends the last one" {
     expect ann.get("/sets").status() == 200 and anonymous().get("/sets").status() == 401
     expect ann.post("/accounts/2/token", "").status() == 403
     expect sue.post("/accounts/2/token", "").status() == 403
+    for client in [ann, sue] {
+      expect client.post("/accounts", `{"name":"me","role":"admin"}`).status() == 403
+    }
+
+    expect anonymous().post("/accounts", `{"name":"me","role":"admin"}`).status() == 401
+    expect anonymous().post("/accounts/2/token", "").status() == 401
     expect admin().post("/accounts/2/token", "").status() == 201
     expect ann.get("/sets").status() == 401
+  })
+}
+
+test "a token is shown once, and is never stored or logged" {
+  with_server(() => {
+    _ = admin().post("/accounts", `{"name":"ann","role":"artist"}`)
+    since = checkpoint()
+    asker = admin().with_header("idempotency-key", "k")
+    token = asker.post("/accounts/2/token", "").text_at("token")
+    expect with_token("ann", token).post("/sets", `{"name":"Diner"}`).status() == 201
+
+    stored = test_db.read_rows().map(row => row.value).join("\n")
+    expect stored.contains("Diner")
+    for secret in [token[..], admin_token] {
+      expect not stored.contains(secret) and not stored.contains(codec.hex(secret))
+      expect not since.was_logged(secret)
+    }
+
+    expect not asker.post("/accounts/2/token", "").contains(token)
   })
 }
 
@@ -347,6 +373,27 @@ test "a shot keeps a dissolved group's children, and loses what's deleted" {
     _ = send(ann, `{"op":"delete","object":2}`)
     _ = send(ann, `{"op":"delete","object":6}`)
     expect ann.get("/sets/1/shots").json_at("shots") == `[{"id":1,"name":"wide","subjects":[4]}]`
+  })
+}
+
+test "a shot that's planned as its subject is deleted is refused, or else told of the delete" {
+  with_server(() => {
+    ann = diner()
+    set_peer("sql", :slow(20ms))
+    late = each(0, 1)
+    replies = tasks.map_index(2, at => {
+      if at == late { wait(30ms) }
+      if at == 0 { return send(ann, `{"op":"delete","object":2}`) }
+      admin().post("/sets/1/shots", `{"name":"insert","camera":6,"subjects":[3]}`)
+    })
+
+    plan = ann.get("/sets/1/shots").json_at("shots")
+    if replies[0].int_at("based_on") == 6 {
+      expect refusal(replies[1]) == "no_such_object" and plan == "[]"
+    } else {
+      expect replies[1].status() == 201 and replies[0].int_at("shots.0.id") == 1
+      expect plan == `[{"id":1,"name":"insert","camera":6,"subjects":[]}]`
+    }
   })
 }
 
