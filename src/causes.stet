@@ -1,6 +1,7 @@
 // Finds why each of a batch of shots is affected.
 part of impact
 
+// Returns, for each slot, whether that object was moved or else reaimed.
 fn Slots.own_changes(self, changes: Changes) -> List<Reason?> {
   claim result.size == @ids.size
   claim every slot, id in @ids {
@@ -27,19 +28,13 @@ fn Slots.set_each(self, edit reasons: List<Reason?>, ids: [Int], reason: Reason)
     reasons[slot] == if ids.has(id) { some(reason) } else { (old reasons)[slot] }
   }
 
-  for at, id in ids {
-    invariant reasons.size == @ids.size
-    invariant every slot, other in @ids {
-      reasons[slot] == if ids[..at].has(other) { some(reason) } else { (old reasons)[slot] }
-    }
-
-    reasons[@of[id]] = reason
-  }
+  for id in ids { reasons[@of[id]] = reason }
 }
 
 // An object that may be a cause, with the shots of a batch that did and that do depend on it.
 data Suspect { object: Int, did: Mask, does: Mask, own_change: Reason? }
 
+// Traces a batch of shots on both sides of an edit.
 fn suspects_for(
   batch: [Int],
   before: Side,
@@ -58,9 +53,6 @@ fn suspects_for(
   (did, does) = (earlier.dependents(were), later.dependents(are))
   suspects = earlier.slots.suspects(did, does, own_changes)
   prove every at, id in batch { are_suspects(suspects, at, before, after, id) } by {
-    prove before.shots.get(id) == were[at] and after.shots.get(id) == are[at]
-    prove earlier.slots.traces(did, at, before.scene, were[at])
-    prove earlier.slots.traces(does, at, after.scene, are[at])
     suspects_suffice(earlier.slots, did, does, own_changes, suspects, at, before, after, id)
   }
 
@@ -91,13 +83,6 @@ fn affected_among(
 
   var affected = List<AffectedShot>()
   for at, id in batch {
-    invariant every shot in affected { shot.cause_count > 0 and shot.is_explained(before, after) }
-    invariant every done in batch[..at] {
-      if is_affected(before, after, done) {
-        any shot in affected { shot.id == done }
-      }
-    }
-
     shot = tally(id, at, suspects)
     proof tally_explains(shot, at, suspects, before, after)
     if shot.cause_count > 0 { affected.push(shot) }
@@ -130,7 +115,6 @@ proof fn suspects_suffice(
   require slots.has_suspects(did, does, own_changes, suspects)
   claim are_suspects(suspects, at, before, after, shot_id)
 
-  zero_has_no_bits()
   prove every id: Int {
     slots.of.has(id) or reason_of(before, after, shot_id, id) is none
   }
@@ -144,11 +128,6 @@ proof fn suspects_suffice(
   prove every id, slot in slots.of {
     reason_of(before, after, shot_id, id) is none
       or is_suspect(did[slot], does[slot], own_changes[slot])
-  }
-
-  prove every id, _ in slots.of {
-    reason_of(before, after, shot_id, id) is none
-      or any suspect in suspects { suspect.object == id }
   }
 }
 
@@ -219,12 +198,6 @@ fn Slots.suspects(self, did: [Mask], does: [Mask], own_changes: [Reason?]) -> Li
 
   var found = List<Suspect>()
   for slot, object in @ids {
-    invariant every done, id in @ids[..slot] {
-      if is_suspect(did[done], does[done], own_changes[done]) {
-        any suspect in found { suspect.object == id }
-      }
-    }
-
     if is_suspect(did[slot], does[slot], own_changes[slot]) {
       found.push(Suspect {
         object,
@@ -244,9 +217,7 @@ fn tally(id: Int, at: Int, suspects: [Suspect]) -> AffectedShot {
   claim result.id == id and result.is_tally_of(at, suspects)
 
   var shot = AffectedShot { id, cause_count: 0, causes: [] }
-  for done, suspect in suspects {
-    invariant shot.id == id and shot.is_tally_of(at, suspects[..done])
-
+  for suspect in suspects {
     reason = reason_for(has_shot(suspect.did, at), has_shot(suspect.does, at), suspect.own_change)
       else continue
     shot.cause_count += 1

@@ -168,6 +168,11 @@ fn Scene.add_copies(edit self, copies: Copies, root: Int, parent: Int, to: Pose)
           and is_copy(@objects[done], now, copies, parent, from, to, lift))
     }
 
+    // Each copy so far is in reach.
+    invariant every done, _ in copies {
+      _rest.has(done) or is_in_reach(@objects[done].pose.carried(from, to))
+    }
+
     object = @objects[original].copied(copies, parent, from, to, lift)
     if not object.pose.position().is_within(reach) { fail Refusal.out_of_reach }
     objects[id] = object

@@ -78,21 +78,10 @@ pub fn affected_shots(before: Side, after: Side, changes: Changes) -> List<Affec
   slots = Slots.numbering((before.scene.objects.keys() + changes.added).sorted())
   (earlier, later) = (Layout.of(before.scene, slots), Layout.of(after.scene, slots))
   own_changes = slots.own_changes(changes)
-  prove every slot, id in slots.ids {
-    own_changes[slot] == own_change_of(before.scene, after.scene, id)
-  }
 
   shot_ids = before.shots.keys()
   var affected = List<AffectedShot>(), start = 0
   while start < shot_ids.size {
-    invariant 0 <= start <= shot_ids.size
-    invariant every shot in affected { shot.cause_count > 0 and shot.is_explained(before, after) }
-    invariant every id in shot_ids[..start] {
-      if is_affected(before, after, id) {
-        any shot in affected { shot.id == id }
-      }
-    }
-
     end = min(start + batch_size, shot_ids.size)
     batch = shot_ids[start..end]
     suspects = suspects_for(batch, before, after, earlier, later, own_changes)

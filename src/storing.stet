@@ -113,6 +113,8 @@ fn parents_first(rows: Map<Int, Stored>) -> List<Int> {
   spec all = children
   var order = children.swap_remove(stage) else [], done = 0
   while done < order.size {
+    // `children` keeps just the lists whose parent hasn't been visited, and those are what `order`
+    // lacks.
     invariant 0 <= done <= order.size and is_top_down(order, rows)
     invariant every parent: Int {
       children.get(parent)

@@ -145,6 +145,7 @@ fn Slots.mark(self, edit masks: List<Mask>, id: Int, at: Int) {
   masks[slot] = with_shot(masks[slot], at)
 }
 
+// Marks what each shot names.
 fn Layout.naming(self, batch: [Shot]) -> List<Mask> {
   proved require batch.size <= batch_size
   claim result.size == @slots.ids.size
@@ -154,7 +155,6 @@ fn Layout.naming(self, batch: [Shot]) -> List<Mask> {
 
   var named = List<Mask>.filled(@slots.ids.size, 0)
   for at, shot in batch {
-    invariant named.size == @slots.ids.size
     invariant every other, earlier in batch {
       every id: Int {
         @slots.marks(named, id, other) == (other < at and names(earlier, id))
@@ -163,7 +163,6 @@ fn Layout.naming(self, batch: [Shot]) -> List<Mask> {
 
     spec was = named
     for id in shot.subjects {
-      invariant named.size == @slots.ids.size
       invariant every object: Int, other: Int {
         @slots.marks(named, object, other)
           == (@slots.marks(was, object, other)
@@ -191,6 +190,7 @@ fn Slots.spread(self, edit masks: List<Mask>, from: Int, to: Int) {
   masks[to] = either(masks[to], masks[from])
 }
 
+// Marks what each shot covers, by passing its marks from parents to children.
 fn Layout.covering(self, batch: [Shot], named: List<Mask>) -> List<Mask> {
   proved require named.size == @slots.ids.size
   proved require every at, shot in batch {
@@ -239,6 +239,7 @@ fn Layout.covering(self, batch: [Shot], named: List<Mask>) -> List<Mask> {
   covered
 }
 
+// Marks what holds anything covered, by passing the marks from children to parents.
 fn Layout.holding(self, batch: [Shot], covered: List<Mask>) -> List<Mask> {
   proved require covered.size == @slots.ids.size
   proved require every at, shot in batch {
@@ -262,6 +263,7 @@ fn Layout.holding(self, batch: [Shot], covered: List<Mask>) -> List<Mask> {
       }
     }
 
+    // An object's marks are final once it has been visited, since its children came before it.
     invariant every at in 0..batch.size {
       every id, object in @scene.objects {
         if not @order[..left].has(id) and @slots.marks(holding, id, at) {
