@@ -14,6 +14,7 @@
 5. Every object stands on the stage through a chain of parents. None is inside itself, or left without its parent.
 6. A supervisor is told of every shot that an edit affects, and a preview says just what the edit would then do.
 7. An edit happens whole or not at all, and edits that arrive together can't break a rule between them.
+8. A read or a preview sees the set at just one revision, and whatever was saved can be loaded again.
 
 ## Other rules
 - A locked object can't be deleted or dissolved, even by name, until it's unlocked. Anyone in the crew may lock or unlock one.

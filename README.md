@@ -69,17 +69,32 @@ A shot covers its camera, its subjects, its camera's target, and all that's insi
 A malformed request gets 400. One that the set can't take gets 409, with a `code`: `no_such_object`, `locked`, `inside_itself`, `not_a_group`, `not_a_camera`, `cannot_aim`, `aims_at_itself`, `stage_is_fixed`, `out_of_reach`, `set_full` or `stale`.
 
 ## What's proved, and what's tested
-These are proved of the code that edits a set in memory, for every edit that runs to its end:
-- Only a `move` changes where an existing object stands or faces. It carries what's inside the object, and nothing else.
-- No edit removes a locked object, or moves it, unless it's a `move` of that very object with `prop_moved`.
-- A `reparent` gives the objects their new parent. It's refused only if one of them is missing or is the stage, the parent is missing, or it would put one inside itself.
-- In a duplicate, each object has its own copy, nested and arranged like the originals. Internal aims point to the copies, external ones keep their targets, and no original changes.
-- An aim changes only by `aim` or `clear_aim`, or when its target is removed, and then it points at the same spot on the stage.
-- Every object's parents lead to the stage, and no aim or repaired shot names an object that's gone.
-- If a set is turned into relative poses and read back, every object stands where it did. That it can be read back is checked on every load.
+A proof covers every call that runs to its end. That none overflows or runs out of time is only tested.
 
-These are only tested:
-- Which shots an edit affects, what a repaired shot keeps, which way a quarter turn goes, and that the other edits are refused only when they should be. Generated edits are compared with a separate, plain model.
-- The routes, the roles, the reports, and the SQL that saves and loads the rows.
-- That an edit is saved whole or not at all, under simulated faults, and that edits take turns, through two real servers.
-- That a full set fits in a request's limits. Its slowest edit took about a second.
+**Proved of every edit,** in the function that edits and previews both call:
+- It does what the table above says, and nothing else. A `move` carries just what's inside the object, and no other edit changes where an existing object stands or faces.
+- It's refused exactly if it names a missing object, edits the stage, dissolves or aims the wrong kind, aims an object at itself, puts one inside itself or out of reach, or breaks a lock. A refused edit changes nothing. The quotas and `based_on` can refuse it too, which is only tested.
+- No edit removes a locked object, or moves it, unless it's a `move` of that very object with `prop_moved`.
+- In a duplicate, each object has its own copy, nested and arranged like the originals. Internal aims point to the copies, external ones keep their targets, and no original changes.
+- An aim changes only by `aim` or `clear_aim`, or when its target is removed, and then it points at the same spot on the stage. An existing object becomes its own target only by losing a target that was inside it.
+- Every object's parents lead to the stage, no aim names an object that's gone, and no object's id is used twice.
+- A shot keeps all that's left of what it named, gains a dissolved subject's children, and names nothing that's gone.
+- A report's `changes` list every object that they should, and no other.
+- A report's `shots` have every affected shot, and no other. Each listed cause is true, and if `cause_count` is ten or less, none is missing.
+
+**Proved of every route that saves a set,** including any that's added later. The build lets only src/store.stet write a set's rows, and its callers have to prove that:
+- What's saved for an edit keeps the rules above on locks, on which edits may move anything, on aims and on shots. The report that goes into the history with it has the true `changes` and `shots`. This goes by the edit that the route says it's making, which is the one that's recorded.
+- A change to the plan alters no object, and gives no shot an object that's missing.
+
+**Proved of a set's stored form:** it's never refused when it's loaded, and every object then stands where it did. An object or a shot loses nothing on its way into a row's record and back.
+
+The proofs stop at the SQL statements, so they don't cover migrations, or another program that writes to the database. **These are checked at run time:**
+- Before each commit, every object and shot that was added or changed is read back and compared, and the set has to be at the revision that was loaded. Otherwise the request fails, and nothing is saved.
+- Foreign keys keep each parent, target and shot's camera in existence, and each load checks that the objects make a scene.
+
+**These are only tested:**
+- Generated edits, in generated sets, are compared with a separate, plain model, both in memory and through the routes and the SQL. That covers which way a quarter turn goes and how far the reach is, which the claims take from the code. It also covers `cause_count`, `copies`, the order of a report's lists, the replies' JSON, and the history.
+- The roles, the quotas, the refusals' codes, and that a token is never stored or logged.
+- That an edit is saved whole or not at all, under simulated faults.
+- That changes take turns, and that a preview or a read of a set sees just one revision while edits arrive, both in simulation and through two real servers.
+- That a full set fits in a request's limits. Its slowest edit took under a second.
