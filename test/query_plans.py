@@ -1,15 +1,16 @@
 #!/usr/bin/env python3
-"""Counts what Postgres reads while a set is built and taken apart. It checks a foreign key
-once for each row that's written, so a check that scans the set makes a large edit quadratic."""
+"""Counts what Postgres reads while a large set is built and taken apart. It checks a foreign key once
+for each row that's written, so a check that scans the set makes a large edit quadratic. How it checks
+depends on its statistics and on the plans that it has kept, so this tries each kind of past that a
+database can have. Postgres mustn't scan in any of them."""
 import os
 import subprocess
 import time
 
 from service import running
 
-DOUBLINGS = 10
+DOUBLINGS, SHOTS = 10, 1000
 OBJECTS = 4 << DOUBLINGS
-PORT = int(os.environ["PORT"])
 
 
 def sql(statement):
@@ -17,40 +18,122 @@ def sql(statement):
     return subprocess.run(command, check=True, stdout=subprocess.PIPE, text=True).stdout.strip()
 
 
-def entries_read():
-    """A session's counts are only sure to be included once it has ended, so stop the server first."""
+def counts():
+    """Returns how many rows have been read, and how many scans of all objects there have been. A scan
+    doesn't count the rows that its own transaction has deleted, so the first alone would miss those.
+    A session's counts are only sure to be included once it has ended, so stop the server first."""
     deadline = time.monotonic() + 60
     while sql("""select count(*) from pg_stat_activity
             where datname = current_database() and backend_type = 'client backend'""") != "1":
         assert time.monotonic() < deadline, "the server's sessions didn't end"
         time.sleep(0.1)
-    return int(sql("select sum(idx_tup_read) from pg_stat_user_indexes where relname = 'object'"))
+    by_index = sql("select sum(idx_tup_read) from pg_stat_user_indexes where relname in ('object', 'shot')")
+    by_scan = sql("select seq_tup_read from pg_stat_user_tables where relname = 'shot'")
+    scans = sql("select seq_scan from pg_stat_user_tables where relname = 'object'")
+    return int(by_index) + int(by_scan), int(scans)
 
 
 def edit(server, path, op, **fields):
     return server.must("POST", path + "/edits", {"op": op, **fields})
 
 
-def build(server):
-    """Returns the path of a new set, in which object 1 holds all the others."""
+def build(server, doublings=DOUBLINGS):
+    """Returns the path of a new set, in which object 1 holds all the others, at many depths."""
     path = server.new_set("crowd")
     edit(server, path, "add", name="row", kind="group")
     for kind in ["scenery", "light", "camera"]:
         edit(server, path, "add", name=kind, kind=kind, parent=1)
-    for _ in range(DOUBLINGS):
+    edit(server, path, "aim", object=3, target=2)
+    for _ in range(doublings):
         edit(server, path, "duplicate", object=1, parent=1)
-    edit(server, path, "reparent", objects=list(range(2, OBJECTS + 1)), parent=1)
     return path
 
 
-with running(PORT) as server:
-    sql("alter table object set (autovacuum_enabled = off)")
-    for _ in range(3):
-        build(server)
-    sql("vacuum analyze object")
+def plan_shots(path):
+    set_id = path.removeprefix("/sets/")
+    sql(f"""insert into shot (set_id, id, name, camera_id, subject_ids)
+        select {set_id}, id, 'take', 4, '{{2}}' from generate_series(1, {SHOTS}) id;
+        update film_set set next_shot_id = {SHOTS + 1} where id = {set_id}""")
 
-before = entries_read()
-with running(PORT) as server:
-    assert len(edit(server, build(server), "delete", object=1)["changes"]["removed"]) == OBJECTS
-each = (entries_read() - before) // OBJECTS
-assert each <= 100, f"{each} index entries were read for each object"
+
+def flatten(server, path):
+    edit(server, path, "reparent", objects=list(range(2, OBJECTS + 1)), parent=1)
+
+
+def take_statistics():
+    sql("vacuum analyze object, shot")
+
+
+def make_small_edits(server):
+    """A connection keeps a statement's plan after running it five times."""
+    path = build(server, doublings=1)
+    for _ in range(10):
+        edit(server, path, "delete", object=edit(server, path, "duplicate", object=1)["created"])
+
+
+def nothing(_server):
+    pass
+
+
+def one_small_set(server):
+    build(server, doublings=4)
+    take_statistics()
+
+
+def many_empty_sets(server):
+    for _ in range(200):
+        server.new_set("empty")
+    take_statistics()
+
+
+def nested_sets(server):
+    for _ in range(2):
+        plan_shots(build(server))
+    take_statistics()
+
+
+def flat_sets(server):
+    for _ in range(2):
+        path = build(server)
+        flatten(server, path)
+        plan_shots(path)
+    take_statistics()
+
+
+def a_deleted_set(server):
+    """The later set keeps the table from shrinking, so it's left large and nearly empty."""
+    path = build(server)
+    build(server, doublings=0)
+    edit(server, path, "delete", object=1)
+    take_statistics()
+
+
+def measure(port, past, has_kept_plans):
+    """Returns the rows that were read, and the scans that were made."""
+    with running(port) as server:
+        for table in ["object", "shot"]:
+            sql(f"alter table {table} set (autovacuum_enabled = off)")
+        sql("truncate film_set, object, shot, history")
+        past(server)
+
+    before = counts()
+    with running(port) as server:
+        if has_kept_plans:
+            make_small_edits(server)
+        path = build(server)
+        plan_shots(path)
+        flatten(server, path)
+        assert len(edit(server, path, "delete", object=1)["changes"]["removed"]) == OBJECTS
+    return [now - then for now, then in zip(counts(), before)]
+
+
+too_slow = []
+for past in [nothing, one_small_set, many_empty_sets, nested_sets, flat_sets, a_deleted_set]:
+    for has_kept_plans in [False, True]:
+        rows, scans = measure(int(os.environ["PORT"]), past, has_kept_plans)
+        outcome = f"{past.__name__}, {has_kept_plans=}: {rows // OBJECTS} rows an object, {scans} scans"
+        print(outcome, flush=True)
+        if rows > 100 * OBJECTS or scans > OBJECTS // 2:
+            too_slow.append(outcome)
+
+assert not too_slow, "\n".join(too_slow)
