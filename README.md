@@ -97,4 +97,4 @@ The proofs stop at the SQL statements, so they don't cover migrations, or anothe
 - The roles, the quotas, the refusals' codes, and that a token is never stored or logged.
 - That an edit is saved whole or not at all, under simulated faults.
 - That changes take turns, and that a preview or a read of a set sees just one revision while edits arrive, both in simulation and through two real servers.
-- That a full set fits in a request's limits. Its slowest edit took under a second.
+- That a full set fits in a request's limits. Its slowest edit takes about a second. A script also counts what Postgres reads for a large edit, in databases with different statistics.

@@ -89,5 +89,33 @@ pub Migrations is db.Schema {
           primary key (set_id, revision))
         """,
     ),
+
+    // A foreign key is checked once for each row, so that mustn't scan the set. If Postgres takes a
+    // set to have one row, every index that begins with set_id looks as good as the right one. It
+    // does that for any set that's newer than its statistics, so it keeps none on that column.
+    // Restating the type drops those that it has, and rewrites nothing.
+    db.step(
+      "forget_set_sizes",
+      "alter table object alter set_id set statistics 0, alter set_id type bigint",
+    ).ignorable(),
+
+    // It may still take the whole table to be tiny. So each of these has a condition, which keeps
+    // it from being used except to look up its own column.
+    db.step(
+      "index_children",
+      """
+        create index concurrently if not exists object_children on object (set_id, parent_id)
+        where parent_id is not null
+        """,
+    ),
+    db.step(
+      "index_aims",
+      """
+        create index concurrently if not exists object_aims on object (set_id, target_id)
+        where target_id is not null
+        """,
+    ),
+    db.step("drop_by_parent", "drop index concurrently if exists object_by_parent").ignorable(),
+    db.step("drop_by_target", "drop index concurrently if exists object_by_target").ignorable(),
   ]
 }

@@ -562,6 +562,24 @@ test "an edit isn't saved unless its rows read back as they were written" {
   })
 }
 
+const analyzed_set: Sql = """
+  insert into film_set (name) values ('Diner');
+  insert into object (set_id, id, name, kind, parent_id, x, y, z, turns)
+    values (1, 0, 'stage', 'group', 0, 0, 0, 0, 0);
+  analyze object
+  """
+
+// test/query_plans.py starts from a new database, which has no statistics to lose.
+test "an upgrade keeps a set, and drops what Postgres had learned of its size" {
+  test_db.run(main, database.Migrations.steps[..10], inserts: [analyzed_set], () => {
+    expect field(0, "name") == `"stage"`
+    expect test_db.rows("""
+      select attname from pg_stats where tablename = 'object' and attname in ('set_id', 'id')
+      """)
+      == [["id"]]
+  })
+}
+
 test "edits and shots in one set leave another alone" {
   with_server(() => {
     ann = diner()
