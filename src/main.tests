@@ -54,6 +54,13 @@ test "only admins hand out tokens, and a new token ends the last one" {
   })
 }
 
+test "a route can't replace ADMIN_TOKEN, and doesn't seem to" {
+  with_server(() => {
+    expect refusal(admin().post("/accounts/1/token", "")) == "token_is_a_setting"
+    expect admin().get("/sets").status() == 200
+  })
+}
+
 test "a token is shown once, and is never stored or logged" {
   with_server(() => {
     _ = admin().post("/accounts", `{"name":"ann","role":"artist"}`)
