@@ -61,6 +61,30 @@ test "a route can't replace ADMIN_TOKEN, and doesn't seem to" {
   })
 }
 
+type Accounts = List<Account> where 1 <= it.size <= 6
+type Account = Int where 1 <= it <= 4
+
+test "an account only ever has one token, which is the last that it was given" (asked: Accounts) {
+  with_server(() => {
+    // Each account's tokens, oldest first. Account 1 is the first admin.
+    var given: List<List<TestClient>> = [[admin()]]
+    for role in Role.all { given.push([hire(role.name, role)]) }
+
+    for id in asked {
+      reply = admin().post("/accounts/{id}/token", "")
+      if reply.status() == 201 {
+        given[id - 1].push(with_token("new", reply.text_at("token")))
+      }
+
+      for clients in given {
+        for at, client in clients {
+          expect client.get("/sets").status() == if at == clients.size - 1 { 200 } else { 401 }
+        }
+      }
+    }
+  })
+}
+
 test "a token is shown once, and is never stored or logged" {
   with_server(() => {
     _ = admin().post("/accounts", `{"name":"ann","role":"artist"}`)
