@@ -31,7 +31,7 @@ Each takes a bearer token. The whole crew sees every set. A supervisor may do al
 | Route | Who | What it does |
 |-|-|-|
 | `POST /accounts` | admin | Adds `{name, role}`, where the role is `artist`, `supervisor` or `admin` |
-| `POST /accounts/:id/token` | admin | Returns a new token, and ends the account's last one |
+| `POST /accounts/:id/token` | admin | Returns a new token, and ends the account's last one. Account 1's is ADMIN_TOKEN, which only that setting can change, so it gets 409 `token_is_a_setting` |
 | `POST /sets`, `GET /sets` | artist | Adds `{name}`, or lists the sets |
 | `GET /sets/:id` | artist | Shows its `revision`, and each object with its `local` and `on_stage` poses, `aim` and `locked_to` |
 | `POST /sets/:id/edits` | artist | Makes an edit, and returns its report. With `?based_on=N`, it's refused unless the set is still at that revision |

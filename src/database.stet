@@ -117,5 +117,15 @@ pub Migrations is db.Schema {
     ),
     db.step("drop_by_parent", "drop index concurrently if exists object_by_parent").ignorable(),
     db.step("drop_by_target", "drop index concurrently if exists object_by_target").ignorable(),
+
+    // The first admin's token is ADMIN_TOKEN, and a stored one would outlast a change to that.
+    db.step(
+      "end_stored_admin_token",
+      """
+        update account set token_hash = null where id = 1;
+        alter table account add constraint admin_has_no_stored_token
+          check (id <> 1 or token_hash is null)
+        """,
+    ).ignorable(),
   ]
 }

@@ -61,6 +61,18 @@ test "a route can't replace ADMIN_TOKEN, and doesn't seem to" {
   })
 }
 
+const stored_tokens: Sql = """
+  update account set token_hash = 'first';
+  insert into account (name, role, token_hash) values ('ann', 'admin', 'second')
+  """
+
+test "an upgrade ends a token that was stored for the first admin, and no other" {
+  test_db.run(main, database.Migrations.steps[..10], inserts: [stored_tokens], () => {
+    expect admin().get("/sets").status() == 200
+    expect test_db.rows("select name from account where token_hash is not null") == [["ann"]]
+  })
+}
+
 type Accounts = List<Account> where 1 <= it.size <= 6
 type Account = Int where 1 <= it <= 4
 
