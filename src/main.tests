@@ -506,6 +506,13 @@ test "an edit can insist that nothing has changed since its preview, not even a 
   })
 }
 
+test "a preview that's based on an old revision is refused, as its edit is" {
+  with_server(() => {
+    stale = diner().post("/sets/1/previews?based_on=5", `{"op":"delete","object":2}`)
+    expect refusal(stale) == "stale"
+  })
+}
+
 test "a supervisor asks afterward which shots an edit affected" {
   with_server(() => {
     (ann, sue) = (diner(), hire("sue", :supervisor))
