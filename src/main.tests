@@ -8,7 +8,7 @@ import server/access_test { Customer }
 import server/db { Schema }
 import server/scenarios { Reply, TestClient, anonymous, as_user, checkpoint, set_peer, wait }
 import server/test_db
-import ./generated { Dressing, Steps }
+import ./generated { Dressing, Step, Steps }
 import ./geometry { Point, Pose }
 import ./edits { Edit }
 import ./model { Model }
@@ -510,6 +510,37 @@ test "a preview that's based on an old revision is refused, as its edit is" {
   with_server(() => {
     stale = diner().post("/sets/1/previews?based_on=5", `{"op":"delete","object":2}`)
     expect refusal(stale) == "stale"
+  })
+}
+
+type BasedOn = left_out | current | earlier | later | blank | word | twice
+
+fn BasedOn.query(self, revision: Int) -> Text {
+  match self {
+    :left_out => ""
+    :current => "?based_on={revision}"
+    :earlier => "?based_on={revision - 1}"
+    :later => "?based_on={revision + 1}"
+    :blank => "?based_on="
+    :word => "?based_on=now"
+    :twice => "?based_on={revision}&based_on={revision}"
+  }
+}
+
+type Requests = List<(Step, BasedOn)> where 1 <= it.size <= 6
+
+test "a preview gets just the reply that the same request gets as an edit" (requests: Requests) {
+  with_server(() => {
+    ann = diner()
+    _ = admin().post("/sets/1/shots", `{"name":"insert","camera":6,"subjects":[3]}`)
+    for (step, based_on) in requests {
+      set = json.decode<ShownSet>(ann.get("/sets/1").body)
+      query = based_on.query(set.revision)
+      change = json.encode(step.edit_of(set.objects.map(object => object.id)))
+      foreseen = ann.post("/sets/1/previews{query}", change)
+      reply = ann.post("/sets/1/edits{query}", change)
+      expect foreseen.status() == reply.status() and foreseen.body == reply.body
+    }
   })
 }
 
