@@ -73,7 +73,7 @@ A proof covers every call that runs to its end. That none overflows or runs out 
 
 **Proved of every edit,** in the function that edits and previews both call:
 - It does what the table above says, and nothing else. A `move` carries just what's inside the object, and no other edit changes where an existing object stands or faces.
-- It's refused exactly if it names a missing object, edits the stage, dissolves or aims the wrong kind, aims an object at itself, puts one inside itself or out of reach, or breaks a lock. A refused edit changes nothing. The quotas and `based_on` can refuse it too, which is only tested.
+- It's refused exactly if it names a missing object, edits the stage, dissolves or aims the wrong kind, aims an object at itself, puts one inside itself or out of reach, or breaks a lock. A refused edit changes nothing. It's also refused if its `based_on` is stale. That only the quotas refuse it besides is only tested.
 - No edit removes a locked object, or moves it, unless it's a `move` of that very object with `prop_moved`.
 - In a duplicate, each object has its own copy, nested and arranged like the originals. Internal aims point to the copies, external ones keep their targets, and no original changes.
 - An aim changes only by `aim` or `clear_aim`, or when its target is removed, and then it points at the same spot on the stage. An existing object becomes its own target only by losing a target that was inside it.

@@ -30,24 +30,35 @@ fn make_edit(
 ) -> Report {
   set = access.lock_set(edit tx, member, id)
   revision = set.visible.row.revision
-  if condition.based_on is some(expected) and expected != revision {
-    fail error.conflict("the set is now at revision {revision}", code: "stale")
-  }
-
   opened = store.open(edit tx, set)
-  (after, report) = work_out(opened.contents, revision, change)
+  (after, report) = work_out(opened.contents, revision, condition, change)
   store.save_edit(edit tx, opened, member, change, after, report)
   report
 }
 
-fn preview_edit(member: SignedIn<Text>, edit tx: Tx, id: Int, change: Edit) -> Report {
+fn preview_edit(
+  member: SignedIn<Text>,
+  edit tx: Tx,
+  id: Int,
+  condition: Condition,
+  change: Edit,
+) -> Report {
   set = access.find_set(edit tx, member, id)
-  (_, report) = work_out(store.load(edit tx, set), set.row.revision, change)
+  (_, report) = work_out(store.load(edit tx, set), set.row.revision, condition, change)
   report
 }
 
 // Every decision about an edit is made here, so a preview can't differ from the real thing.
-fn work_out(before: Contents, revision: Int, change: Edit) -> (Contents, Report) {
+fn work_out(
+  before: Contents,
+  revision: Int,
+  condition: Condition,
+  change: Edit,
+) -> (Contents, Report) {
+  claim if succeeds {
+    condition.based_on is none or condition.based_on == result.1.based_on
+  }
+
   claim if succeeds { result.0.may_follow(before, change) }
   claim if succeeds {
     result.1.is_true_of(before, result.0) and result.1.based_on == revision
@@ -57,6 +68,10 @@ fn work_out(before: Contents, revision: Int, change: Edit) -> (Contents, Report)
     change.is_valid(before.scene) and any created: Created {
       created.id == result.1.created and change.leads(before.scene, result.0.scene, created)
     }
+  }
+
+  if condition.based_on is some(expected) and expected != revision {
+    fail error.conflict("the set is now at revision {revision}", code: "stale")
   }
 
   var scene = copy before.scene
