@@ -83,7 +83,7 @@ A proof covers every call that runs to its end. That none overflows or runs out 
 - A report's `shots` have every affected shot, and no other. Each listed cause is true, and if `cause_count` is ten or less, none is missing.
 
 **Proved of every route that saves a set,** including any that's added later. The build lets only src/store.stet write a set's rows, and its callers have to prove that:
-- What's saved for an edit keeps the rules above on locks, on which edits may move anything, on aims and on shots. The report that goes into the history with it has the true `changes` and `shots`. This goes by the edit that the route says it's making, which is the one that's recorded.
+- What's saved for an edit is just what that edit does, and keeps the rules above on locks, aims and shots. The report that goes into the history with it has the true `changes` and `shots`. This goes by the edit that the route says it's making, which is the one that's recorded.
 - A change to the plan alters no object, and gives no shot an object that's missing.
 
 **Proved of a set's stored form:** it's never refused when it's loaded, and every object then stands where it did. An object or a shot loses nothing on its way into a row's record and back.

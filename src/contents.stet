@@ -2,7 +2,7 @@
 // them.
 import json { Json }
 import ./changes { Changes }
-import ./edits { Edit }
+import ./edits { Created, Edit }
 import ./impact { AffectedShot, Side }
 import ./quotas
 import ./scene { Scene }
@@ -24,6 +24,13 @@ pub data Report is Json {
   copies: List<Copied>,
   changes: Changes,
   shots: List<AffectedShot>,
+}
+
+// True if `before` can take this edit, and this scene is just what the edit makes of it.
+pub spec fn Contents.is_made_by(self, before: Contents, change: Edit, report: Report) -> Bool {
+  change.is_valid(before.scene) and any created: Created {
+    created.id == report.created and change.leads(before.scene, @scene, created)
+  }
 }
 
 // True if an edit that leads from `before` to these contents harms no lock, pose, aim or shot.

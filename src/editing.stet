@@ -6,7 +6,7 @@ import server/verbs { Verbs }
 import ./access
 import ./changes
 import ./contents { Contents, Copied, Report }
-import ./edits { Created, Edit }
+import ./edits { Edit }
 import ./impact
 import ./refusals
 import ./shots
@@ -64,11 +64,7 @@ fn work_out(
     result.1.is_true_of(before, result.0) and result.1.based_on == revision
   }
 
-  claim if succeeds {
-    change.is_valid(before.scene) and any created: Created {
-      created.id == result.1.created and change.leads(before.scene, result.0.scene, created)
-    }
-  }
+  claim if succeeds { result.0.is_made_by(before, change, result.1) }
 
   if condition.based_on is some(expected) and expected != revision {
     fail error.conflict("the set is now at revision {revision}", code: "stale")

@@ -113,6 +113,7 @@ pub fn save_edit(
   after: Contents,
   report: Report,
 ) {
+  proved require after.is_made_by(set.contents, change, report)
   proved require after.may_follow(set.contents, change)
   proved require report.is_true_of(set.contents, after)
 
