@@ -4,7 +4,11 @@
 - **May a locked object be moved directly?** The spec only forbids moving it indirectly, but it also has to line up with its prop. So a move that names the object is allowed only if it says that the real prop has moved too.
 - **Where does a light or a camera aim once its target is dissolved or deleted?** The spec says that the link is repaired, and not how. It keeps pointing at the same spot, which from then on belongs to the nearest surviving object that the target was inside.
 - **May a light or a camera be its own target?** Only through that repair, when its target was inside it, or as a copy of one that is. It carried the spot around with it before, and this way it still does, where any other target would make it swing at its next move. An `aim` that names the object as its own target is still refused, as a likely slip.
-- **What makes a shot affected?** Objects have no size and cameras no lens, so the service can't tell what is in frame. It goes by what the shot names, and by nesting and aiming links.
+- **What makes a shot affected?** Objects have no size and cameras no lens, so the service can't tell what is in frame. It goes by what the shot names, and by nesting and aiming links. So moving a light that has no aim affects only the shots that cover it. Should such a light count for every shot?
+- **Should a dissolved target's lights go on following its children?** They follow its parent. So once a group that stands on the stage is dissolved, its lights stay put when its former children move, and count for every shot until they're aimed again. The alternative is to refuse the dissolve until they've been aimed at something else.
+- **Does a lock hold a real light's or camera's aim?** It doesn't, so moving its target swings it. That's reported as `reaimed`, and isn't refused. If the real one has to keep pointing the same way, such a move should be refused.
+- **When a real prop moves, do all the objects that are locked to it?** Only the one that's named does, and nothing warns that the others no longer line up. A `lock` of a locked object also replaces its prop without warning.
+- **How much may the crew store?** Nothing limits the number of sets or the history, and one move of a full set adds a report of about 450 KB.
 
 ## Rules that must always hold
 1. Regrouping never moves anything. Changing an object's parent, or dissolving its group, leaves every object's position and facing on the stage as they were.
@@ -15,6 +19,7 @@
 6. A supervisor is told of every shot that an edit affects, and a preview says just what the edit would then do.
 7. An edit happens whole or not at all, and edits that arrive together can't break a rule between them.
 8. A read or a preview sees the set at just one revision, and whatever was saved can be loaded again.
+9. An account has at most one token that works.
 
 ## Other rules
 - A locked object can't be deleted or dissolved, even by name, until it's unlocked. Anyone in the crew may lock or unlock one.
@@ -28,3 +33,4 @@
 - Each saved edit, and each change to a shot, adds one to the set's revision. Only edits are in its history, which is kept for good. Ids are never used again.
 - A set may have 20,000 objects, nested to any depth, and 1,000 shots with 200,000 subjects in all. A dissolve that would pass that last limit is refused.
 - An object stands within 1,000 km of the stage's origin along each axis. A name has 1 to 200 characters.
+- An account can't be removed or given another role. To shut someone out, an admin replaces their token.

@@ -42,7 +42,7 @@ Each takes a bearer token. The whole crew sees every set. A supervisor may do al
 | `POST /sets/:id/shots` | supervisor | Plans `{name, camera, subjects}` |
 | `PUT` or `DELETE /sets/:id/shots/:shot` | supervisor | Replaces or drops a shot |
 
-The lists of sets and edits come in pages: pass one's `next` as `?after=`. A write that's sent again with the same `idempotency-key` header isn't done twice. `GET /healthz` needs no token.
+The lists of sets and edits come in pages: pass one's `next` as `?after=`. A write that's sent again within a day with the same `idempotency-key` header isn't done twice, except that each request for a token makes a new one. `GET /healthz` needs no token.
 
 ## Edits
 An object is a `group`, `scenery`, a `light` or a `camera`, and any of them can hold others. Object 0 is the stage. A pose is `{x, y, z, turns}`, relative to the parent, and a field that's left out is 0. Lengths are in millimeters, z is up, and `turns` is 0 to 3 quarter turns about z, counterclockwise from above.
@@ -73,7 +73,7 @@ A proof covers every call that runs to its end. That none overflows or runs out 
 
 **Proved of every edit,** in the function that edits and previews both call:
 - It does what the table above says, and nothing else. A `move` carries just what's inside the object, and no other edit changes where an existing object stands or faces.
-- It's refused exactly if it names a missing object, edits the stage, dissolves or aims the wrong kind, aims an object at itself, puts one inside itself or out of reach, or breaks a lock. A refused edit changes nothing. It's also refused if its `based_on` is stale. That only the quotas refuse it besides is only tested.
+- It's refused exactly if it names a missing object, edits the stage, dissolves or aims the wrong kind, aims an object at itself, puts one inside itself or out of reach, or breaks a lock. A refused edit changes nothing. A stale `based_on` refuses it too, and so can a quota. That nothing else does is only tested.
 - No edit removes a locked object, or moves it, unless it's a `move` of that very object with `prop_moved`.
 - In a duplicate, each object has its own copy, nested and arranged like the originals. Internal aims point to the copies, external ones keep their targets, and no original changes.
 - An aim changes only by `aim` or `clear_aim`, or when its target is removed, and then it points at the same spot on the stage. An existing object becomes its own target only by losing a target that was inside it.
@@ -94,7 +94,8 @@ The proofs stop at the SQL statements, so they don't cover migrations, or anothe
 
 **These are only tested:**
 - Generated edits, in generated sets, are compared with a separate, plain model, both in memory and through the routes and the SQL. That covers which way a quarter turn goes and how far the reach is, which the claims take from the code. It also covers `cause_count`, `copies`, the order of a report's lists, the replies' JSON, and the history.
-- The roles, the quotas, the refusals' codes, and that a token is never stored or logged.
+- The roles, the quotas, the refusals' codes, that an account has just one working token, and that a token is never stored or logged.
+- That a preview gets the same reply as its edit.
 - That an edit is saved whole or not at all, under simulated faults.
 - That changes take turns, and that a preview or a read of a set sees just one revision while edits arrive, both in simulation and through two real servers.
 - That a full set fits in a request's limits. Its slowest edit takes about a second. A script also counts what Postgres reads for a large edit, in databases with different statistics.
