@@ -575,6 +575,8 @@ test "an edit is saved whole or not at all, whatever fails" {
     _ = admin().post("/sets/1/shots", `{"name":"wide","camera":6,"subjects":[1]}`)
     reply = simulate(() => send(ann, `{"op":"dissolve","object":1}`))
 
+    // An edit whose client was cut off goes on, and could commit between two of the reads below.
+    wait(1m)
     is_saved = ann.get("/sets/1").int_at("revision") == 8
     expect is_saved or reply.end is not :status(200)
     expect field(2, "parent") == if is_saved { "0" } else { "1" }
