@@ -544,6 +544,90 @@ test "a preview gets just the reply that the same request gets as an edit" (requ
   })
 }
 
+// Makes the first set, at revision 9. A booth (1) holds a table (2) and a bulb (6) with no aim.
+// Outside it are a key light (3) that's aimed at the table, a camera (4) and a door (5). Shot 1 is
+// of the table, and shot 2 is of the door.
+fn light_booth() {
+  _ = admin().post("/sets", `{"name":"Booth"}`)
+  for change in [
+    `{"op":"add","name":"booth","kind":"group","at":{"x":1000}}`,
+    `{"op":"add","name":"table","kind":"scenery","parent":1,"at":{"x":200}}`,
+    `{"op":"add","name":"key","kind":"light","at":{"z":2000}}`,
+    `{"op":"add","name":"A","kind":"camera","at":{"y":-4000}}`,
+    `{"op":"add","name":"door","kind":"scenery","at":{"x":-3000}}`,
+    `{"op":"add","name":"bulb","kind":"light","parent":1,"at":{"z":1500}}`,
+    `{"op":"aim","object":3,"target":2}`,
+  ] {
+    _ = send(admin(), change)
+  }
+
+  _ = admin().post("/sets/1/shots", `{"name":"table","camera":4,"subjects":[2]}`)
+  _ = admin().post("/sets/1/shots", `{"name":"door","camera":4,"subjects":[5]}`)
+  expect current_revision() == 9
+}
+
+fn current_revision() -> Int { admin().get("/sets/1").int_at("revision") }
+
+// Sends an edit, whose preview has to get the same reply.
+fn preview_and_send(change: Str) -> Reply {
+  foreseen = preview(admin(), change)
+  reply = send(admin(), change)
+  expect foreseen.status() == reply.status() and foreseen.body == reply.body
+  reply
+}
+
+fn expect_saved(change: Str) { expect preview_and_send(change).status() == 200 }
+
+fn expect_locked(change: Str, by: Int) {
+  before = admin().get("/sets/1").body
+  reply = preview_and_send(change)
+  expect refusal(reply) == "locked" and reply.text_at("error").starts_with("object {by} ")
+  expect admin().get("/sets/1").body == before
+}
+
+test "a locked light's target can't be moved, even with its own prop" {
+  with_server(() => {
+    light_booth()
+    expect_saved(`{"op":"lock","object":3,"prop":"stand"}`)
+    expect_locked(`{"op":"move","object":1,"to":{"x":6000}}`, by: 3)
+    expect current_revision() == 10
+
+    move_table = `{"op":"move","object":2,"to":{"x":900},"prop_moved":true}`
+    expect_saved(`{"op":"lock","object":2,"prop":"oak table"}`)
+    expect_locked(move_table, by: 3)
+    expect_saved(`{"op":"aim","object":3,"target":5}`)
+    moved = preview_and_send(move_table)
+    expect moved.json_at("changes.moved") == "[2]" and moved.json_at("changes.reaimed") == "[]"
+  })
+}
+
+test "a locked light's target can be turned about the spot, regrouped and deleted" {
+  with_server(() => {
+    light_booth()
+    expect_saved(`{"op":"lock","object":3,"prop":"stand"}`)
+    turned = preview_and_send(`{"op":"move","object":2,"to":{"x":200,"turns":1}}`)
+    expect turned.json_at("changes.moved") == "[2]" and turned.json_at("changes.reaimed") == "[]"
+
+    expect_saved(`{"op":"reparent","objects":[2],"parent":0}`)
+    expect preview_and_send(`{"op":"delete","object":2}`).json_at("changes.reaimed") == "[3]"
+    expect field(3, "aim.target") == "0" and field(3, "aim.offset") == `{"x":1200,"y":0,"z":0}`
+  })
+}
+
+test "a locked camera holds a spot that's offset from its target, until its aim is cleared" {
+  with_server(() => {
+    light_booth()
+    expect_saved(`{"op":"aim","object":4,"target":5,"offset":{"x":100}}`)
+    expect_saved(`{"op":"lock","object":4,"prop":"dolly"}`)
+    turn_door = `{"op":"move","object":5,"to":{"x":-3000,"turns":1}}`
+    expect_locked(turn_door, by: 4)
+
+    expect_saved(`{"op":"move","object":4,"to":{"y":-5000},"prop_moved":true}`)
+    expect_saved(`{"op":"clear_aim","object":4}`)
+    expect_saved(turn_door)
+  })
+}
+
 test "a supervisor asks afterward which shots an edit affected" {
   with_server(() => {
     (ann, sue) = (diner(), hire("sue", :supervisor))
