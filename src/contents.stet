@@ -36,6 +36,7 @@ pub spec fn Contents.is_made_by(self, before: Contents, change: Edit, report: Re
 // True if an edit that leads from `before` to these contents harms no lock, pose, aim or shot.
 pub spec fn Contents.may_follow(self, before: Contents, change: Edit) -> Bool {
   change.keeps_locks(before.scene, @scene)
+    and change.keeps_locked_spots(before.scene, @scene)
     and change.keeps_poses(before.scene, @scene)
     and change.keeps_aims(before.scene, @scene)
     and shots.are_repaired(@shots, before.shots, before.scene, @scene)

@@ -48,6 +48,7 @@ pub fn apply(edit scene: Scene, change: Edit) -> Created {
 
   // These are about harm, and don't depend on what each edit is meant to do.
   claim change.keeps_locks(old scene, scene)
+  claim change.keeps_locked_spots(old scene, scene)
   claim change.keeps_poses(old scene, scene)
   claim change.keeps_aims(old scene, scene)
   claim aims_at_itself_only_by_repair(old scene, scene)

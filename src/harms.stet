@@ -6,9 +6,7 @@ part of edits
 pub spec fn Edit.keeps_locks(self, before: Scene, after: Scene) -> Bool {
   (every id, was in before.objects {
     if was.prop is not none {
-      after.objects.get(id) is some(now)
-        and (now.pose == was.pose
-          or (self is :move(move) and move.object == id and move.prop_moved))
+      after.objects.get(id) is some(now) and (now.pose == was.pose or @moves_prop_of(id))
     }
   })
     and every id, was in before.objects {
@@ -17,6 +15,24 @@ pub spec fn Edit.keeps_locks(self, before: Scene, after: Scene) -> Bool {
           or (self is :unlock(unlock) and unlock.object == id)
       }
     }
+}
+
+// A locked light or camera goes on pointing at the same spot on the stage, unless the edit is of
+// that very object, and aims it, clears its aim or says that its prop has moved.
+pub spec fn Edit.keeps_locked_spots(self, before: Scene, after: Scene) -> Bool {
+  every id, was in before.objects {
+    if was.prop is not none and was.aim is some(aimed) {
+      @sets_aim_of(id)
+        or @moves_prop_of(id)
+        or (after.objects.get(id) is some(now)
+          and now.aim is some(aim)
+          and after.is_same_spot(aim, before, aimed))
+    }
+  }
+}
+
+spec fn Edit.moves_prop_of(self, id: Int) -> Bool {
+  self is :move(move) and move.object == id and move.prop_moved
 }
 
 // Only a move changes where anything stands or faces.

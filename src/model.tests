@@ -127,6 +127,10 @@ pub fn Model.after(self, change: Edit) -> Model? {
     is_excused = change is :move(it) and it.object == id and it.prop_moved
     if row.prop is none or is_excused { continue }
     if not next.rows.has(id) or next.pose(id) != @pose(id) { return none }
+
+    is_aimed_by_name = (change is :aim(aim) and aim.object == id)
+      or (change is :clear_aim(clear) and clear.object == id)
+    if not is_aimed_by_name and next.spot(id) != @spot(id) { return none }
   }
 
   for id in next.ids() {
