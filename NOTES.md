@@ -6,13 +6,12 @@
 - **May a light or a camera be its own target?** Only through that repair, when its target was inside it, or as a copy of one that is. It carried the spot around with it before, and this way it still does, where any other target would make it swing at its next move. An `aim` that names the object as its own target is still refused, as a likely slip.
 - **What makes a shot affected?** Objects have no size and cameras no lens, so the service can't tell what is in frame. It goes by what the shot names, and by nesting and aiming links. So moving a light that has no aim affects only the shots that cover it. Should such a light count for every shot?
 - **Should a dissolved target's lights go on following its children?** They follow its parent. So once a group that stands on the stage is dissolved, its lights stay put when its former children move, and count for every shot until they're aimed again. The alternative is to refuse the dissolve until they've been aimed at something else.
-- **Does a lock hold a real light's or camera's aim?** It doesn't, so moving its target swings it. That's reported as `reaimed`, and isn't refused. If the real one has to keep pointing the same way, such a move should be refused.
 - **When a real prop moves, do all the objects that are locked to it?** Only the one that's named does, and nothing warns that the others no longer line up. A `lock` of a locked object also replaces its prop without warning.
 - **How much may the crew store?** Nothing limits the number of sets or the history, and one move of a full set adds a report of about 450 KB.
 
 ## Rules that must always hold
 1. Regrouping never moves anything. Changing an object's parent, or dissolving its group, leaves every object's position and facing on the stage as they were.
-2. An object that's locked to a real prop never moves or disappears because of an edit to something else.
+2. An object that's locked to a real prop never moves or disappears because of an edit to something else. Nor does such an edit change where a locked light or camera points.
 3. In a duplicate, a link to something that was copied too points to that copy, and any other link keeps its target. The originals don't change.
 4. A light or a camera never aims at something that's gone, and never swings because its target was regrouped, dissolved or deleted.
 5. Every object stands on the stage through a chain of parents. None is inside itself, or left without its parent.
@@ -23,7 +22,8 @@
 
 ## Other rules
 - A locked object can't be deleted or dissolved, even by name, until it's unlocked. Anyone in the crew may lock or unlock one.
-- A lock holds the object's position and facing. It doesn't hold what's inside it, or a light's or a camera's aim. Several objects may be locked to one prop.
+- A lock doesn't hold what's inside the object. Several objects may be locked to one prop.
+- A refusal names just one lock. If a move would both carry a locked object and swing a locked light or camera, it names the one that it would carry.
 - A move that leaves everything where it was isn't refused by a lock.
 - A copy is never locked, and keeps its original's name. Shots go on naming the originals.
 - Aiming doesn't change an object's `turns`.

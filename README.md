@@ -59,6 +59,8 @@ An object is a `group`, `scenery`, a `light` or a `camera`, and any of them can 
 | `aim`, `clear_aim` | `object`, and to aim, `target`, `offset?` | Aims a light or a camera at a target, or at `{x, y, z}` from it |
 | `lock`, `unlock` | `object`, and to lock, `prop` | Locks it to the named real prop |
 
+A lock holds an object's position and facing, and the spot on the stage that it aims at. A move that would shift that spot gets 409 `locked`, naming the light or camera, even if it's a `prop_moved` move of something else. Only an `aim`, a `clear_aim` or a `prop_moved` move of that very object may shift it. Its target can still be regrouped, dissolved, deleted or turned about the spot.
+
 A report has:
 - `based_on`, the revision before the edit, and `created` and `copies`, the ids of what it made.
 - `changes`, which lists the objects that were `added`, `removed`, `regrouped`, `moved` on the stage or `reaimed`.
@@ -75,6 +77,7 @@ A proof covers every call that runs to its end. That none overflows or runs out 
 - It does what the table above says, and nothing else. A `move` carries just what's inside the object, and no other edit changes where an existing object stands or faces.
 - It's refused exactly if it names a missing object, edits the stage, dissolves or aims the wrong kind, aims an object at itself, puts one inside itself or out of reach, or breaks a lock. A refused edit changes nothing. A stale `based_on` refuses it too, and so can a quota. That nothing else does is only tested.
 - No edit removes a locked object, or moves it, unless it's a `move` of that very object with `prop_moved`.
+- No edit shifts the spot that a locked light or camera aims at, unless it's an `aim`, a `clear_aim` or a `prop_moved` move of that very object.
 - In a duplicate, each object has its own copy, nested and arranged like the originals. Internal aims point to the copies, external ones keep their targets, and no original changes.
 - An aim changes only by `aim` or `clear_aim`, or when its target is removed, and then it points at the same spot on the stage. An existing object becomes its own target only by losing a target that was inside it.
 - Every object's parents lead to the stage, no aim names an object that's gone, and no object's id is used twice.

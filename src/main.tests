@@ -601,6 +601,28 @@ test "a locked light's target can't be moved, even with its own prop" {
   })
 }
 
+test "a light that's locked as its target is moved stays on the spot that it was locked on" {
+  with_server(() => {
+    light_booth()
+    set_peer("sql", :slow(20ms))
+    changes = [
+      `{"op":"lock","object":3,"prop":"stand"}`,
+      `{"op":"move","object":1,"to":{"x":6000}}`,
+    ]
+    late = each(0, 1)
+    replies = tasks.map_index(2, at => {
+      if at == late { wait(30ms) }
+      send(admin(), changes[at])
+    })
+
+    if replies[0].int_at("based_on") == 9 {
+      expect refusal(replies[1]) == "locked" and field(3, "aim.on_stage.x") == "1200"
+    } else {
+      expect replies[1].int_at("based_on") == 9 and field(3, "aim.on_stage.x") == "6200"
+    }
+  })
+}
+
 test "a locked light's target can be turned about the spot, regrouped and deleted" {
   with_server(() => {
     light_booth()

@@ -15,6 +15,12 @@ pub fn Scene.move(edit self, id: Int, local: Pose, prop_moved: Bool = false) {
     }
   }
 
+  claim every other, was in old @objects {
+    if was.prop is not none and not (other == id and prop_moved) and was.aim is some(aim) {
+      @is_same_spot(aim, old self, aim)
+    }
+  }
+
   root = @find_editable(id)
   (from, to) = (root.pose, @objects[root.parent].pose.compose(local))
   proof parent_is_outside(self, id)
@@ -32,21 +38,46 @@ pub fn Scene.move(edit self, id: Int, local: Pose, prop_moved: Bool = false) {
     if is_held and objects[other].pose != was.pose { fail Refusal.locked(other) }
   }
 
+  @check_locked_spots(objects, excused: if prop_moved { id } else { none })
   @objects = objects
 }
 
-// It's refused only if something that it carries would be out of reach, or is held by a lock.
+// Fails if a locked light or camera would point at another spot, were the objects as in `moved`.
+fn Scene.check_locked_spots(self, moved: Map<Int, Object>, excused: Int?) {
+  proved require every id, _ in @objects { moved.has(id) }
+  claim succeeds == every id, object in @objects {
+    if object.prop is not none and id != excused and object.aim is some(aim) {
+      is_same_point(moved[aim.target].pose, aim.offset, @objects[aim.target].pose, aim.offset)
+    }
+  }
+
+  for id, object in @objects {
+    if object.prop is not none and id != excused and object.aim is some(aim) {
+      if moved[aim.target].pose.point_at(aim.offset) != @spot(aim) { fail Refusal.locked(id) }
+    }
+  }
+}
+
+// It's refused only if something that it carries would be out of reach, or is held by a lock. That
+// may be an object, or the spot that a locked one aims at.
 pub spec fn Scene.can_move(self, id: Int, local: Pose, prop_moved: Bool) -> Bool {
   if not @can_edit(id) { return false }
   (from, to) = (@objects[id].pose, @objects[@objects[id].parent].pose.compose(local))
-  every other, was in @objects {
+  (every other, was in @objects {
     if @is_within(other, [id]) {
       is_in_reach(was.pose.carried(from, to))
         and (was.prop is none
           or (other == id and prop_moved)
           or was.pose.carried(from, to) == was.pose)
     }
-  }
+  })
+    and every other, was in @objects {
+      if was.prop is not none and was.aim is some(aim) and @is_within(aim.target, [id]) {
+        target = @objects[aim.target].pose
+        (other == id and prop_moved)
+          or is_same_point(target.carried(from, to), aim.offset, target, aim.offset)
+      }
+    }
 }
 
 // True if the object now stands at `local` and has carried what's inside it, and nothing else has

@@ -82,6 +82,44 @@ test "a lock doesn't hold what's inside the object, or refuse a move to the same
   expect scene.objects[desk].pose == office().objects[desk].pose
 }
 
+test "a locked light carries its own target with its prop, unless another locked one aims there" {
+  var scene = office()
+  flag = scene.add("flag", :scenery, lamp, Pose { x: 40 })
+  scene.set_aim(lamp, Aim { target: flag })
+  scene.set_prop(lamp, "practical")
+  scene.move(lamp, Pose { x: 9 }, prop_moved: true)
+  expect scene.move(flag, Pose {}, prop_moved: each(false, true)) fails :locked(lamp)
+
+  key = scene.add("key", :light, truck, Pose {})
+  scene.set_aim(key, Aim { target: each(lamp, flag) })
+  scene.set_prop(key, "practical")
+  expect scene.move(lamp, Pose {}, prop_moved: true) fails :locked(key)
+}
+
+test "a locked light's spot is still held once its target has gone" {
+  var scene = office()
+  key = scene.add("key", :light, truck, Pose {})
+  scene.set_aim(key, Aim { target: desk })
+  scene.set_prop(key, "stand")
+  scene.delete(desk)
+  expect scene.move(room, Pose {}) fails :locked(key)
+
+  // The room turns about the spot.
+  scene.move(room, Pose { x: 770, y: 170 })
+  scene.dissolve(room)
+  expect scene.objects[key].aim == Aim { target: stage, offset: Point { x: 970, y: 200 } }
+}
+
+test "a move that would both carry a locked object and swing a locked light names the object" {
+  var scene = office()
+  key = scene.add("key", :light, stage, Pose {})
+  cup = scene.add("cup", :scenery, desk, Pose {})
+  scene.set_aim(key, Aim { target: desk })
+  scene.set_prop(key, "stand")
+  scene.set_prop(cup, "real cup")
+  expect scene.move(room, Pose {}) fails :locked(cup)
+}
+
 test "a new parent changes the relative pose, and not the one on the stage" {
   var scene = office()
   scene.set_prop(lamp, "practical")
