@@ -11,6 +11,7 @@ import server/test_db
 import ./generated { Dressing, Step, Steps }
 import ./geometry { Point, Pose }
 import ./edits { Edit }
+import ./impact { AffectedShot, Reason }
 import ./model { Model }
 import ./scene { Aim, Kind, Stored }
 import ./shots { Shot }
@@ -647,6 +648,38 @@ test "a locked camera holds a spot that's offset from its target, until its aim 
     expect_saved(`{"op":"move","object":4,"to":{"y":-5000},"prop_moved":true}`)
     expect_saved(`{"op":"clear_aim","object":4}`)
     expect_saved(turn_door)
+  })
+}
+
+data ShownImpact is Json { shots: List<AffectedShot> }
+
+// Makes an edit, and returns each of its causes as a shot, an object and a reason.
+fn causes_of(change: Str) -> List<(Int, Int, Reason)> {
+  affected = json.decode<ShownImpact>(preview_and_send(change).body).shots
+  expect affected.all(shot => shot.cause_count == shot.causes.size)
+  affected.flat_map(shot => shot.causes.map(cause => (shot.id, cause.object, cause.reason)))
+}
+
+test "a light with no aim counts for every shot, wherever it's nested" {
+  with_server(() => {
+    light_booth()
+    expect causes_of(`{"op":"move","object":6,"to":{"z":500}}`) == [(1, 6, :moved), (2, 6, :moved)]
+    expect causes_of(`{"op":"reparent","objects":[6],"parent":0}`) == []
+    expect causes_of(`{"op":"delete","object":6}`) == [(1, 6, :left), (2, 6, :left)]
+  })
+}
+
+test "aiming a light narrows its shots, and clearing its aim widens them" {
+  with_server(() => {
+    light_booth()
+    expect causes_of(`{"op":"aim","object":6,"target":1}`) == [(1, 6, :reaimed), (2, 6, :left)]
+    expect causes_of(`{"op":"move","object":6,"to":{"z":500}}`) == [(1, 6, :moved)]
+    expect causes_of(`{"op":"clear_aim","object":6}`) == [(1, 6, :reaimed), (2, 6, :entered)]
+    expect causes_of(`{"op":"add","name":"fill","kind":"light","parent":1}`)
+      == [(1, 7, :entered), (2, 7, :entered)]
+
+    shown = json.decode<ShownSet>(admin().get("/sets/1").body).objects
+    expect shown.filter(object => object.aim is not none).map(object => object.id) == [3]
   })
 }
 
