@@ -28,14 +28,23 @@ spec fn holds_covered(scene: Scene, shot: Shot, id: Int) -> Bool {
 }
 
 // A shot depends on what it names, the scenery and lights that it covers, and each light that's
-// aimed at a covered object or at something that holds one.
+// aimed at a covered object or at something that holds one. One with no aim lights the stage.
 spec fn depends_on(scene: Scene, shot: Shot, id: Int) -> Bool {
   opaque
 
   if names(shot, id) { return true }
   object = scene.objects.get(id) else return false
   (object.kind is :scenery | :light and covers(scene, shot, id))
-    or (object.kind == :light
-      and object.aim is some(aim)
-      and holds_covered(scene, shot, aim.target))
+    or (object.kind == :light and holds_covered(scene, shot, object.aim?.target else stage))
+}
+
+// No shot that has a camera or a subject can miss a light with no aim, wherever either one is.
+pub proof fn bare_light_counts(scene: Scene, shot: Shot, named: Int, light: Int) {
+  require names(shot, named) and scene.objects.has(named)
+  require scene.objects.get(light) is some(object) and object.kind == :light and object.aim is none
+  claim depends_on(scene, shot, light)
+
+  is_on_stage(scene, named)
+  prove covers(scene, shot, named)
+  prove holds_covered(scene, shot, stage)
 }

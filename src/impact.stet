@@ -4,7 +4,7 @@
 // or reaimed.
 import json { Json }
 import ./changes { Changes, is_moved, is_reaimed }
-import ./scene { Scene, is_within_parent, stage }
+import ./scene { Scene, is_on_stage, is_within_parent, stage }
 import ./shots { Shot, Shots }
 
 part causes, depending, tracing

@@ -191,10 +191,9 @@ fn Model.depends_on(self, shot_id: Int, id: Int) -> Bool {
   }
 
   covered = @ids().filter(other => roots.any(root => @holds(root, other)))
+  aim = row.aim else Aim { target: 0 }
   (row.kind is :scenery | :light and covered.has(id))
-    or (row.kind == :light
-      and row.aim is some(aim)
-      and covered.any(other => @holds(aim.target, other)))
+    or (row.kind == :light and covered.any(other => @holds(aim.target, other)))
 }
 
 fn Model.causes(self, next: Model, shot_id: Int) -> List<Cause> {

@@ -57,6 +57,14 @@ proof fn rank_rises_inward(scene: Scene, inner: Int, outer: Int) {
   if inner != stage { rank_rises_inward(scene, scene.objects[inner].parent, outer) }
 }
 
+pub proof fn is_on_stage(scene: Scene, id: Int) {
+  require scene.objects.has(id)
+  decreases scene.objects[id].rank
+  claim scene.is_within(id, [stage])
+
+  if id != stage { is_on_stage(scene, scene.objects[id].parent) }
+}
+
 pub proof fn is_within_parent(scene: Scene, inner: Int, outer: Int) {
   require scene.objects.has(outer) and outer != stage
   decreases scene.objects.get(inner)?.rank else 0
