@@ -4,7 +4,7 @@
 - **May a locked object be moved directly?** The spec only forbids moving it indirectly, but it also has to line up with its prop. So a move that names the object is allowed only if it says that the real prop has moved too.
 - **Where does a light or a camera aim once its target is dissolved or deleted?** The spec says that the link is repaired, and not how. It keeps pointing at the same spot, which from then on belongs to the nearest surviving object that the target was inside.
 - **May a light or a camera be its own target?** Only through that repair, when its target was inside it, or as a copy of one that is. It carried the spot around with it before, and this way it still does, where any other target would make it swing at its next move. An `aim` that names the object as its own target is still refused, as a likely slip.
-- **What makes a shot affected?** Objects have no size and cameras no lens, so the service can't tell what is in frame. It goes by what the shot names, and by nesting and aiming links. So moving a light that has no aim affects only the shots that cover it. Should such a light count for every shot?
+- **What makes a shot affected?** Objects have no size and cameras no lens, so the service can't tell what is in frame. It goes by what the shot names, and by nesting and aiming links.
 - **Should a dissolved target's lights go on following its children?** They follow its parent. So once a group that stands on the stage is dissolved, its lights stay put when its former children move, and count for every shot until they're aimed again. The alternative is to refuse the dissolve until they've been aimed at something else.
 - **When a real prop moves, do all the objects that are locked to it?** Only the one that's named does, and nothing warns that the others no longer line up. A `lock` of a locked object also replaces its prop without warning.
 - **How much may the crew store?** Nothing limits the number of sets or the history, and one move of a full set adds a report of about 450 KB.
@@ -15,7 +15,7 @@
 3. In a duplicate, a link to something that was copied too points to that copy, and any other link keeps its target. The originals don't change.
 4. A light or a camera never aims at something that's gone, and never swings because its target was regrouped, dissolved or deleted.
 5. Every object stands on the stage through a chain of parents. None is inside itself, or left without its parent.
-6. A supervisor is told of every shot that an edit affects, and a preview says just what the edit would then do.
+6. A supervisor is told of every shot that an edit affects, including through a light with no aim, and a preview says just what the edit would then do.
 7. An edit happens whole or not at all, and edits that arrive together can't break a rule between them.
 8. A read or a preview sees the set at just one revision, and whatever was saved can be loaded again.
 9. An account has at most one token that works.
@@ -29,6 +29,8 @@
 - Aiming doesn't change an object's `turns`.
 - A repaired aim counts as `reaimed`, so its shots are reported. If it now belongs to the stage, a light counts for every shot and a camera covers the whole set, until someone aims it again.
 - When a shot's subject is dissolved, its children become subjects. A deleted subject is dropped, and a shot whose camera is deleted stays in the plan without one.
+- A shot that has lost its camera and has no subjects covers nothing, so no light counts for it.
+- A report in the history stays as it was made, even if the rules for reports have changed since.
 - A group or another camera affects a shot through its own position only if the shot names it.
 - Each saved edit, and each change to a shot, adds one to the set's revision. Only edits are in its history, which is kept for good. Ids are never used again.
 - A set may have 20,000 objects, nested to any depth, and 1,000 shots with 200,000 subjects in all. A dissolve that would pass that last limit is refused.

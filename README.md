@@ -66,7 +66,7 @@ A report has:
 - `changes`, which lists the objects that were `added`, `removed`, `regrouped`, `moved` on the stage or `reaimed`.
 - `shots`, with each affected shot's `id`, its `cause_count`, and its first ten `causes`. A cause is an object that `entered` or `left` the shot, or was `moved` or `reaimed`.
 
-A shot covers its camera, its subjects, its camera's target, and all that's inside those. It's affected through what it names, the scenery and lights that it covers, and any light that's aimed at a covered object or at something that holds one.
+A shot covers its camera, its subjects, its camera's target, and all that's inside those. It's affected through what it names, the scenery and lights that it covers, and any light that's aimed at a covered object or at something that holds one. A light with no aim counts as one that's aimed at the stage, wherever it's nested, so aim it to narrow its shots.
 
 A malformed request gets 400. One that the set can't take gets 409, with a `code`: `no_such_object`, `locked`, `inside_itself`, `not_a_group`, `not_a_camera`, `cannot_aim`, `aims_at_itself`, `stage_is_fixed`, `out_of_reach`, `set_full` or `stale`.
 
@@ -83,7 +83,7 @@ A proof covers every call that runs to its end. That none overflows or runs out 
 - Every object's parents lead to the stage, no aim names an object that's gone, and no object's id is used twice.
 - A shot keeps all that's left of what it named, gains a dissolved subject's children, and names nothing that's gone.
 - A report's `changes` list every object that they should, and no other.
-- A report's `shots` have every affected shot, and no other. Each listed cause is true, and if `cause_count` is ten or less, none is missing.
+- A report's `shots` have every affected shot, and no other. Each listed cause is true, and if `cause_count` is ten or less, none is missing. A light with no aim counts for every shot that has a camera or a subject.
 
 **Proved of every route that saves a set,** including any that's added later. The build lets only src/store.stet write a set's rows, and its callers have to prove that:
 - What's saved for an edit is just what that edit does, and keeps the rules above on locks, aims and shots. The report that goes into the history with it has the true `changes` and `shots`. This goes by the edit that the route says it's making, which is the one that's recorded.

@@ -1,4 +1,6 @@
 import ./edits { Edit }
+import ./geometry { Pose }
+import ./scene { Aim, Kind }
 
 const table_top = 2
 const cup = 3
@@ -63,6 +65,27 @@ test "a light affects the shots of what it's aimed at" {
   expect causes_of(`{"op":"move","object":7,"to":{"x":1}}`) == [(1, key_light, :moved)]
   expect causes_of(`{"op":"duplicate","object":7}`) == [(1, 10, :entered)]
   expect causes_of(`{"op":"aim","object":7,"target":4}`) == [(1, key_light, :left)]
+}
+
+test "a light with no aim counts as one aimed at the stage does, and a camera with none doesn't" {
+  (before, _) = diner()
+  planned = Map.of_pairs([
+    (1, Shot { name: "only a camera", camera: camera_b, subjects: Set() }),
+    (2, Shot { name: "only a subject", camera: none, subjects: Set.of([car]) }),
+    (3, Shot { name: "nothing left", camera: none, subjects: Set() }),
+  ])
+
+  kind = each(Kind.light, Kind.camera)
+  var after = copy before
+  id = after.add("new", kind, cup, Pose {})
+  if kind == :light and each(false, true) { after.set_aim(id, Aim { target: stage }) }
+  affected = affected_shots(
+    Side { scene: before, shots: planned },
+    Side { scene: after, shots: planned },
+    changes.between(before, after),
+  )
+
+  expect affected.map(shot => shot.id) == if kind == :light { [1, 2] } else { [] }
 }
 
 test "regrouping affects a shot that gains or loses an object" {

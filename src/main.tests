@@ -480,8 +480,12 @@ test "a supervisor asks which shots an edit would affect" {
     (_, sue) = (diner(), hire("sue", :supervisor))
     _ = sue.post("/sets/1/shots", `{"name":"empty room","camera":6}`)
     _ = sue.post("/sets/1/shots", `{"name":"insert","camera":6,"subjects":[3]}`)
-    expect preview(sue, `{"op":"move","object":1,"to":{}}`).json_at("shots")
+    expect preview(sue, `{"op":"move","object":2,"to":{}}`).json_at("shots")
       == `[{"id":2,"cause_count":1,"causes":[{"object":3,"reason":"moved"}]}]`
+
+    // The booth also carries the lamp, which has no aim.
+    expect causes_of(`{"op":"move","object":1,"to":{}}`)
+      == [(1, 4, :moved), (2, 3, :moved), (2, 4, :moved)]
   })
 }
 
@@ -491,7 +495,7 @@ test "a shot's causes are all counted, and the first ten are listed" {
     for _ in 0..4 { _ = send(ann, `{"op":"duplicate","object":2,"parent":2}`) }
     _ = admin().post("/sets/1/shots", `{"name":"stack","camera":6,"subjects":[2]}`)
     reply = send(ann, `{"op":"delete","object":1}`)
-    expect reply.int_at("shots.0.cause_count") == 32 and reply.int_at("shots.0.causes.size") == 10
+    expect reply.int_at("shots.0.cause_count") == 33 and reply.int_at("shots.0.causes.size") == 10
   })
 }
 
@@ -688,8 +692,8 @@ test "a supervisor asks afterward which shots an edit affected" {
     (ann, sue) = (diner(), hire("sue", :supervisor))
     _ = sue.post("/sets/1/shots", `{"name":"insert","camera":6,"subjects":[3]}`)
     made = send(ann, `{"op":"delete","object":2}`)
-    _ = send(ann, `{"op":"delete","object":4}`)
-    expect send(ann, `{"op":"delete","object":4}`).status() == 409
+    _ = send(ann, `{"op":"dissolve","object":1}`)
+    expect send(ann, `{"op":"dissolve","object":1}`).status() == 409
 
     all = sue.get("/sets/1/edits?limit=5")
     expect all.int_at("items.0.revision") == 9 and all.json_at("items.0.shots") == "[]"

@@ -72,18 +72,14 @@ data Link { from: Int, to: Int }
 
 data Role {
   shows: Bool = false,  // Groups and cameras don't show in a picture.
-  lights: Int? = none,  // the slot of a light's target
+  lights: Int? = none,  // the slot of a light's target, or of the stage if it has no aim
 }
 
 spec fn Role.is_of(self, scene: Scene, slots: Slots, id: Int) -> Bool {
   object = scene.objects.get(id) else return self == Role {}
   @shows == (object.kind is :scenery | :light)
     and @lights
-      == if object.kind == :light and object.aim is some(aim) {
-        slots.of.get(aim.target)
-      } else {
-        none
-      }
+      == if object.kind == :light { slots.of.get(object.aim?.target else stage) } else { none }
 }
 
 fn Role.of(scene: Scene, slots: Slots, id: Int) -> Role {
@@ -92,7 +88,7 @@ fn Role.of(scene: Scene, slots: Slots, id: Int) -> Role {
   object = scene.objects.get(id) else return Role {}
   Role {
     shows: object.kind is :scenery | :light,
-    lights: if object.kind == :light { object.aim.map(aim => slots.of[aim.target]) } else { none },
+    lights: if object.kind == :light { slots.of[object.aim?.target else stage] } else { none },
   }
 }
 
