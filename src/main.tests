@@ -687,6 +687,39 @@ test "aiming a light narrows its shots, and clearing its aim widens them" {
   })
 }
 
+fn unknown_name(reply: Reply) -> Text {
+  expect reply.status() == 400 and reply.text_at("code") == "unknown_name"
+  reply.text_at("field")
+}
+
+test "a misspelled guard or filter is refused, and nothing is saved" {
+  with_server(() => {
+    light_booth()
+    (change, shot) = (`{"op":"delete","object":5}`, `{"name":"wide","camera":4}`)
+    for path in ["/sets/1/previews", "/sets/1/edits"] {
+      expect unknown_name(admin().post("{path}?basedOn=0", change)) == "basedOn"
+      expect unknown_name(admin().post("{path}?based_on=9&basedOn=0", change)) == "basedOn"
+    }
+
+    expect unknown_name(admin().put("/sets/1/shots/1?based_on=0", shot)) == "based_on"
+    expect unknown_name(admin().get("/sets/1/edits?shots=1")) == "shots"
+    expect current_revision() == 9
+
+    expect admin().get("/sets/1/edits?shot=1&limit=2").status() == 200
+    expect anonymous().get("/healthz?probe=1").status() == 200
+    expect admin().post("/sets/1/edits?based_on=9", change).status() == 200
+  })
+}
+
+test "a blank shot filter is refused, and a blank cursor asks for the first page" {
+  with_server(() => {
+    light_booth()
+    reply = admin().get(each("/sets/1/edits?shot=", "/sets/1/edits?shot"))
+    expect reply.status() == 400 and reply.text_at("field") == "shot"
+    expect admin().get("/sets/1/edits?after=").body == admin().get("/sets/1/edits").body
+  })
+}
+
 test "a supervisor asks afterward which shots an edit affected" {
   with_server(() => {
     (ann, sue) = (diner(), hire("sue", :supervisor))
