@@ -6,7 +6,9 @@ import sql
 import tasks
 import server/access_test { Customer }
 import server/db { Schema }
-import server/scenarios { Reply, TestClient, anonymous, as_user, checkpoint, set_peer, wait }
+import server/scenarios {
+  Reply, TestClient, anonymous, as_user, checkpoint, served_routes, set_peer, wait,
+}
 import server/test_db
 import ./generated { Dressing, Step, Steps }
 import ./geometry { Point, Pose }
@@ -708,6 +710,57 @@ test "a misspelled guard or filter is refused, and nothing is saved" {
     expect admin().get("/sets/1/edits?shot=1&limit=2").status() == 200
     expect anonymous().get("/healthz?probe=1").status() == 200
     expect admin().post("/sets/1/edits?based_on=9", change).status() == 200
+  })
+}
+
+// The query names in README.md, by route. A route that isn't here takes none.
+const documented_names: [(Str, Str)] = [
+  ("GET /sets", "limit"),
+  ("GET /sets", "after"),
+  ("GET /sets/:id/edits", "limit"),
+  ("GET /sets/:id/edits", "after"),
+  ("GET /sets/:id/edits", "shot"),
+  ("POST /sets/:id/edits", "based_on"),
+  ("POST /sets/:id/previews", "based_on"),
+]
+
+// Sends a route a request that's good apart from its query, about the first of everything.
+fn call_route(client: TestClient, method: Str, pattern: Str, query: Str) -> Reply {
+  path = pattern.split('/').map(part => if part.starts_with(":") { "1" } else { part }).join("/")
+  body = match "{method} {pattern}"[..] {
+    "POST /accounts" => `{"name":"bo","role":"artist"}`
+    "POST /sets" => `{"name":"Street"}`
+    "POST /sets/:id/edits" | "POST /sets/:id/previews" => `{"op":"delete","object":5}`
+    "POST /sets/:id/shots" | "PUT /sets/:id/shots/:shot_id" => `{"name":"wide","camera":4}`
+    else => ""
+  }
+
+  client.call(method, "{path}?{query}", body)
+}
+
+type ShortText = Text where it.size <= 40
+
+// This finds each route by itself, including any that's added later. The value is one that no name
+// takes, so a route has to refuse either the name or the value.
+test "no route but the health check ignores a name in its query" (other: ShortText) {
+  with_server(() => {
+    light_booth()
+    before = test_db.read_rows()
+    routes = served_routes().filter(((_, pattern)) => pattern != "/healthz")
+    expect routes.size >= 13
+    for (method, pattern) in routes {
+      for name in ["limit", "after", "shot", "based_on", "id", other[..]] {
+        reply = call_route(admin(), method, pattern, "{name.percent_encode()}=nonsense")
+        if documented_names.has(("{method} {pattern}", name)) {
+          expect reply.status() == 400 and reply.text_at("error").starts_with(name)
+          expect not reply.contains("unknown_name")
+        } else {
+          expect unknown_name(reply) == name
+        }
+      }
+    }
+
+    expect test_db.read_rows() == before
   })
 }
 
