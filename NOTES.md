@@ -19,6 +19,7 @@
 7. An edit happens whole or not at all, and edits that arrive together can't break a rule between them.
 8. A read or a preview sees the set at just one revision, and whatever was saved can be loaded again.
 9. An account has at most one token that works.
+10. No request but a health check is answered with part of its query ignored.
 
 ## Other rules
 - A locked object can't be deleted or dissolved, even by name, until it's unlocked. Anyone in the crew may lock or unlock one.
@@ -35,4 +36,6 @@
 - Each saved edit, and each change to a shot, adds one to the set's revision. Only edits are in its history, which is kept for good. Ids are never used again.
 - A set may have 20,000 objects, nested to any depth, and 1,000 shots with 200,000 subjects in all. A dissolve that would pass that last limit is refused.
 - An object stands within 1,000 km of the stage's origin along each axis. A name has 1 to 200 characters.
+- A query's first unknown name is the one that's refused. That comes after a 401, a 403 or a path that no route has, and before the path's ids, the body or an idempotency key are looked at.
+- A blank `based_on`, `shot` or `limit` gets 400. A blank `after` asks for the first page.
 - An account can't be removed or given another role. To shut someone out, an admin replaces their token.

@@ -42,7 +42,9 @@ Each takes a bearer token. The whole crew sees every set. A supervisor may do al
 | `POST /sets/:id/shots` | supervisor | Plans `{name, camera, subjects}` |
 | `PUT` or `DELETE /sets/:id/shots/:shot` | supervisor | Replaces or drops a shot |
 
-The lists of sets and edits come in pages: pass one's `next` as `?after=`. A write that's sent again within a day with the same `idempotency-key` header isn't done twice, except that each request for a token makes a new one. `GET /healthz` needs no token.
+The lists of sets and edits come in pages, of 100 or a smaller `?limit=N`: pass one's `next` as `?after=`. A write that's sent again within a day with the same `idempotency-key` header isn't done twice, except that each request for a token makes a new one. `GET /healthz` needs no token.
+
+On every route but that one, a query name that the route doesn't take gets 400, with the code `unknown_name` and that name as its `field`, as an unknown field in a body does. Nothing is saved.
 
 ## Edits
 An object is a `group`, `scenery`, a `light` or a `camera`, and any of them can hold others. Object 0 is the stage. A pose is `{x, y, z, turns}`, relative to the parent, and a field that's left out is 0. Lengths are in millimeters, z is up, and `turns` is 0 to 3 quarter turns about z, counterclockwise from above.
@@ -98,6 +100,7 @@ The proofs stop at the SQL statements, so they don't cover migrations, or anothe
 **These are only tested:**
 - Generated edits, in generated sets, are compared with a separate, plain model, both in memory and through the routes and the SQL. That covers which way a quarter turn goes and how far the reach is, which the claims take from the code. It also covers `cause_count`, `copies`, the order of a report's lists, the replies' JSON, and the history.
 - The roles, the quotas, the refusals' codes, that an account has just one working token, and that a token is never stored or logged.
+- That no route but `/healthz` ignores a name in its query. The test finds the routes by itself.
 - That a preview gets the same reply as its edit.
 - That an edit is saved whole or not at all, under simulated faults.
 - That changes take turns, and that a preview or a read of a set sees just one revision while edits arrive, both in simulation and through two real servers.

@@ -34,7 +34,8 @@ Summary is Row {
   shots as "shot_ids"
 }
 
-data Filter is http.Query { shot: Int? = none }
+data Filter { shot: Int? = none }
+Filter is http.Query { null_is_none = false }
 
 fn list_edits(
   member: SignedIn<Text>,

@@ -14,6 +14,7 @@ import ./database
 import ./editing
 import ./history
 import ./planning
+import ./queries
 import ./sets
 
 fn add_routes(edit router: http.Router<Text>) {
@@ -62,6 +63,7 @@ fn main() {
         request => access.sign_in(request, admin_token),
         http.json_errors,
         add_routes,
+        order: queries.KnownNamesOnly {},
       )
     }
   })

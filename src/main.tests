@@ -689,9 +689,12 @@ test "aiming a light narrows its shots, and clearing its aim widens them" {
   })
 }
 
+// An empty name gets no `field`, whether it's in the query or the body.
+data ShownProblem is Json { field: Text = "" }
+
 fn unknown_name(reply: Reply) -> Text {
   expect reply.status() == 400 and reply.text_at("code") == "unknown_name"
-  reply.text_at("field")
+  json.decode<ShownProblem>(reply.body).field
 }
 
 test "a misspelled guard or filter is refused, and nothing is saved" {
@@ -761,6 +764,41 @@ test "no route but the health check ignores a name in its query" (other: ShortTe
     }
 
     expect test_db.read_rows() == before
+  })
+}
+
+test "a caller or a path is refused before an unknown name is" {
+  with_server(() => {
+    ann = diner()
+    expect anonymous().get("/sets/1?x=1").status() == 401
+    expect ann.delete("/sets/1/shots/1?x=1").status() == 403
+    expect ann.post("/accounts/2/token?x=1", "").status() == 403
+    expect ann.get("/nowhere?x=1").status() == 404
+    expect ann.delete("/sets/1?x=1").status() == 405
+  })
+}
+
+test "a query's names are decoded and compared exactly, with or without values" {
+  with_server(() => {
+    ann = diner()
+    for (query, name) in [
+      ("Shot=1", "Shot"),
+      ("shot+=1", "shot "),
+      ("shot%5B%5D=1", "shot[]"),
+      ("shot=1&shots", "shots"),
+      ("shots=&limt=1", "shots"),
+      ("=1", ""),
+    ] {
+      expect unknown_name(ann.get("/sets/1/edits?{query}")) == name
+    }
+
+    expect ann.post("/sets?=1", `{"name":"a"}`).body == ann.post("/sets", `{"name":"a","":1}`).body
+    for query in ["", "&", "%73hot=1", "shot=1&"] {
+      expect ann.get("/sets/1/edits?{query}").status() == 200
+    }
+
+    expect ann.call("HEAD", "/sets/1/edits?shot=1", "").status() == 200
+    expect ann.call("HEAD", "/sets/1/edits?shots=1", "").status() == 400
   })
 }
 
