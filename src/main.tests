@@ -657,6 +657,32 @@ test "a locked camera holds a spot that's offset from its target, until its aim 
   })
 }
 
+test "an object can't be locked to another prop until it's unlocked" {
+  with_server(() => {
+    light_booth()
+    expect_saved(`{"op":"lock","object":2,"prop":"oak table"}`)
+    expect_locked(`{"op":"lock","object":2,"prop":"bar"}`, by: 2)
+    expect_locked(`{"op":"lock","object":2,"prop":"Oak table"}`, by: 2)
+    expect field(2, "locked_to") == `"oak table"`
+
+    expect_saved(`{"op":"lock","object":2,"prop":"oak table"}`)
+    expect_saved(`{"op":"lock","object":5,"prop":"oak table"}`)
+    expect_saved(`{"op":"unlock","object":2}`)
+    expect_saved(`{"op":"lock","object":2,"prop":"bar"}`)
+    expect field(2, "locked_to") == `"bar"`
+  })
+}
+
+test "two artists can't both lock an object to their own props" {
+  with_server(() => {
+    _ = diner()
+    expect race([
+      `{"op":"lock","object":2,"prop":"oak table"}`,
+      `{"op":"lock","object":2,"prop":"bar"}`,
+    ]) == [200, 409]
+  })
+}
+
 data ShownImpact is Json { shots: List<AffectedShot> }
 
 // Makes an edit, and returns each of its causes as a shot, an object and a reason.
