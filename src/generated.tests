@@ -16,6 +16,13 @@ fn Near.pose(self) -> Pose { Pose { x: @x, y: @y, z: @z, turns: @turns } }
 // Shifts a pose to about the edge of what's in reach, so that some edits pass it.
 fn Near.far_pose(self) -> Pose { Pose { ..@pose(), x: reach + @x } }
 
+// Only a capital tells the first two apart.
+pub table Prop | text: Str {
+  real         | "real"
+  capitalized  | "Real"
+  other        | "other"
+}
+
 pub type Step =
   | add(Kind, Pick, Near)
   | add_far(Kind, Pick, Near)
@@ -29,7 +36,7 @@ pub type Step =
   | delete(Pick)
   | aim(Pick, Pick, Near)
   | clear_aim(Pick)
-  | lock(Pick)
+  | lock(Pick, Prop)
   | unlock(Pick)
 
 pub type Steps = List<Step> where it.size <= 16
@@ -59,7 +66,7 @@ pub fn Step.edit_of(self, ids: [Int]) -> Edit {
       offset: offset.pose().position(),
     })
     :clear_aim(id) => :clear_aim(OneObject { object: pick(ids, id) })
-    :lock(id) => :lock(Lock { object: pick(ids, id), prop: "real" })
+    :lock(id, prop) => :lock(Lock { object: pick(ids, id), prop: prop.text })
     :unlock(id) => :unlock(OneObject { object: pick(ids, id) })
   }
 }

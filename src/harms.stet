@@ -2,7 +2,7 @@
 part of edits
 
 // A locked object stays where it is, unless the edit names it and says that its prop has moved. And
-// a lock only changes by an edit that's for just that.
+// a lock only changes by an edit that's for just that, and keeps its prop until it's unlocked.
 pub spec fn Edit.keeps_locks(self, before: Scene, after: Scene) -> Bool {
   (every id, was in before.objects {
     if was.prop is not none {
@@ -11,8 +11,8 @@ pub spec fn Edit.keeps_locks(self, before: Scene, after: Scene) -> Bool {
   })
     and every id, was in before.objects {
       if after.objects.get(id) is some(now) and now.prop != was.prop {
-        (self is :lock(lock) and lock.object == id)
-          or (self is :unlock(unlock) and unlock.object == id)
+        (self is :lock(lock) and lock.object == id and was.prop is none)
+          or (self is :unlock(unlock) and unlock.object == id and now.prop is none)
       }
     }
 }

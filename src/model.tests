@@ -77,7 +77,7 @@ pub fn Model.after(self, change: Edit) -> Model? {
     } else {
       return none
     }
-    :lock(it) => if @can_edit(it.object) {
+    :lock(it) => if @can_edit(it.object) and (@rows[it.object].prop else it.prop) == it.prop {
       next.rows[it.object].prop = it.prop
     } else {
       return none
