@@ -6,7 +6,7 @@
 - **May a light or a camera be its own target?** Only through that repair, when its target was inside it, or as a copy of one that is. It carried the spot around with it before, and this way it still does, where any other target would make it swing at its next move. An `aim` that names the object as its own target is still refused, as a likely slip.
 - **What makes a shot affected?** Objects have no size and cameras no lens, so the service can't tell what is in frame. It goes by what the shot names, and by nesting and aiming links.
 - **Should a dissolved target's lights go on following its children?** They follow its parent. So once a group that stands on the stage is dissolved, its lights stay put when its former children move, and count for every shot until they're aimed again. The alternative is to refuse the dissolve until they've been aimed at something else.
-- **When a real prop moves, do all the objects that are locked to it?** Only the one that's named does, and nothing warns that the others no longer line up. A `lock` of a locked object also replaces its prop without warning.
+- **When a real prop moves, do all the objects that are locked to it?** Only the one that's named does, and nothing warns that the others no longer line up.
 - **How much may the crew store?** Nothing limits the number of sets or the history, and one move of a full set adds a report of about 450 KB.
 
 ## Rules that must always hold
@@ -25,6 +25,7 @@
 - A locked object can't be deleted or dissolved, even by name, until it's unlocked. Anyone in the crew may lock or unlock one.
 - A lock doesn't hold what's inside the object. Several objects may be locked to one prop.
 - A refusal names just one lock. If a move would both carry a locked object and swing a locked light or camera, it names the one that it would carry.
+- Locking an object again to the same prop succeeds, and is saved as an edit.
 - A move that leaves everything where it was isn't refused by a lock.
 - A copy is never locked, and keeps its original's name. Shots go on naming the originals.
 - Aiming doesn't change an object's `turns`.

@@ -59,7 +59,7 @@ An object is a `group`, `scenery`, a `light` or a `camera`, and any of them can 
 | `duplicate` | `object`, `parent?`, `at?` | Copies it with all that's inside, by default under the same parent and at the same place on the stage |
 | `delete` | `object` | Removes it with all that's inside |
 | `aim`, `clear_aim` | `object`, and to aim, `target`, `offset?` | Aims a light or a camera at a target, or at `{x, y, z}` from it |
-| `lock`, `unlock` | `object`, and to lock, `prop` | Locks it to the named real prop |
+| `lock`, `unlock` | `object`, and to lock, `prop` | Locks it to the named real prop. If it's locked to another, that gets 409 `locked` until it's unlocked. Props' names are compared exactly |
 
 A lock holds an object's position and facing, and the spot on the stage that it aims at. A move that would shift that spot gets 409 `locked`, naming the light or camera, even if it's a `prop_moved` move of something else. Only an `aim`, a `clear_aim` or a `prop_moved` move of that very object may shift it. Its target can still be regrouped, dissolved, deleted or turned about the spot.
 
@@ -77,8 +77,8 @@ A proof covers every call that runs to its end. That none overflows or runs out 
 
 **Proved of every edit,** in the function that edits and previews both call:
 - It does what the table above says, and nothing else. A `move` carries just what's inside the object, and no other edit changes where an existing object stands or faces.
-- It's refused exactly if it names a missing object, edits the stage, dissolves or aims the wrong kind, aims an object at itself, puts one inside itself or out of reach, or breaks a lock. A refused edit changes nothing. A stale `based_on` refuses it too, and so can a quota. That nothing else does is only tested.
-- No edit removes a locked object, or moves it, unless it's a `move` of that very object with `prop_moved`.
+- It's refused exactly if it names a missing object, edits the stage, dissolves or aims the wrong kind, aims an object at itself, puts one inside itself or out of reach, breaks a lock, or locks an object that's locked to another prop. A refused edit changes nothing. A stale `based_on` refuses it too, and so can a quota. That nothing else does is only tested.
+- No edit removes a locked object, or moves it, unless it's a `move` of that very object with `prop_moved`. It keeps its prop until it's unlocked.
 - No edit shifts the spot that a locked light or camera aims at, unless it's an `aim`, a `clear_aim` or a `prop_moved` move of that very object.
 - In a duplicate, each object has its own copy, nested and arranged like the originals. Internal aims point to the copies, external ones keep their targets, and no original changes.
 - An aim changes only by `aim` or `clear_aim`, or when its target is removed, and then it points at the same spot on the stage. An existing object becomes its own target only by losing a target that was inside it.

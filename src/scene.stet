@@ -147,8 +147,13 @@ pub fn Scene.rename(edit self, id: Int, name: Str) {
   @objects[id].name = name
 }
 
+pub spec fn Scene.can_lock(self, id: Int, prop: Text) -> Bool {
+  @can_edit(id) and (@objects[id].prop is none or @objects[id].prop == prop)
+}
+
 // Locks an object to a real prop where it now stands, or unlocks it if `prop` is none.
 pub fn Scene.set_prop(edit self, id: Int, take prop: Text?) {
-  _ = @find_editable(id)
+  held = @find_editable(id).prop
+  if held is not none and prop is not none and prop != held { fail Refusal.locked(id) }
   @objects[id].prop = prop
 }

@@ -12,7 +12,7 @@ pub spec fn Edit.is_valid(self, scene: Scene) -> Bool {
     :delete(it) => scene.can_delete(it.object)
     :aim(it) => scene.can_aim(it.object) and scene.objects.has(it.target) and it.target != it.object
     :clear_aim(it) => scene.can_aim(it.object)
-    :lock(it) => scene.can_edit(it.object)
+    :lock(it) => scene.can_lock(it.object, it.prop)
     :unlock(it) => scene.can_edit(it.object)
   }
 }
