@@ -69,3 +69,23 @@ with running(int(os.environ["PORT"])) as server:
     edit("reparent", objects=list(range(first + 1, last + 1)), parent=first)
     assert len(edit("dissolve", object=first)["changes"]["regrouped"]) == last - first
     assert len(edit("delete", object=1)["changes"]["removed"]) == OBJECTS - 1
+
+    # Another set is all lights with no aim, so each of them counts for every shot.
+    path = server.new_set(NAME)
+    edit("add", name=NAME, kind="camera")
+    for _ in range(SHOTS):
+        server.must("POST", path + "/shots", {"name": NAME, "camera": 1})
+    first = last = edit("add", name=NAME, kind="light")["created"]
+    while last < OBJECTS:
+        count = min(last - first + 1, OBJECTS - last)
+        edit("duplicate", object=last - count + 1, parent=last, at={"x": 1})
+        last += count
+
+    move = {"op": "move", "object": first, "to": {"z": 5}}
+    assert [each["cause_count"] for each in edit(**move)["shots"]] == [OBJECTS - 1] * SHOTS
+
+    edit("aim", object=1, target=last)
+    edit("lock", object=1, prop=NAME)
+    status, reply = server.call("POST", path + "/edits", {**move, "to": {}})
+    assert (status, reply.get("code")) == (409, "locked"), (status, reply)
+    assert edit("delete", object=first)["changes"]["reaimed"] == [1]
