@@ -1,13 +1,7 @@
 # Notes
 
 ## Open questions about the spec
-- **May a locked object be moved directly?** The spec only forbids moving it indirectly, but it also has to line up with its prop. So a move that names the object is allowed only if it says that the real prop has moved too.
-- **Where does a light or a camera aim once its target is dissolved or deleted?** The spec says that the link is repaired, and not how. It keeps pointing at the same spot, which from then on belongs to the nearest surviving object that the target was inside.
-- **May a light or a camera be its own target?** Only through that repair, when its target was inside it, or as a copy of one that is. It carried the spot around with it before, and this way it still does, where any other target would make it swing at its next move. An `aim` that names the object as its own target is still refused, as a likely slip.
-- **What makes a shot affected?** Objects have no size and cameras no lens, so the service can't tell what is in frame. It goes by what the shot names, and by nesting and aiming links.
-- **Should a dissolved target's lights go on following its children?** They follow its parent. So once a group that stands on the stage is dissolved, its lights stay put when its former children move, and count for every shot until they're aimed again. The alternative is to refuse the dissolve until they've been aimed at something else.
-- **When a real prop moves, do all the objects that are locked to it?** Only the one that's named does, and nothing warns that the others no longer line up.
-- **How much may the crew store?** Nothing limits the number of sets or the history, and one move of a full set adds a report of about 450 KB.
+None.
 
 ## Rules that must always hold
 1. Regrouping never moves anything. Changing an object's parent, or dissolving its group, leaves every object's position and facing on the stage as they were.
@@ -29,7 +23,9 @@
 - A move that leaves everything where it was isn't refused by a lock.
 - A copy is never locked, and keeps its original's name. Shots go on naming the originals.
 - Aiming doesn't change an object's `turns`.
-- A repaired aim counts as `reaimed`, so its shots are reported. If it now belongs to the stage, a light counts for every shot and a camera covers the whole set, until someone aims it again.
+- An `aim` can't name the object as its own target. A light or a camera becomes that only by a repair, when its target was inside it, or as a copy of one that is. It then carries the spot around with it.
+- If a repaired aim now belongs to the stage, a light counts for every shot and a camera covers the whole set, until someone aims it again.
+- A locked light's or camera's repaired aim is still held, so its new target can't then be moved in a way that shifts the spot.
 - When a shot's subject is dissolved, its children become subjects. A deleted subject is dropped, and a shot whose camera is deleted stays in the plan without one.
 - A shot that has lost its camera and has no subjects covers nothing, so no light counts for it.
 - A report in the history stays as it was made, even if the rules for reports have changed since.

@@ -68,9 +68,14 @@ A report has:
 - `changes`, which lists the objects that were `added`, `removed`, `regrouped`, `moved` on the stage or `reaimed`.
 - `shots`, with each affected shot's `id`, its `cause_count`, and its first ten `causes`. A cause is an object that `entered` or `left` the shot, or was `moved` or `reaimed`.
 
-A shot covers its camera, its subjects, its camera's target, and all that's inside those. It's affected through what it names, the scenery and lights that it covers, and any light that's aimed at a covered object or at something that holds one. A light with no aim counts as one that's aimed at the stage, wherever it's nested, so aim it to narrow its shots.
+Objects have no size and cameras no lens, so the service goes by names, nesting and aims, and not by what is in frame. A shot covers its camera, its subjects, its camera's target, and all that's inside those. It's affected through what it names, the scenery and lights that it covers, and any light that's aimed at a covered object or at something that holds one. A light with no aim counts as one that's aimed at the stage, wherever it's nested, so aim it to narrow its shots.
 
 A malformed request gets 400. One that the set can't take gets 409, with a `code`: `no_such_object`, `locked`, `inside_itself`, `not_a_group`, `not_a_camera`, `cannot_aim`, `aims_at_itself`, `stage_is_fixed`, `out_of_reach`, `set_full` or `stale`.
+
+## Limits
+- When a target is dissolved or deleted, its aims keep their spot and pass to the nearest surviving object that held it, and that never refuses the edit. Until they're aimed again, they don't follow its former children, and may count for more shots. The report's `reaimed` says which those are.
+- `prop_moved` moves only the named object and its contents. Others that are locked to the same prop each need a move of their own.
+- The number of sets and the history have no quota. One move of a full set adds a report of about 450 KB.
 
 ## What's proved, and what's tested
 A proof covers every call that runs to its end. That none overflows or runs out of time is only tested.
@@ -99,7 +104,7 @@ The proofs stop at the SQL statements, so they don't cover migrations, or anothe
 
 **These are only tested:**
 - Generated edits, in generated sets, are compared with a separate, plain model, both in memory and through the routes and the SQL. That covers which way a quarter turn goes and how far the reach is, which the claims take from the code. It also covers `cause_count`, `copies`, the order of a report's lists, the replies' JSON, and the history.
-- The roles, the quotas, the refusals' codes, that an account has just one working token, and that a token is never stored or logged.
+- The roles, the quotas, the refusals' codes and which object they name, that an account has just one working token, and that a token is never stored or logged.
 - That no route but `/healthz` ignores a name in its query. The test finds the routes by itself.
 - That a preview gets the same reply as its edit.
 - That an edit is saved whole or not at all, under simulated faults.
