@@ -45,6 +45,4 @@ pub proof fn bare_light_counts(scene: Scene, shot: Shot, named: Int, light: Int)
   claim depends_on(scene, shot, light)
 
   is_on_stage(scene, named)
-  prove covers(scene, shot, named)
-  prove holds_covered(scene, shot, stage)
 }
