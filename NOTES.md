@@ -14,6 +14,8 @@ None.
 8. A read or a preview sees the set at just one revision, and whatever was saved can be loaded again.
 9. An account has at most one token that works.
 10. No request but a health check is answered with part of its query ignored.
+11. A batch leaves the objects and the shots exactly as its steps would if they were sent one at a time, or else changes nothing. Nobody sees or changes the set between its steps.
+12. A supervisor is told of every shot that a batch affects from start to end, and of no other.
 
 ## Other rules
 - A locked object can't be deleted or dissolved, even by name, until it's unlocked. Anyone in the crew may lock or unlock one.
@@ -30,7 +32,11 @@ None.
 - A shot that has lost its camera and has no subjects covers nothing, so no light counts for it.
 - A report in the history stays as it was made, even if the rules for reports have changed since.
 - A group or another camera affects a shot through its own position only if the shot names it.
-- Each saved edit, and each change to a shot, adds one to the set's revision. Only edits are in its history, which is kept for good. Ids are never used again.
+- Each saved edit or batch, and each change to a shot, adds one to the set's revision. Only edits and batches are in its history, which is kept for good. Ids are never used again, even those that a saved batch made and removed.
+- A batch's 400 names one faulty step. If one step's fields are wrong and another misuses a label, it names the one with the wrong fields.
+- A step that names a copy that was never made gets `no_such_object`, whatever else is wrong with it. A label whose object has gone is refused just as that id would be, so another fault of the step may come first.
+- `copy_of` may name an original that has since gone, as long as its copy hasn't.
+- A step that breaks several locks may name another of them than it would alone.
 - A set may have 20,000 objects, nested to any depth, and 1,000 shots with 200,000 subjects in all. A dissolve that would pass that last limit is refused.
 - An object stands within 1,000 km of the stage's origin along each axis. A name has 1 to 200 characters.
 - A query's first unknown name is the one that's refused. That comes after a 401, a 403 or a path that no route has, and before the path's ids, the body or an idempotency key are looked at.
