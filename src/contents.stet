@@ -5,6 +5,7 @@ import ./changes { Changes }
 import ./edits { Created, Edit }
 import ./impact { AffectedShot, Side }
 import ./quotas
+import ./refusals
 import ./scene { Scene }
 import ./shots { Shots }
 
@@ -14,6 +15,26 @@ pub fn Contents.check_quotas(self) {
   quotas.check_objects(@scene.objects.size - 1)
   quotas.check_shots(@shots.size)
   quotas.check_subjects(@shots.map((_, shot) => shot.subjects.size).sum())
+}
+
+// Returns what one edit makes of these contents, with its repairs and within the quotas.
+pub fn Contents.edited(self, change: Edit) -> (Contents, Created) {
+  claim if succeeds {
+    change.is_valid(@scene) and change.leads(@scene, result.0.scene, result.1)
+  }
+
+  claim if succeeds { result.0.may_follow(self, change) }
+
+  var scene = copy @scene
+  created = edits.apply(edit scene, change) catch refusal { fail refusals.explain(refusal) }
+  after = Contents {
+    shots: shots.repaired(@shots, @scene, scene),
+    scene,
+    next_shot_id: @next_shot_id,
+  }
+
+  after.check_quotas()
+  (after, created)
 }
 
 pub data Copied { original: Int, id: Int }

@@ -8,8 +8,6 @@ import ./changes
 import ./contents { Contents, Copied, Report }
 import ./edits { Edit }
 import ./impact
-import ./refusals
-import ./shots
 import ./store
 
 pub fn add_routes(edit router: http.Router<Text>) {
@@ -70,15 +68,7 @@ fn work_out(
     fail error.conflict("the set is now at revision {revision}", code: "stale")
   }
 
-  var scene = copy before.scene
-  created = edits.apply(edit scene, change) catch refusal { fail refusals.explain(refusal) }
-  after = Contents {
-    shots: shots.repaired(before.shots, before.scene, scene),
-    scene,
-    next_shot_id: before.next_shot_id,
-  }
-
-  after.check_quotas()
+  (after, created) = before.edited(change)
   changed = changes.between(before.scene, after.scene)
   report = Report {
     based_on: revision,
