@@ -19,11 +19,7 @@ pub fn Contents.check_quotas(self) {
 
 // Returns what one edit makes of these contents, with its repairs and within the quotas.
 pub fn Contents.edited(self, change: Edit) -> (Contents, Created) {
-  claim if succeeds {
-    change.is_valid(@scene) and change.leads(@scene, result.0.scene, result.1)
-  }
-
-  claim if succeeds { result.0.may_follow(self, change) }
+  claim if succeeds { result.0.is_edit_of(self, change, result.1) }
 
   var scene = copy @scene
   created = edits.apply(edit scene, change) catch refusal { fail refusals.explain(refusal) }
@@ -39,23 +35,36 @@ pub fn Contents.edited(self, change: Edit) -> (Contents, Created) {
 
 pub data Copied { original: Int, id: Int }
 
+// What a single edit, or one step of a batch, created.
+pub data Made { created: Int? = none, copies: List<Copied> = [] }
+
+pub fn Made.of(created: Created) -> Made {
+  Made {
+    created: created.id,
+    copies: created.copies.map((original, id) => Copied { original, id }),
+  }
+}
+
 pub data Report is Json {
   based_on: Int,  // The set's revision before the edit. Saving the edit adds one to it.
   created: Int?,
   copies: List<Copied>,
   changes: Changes,
   shots: List<AffectedShot>,
+  steps: List<Made>? = none,  // Only a batch has these.
 }
 
-// True if `before` can take this edit, and this scene is just what the edit makes of it.
-pub spec fn Contents.is_made_by(self, before: Contents, change: Edit, report: Report) -> Bool {
-  change.is_valid(before.scene) and any created: Created {
-    created.id == report.created and change.leads(before.scene, @scene, created)
-  }
+// True if `before` can take this edit, and these contents are just what the edit makes of it.
+pub spec fn Contents.is_edit_of(self, before: Contents, change: Edit, created: Created) -> Bool {
+  opaque
+
+  change.is_valid(before.scene)
+    and change.leads(before.scene, @scene, created)
+    and @may_follow(before, change)
 }
 
 // True if an edit that leads from `before` to these contents harms no lock, pose, aim or shot.
-pub spec fn Contents.may_follow(self, before: Contents, change: Edit) -> Bool {
+spec fn Contents.may_follow(self, before: Contents, change: Edit) -> Bool {
   change.keeps_locks(before.scene, @scene)
     and change.keeps_locked_spots(before.scene, @scene)
     and change.keeps_poses(before.scene, @scene)

@@ -5,9 +5,9 @@ import server/http { SignedIn }
 import server/verbs { Verbs }
 import ./access
 import ./changes
-import ./contents { Contents, Copied, Report }
-import ./edits { Edit }
+import ./contents { Contents, Made, Report }
 import ./impact
+import ./requests { Job, Request }
 import ./store
 
 pub fn add_routes(edit router: http.Router<Text>) {
@@ -24,13 +24,13 @@ fn make_edit(
   edit tx: Tx,
   id: Int,
   condition: Condition,
-  change: Edit,
+  request: Request,
 ) -> Report {
   set = access.lock_set(edit tx, member, id)
   revision = set.visible.row.revision
   opened = store.open(edit tx, set)
-  (after, report) = work_out(opened.contents, revision, condition, change)
-  store.save_edit(edit tx, opened, member, change, after, report)
+  (after, report) = work_out(opened.contents, revision, condition, request.job())
+  store.save_edit(edit tx, opened, member, request, after, report)
   report
 }
 
@@ -39,44 +39,58 @@ fn preview_edit(
   edit tx: Tx,
   id: Int,
   condition: Condition,
-  change: Edit,
+  request: Request,
 ) -> Report {
   set = access.find_set(edit tx, member, id)
-  (_, report) = work_out(store.load(edit tx, set), set.row.revision, condition, change)
+  (_, report) = work_out(store.load(edit tx, set), set.row.revision, condition, request.job())
   report
 }
 
 // Every decision about an edit is made here, so a preview can't differ from the real thing.
-fn work_out(
-  before: Contents,
-  revision: Int,
-  condition: Condition,
-  change: Edit,
-) -> (Contents, Report) {
+fn work_out(before: Contents, revision: Int, condition: Condition, job: Job) -> (Contents, Report) {
   claim if succeeds {
     condition.based_on is none or condition.based_on == result.1.based_on
   }
 
-  claim if succeeds { result.0.may_follow(before, change) }
   claim if succeeds {
     result.1.is_true_of(before, result.0) and result.1.based_on == revision
   }
 
-  claim if succeeds { result.0.is_made_by(before, change, result.1) }
+  claim if succeeds { job.leads(before, result.0, result.1) }
 
   if condition.based_on is some(expected) and expected != revision {
     fail error.conflict("the set is now at revision {revision}", code: "stale")
   }
 
-  (after, created) = before.edited(change)
+  match job {
+    :single(change) => {
+      (after, created) = before.edited(change)
+      report = compare(before, after, revision, Made.of(created), steps: none)
+      (after, report)
+    }
+    :batch(batch) => {
+      (after, made) = batch.run(before)
+      report = compare(before, after, revision, Made {}, steps: made.map(each => Made.of(each)))
+      (after, report)
+    }
+  }
+}
+
+// Only the two ends are compared, so what happened between a batch's steps doesn't count.
+fn compare(
+  before: Contents,
+  after: Contents,
+  revision: Int,
+  take made: Made,
+  take steps: List<Made>?,
+) -> Report {
   changed = changes.between(before.scene, after.scene)
-  report = Report {
+  Report {
     based_on: revision,
-    created: created.id,
-    copies: created.copies.map((original, id) => Copied { original, id }),
+    created: made.created,
+    copies: made.copies,
     shots: impact.affected_shots(before.side(), after.side(), changed),
     changes: changed,
+    steps,
   }
-
-  (after, report)
 }

@@ -1,4 +1,5 @@
 // Runs generated edits on both the program and the model, and compares them after each.
+import ./edits { Edit }
 import ./generated { Dressing, Steps }
 import ./geometry { Point, Pose }
 import ./model { Model }
@@ -41,11 +42,15 @@ fn dressed_set() -> Contents {
 // Makes one edit in both, or sees both refuse it.
 fn edit_both(edit contents: Contents, edit model: Model, change: Edit) {
   next = model.after(change) else {
-    expect work_out(contents, 0, Condition {}, change) fails error.Error { status: 409, .. }
+    expect work_out(contents, 0, Condition {}, :single(change)) fails error.Error {
+      status: 409,
+      ..,
+    }
+
     return
   }
 
-  (after, report) = work_out(contents, 0, Condition {}, change)
+  (after, report) = work_out(contents, 0, Condition {}, :single(change))
   expect after.scene.stored() == next.rows and after.shots == next.shots
   expect after.scene.next_id == next.next_id
   expect after.scene.objects.all((id, object) => object.pose == next.pose(id))

@@ -10,6 +10,7 @@ import server/scenarios {
   Reply, TestClient, anonymous, as_user, checkpoint, served_routes, set_peer, wait,
 }
 import server/test_db
+import ./changes { Changes }
 import ./generated { Dressing, Step, Steps }
 import ./geometry { Point, Pose }
 import ./edits { Edit }
@@ -969,6 +970,140 @@ test "edits and shots in one set leave another alone" {
     expect ann.post("/sets/2/edits", `{"op":"delete","object":1}`).status() == 200
     expect admin().delete("/sets/2/shots/1").status() == 204
     expect paths.map(path => ann.get(path).body) == before
+  })
+}
+
+// Makes the first set, at revision 10. A booth (1) holds a table (2) and a lamp (6) that's aimed at
+// it. Outside are a key light (3) that's aimed at the booth, a camera (4) and a door (5). Shot 1 is
+// of the booth, and shot 2 is of the door.
+fn turned_booth() {
+  _ = admin().post("/sets", `{"name":"Booth"}`)
+  for change in [
+    `{"op":"add","name":"booth","kind":"group","at":{"x":1000,"turns":1}}`,
+    `{"op":"add","name":"table","kind":"scenery","parent":1,"at":{"x":200}}`,
+    `{"op":"add","name":"key","kind":"light","at":{"z":2000}}`,
+    `{"op":"add","name":"A","kind":"camera","at":{"y":-4000}}`,
+    `{"op":"add","name":"door","kind":"scenery","at":{"x":-3000}}`,
+    `{"op":"add","name":"lamp","kind":"light","parent":1,"at":{"z":1500}}`,
+    `{"op":"aim","object":3,"target":1}`,
+    `{"op":"aim","object":6,"target":2}`,
+  ] {
+    _ = send(admin(), change)
+  }
+
+  _ = admin().post("/sets/1/shots", `{"name":"booth","camera":4,"subjects":[1]}`)
+  _ = admin().post("/sets/1/shots", `{"name":"door","camera":4,"subjects":[5]}`)
+  expect current_revision() == 10
+}
+
+fn batch(steps: [Str]) -> Text { `{"op":"batch","edits":[` + steps.join(",") + "]}" }
+
+data ShownReport is Json { changes: Changes, shots: List<AffectedShot> }
+
+// Saves a batch, which has to be one revision with just these changes and affected shots.
+fn save_batch(steps: [Str], changes: Changes, shots: [Int]) -> Reply {
+  revision = current_revision()
+  reply = preview_and_send(batch(steps))
+  expect reply.status() == 200 and reply.int_at("based_on") == revision
+  report = json.decode<ShownReport>(reply.body)
+  expect report.changes == changes and report.shots.map(shot => shot.id) == shots
+  expect current_revision() == revision + 1
+  reply
+}
+
+// Sends a batch that has to be refused at one step, and to change no row.
+fn refuse_batch(steps: [Str], code: Str, at: Int) -> Reply {
+  before = test_db.read_rows()
+  reply = preview_and_send(batch(steps))
+  expect refusal(reply) == code and reply.text_at("field") == "edits[{at}]"
+  expect test_db.read_rows() == before
+  reply
+}
+
+// Returns the `field` of a malformed request, which is refused before `based_on` is looked at.
+fn malformed_field(body: Str) -> Text {
+  reply = admin().post("/sets/1/edits?based_on=0", body)
+  expect reply.status() == 400 and preview(admin(), body).body == reply.body
+  reply.text_at("field")
+}
+
+fn subjects(shot: Int) -> Text {
+  admin().get("/sets/1/shots").json_at("shots.{shot - 1}.subjects")
+}
+
+const add_group: Str = `{"op":"add","name":"group","kind":"group"}`
+
+test "a batch reports only the shots that end up different" {
+  with_server(() => {
+    turned_booth()
+    reply = save_batch(
+      [`{"op":"dissolve","object":1}`, `{"op":"aim","object":3,"target":2}`],
+      Changes { removed: [1], regrouped: [2, 6], reaimed: [3] },
+      shots: [1],
+    )
+
+    expect reply.json_at("shots.0.causes")
+      == `[{"object":1,"reason":"left"},{"object":3,"reason":"reaimed"}]`
+    expect subjects(1) == "[2,6]"
+  })
+}
+
+test "a batch repairs the shots after each step" {
+  with_server(() => {
+    turned_booth()
+    (removal, left) =
+      each((`{"op":"dissolve","object":1}`, "[2]"), (`{"op":"delete","object":1}`, "[]"))
+    expect_saved(batch([`{"op":"reparent","objects":[6],"parent":0}`, removal]))
+    expect subjects(1) == left
+  })
+}
+
+test "a step can't break a lock that a later one would mend, but may follow an unlock" {
+  with_server(() => {
+    turned_booth()
+    lock = `{"op":"lock","object":2,"prop":"oak table"}`
+    away = `{"op":"move","object":1,"to":{"x":6000,"turns":1}}`
+    back = `{"op":"move","object":1,"to":{"x":1000,"turns":1}}`
+    expect_saved(lock)
+    expect refuse_batch([add_group, away, back], "locked", at: 1).contains("object 2 ")
+    expect current_revision() == 11
+
+    _ = save_batch(
+      [`{"op":"unlock","object":2}`, away, lock],
+      Changes { moved: [1, 2, 6], reaimed: [3, 6] },
+      shots: [1],
+    )
+
+    expect send(admin(), add_group).int_at("created") == 7
+  })
+}
+
+test "a batch has 1 to 100 steps, none of which is a batch, and is checked before based_on" {
+  with_server(() => {
+    turned_booth()
+    for count in [0, 101] {
+      expect malformed_field(batch(List.filled(count, add_group))) == "edits"
+    }
+
+    expect malformed_field(`{"op":"batch"}`) == "edits"
+    for step in [
+      batch([add_group]),
+      "5",
+      "null",
+      `{"object":5}`,
+      `{"op":"delete"}`,
+      `{"op":"delete","object":5,"object":5}`,
+      `{"op":"delete","object":5,"prop":"door"}`,
+      `{"op":"move","object":5,"to":{"turns":4}}`,
+      `{"op":"move","object":5,"to":{"x":2000000001}}`,
+    ] {
+      expect malformed_field(batch([`{"op":"delete","object":99}`, step])).starts_with("edits[1]")
+    }
+
+    stale = admin().post("/sets/1/edits?based_on=9", batch([`{"op":"delete","object":99}`]))
+    expect refusal(stale) == "stale"
+    full = admin().post("/sets/1/edits?based_on=10", batch(List.filled(100, add_group)))
+    expect full.int_at("steps.99.created") == 106 and current_revision() == 11
   })
 }
 

@@ -8,9 +8,9 @@ import server/http { SignedIn }
 import server/row
 import ./access { LockedSet, VisibleSet }
 import ./contents { Contents, Report }
-import ./edits { Edit }
 import ./geometry { Point, Pose }
 import ./history
+import ./requests { Request }
 import ./scene { Aim, Kind, Scene, Stored }
 import ./shots { Shot, Shots }
 
@@ -104,24 +104,24 @@ pub fn open(edit tx: Tx, take set: LockedSet) -> OpenSet {
   OpenSet { contents: load(edit tx, set.visible), locked: set }
 }
 
-// Saves what an edit did, and adds it to the history. Only the rows that differ are written.
+// Saves what an edit or a batch did, as one revision and one entry in the history. Only the rows
+// that differ are written.
 pub fn save_edit(
   edit tx: Tx,
   set: OpenSet,
   author: SignedIn<Text>,
-  change: Edit,
+  request: Request,
   after: Contents,
   report: Report,
 ) {
-  proved require after.is_made_by(set.contents, change, report)
-  proved require after.may_follow(set.contents, change)
+  proved require request.job().leads(set.contents, after, report)
   proved require report.is_true_of(set.contents, after)
 
   revision = save(edit tx, set, after)
   history.record(edit tx, set.locked, author, history.Entry {
     revision,
     shot_ids: report.shots.map(shot => shot.id),
-    request: json.encode_raw(change),
+    request: json.encode_raw(request),
     report: json.encode_raw(report),
   })
 }
