@@ -26,6 +26,7 @@ fn make_edit(
   condition: Condition,
   request: Request,
 ) -> Report {
+  request.check_form()
   set = access.lock_set(edit tx, member, id)
   revision = set.visible.row.revision
   opened = store.open(edit tx, set)
@@ -41,6 +42,7 @@ fn preview_edit(
   condition: Condition,
   request: Request,
 ) -> Report {
+  request.check_form()
   set = access.find_set(edit tx, member, id)
   (_, report) = work_out(store.load(edit tx, set), set.row.revision, condition, request.job())
   report

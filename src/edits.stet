@@ -7,8 +7,8 @@ import ./scene { Aim, Copies, Destination, Kind, Object, Scene, reach, stage }
 part effects, harms, validity
 
 // An object and its parent may be at opposite ends of the stage, but no further apart.
-type LocalPose = Pose where it.position().is_within(2 * reach), "is too far from its parent"
-type Offset = Point where it.is_within(2 * reach), "is too far from its target"
+pub type LocalPose = Pose where it.position().is_within(2 * reach), "is too far from its parent"
+pub type Offset = Point where it.is_within(2 * reach), "is too far from its target"
 
 pub data Add { name: Name, kind: Kind, parent: Int = stage, at: LocalPose = Pose {} }
 pub data Rename { object: Int, name: Name }

@@ -23,6 +23,11 @@ pub Request is Json { tag = :member("op") }
 
 pub type Job = single(Edit) | batch(Batch)
 
+// Refuses what's malformed in a way that the types don't catch.
+pub fn Request.check_form(self) {
+  if self is :batch(batch) { batch.check_labels() }
+}
+
 pub fn Request.job(self) -> Job {
   match self {
     :add(it) => :single(:add(it))
