@@ -3,6 +3,7 @@ import error
 import ./contents { Contents }
 import ./edits { Created, Edit }
 import ./labels { Definer, Labels }
+import ./quotas
 import ./steps { Step }
 
 const max_steps = 100
@@ -59,7 +60,11 @@ pub fn Batch.run(self, before: Contents) -> (Contents, List<Created>) {
   for at, step in @edits {
     invariant lead(@edits[..at], made, before, contents)
 
-    (after, created) = (contents.edited(step.resolved(labels))) catch refusal {
+    (after, created) = {
+      edited = contents.edited(step.resolved(labels))
+      quotas.check_created(edited.0.scene.next_id - before.scene.next_id)
+      edited
+    } catch refusal {
       fail blame(at, refusal)
     }
 

@@ -1,4 +1,6 @@
 // Runs generated edits on both the program and the model, and compares them after each.
+import json
+import ./changes { Changes }
 import ./edits { Edit }
 import ./generated { Dressing, Steps }
 import ./geometry { Point, Pose }
@@ -91,4 +93,60 @@ test "edits agree with the model in a set of any shape" (dressing: Dressing, ste
   for step in steps {
     edit_both(edit contents, edit model, step.edit_of(model.ids()))
   }
+}
+
+fn work_out_batch(before: Contents, steps: [Str]) -> (Contents, Report) {
+  request = json.decode<Request>(`{"op":"batch","edits":[` + steps.join(",") + "]}")
+  request.check_form()
+  work_out(before, 0, Condition {}, request.job())
+}
+
+// Returns the code and the field of a batch's refusal.
+fn refusal_of(before: Contents, steps: [Str]) -> Text {
+  _ = work_out_batch(before, steps) catch error.Error(e) {
+    return "{e.client_code()} {error.field_of(e)}"
+  }
+
+  panic("the batch wasn't refused")
+}
+
+// Has just object 1, with 9,999 objects inside it.
+fn half_full_set() -> Contents {
+  var scene = Scene.empty()
+  root = scene.add("all", :group, 0, Pose {})
+  for _ in 0..9999 { _ = scene.add("part", :scenery, root, Pose {}) }
+  Contents { scene, shots: Map(), next_shot_id: 1 }
+}
+
+const add_group: Str = `{"op":"add","name":"group","kind":"group"}`
+
+test "a batch may create 20,000 objects in all, and each step has to fit in the set" {
+  before = half_full_set()
+  steps: List<Str> = [
+    `{"op":"duplicate","object":1,"as":"a"}`,
+    `{"op":"delete","object":"a"}`,
+    `{"op":"duplicate","object":1,"as":"b"}`,
+    `{"op":"delete","object":"b"}`,
+  ]
+
+  (after, report) = work_out_batch(before, steps)
+  expect report.changes == Changes {} and after.scene.next_id == 30_001
+  expect refusal_of(before, steps + [add_group]) == "set_full edits[4]"
+  expect refusal_of(before, [steps[0], add_group, steps[1]]) == "set_full edits[1]"
+}
+
+test "a step can't give the shots too many subjects, even if a later one would drop them" {
+  var before = half_full_set()
+  for id in 1..=21 {
+    before.shots[id] = Shot { name: "a", camera: none, subjects: Set.of([1]) }
+  }
+
+  steps = [
+    `{"op":"add","name":"outer","kind":"group","as":"outer"}`,
+    `{"op":"reparent","objects":[1],"parent":"outer"}`,
+    `{"op":"dissolve","object":1}`,
+    `{"op":"delete","object":"outer"}`,
+  ]
+
+  expect refusal_of(before, steps) == "set_full edits[2]"
 }

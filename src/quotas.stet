@@ -4,6 +4,7 @@ import error
 const max_objects = 20_000  // not counting the stage
 const max_shots = 1000
 const max_subjects = 200_000  // in all of a set's shots together
+const max_created = 20_000    // by one batch, counting those that it removes again
 
 pub fn check_objects(count: Int) {
   if count > max_objects { fail set_full("{max_objects} objects") }
@@ -15,6 +16,12 @@ pub fn check_shots(count: Int) {
 
 pub fn check_subjects(count: Int) {
   if count > max_subjects { fail set_full("{max_subjects} subjects in its shots") }
+}
+
+pub fn check_created(count: Int) {
+  if count > max_created {
+    fail error.conflict("a batch can't create over {max_created} objects", code: "set_full")
+  }
 }
 
 fn set_full(limit: error.Sentence) -> error.Error {
