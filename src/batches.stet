@@ -37,11 +37,13 @@ pub spec fn lead(steps: [Step], made: [Created], before: Contents, after: Conten
   if made.size != steps.size { return false }
   if steps.is_empty() { return identical(after, before) }
   last = steps.size - 1
-  any earlier: Contents, change: Edit, labels: Labels {
+  any earlier: Contents, edited: Contents, change: Edit, labels: Labels {
     lead(steps[..last], made[..last], before, earlier)
       and are_labels_of(labels, steps[..last], made[..last])
       and steps[last].means(change, labels)
-      and after.is_edit_of(earlier, change, made[last])
+      and edited.is_edit_of(earlier, change, made[last])
+      and after.scene.is_reranking_of(edited.scene)
+      and identical(after, Contents { ..edited, scene: after.scene })
   }
 }
 
@@ -69,6 +71,7 @@ pub fn Batch.run(self, before: Contents) -> (Contents, List<Created>) {
     }
 
     contents = after
+    contents.scene.lower_ranks()
     if step.label() is some(label) { labels[label] = created }
     made.push(created)
   }

@@ -150,3 +150,15 @@ test "a step can't give the shots too many subjects, even if a later one would d
 
   expect refusal_of(before, steps) == "set_full edits[2]"
 }
+
+// Each of these steps would double a rank, if the next one took the scene just as it was left.
+test "a batch can copy an object into itself at every step" {
+  var steps: List<Text> = [add_group]
+  for id in 1..100 {
+    steps.push(json.object().put("op", "duplicate").put("object", id).put("parent", id).finish())
+  }
+
+  empty = Contents { scene: Scene.empty(), shots: Map(), next_shot_id: 1 }
+  (after, report) = work_out_batch(empty, steps.map(step => step[..]))
+  expect report.changes.added.size == 100 and after.scene.objects[100].parent == 99
+}

@@ -21,6 +21,28 @@ pub fn Scene.top_down(self) -> List<Int> {
   order
 }
 
+// Brings each rank down to its object's depth, as loading a scene does. An edit can double a rank,
+// so a long run of them would overflow without this.
+pub fn Scene.lower_ranks(edit self) {
+  claim @is_reranking_of(old self)
+
+  var depths = Map<Int, Size>()
+  for id in @top_down() {
+    depths[id] = if id == stage { 0 } else { depths[@objects[id].parent] + 1 }
+  }
+
+  for id, edit object in @objects { object.rank = depths[id] }
+}
+
+// True if this differs from `before` only in its ranks, which are never saved or shown.
+pub spec fn Scene.is_reranking_of(self, before: Scene) -> Bool {
+  @next_id == before.next_id
+    and (every id, _ in @objects { before.objects.has(id) })
+    and every id, was in before.objects {
+      @objects.get(id) is some(now) and now == Object { ..was, rank: now.rank }
+    }
+}
+
 // Returns `roots` and all that's inside them.
 fn Scene.within(self, roots: [Int]) -> Set<Int> {
   claim every id: Int { result.has(id) == @is_within(id, roots) }
