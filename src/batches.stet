@@ -55,7 +55,11 @@ spec fn are_labels_of(labels: Labels, steps: [Step], made: [Created]) -> Bool {
 }
 
 // Returns what the last step leaves, and what each step created. Call `check_labels` first.
-pub fn Batch.run(self, before: Contents) -> (Contents, List<Created>) {
+pub fn Batch.run(
+  self,
+  before: Contents,
+  after_step: fn() fails error.Error,
+) -> (Contents, List<Created>) {
   claim if succeeds { lead(@edits, result.1, before, result.0) }
 
   var contents = copy before, made = List<Created>(), labels = Map<Text, Created>()
@@ -74,6 +78,7 @@ pub fn Batch.run(self, before: Contents) -> (Contents, List<Created>) {
     contents.scene.lower_ranks()
     if step.label() is some(label) { labels[label] = created }
     made.push(created)
+    after_step()
   }
 
   (contents, made)

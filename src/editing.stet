@@ -30,7 +30,8 @@ fn make_edit(
   set = access.lock_set(edit tx, member, id)
   revision = set.visible.row.revision
   opened = store.open(edit tx, set)
-  (after, report) = work_out(opened.contents, revision, condition, request.job())
+  (after, report) =
+    work_out(opened.contents, revision, condition, request.job(), () => pause(edit tx))
   store.save_edit(edit tx, opened, member, request, after, report)
   report
 }
@@ -44,12 +45,23 @@ fn preview_edit(
 ) -> Report {
   request.check_form()
   set = access.find_set(edit tx, member, id)
-  (_, report) = work_out(store.load(edit tx, set), set.row.revision, condition, request.job())
+  before = store.load(edit tx, set)
+  (_, report) = work_out(before, set.row.revision, condition, request.job(), () => pause(edit tx))
   report
 }
 
+// A batch on a full set can take seconds. Waiting for a statement after each step lets this core's
+// other requests run, and keeps Postgres from ending the transaction as idle.
+fn pause(edit tx: Tx) { _ = tx.one<Int>("select 1") }
+
 // Every decision about an edit is made here, so a preview can't differ from the real thing.
-fn work_out(before: Contents, revision: Int, condition: Condition, job: Job) -> (Contents, Report) {
+fn work_out(
+  before: Contents,
+  revision: Int,
+  condition: Condition,
+  job: Job,
+  after_step: fn() fails error.Error,
+) -> (Contents, Report) {
   claim if succeeds {
     condition.based_on is none or condition.based_on == result.1.based_on
   }
@@ -71,7 +83,7 @@ fn work_out(before: Contents, revision: Int, condition: Condition, job: Job) -> 
       (after, report)
     }
     :batch(batch) => {
-      (after, made) = batch.run(before)
+      (after, made) = batch.run(before, after_step)
       report = compare(before, after, revision, Made {}, steps: made.map(each => Made.of(each)))
       (after, report)
     }

@@ -44,7 +44,7 @@ fn dressed_set() -> Contents {
 // Makes one edit in both, or sees both refuse it.
 fn edit_both(edit contents: Contents, edit model: Model, change: Edit) {
   next = model.after(change) else {
-    expect work_out(contents, 0, Condition {}, :single(change)) fails error.Error {
+    expect work_out(contents, 0, Condition {}, :single(change), () => {}) fails error.Error {
       status: 409,
       ..,
     }
@@ -52,7 +52,7 @@ fn edit_both(edit contents: Contents, edit model: Model, change: Edit) {
     return
   }
 
-  (after, report) = work_out(contents, 0, Condition {}, :single(change))
+  (after, report) = work_out(contents, 0, Condition {}, :single(change), () => {})
   expect after.scene.stored() == next.rows and after.shots == next.shots
   expect after.scene.next_id == next.next_id
   expect after.scene.objects.all((id, object) => object.pose == next.pose(id))
@@ -98,7 +98,7 @@ test "edits agree with the model in a set of any shape" (dressing: Dressing, ste
 fn work_out_batch(before: Contents, steps: [Str]) -> (Contents, Report) {
   request = json.decode<Request>(`{"op":"batch","edits":[` + steps.join(",") + "]}")
   request.check_form()
-  work_out(before, 0, Condition {}, request.job())
+  work_out(before, 0, Condition {}, request.job(), () => {})
 }
 
 // Returns the code and the field of a batch's refusal.

@@ -24,8 +24,11 @@ fn add_routes(edit router: http.Router<Text>) {
   // These load a whole set, and a full one can take longer than the usual limit.
   router.with(http.Options { cpu: 2s }, group => {
     sets.add_routes(edit group)
-    editing.add_routes(edit group)
     planning.add_routes(edit group)
+
+    // This is the usual time limit. Stating it makes `cpu` apply to each step of a batch, and not
+    // to all of them together, even on a busy server.
+    group.with(http.Options { time_limit: 30s }, batching => editing.add_routes(edit batching))
   })
 
   router.health("/healthz", () => true)
