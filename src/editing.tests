@@ -1,6 +1,7 @@
 // Runs generated edits on both the program and the model, and compares them after each.
 import json
 import ./changes { Changes }
+import ./drafts { Draft }
 import ./edits { Edit }
 import ./generated { Dressing, Steps }
 import ./geometry { Point, Pose }
@@ -76,7 +77,7 @@ test "edits agree with the model" (steps: Steps) {
   }
 }
 
-test "edits agree with the model in a set of any shape" (dressing: Dressing, steps: Steps) {
+fn dress_both(dressing: Dressing) -> (Contents, Model) {
   var contents = Contents { scene: Scene.empty(), shots: Map(), next_shot_id: 1 }
   var model = Model.empty()
   (opening, planned) = dressing.opening()
@@ -90,15 +91,51 @@ test "edits agree with the model in a set of any shape" (dressing: Dressing, ste
   }
 
   contents.shots = model.shots
+  (contents, model)
+}
+
+test "edits agree with the model in a set of any shape" (dressing: Dressing, steps: Steps) {
+  var (contents, model) = dress_both(dressing)
   for step in steps {
     edit_both(edit contents, edit model, step.edit_of(model.ids()))
   }
 }
 
-fn work_out_batch(before: Contents, steps: [Str]) -> (Contents, Report) {
-  request = json.decode<Request>(`{"op":"batch","edits":[` + steps.join(",") + "]}")
+fn work_out_body(before: Contents, body: Str) -> (Contents, Report) {
+  request = json.decode<Request>(body)
   request.check_form()
   work_out(before, 0, Condition {}, request.job(), () => {})
+}
+
+// Returns the code of the first refusal that these edits get, when they're sent one at a time.
+fn first_refusal(take contents: Contents, changes: [Edit]) -> Text {
+  for change in changes {
+    (after, _) = work_out_body(contents, json.encode(change)) catch error.Error(e) {
+      return e.client_code()
+    }
+
+    contents = Contents { ..after, scene: Scene.restore(after.scene.stored(), after.scene.next_id) }
+  }
+
+  panic("none of the edits was refused")
+}
+
+test "a batch does what its steps do one at a time" (dressing: Dressing, draft: Draft) {
+  (before, model) = dress_both(dressing)
+  trial = draft.trial(model, based_on: 0)
+  (after, report) = work_out_body(before, trial.body) catch error.Error(e) {
+    expect trial.refused_at is some(at) and error.field_of(e) == "edits[{at}]"
+    expect e.status == 409 and e.client_code() == first_refusal(before, trial.edits)
+    return
+  }
+
+  expect trial.refused_at is none and report == trial.report
+  expect after.scene.stored() == trial.next.rows and after.shots == trial.next.shots
+  expect after.scene.next_id == trial.next.next_id
+}
+
+fn work_out_batch(before: Contents, steps: [Str]) -> (Contents, Report) {
+  work_out_body(before, `{"op":"batch","edits":[` + steps.join(",") + "]}")
 }
 
 // Returns the code and the field of a batch's refusal.

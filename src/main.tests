@@ -11,6 +11,7 @@ import server/scenarios {
 }
 import server/test_db
 import ./changes { Changes }
+import ./drafts { Draft }
 import ./generated { Dressing, Step, Steps }
 import ./geometry { Point, Pose }
 import ./edits { Edit }
@@ -1321,21 +1322,26 @@ fn send_to_both(edit model: Model, edit revision: Int, change: Edit) -> List<Int
   report.shots.map(shot => shot.id)
 }
 
+// Makes the first set, and returns its model and its revision.
+fn dress_both(dressing: Dressing) -> (Model, Int) {
+  _ = admin().post("/sets", `{"name":"Generated"}`)
+  var model = Model.empty(), revision = 0
+  (opening, planned) = dressing.opening()
+  for change in opening { _ = send_to_both(edit model, edit revision, change) }
+  for shot in planned {
+    body = json.object().put("name", "a").put("camera", shot.camera).put("subjects", shot.subjects)
+    id = admin().post("/sets/1/shots", body.finish()).int_at("id")
+    model.shots[id] = Shot { name: "a", camera: shot.camera, subjects: Set.of(shot.subjects) }
+    revision += 1
+  }
+
+  (model, revision)
+}
+
 test "what's saved agrees with the model" (dressing: Dressing, steps: Steps) {
   set_time_limit(5m)
   with_server(() => {
-    _ = admin().post("/sets", `{"name":"Generated"}`)
-    var model = Model.empty(), revision = 0
-    (opening, planned) = dressing.opening()
-    for change in opening { _ = send_to_both(edit model, edit revision, change) }
-    for shot in planned {
-      body =
-        json.object().put("name", "a").put("camera", shot.camera).put("subjects", shot.subjects)
-      id = admin().post("/sets/1/shots", body.finish()).int_at("id")
-      model.shots[id] = Shot { name: "a", camera: shot.camera, subjects: Set.of(shot.subjects) }
-      revision += 1
-    }
-
+    var (model, revision) = dress_both(dressing)
     expect_shown_as(model, revision)
     var affecting = List<(Int, Int)>()  // a shot, and a revision that affected it
     for step in steps {
@@ -1348,9 +1354,33 @@ test "what's saved agrees with the model" (dressing: Dressing, steps: Steps) {
 
     // A supervisor who asks afterward is told of the same edits as at the time.
     for id, _ in model.shots {
-      listed = admin().get("/sets/1/edits?shot={id}")
-      expect List.filled_by(listed.int_at("items.size"), at => listed.int_at("items.{at}.revision"))
+      expect revisions_for(id)
         == affecting.filter(pair => pair.0 == id).map(pair => pair.1).reversed()
+    }
+  })
+}
+
+test "what a batch saves agrees with the model" (dressing: Dressing, drafts: [Draft; 2]) {
+  set_time_limit(5m)
+  with_server(() => {
+    var (model, revision) = dress_both(dressing)
+    for draft in drafts {
+      trial = draft.trial(model, based_on: revision)
+      reply = preview_and_send(trial.body)
+      if trial.refused_at is some(at) {
+        expect reply.status() == 409 and reply.text_at("field") == "edits[{at}]"
+      } else {
+        model = trial.next
+        revision += 1
+        expect reply.body == json.encode(trial.report)
+        entry = admin().get("/sets/1/edits/{revision}")
+        expect entry.json_at("report") == reply.body and entry.json_at("request") == trial.body
+        for id, _ in model.shots {
+          expect revisions_for(id).has(revision) == trial.report.shots.any(shot => shot.id == id)
+        }
+      }
+
+      expect_shown_as(model, revision)
     }
   })
 }

@@ -1,7 +1,7 @@
 // A slow, plain version of the rules in SPEC.md, README.md and NOTES.md. It calls none of the
 // program's code, and only borrows its types. Unlike a Scene, it keeps relative poses.
 import ./changes { Changes }
-import ./contents { Copied, Report }
+import ./contents { Copied, Made, Report }
 import ./edits { Edit }
 import ./geometry { Point, Pose }
 import ./impact { AffectedShot, Cause, Reason }
@@ -219,13 +219,27 @@ fn Model.is_reaimed(self, next: Model, id: Int) -> Bool {
 
 // Returns the report of the edit that led to `next`.
 pub fn Model.report(self, change: Edit, next: Model, based_on: Int) -> Report {
-  (added, kept) =
-    (next.ids().filter(id => not @rows.has(id)), @ids().filter(id => next.rows.has(id)))
+  added = next.ids().filter(id => not @rows.has(id))
   originals = @ids().filter(id => change is :duplicate(it) and @holds(it.object, id))
   Report {
-    based_on,
+    ..@compared_with(next, based_on),
     created: added.first_where(id => @rows.has(next.rows[id].parent)),
     copies: List.filled_by(originals.size, at => Copied { original: originals[at], id: added[at] }),
+  }
+}
+
+// Returns the report of the batch that led to `next`, given what each of its steps created.
+pub fn Model.batch_report(self, steps: List<Made>, next: Model, based_on: Int) -> Report {
+  Report { ..@compared_with(next, based_on), steps }
+}
+
+fn Model.compared_with(self, next: Model, based_on: Int) -> Report {
+  (added, kept) =
+    (next.ids().filter(id => not @rows.has(id)), @ids().filter(id => next.rows.has(id)))
+  Report {
+    based_on,
+    created: none,
+    copies: [],
     changes: Changes {
       added,
       removed: @ids().filter(id => not next.rows.has(id)),

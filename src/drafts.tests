@@ -1,0 +1,89 @@
+// Generates batches, and works out what each should do by giving the model its edits one at a time.
+import json { Tree }
+import ./contents { Made, Report }
+import ./edits { Edit }
+import ./generated { Near, Step }
+import ./model { Model }
+
+// Whether a step names an object that the batch created by its id, by a label or as a copy.
+pub type Naming = by_id | by_label | as_copy
+
+// Most generated edits are refused, so those are left out of the batch unless `keeps_refused`.
+pub data Draft { steps: [(Step, Naming); 10], keeps_refused: Bool }
+
+// Every batch begins by adding a group with a light in it, and duplicating that. Generated steps
+// alone would seldom leave a later one a copy to name.
+const opening: List<(Step, Naming)> = [
+  (:add(:group, 0, Near { x: 9, y: 0, z: 0, turns: 1 }), :by_label),
+  (:add(:light, 0, Near { x: 1, y: 2, z: 3, turns: 0 }), :by_label),
+  (:duplicate(0, none, none), :by_label),
+]
+
+pub data Trial {
+  body: Text,
+  edits: List<Edit>,  // the same steps, with ids for labels, up to any that's refused
+  refused_at: Int?,
+  next: Model,
+  report: Report,
+}
+
+pub fn Draft.trial(self, model: Model, based_on: Int) -> Trial {
+  var next = copy model, edits = List<Edit>(), made = List<Made>(), written = List<Text>()
+  var refused_at: Int? = none
+  for (step, naming) in opening + @steps[..] {
+    // A step may name any object that the batch has created, even one that has gone.
+    created = List.filled_by(next.next_id - model.next_id, at => model.next_id + at)
+    change = step.edit_of(if naming == :by_id { next.ids() } else { created + next.ids() })
+    after = next.after(change)
+    if after is none and not @keeps_refused { continue }
+
+    written.push(write_step(change, naming, made))
+    edits.push(change)
+    taken = after else {
+      refused_at = made.size
+      break
+    }
+
+    alone = next.report(change, taken, based_on)
+    made.push(Made { created: alone.created, copies: alone.copies })
+    next = taken
+  }
+
+  body = `{"op":"batch","edits":[` + written.join(",") + "]}"
+  Trial { body, edits, refused_at, report: model.batch_report(made, next, based_on), next }
+}
+
+// Each step that creates something is labeled with its place.
+fn write_step(change: Edit, naming: Naming, made: [Made]) -> Text {
+  var step = json.decode<Tree>(json.encode(change))
+  for name in ["object", "parent", "target"] {
+    if step.at(name).as_int() is some(id) { _ = step.put(name, name_of(id, naming, made)) }
+  }
+
+  if change is :reparent(it) {
+    _ = step.put("objects", :list(it.objects.map(id => name_of(id, naming, made))))
+  }
+
+  if change is :add(_) | :duplicate(_) { _ = step.put("as", :text("{made.size}")) }
+  step.json()
+}
+
+fn name_of(id: Int, naming: Naming, made: [Made]) -> Tree {
+  if naming == :by_id { return json.from_int(id) }
+  for at, step in made {
+    copied = step.copies.first_where(each => each.id == id)
+    if step.created == id and (naming == :by_label or copied is none) { return :text("{at}") }
+    if copied is some(it) {
+      maker = made.find_where(other => other.created == it.original)
+      original: Tree = if maker is some(place) {
+        :text("{place}")
+      } else {
+        json.from_int(it.original)
+      }
+
+      return json.decode<Tree>(json.object().put("copy_of", original).put("in", "{at}").finish())
+    }
+  }
+
+  json.from_int(id)
+}
