@@ -1257,6 +1257,64 @@ test "a batch that misuses a label is malformed, and a label lasts for just one 
   })
 }
 
+test "a retry doesn't run a batch twice, and its key can't be used for other steps" {
+  with_server(() => {
+    turned_booth()
+    sender = admin().with_header("idempotency-key", "k")
+    _ = simulate(only: [:lost_reply], () => send(sender, batch(add_and_aim_fill)))
+    expect send(sender, batch(add_and_aim_fill)).int_at("steps.0.created") == 7
+    expect refusal(send(sender, batch(add_and_aim_fill[..1]))) == "key_reused"
+    expect current_revision() == 11 and send(admin(), add_group).int_at("created") == 8
+  })
+}
+
+test "a batch is saved whole or not at all, whatever fails" {
+  set_time_limit(5m)
+  with_server(() => {
+    turned_booth()
+    steps = batch([add_group, `{"op":"dissolve","object":1}`, `{"op":"aim","object":3,"target":7}`])
+    reply = simulate(() => send(admin(), steps))
+
+    // A batch whose client was cut off goes on, and could commit between two of the reads below.
+    wait(1m)
+    is_saved = current_revision() == 11
+    expect is_saved or reply.end is not :status(200)
+    expect field(3, "aim.target") == if is_saved { "7" } else { "1" }
+    expect subjects(1) == if is_saved { "[2,6]" } else { "[1]" }
+    expect admin().get("/sets/1/edits/11").status() == if is_saved { 200 } else { 404 }
+    expect send(admin(), add_group).int_at("created") == if is_saved { 8 } else { 7 }
+  })
+}
+
+// Each request starts a little later than the last, so some arrive between each two of the steps.
+test "nobody sees or changes a set between a batch's steps" {
+  with_server(() => {
+    turned_booth()
+    lock = `{"op":"lock","object":2,"prop":"oak table"}`
+    expect_saved(lock)
+    steps = batch([`{"op":"unlock","object":2}`, `{"op":"move","object":1,"to":{"x":6000}}`, lock])
+    before = admin().get("/sets/1").body
+
+    set_peer("sql", :slow(20ms))
+    is_edit = each(false, true)
+    replies = tasks.map_index(40, at => {
+      if at == 0 { return send(admin(), steps) }
+      wait(15ms * at)
+      if is_edit { send(admin(), `{"op":"delete","object":1}`) } else { admin().get("/sets/1") }
+    })
+
+    expect replies[0].status() == 200 and current_revision() == 12
+    if is_edit {
+      for reply in replies[1..] { expect refusal(reply) == "locked" }
+    } else {
+      (seen, after) = (replies[1..].map(reply => reply.body), admin().get("/sets/1").body)
+      expect seen.all(body => body == before or body == after)
+        and seen.has(before)
+        and seen.has(after)
+    }
+  })
+}
+
 data ShownAim { target: Int, offset: Point, on_stage: Point }
 
 data ShownObject {

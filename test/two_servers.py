@@ -1,7 +1,7 @@
 #!/usr/bin/env python3
-"""Has eight artists edit one set at once, through two servers that share a database. The result has
-to be what the recorded edits give one at a time, and the locked object has to be where it began.
-Each read and preview that they made on the way has to be what its revision alone gives."""
+"""Has eight artists send edits and batches to one set at once, through two servers that share a
+database. The result has to be what the recorded requests give one at a time, and the locked object has
+to be where it began. Each read and preview on the way has to be what its revision alone gives."""
 import os
 import random
 from concurrent.futures import ThreadPoolExecutor
@@ -28,13 +28,20 @@ def random_edit(rng, ids):
     ])
 
 
+def random_request(rng, ids):
+    if rng.random() < 0.7:
+        return random_edit(rng, ids)
+    group = {"op": "add", "name": "new", "kind": "group", "as": "new"}
+    return {"op": "batch", "edits": [group] + [random_edit(rng, rng.sample(ids, 2) + ["new"]) for _ in range(2)]}
+
+
 def work(server, path, seed):
     """Returns how many of its edits were saved, and adds to `reads` and `previews`."""
     rng, saved = random.Random(seed), 0
     for _ in range(60):
         shown = server.must("GET", path)
         reads.append((shown["revision"], shown["objects"]))
-        change = random_edit(rng, [each["id"] for each in shown["objects"]])
+        change = random_request(rng, [each["id"] for each in shown["objects"]])
         status, reply = server.call("POST", path + "/previews", change)
         assert status in (200, 409), (status, reply)
         if status == 200:
