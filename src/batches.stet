@@ -1,10 +1,12 @@
 // Several edits that are previewed or saved as one.
 import error
-import ./contents { Contents }
+import ./contents { Contents, Made }
 import ./edits { Created, Edit }
 import ./labels { Definer, Labels }
 import ./quotas
 import ./steps { Step }
+
+part sequence
 
 const max_steps = 100
 
@@ -29,55 +31,41 @@ pub fn Batch.check_labels(self) {
   }
 }
 
-// True if these steps lead from `before` to `after` one at a time, each by the rules for a single
-// edit, and `made` says what each of them created.
-pub spec fn lead(steps: [Step], made: [Created], before: Contents, after: Contents) -> Bool {
-  decreases steps.size
-
-  if made.size != steps.size { return false }
-  if steps.is_empty() { return identical(after, before) }
-  last = steps.size - 1
-  any earlier: Contents, edited: Contents, change: Edit, labels: Labels {
-    lead(steps[..last], made[..last], before, earlier)
-      and are_labels_of(labels, steps[..last], made[..last])
-      and steps[last].means(change, labels)
-      and edited.is_edit_of(earlier, change, made[last])
-      and after.scene.is_reranking_of(edited.scene)
-      and identical(after, Contents { ..edited, scene: after.scene })
-  }
-}
-
-// True if each label stands for what a step with that label created.
-spec fn are_labels_of(labels: Labels, steps: [Step], made: [Created]) -> Bool {
-  every label, created in labels {
-    any at, step in steps { step.label() == label and made.get(at) == created }
-  }
-}
-
 // Returns what the last step leaves, and what each step created. Call `check_labels` first.
 pub fn Batch.run(
   self,
   before: Contents,
   after_step: fn() fails error.Error,
-) -> (Contents, List<Created>) {
-  claim if succeeds { lead(@edits, result.1, before, result.0) }
+) -> (Contents, List<Made>) {
+  claim if succeeds { @leads(before, result.0, result.1) }
 
-  var contents = copy before, made = List<Created>(), labels = Map<Text, Created>()
+  var contents = copy before, made = List<Made>(), labels = Map<Text, Created>()
+  spec var turns = Turns { all: [] }
   for at, step in @edits {
-    invariant lead(@edits[..at], made, before, contents)
+    invariant made.size == at and turns.all.size == at and are_joined(turns.all, before, contents)
+    invariant every done, turn in turns.all { identical(turn.step, @edits[done]) }
+    invariant every done, turn in turns.all { made[done].created == turn.created.id }
+    invariant every done, turn in turns.all {
+      are_labels_after(turn.labels, done, @edits, turns.all)
+    }
 
-    (after, created) = {
-      edited = contents.edited(step.resolved(labels))
-      quotas.check_created(edited.0.scene.next_id - before.scene.next_id)
-      edited
-    } catch refusal {
+    invariant are_labels_after(labels, at, @edits, turns.all)
+
+    change = step.resolved(labels) catch refusal { fail blame(at, refusal) }
+    (after, created) = contents.edited(change) catch refusal { fail blame(at, refusal) }
+    quotas.check_created(after.scene.next_id - before.scene.next_id) catch refusal {
       fail blame(at, refusal)
     }
 
+    spec earlier = contents
+    spec edited = after
     contents = after
     contents.scene.lower_ranks()
+    spec taken = Turn { step, before: earlier, labels, change, created, edited, after: contents }
+    spec turns = Turns { all: turns.all + [taken] }
+
+    made.push(Made.of(created))
     if step.label() is some(label) { labels[label] = created }
-    made.push(created)
     after_step()
   }
 

@@ -26,13 +26,12 @@ fn make_edit(
   condition: Condition,
   request: Request,
 ) -> Report {
-  request.check_form()
+  job = request.job()
   set = access.lock_set(edit tx, member, id)
   revision = set.visible.row.revision
   opened = store.open(edit tx, set)
-  (after, report) =
-    work_out(opened.contents, revision, condition, request.job(), () => pause(edit tx))
-  store.save_edit(edit tx, opened, member, request, after, report)
+  (after, report) = work_out(opened.contents, revision, condition, job, () => pause(edit tx))
+  store.save_edit(edit tx, opened, member, job, after, report)
   report
 }
 
@@ -43,10 +42,10 @@ fn preview_edit(
   condition: Condition,
   request: Request,
 ) -> Report {
-  request.check_form()
+  job = request.job()
   set = access.find_set(edit tx, member, id)
   before = store.load(edit tx, set)
-  (_, report) = work_out(before, set.row.revision, condition, request.job(), () => pause(edit tx))
+  (_, report) = work_out(before, set.row.revision, condition, job, () => pause(edit tx))
   report
 }
 
@@ -84,7 +83,7 @@ fn work_out(
     }
     :batch(batch) => {
       (after, made) = batch.run(before, after_step)
-      report = compare(before, after, revision, Made {}, steps: made.map(each => Made.of(each)))
+      report = compare(before, after, revision, Made {}, steps: made)
       (after, report)
     }
   }

@@ -45,15 +45,12 @@ fn dressed_set() -> Contents {
 // Makes one edit in both, or sees both refuse it.
 fn edit_both(edit contents: Contents, edit model: Model, change: Edit) {
   next = model.after(change) else {
-    expect work_out(contents, 0, Condition {}, :single(change), () => {}) fails error.Error {
-      status: 409,
-      ..,
-    }
+    expect work_out_body(contents, json.encode(change)) fails error.Error { status: 409, .. }
 
     return
   }
 
-  (after, report) = work_out(contents, 0, Condition {}, :single(change), () => {})
+  (after, report) = work_out_body(contents, json.encode(change))
   expect after.scene.stored() == next.rows and after.shots == next.shots
   expect after.scene.next_id == next.next_id
   expect after.scene.objects.all((id, object) => object.pose == next.pose(id))
@@ -102,9 +99,7 @@ test "edits agree with the model in a set of any shape" (dressing: Dressing, ste
 }
 
 fn work_out_body(before: Contents, body: Str) -> (Contents, Report) {
-  request = json.decode<Request>(body)
-  request.check_form()
-  work_out(before, 0, Condition {}, request.job(), () => {})
+  work_out(before, 0, Condition {}, json.decode<Request>(body).job(), () => {})
 }
 
 // Returns the code of the first refusal that these edits get, when they're sent one at a time.

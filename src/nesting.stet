@@ -27,11 +27,33 @@ pub fn Scene.lower_ranks(edit self) {
   claim @is_reranking_of(old self)
 
   var depths = Map<Int, Size>()
-  for id in @top_down() {
+  order = @top_down()
+  for at, id in order {
+    invariant every other, depth in depths { depth == @depth_of(other) }
+    invariant every done in order[..at] { depths.has(done) }
+
     depths[id] = if id == stage { 0 } else { depths[@objects[id].parent] + 1 }
   }
 
-  for id, edit object in @objects { object.rank = depths[id] }
+  prove every id, object in @objects {
+    depths.has(id) and (id == stage or depths[object.parent] < depths[id])
+  }
+
+  set_ranks(edit @objects, depths)
+}
+
+fn set_ranks(edit objects: Map<Int, Object>, ranks: Map<Int, Size>) {
+  claim every id: Int { objects.has(id) == (old objects).has(id) }
+  claim every id, was in old objects { objects[id] == Object { ..was, rank: ranks[id] } }
+
+  for id, edit object in objects { object.rank = ranks[id] }
+}
+
+spec fn Scene.depth_of(self, id: Int) -> Int {
+  decreases @objects.get(id)?.rank else 0
+
+  object = @objects.get(id) else return 0
+  if id == stage { 0 } else { @depth_of(object.parent) + 1 }
 }
 
 // True if this differs from `before` only in its ranks, which are never saved or shown.

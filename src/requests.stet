@@ -1,5 +1,5 @@
 // What an artist sends to edit a set, which is one edit or a batch of them.
-import json { Json }
+import json { Json, RawJson }
 import ./batches { Batch }
 import ./contents { Contents, Report }
 import ./edits { Add, AimAt, Created, Duplicate, Edit, Lock, Move, OneObject, Rename, Reparent }
@@ -23,11 +23,7 @@ pub Request is Json { tag = :member("op") }
 
 pub type Job = single(Edit) | batch(Batch)
 
-// Refuses what's malformed in a way that the types don't catch.
-pub fn Request.check_form(self) {
-  if self is :batch(batch) { batch.check_labels() }
-}
-
+// Fails if it's malformed in a way that the types don't catch.
 pub fn Request.job(self) -> Job {
   match self {
     :add(it) => :single(:add(it))
@@ -41,7 +37,18 @@ pub fn Request.job(self) -> Job {
     :clear_aim(it) => :single(:clear_aim(it))
     :lock(it) => :single(:lock(it))
     :unlock(it) => :single(:unlock(it))
-    :batch(batch) => :batch(batch)
+    :batch(batch) => {
+      batch.check_labels()
+      :batch(batch)
+    }
+  }
+}
+
+// Returns the request that asks for this job.
+pub fn Job.json(self) -> RawJson {
+  match self {
+    :single(change) => json.encode_raw(change)
+    :batch(batch) => json.encode_raw(Request.batch(batch))
   }
 }
 
@@ -52,10 +59,6 @@ pub spec fn Job.leads(self, before: Contents, after: Contents, report: Report) -
     :single(change) => any created: Created {
       created.id == report.created and after.is_edit_of(before, change, created)
     }
-    :batch(batch) => report.steps is some(steps) and any made: List<Created> {
-      batches.lead(batch.edits, made, before, after)
-        and made.size == steps.size
-        and every at, step in steps { step.created == made[at].id }
-    }
+    :batch(batch) => report.steps is some(made) and batch.leads(before, after, made)
   }
 }

@@ -10,7 +10,7 @@ import ./access { LockedSet, VisibleSet }
 import ./contents { Contents, Report }
 import ./geometry { Point, Pose }
 import ./history
-import ./requests { Request }
+import ./requests { Job }
 import ./scene { Aim, Kind, Scene, Stored }
 import ./shots { Shot, Shots }
 
@@ -110,18 +110,18 @@ pub fn save_edit(
   edit tx: Tx,
   set: OpenSet,
   author: SignedIn<Text>,
-  request: Request,
+  job: Job,
   after: Contents,
   report: Report,
 ) {
-  proved require request.job().leads(set.contents, after, report)
+  proved require job.leads(set.contents, after, report)
   proved require report.is_true_of(set.contents, after)
 
   revision = save(edit tx, set, after)
   history.record(edit tx, set.locked, author, history.Entry {
     revision,
     shot_ids: report.shots.map(shot => shot.id),
-    request: json.encode_raw(request),
+    request: job.json(),
     report: json.encode_raw(report),
   })
 }
