@@ -4,9 +4,10 @@ import ./contents { Contents, Made }
 import ./edits { Created, Edit }
 import ./labels { Definer, Labels }
 import ./quotas
+import ./scene { Scene }
 import ./steps { Step }
 
-part sequence
+part batch_harms, sequence
 
 const max_steps = 100
 
@@ -38,6 +39,7 @@ pub fn Batch.run(
   after_step: fn() fails error.Error,
 ) -> (Contents, List<Made>) {
   claim if succeeds { @leads(before, result.0, result.1) }
+  claim if succeeds { @is_harmless(before.scene, result.0.scene) }
 
   var contents = copy before, made = List<Made>(), labels = Map<Text, Created>()
   spec var turns = Turns { all: [] }
@@ -50,6 +52,10 @@ pub fn Batch.run(
     }
 
     invariant are_labels_after(labels, at, @edits, turns.all)
+    invariant contents.scene.next_id >= before.scene.next_id
+      and are_new(labels, before.scene.next_id)
+    invariant keep_locks(@edits[..at], before.scene, contents.scene)
+    invariant keep_poses(@edits[..at], before.scene, contents.scene)
 
     change = step.resolved(labels) catch refusal { fail blame(at, refusal) }
     (after, created) = contents.edited(change) catch refusal { fail blame(at, refusal) }
@@ -62,6 +68,8 @@ pub fn Batch.run(
     contents = after
     contents.scene.lower_ranks()
     spec taken = Turn { step, before: earlier, labels, change, created, edited, after: contents }
+    proof turn_keeps_locks(taken, @edits, at, before.scene)
+    proof turn_keeps_poses(taken, @edits, at, before.scene)
     spec turns = Turns { all: turns.all + [taken] }
 
     made.push(Made.of(created))

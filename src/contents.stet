@@ -21,6 +21,13 @@ pub fn Contents.check_quotas(self) {
 pub fn Contents.edited(self, change: Edit) -> (Contents, Created) {
   claim if succeeds { result.0.is_edit_of(self, change, result.1) }
 
+  // An id is never used again, even after its object has gone.
+  claim if succeeds {
+    every id, _ in result.0.scene.objects { @scene.objects.has(id) or id >= @scene.next_id }
+  }
+
+  claim if succeeds { result.1.is_from(@scene.next_id) }
+
   var scene = copy @scene
   created = edits.apply(edit scene, change) catch refusal { fail refusals.explain(refusal) }
   after = Contents {

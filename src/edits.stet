@@ -37,6 +37,10 @@ pub Edit is Json { tag = :member("op") }
 // What an edit made. `id` is the new object, or the outermost of the copies.
 pub data Created { id: Int? = none, copies: Copies = Map() }
 
+pub spec fn Created.is_from(self, first_id: Int) -> Bool {
+  (@id else first_id) >= first_id and every _, id in @copies { id >= first_id }
+}
+
 pub fn apply(edit scene: Scene, change: Edit) -> Created {
   claim succeeds == change.is_valid(old scene)
   claim if succeeds { change.leads(old scene, scene, result) }

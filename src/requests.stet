@@ -59,6 +59,8 @@ pub spec fn Job.leads(self, before: Contents, after: Contents, report: Report) -
     :single(change) => any created: Created {
       created.id == report.created and after.is_edit_of(before, change, created)
     }
-    :batch(batch) => report.steps is some(made) and batch.leads(before, after, made)
+    :batch(batch) => report.steps is some(made)
+      and batch.leads(before, after, made)
+      and batch.is_harmless(before.scene, after.scene)
   }
 }

@@ -1,0 +1,67 @@
+// What no batch may do from start to end. `run` is proved to keep these, and so is whatever is
+// saved.
+part of batches
+
+pub spec fn Batch.is_harmless(self, before: Scene, after: Scene) -> Bool {
+  keep_locks(@edits, before, after) and keep_poses(@edits, before, after)
+}
+
+// An object that was locked keeps its prop, its place and the spot that it aims at, unless a step
+// gives its very id and is of a kind that may change those. So no label can get round a lock.
+spec fn keep_locks(steps: [Step], before: Scene, after: Scene) -> Bool {
+  opaque
+
+  every id, was in before.objects {
+    if was.prop is not none and not any step in steps { releases(step, id) } {
+      after.objects.get(id) is some(now)
+        and now.prop == was.prop
+        and now.pose == was.pose
+        and if was.aim is some(aimed) and not any step in steps { sets_aim_of(step, id) } {
+          now.aim is some(aim) and after.is_same_spot(aim, before, aimed)
+        } else {
+          true
+        }
+    }
+  }
+}
+
+spec fn releases(step: Step, id: Int) -> Bool {
+  (step is :unlock(unlock) and unlock.object == :id(id))
+    or (step is :move(move) and move.object == :id(id) and move.prop_moved)
+}
+
+spec fn sets_aim_of(step: Step, id: Int) -> Bool {
+  (step is :aim(aim) and aim.object == :id(id))
+    or (step is :clear_aim(clear) and clear.object == :id(id))
+}
+
+// However a batch regroups things, none of them stands or faces differently unless it has a move.
+spec fn keep_poses(steps: [Step], before: Scene, after: Scene) -> Bool {
+  opaque
+
+  (any step in steps { step is :move(_) }) or every id, was in before.objects {
+    if after.objects.get(id) is some(now) { now.pose == was.pose }
+  }
+}
+
+// True if every label stands for objects whose ids are `first` or above.
+spec fn are_new(labels: Labels, first: Int) -> Bool {
+  every _, created in labels { created.is_from(first) }
+}
+
+proof fn turn_keeps_locks(turn: Turn, steps: [Step], at: Int, before: Scene) {
+  require 0 <= at < steps.size and identical(turn.step, steps[at])
+  require keep_locks(steps[..at], before, turn.before.scene)
+    and are_new(turn.labels, before.next_id)
+  claim keep_locks(steps[..at + 1], before, turn.after.scene)
+}
+
+proof fn turn_keeps_poses(turn: Turn, steps: [Step], at: Int, before: Scene) {
+  require 0 <= at < steps.size and identical(turn.step, steps[at])
+  require keep_poses(steps[..at], before, turn.before.scene)
+  require every id, _ in turn.edited.scene.objects {
+    turn.before.scene.objects.has(id) or id >= before.next_id
+  }
+
+  claim keep_poses(steps[..at + 1], before, turn.after.scene)
+}
