@@ -34,9 +34,9 @@ Each takes a bearer token. The whole crew sees every set. A supervisor may do al
 | `POST /accounts/:id/token` | admin | Returns a new token, and ends the account's last one. Account 1's is ADMIN_TOKEN, which only that setting can change, so it gets 409 `token_is_a_setting` |
 | `POST /sets`, `GET /sets` | artist | Adds `{name}`, or lists the sets |
 | `GET /sets/:id` | artist | Shows its `revision`, and each object with its `local` and `on_stage` poses, `aim` and `locked_to` |
-| `POST /sets/:id/edits` | artist | Makes an edit, and returns its report. With `?based_on=N`, it's refused unless the set is still at that revision |
+| `POST /sets/:id/edits` | artist | Makes an edit or a batch of them, and returns its report. With `?based_on=N`, it's refused unless the set is still at that revision |
 | `POST /sets/:id/previews` | artist | Returns the same report or refusal, and saves nothing |
-| `GET /sets/:id/edits` | artist | Lists the edits, newest first. `?shot=N` keeps those that affected one shot |
+| `GET /sets/:id/edits` | artist | Lists the edits and batches, newest first. `?shot=N` keeps those that affected one shot |
 | `GET /sets/:id/edits/:revision` | artist | Shows the edit that made that revision, with its author and its report |
 | `GET /sets/:id/shots` | artist | Lists the planned shots |
 | `POST /sets/:id/shots` | supervisor | Plans `{name, camera, subjects}` |
@@ -72,15 +72,35 @@ Objects have no size and cameras no lens, so the service goes by names, nesting 
 
 A malformed request gets 400. One that the set can't take gets 409, with a `code`: `no_such_object`, `locked`, `inside_itself`, `not_a_group`, `not_a_camera`, `cannot_aim`, `aims_at_itself`, `stage_is_fixed`, `out_of_reach`, `set_full` or `stale`.
 
+## Batches
+Edits and previews also take `{"op": "batch", "edits": [...]}`, with 1 to 100 steps. A step is any edit above. The steps run in order, each with every rule, limit and repair that it would have alone, and either all are saved or none is. This groups a selection, and moves nothing:
+
+    call /sets/1/edits '{"op": "batch", "edits": [
+      {"op": "add", "name": "corner", "kind": "group", "at": {"x": 500}, "as": "corner"},
+      {"op": "reparent", "objects": [2, 3], "parent": "corner"}]}'
+
+An `add` or a `duplicate` may have a label, such as `"as": "rig"`. It follows the rule for names, is compared exactly, and lasts for that batch alone. In place of an object's id, a later step may give:
+- `"rig"`, for what that step created, which for a duplicate is the outermost copy.
+- `{"copy_of": 3, "in": "rig"}`, for that duplicate's copy of 3. `copy_of` is an id or a label.
+
+A refusal's `field` begins with the step's place, counted from 0, such as `edits[2]`. A refused batch uses up no ids. These are checked in order:
+1. A malformed batch gets 400. That includes one that defines a label twice, uses one that no earlier step defined, has `as` on another kind of step, or has `in` name an `add`. For too few or too many steps, the `field` is `edits`. Outside a batch, labels get 400.
+2. `based_on` is checked, once.
+3. The first step that the set can't take gets the 409 that it would get alone, even if a later one would put things back. A copy that was never made, or an object that has gone, gets `no_such_object`. A batch may create 20,000 objects, counting those that it removes again, and the step that passes that gets `set_full`.
+
+There's one report, whose `changes` and `shots` compare the set before the batch with the set after it. Its `steps` has each step's `created` and `copies`, and the batch itself has no `created` and empty `copies`. A saved batch is one revision, even if it changes nothing, and one entry in the history, with its steps and their labels. An idempotency key covers all of it.
+
 ## Limits
 - When a target is dissolved or deleted, its aims keep their spot and pass to the nearest surviving object that held it, and that never refuses the edit. Until they're aimed again, they don't follow its former children, and may count for more shots. The report's `reaimed` says which those are.
 - `prop_moved` moves only the named object and its contents. Others that are locked to the same prop each need a move of their own.
 - The number of sets and the history have no quota. One move of a full set adds a report of about 450 KB.
+- A batch that creates most of its 20,000 objects and affects most shots can have a report of over 1 MiB, which isn't kept for its idempotency key. A repeat then does nothing and gets 409 `already_done`, and the report is in the history.
+- A body may have 256 KiB, even a batch's. 100 steps on a full set take about two seconds, and the set's other changes wait for them.
 
 ## What's proved, and what's tested
 A proof covers every call that runs to its end. That none overflows or runs out of time is only tested.
 
-**Proved of every edit,** in the function that edits and previews both call:
+**Proved of every edit,** alone or as a step, in the function that edits and previews both call:
 - It does what the table above says, and nothing else. A `move` carries just what's inside the object, and no other edit changes where an existing object stands or faces.
 - It's refused exactly if it names a missing object, edits the stage, dissolves or aims the wrong kind, aims an object at itself, puts one inside itself or out of reach, breaks a lock, or locks an object that's locked to another prop. A refused edit changes nothing. A stale `based_on` refuses it too, and so can a quota. That nothing else does is only tested.
 - No edit removes a locked object, or moves it, unless it's a `move` of that very object with `prop_moved`. It keeps its prop until it's unlocked.
@@ -92,8 +112,14 @@ A proof covers every call that runs to its end. That none overflows or runs out 
 - A report's `changes` list every object that they should, and no other.
 - A report's `shots` have every affected shot, and no other. Each listed cause is true, and if `cause_count` is ten or less, none is missing. A light with no aim counts for every shot that has a camera or a subject.
 
+**Proved of every batch that succeeds:**
+- Its steps lead from the set before it to the set after it, in order. Each is an edit that the set could take at that point, and does what it would do alone, with the same repairs to aims and shots. A label stands for what an earlier step with that label created, and `steps` has each one's `created`.
+- An object that was locked keeps its prop and its place, unless a step gives its id in an `unlock` or a `prop_moved` move. It keeps the spot that it aims at too, unless a step gives its id in one of those, an `aim` or a `clear_aim`.
+- If it has no `move`, no existing object stands or faces differently.
+- Its report's `changes` and `shots` are true of its two ends, in the same way as an edit's.
+
 **Proved of every route that saves a set,** including any that's added later. The build lets only src/store.stet write a set's rows, and its callers have to prove that:
-- What's saved for an edit is just what that edit does, and keeps the rules above on locks, aims and shots. The report that goes into the history with it has the true `changes` and `shots`. This goes by the edit that the route says it's making, which is the one that's recorded.
+- What's saved for an edit or a batch is just what it does, and keeps the rules above on locks, aims and shots. The report that goes into the history with it has the true `changes` and `shots`. This goes by the edit that the route says it's making, which is the one that's recorded.
 - A change to the plan alters no object, and gives no shot an object that's missing.
 
 **Proved of a set's stored form:** it's never refused when it's loaded, and every object then stands where it did. An object or a shot loses nothing on its way into a row's record and back.
@@ -104,9 +130,10 @@ The proofs stop at the SQL statements, so they don't cover migrations, or anothe
 
 **These are only tested:**
 - Generated edits, in generated sets, are compared with a separate, plain model, both in memory and through the routes and the SQL. That covers which way a quarter turn goes and how far the reach is, which the claims take from the code. It also covers `cause_count`, `copies`, the order of a report's lists, the replies' JSON, and the history.
+- Generated batches are compared with that model too, which takes their steps one at a time. That covers which ids they give out, `copies`, and which step is refused. Their codes are compared with those of single edits. Examples cover a batch's form, and its limit of 20,000 new objects.
 - The roles, the quotas, the refusals' codes and which object they name, that an account has just one working token, and that a token is never stored or logged.
 - That no route but `/healthz` ignores a name in its query. The test finds the routes by itself.
 - That a preview gets the same reply as its edit.
-- That an edit is saved whole or not at all, under simulated faults.
-- That changes take turns, and that a preview or a read of a set sees just one revision while edits arrive, both in simulation and through two real servers.
-- That a full set fits in a request's limits. Its slowest edit takes about a second. A script also counts what Postgres reads for a large edit, in databases with different statistics.
+- That an edit or a batch is saved whole or not at all, under simulated faults.
+- That changes take turns, and that a preview or a read of a set sees just one revision while edits and batches arrive, both in simulation and through two real servers.
+- That a full set fits in a request's limits. Its slowest edit takes about a second, and a script requires batches of 100 steps to take under ten. A script also counts what Postgres reads for a large edit, in databases with different statistics.
