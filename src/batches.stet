@@ -44,6 +44,7 @@ pub fn Batch.run(
   var contents = copy before, made = List<Made>(), labels = Map<Text, Created>()
   spec var turns = Turns { all: [] }
   for at, step in @edits {
+    // The steps so far were taken in order, each with the labels of those before it.
     invariant made.size == at and turns.all.size == at and are_joined(turns.all, before, contents)
     invariant every done, turn in turns.all { identical(turn.step, @edits[done]) }
     invariant every done, turn in turns.all { made[done].created == turn.created.id }
@@ -52,10 +53,14 @@ pub fn Batch.run(
     }
 
     invariant are_labels_after(labels, at, @edits, turns.all)
+
+    // A label never stands for an object that was there before the batch.
     invariant contents.scene.next_id >= before.scene.next_id
       and are_new(labels, before.scene.next_id)
+
+    // The steps so far have done no harm.
     invariant keep_locks(@edits[..at], before.scene, contents.scene)
-    invariant keep_poses(@edits[..at], before.scene, contents.scene)
+      and keep_poses(@edits[..at], before.scene, contents.scene)
 
     change = step.resolved(labels) catch refusal { fail blame(at, refusal) }
     (after, created) = contents.edited(change) catch refusal { fail blame(at, refusal) }
