@@ -1,13 +1,13 @@
 # Notes
 
 ## Open questions about the spec
-None.
+- Should a prune step round an empty group that's locked? The ticket has every empty group go, and rule 2 says that a locked one can't. For now the whole prune gets 409 `locked`, as a delete does. The other choice is to keep that group and those that hold it, and remove the rest.
 
 ## Rules that must always hold
 1. Regrouping never moves anything. Changing an object's parent, or dissolving its group, leaves every object's position and facing on the stage as they were.
 2. An object that's locked to a real prop never moves or disappears because of an edit to something else. Nor does such an edit change where a locked light or camera points.
 3. In a duplicate, a link to something that was copied too points to that copy, and any other link keeps its target. The originals don't change.
-4. A light or a camera never aims at something that's gone, and never swings because its target was regrouped, dissolved or deleted.
+4. A light or a camera never aims at something that's gone, and never swings because its target was regrouped, dissolved, deleted or pruned.
 5. Every object stands on the stage through a chain of parents. None is inside itself, or left without its parent.
 6. A supervisor is told of every shot that an edit affects, including through a light with no aim, and a preview says just what the edit would then do.
 7. An edit happens whole or not at all, and edits that arrive together can't break a rule between them.
@@ -16,9 +16,13 @@ None.
 10. No request but a health check is answered with part of its query ignored.
 11. A batch leaves the objects and the shots exactly as its steps would if they were sent one at a time, or else changes nothing. Nobody sees or changes the set between its steps.
 12. A supervisor is told of every shot that a batch affects from start to end, and of no other.
+13. A prune never removes or moves any scenery, light or camera.
+14. Straight after a prune, the same prune removes nothing more.
 
 ## Other rules
 - A locked object can't be deleted or dissolved, even by name, until it's unlocked. Anyone in the crew may lock or unlock one.
+- A prune that would remove a locked group is refused, and removes nothing. No other lock stops it.
+- A group is empty even if something aims at it or a shot names it. A prune repairs those as a delete does, so each aim passes to the nearest surviving object that held its own target.
 - A lock doesn't hold what's inside the object. Several objects may be locked to one prop.
 - A refusal names just one lock. If a move would both carry a locked object and swing a locked light or camera, it names the one that it would carry.
 - Locking an object again to the same prop succeeds, and is saved as an edit.
@@ -28,7 +32,7 @@ None.
 - An `aim` can't name the object as its own target. A light or a camera becomes that only by a repair, when its target was inside it, or as a copy of one that is. It then carries the spot around with it.
 - If a repaired aim now belongs to the stage, a light counts for every shot and a camera covers the whole set, until someone aims it again.
 - A locked light's or camera's repaired aim is still held, so its new target can't then be moved in a way that shifts the spot.
-- When a shot's subject is dissolved, its children become subjects. A deleted subject is dropped, and a shot whose camera is deleted stays in the plan without one.
+- When a shot's subject is dissolved, its children become subjects. A deleted or pruned subject is dropped, and a shot whose camera is deleted stays in the plan without one.
 - A shot that has lost its camera and has no subjects covers nothing, so no light counts for it.
 - A report in the history stays as it was made, even if the rules for reports have changed since.
 - A group or another camera affects a shot through its own position only if the shot names it.
