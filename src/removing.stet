@@ -8,7 +8,7 @@ pub fn Scene.dissolve(edit self, id: Int) {
   claim if succeeds { @has_dissolved(old self, id) }
 
   if @find_editable(id).kind != :group { fail Refusal.not_a_group }
-  @remove(Set.of([id]), heir: @objects[id].parent)
+  @remove(Set.of([id]))
 }
 
 // Removes an object and all that's inside it.
@@ -17,15 +17,8 @@ pub fn Scene.delete(edit self, id: Int) {
   claim succeeds == (old self).can_delete(id)
   claim if succeeds { @has_deleted(old self, id) }
 
-  heir = @find_editable(id).parent
-  prove every other: Int {
-    if @is_within(other, [id]) { @is_within(other, [heir]) }
-  } by {
-    is_within_parent(self, other, id)
-  }
-
-  proof parent_is_outside(self, id)
-  @remove(@within([id]), heir)
+  _ = @find_editable(id)
+  @remove(@within([id]))
 }
 
 pub spec fn Scene.can_dissolve(self, id: Int) -> Bool {
@@ -39,50 +32,49 @@ pub spec fn Scene.can_delete(self, id: Int) -> Bool {
 }
 
 pub spec fn Scene.has_dissolved(self, before: Scene, id: Int) -> Bool {
-  before.objects.get(id) is some(group)
-    and @remains_of(before, heir: group.parent)
-    and every other: Int {
-      @objects.has(other) == (before.objects.has(other) and other != id)
-    }
+  before.objects.has(id) and @remains_of(before) and every other: Int {
+    @objects.has(other) == (before.objects.has(other) and other != id)
+  }
 }
 
 pub spec fn Scene.has_deleted(self, before: Scene, id: Int) -> Bool {
-  before.objects.get(id) is some(root)
-    and @remains_of(before, heir: root.parent)
-    and every other: Int {
-      @objects.has(other) == (before.objects.has(other) and not before.is_within(other, [id]))
-    }
+  before.objects.has(id) and @remains_of(before) and every other: Int {
+    @objects.has(other) == (before.objects.has(other) and not before.is_within(other, [id]))
+  }
 }
 
 // True if only unlocked objects have gone since `before`, and the rest have changed only in their
-// links to those. Each such link now leads to `heir`, which each of them was inside, and an aim
-// still points at the same spot. If it's the heir's own aim, the heir becomes its own target.
-pub spec fn Scene.remains_of(self, before: Scene, heir: Int) -> Bool {
+// links to those. Each such link now leads to the nearest survivor, and an aim still points at the
+// same spot. If it's that survivor's own aim, it becomes its own target.
+pub spec fn Scene.remains_of(self, before: Scene) -> Bool {
   every id, was in before.objects {
     if @objects.get(id) is some(now) {
       now == Object { ..was, parent: now.parent, aim: now.aim }
-        and now.parent == (if @objects.has(was.parent) { was.parent } else { heir })
+        and now.parent == @nearest_survivor(before, was.parent)
         and if was.aim is some(aimed) and not @objects.has(aimed.target) {
-          now.aim is some(aim) and aim.target == heir and @is_same_spot(aim, before, aimed)
+          now.aim is some(aim)
+            and aim.target == @nearest_survivor(before, aimed.target)
+            and @is_same_spot(aim, before, aimed)
         } else {
           now.aim == was.aim
         }
     } else {
-      was.prop is none and before.is_within(id, [heir])
+      was.prop is none
     }
   }
 }
 
-fn Scene.remove(edit self, gone: Set<Int>, heir: Int) {
-  proved require @objects.has(heir) and not gone.has(heir) and not gone.has(stage)
-  proved require every _, object in @objects {
-    if gone.has(object.parent) { @objects[heir].rank < object.rank }
-  }
+// Returns `id` if it's still here, or else the innermost object that held it and is.
+spec fn Scene.nearest_survivor(self, before: Scene, id: Int) -> Int {
+  decreases before.objects.get(id)?.rank else 0
+  claim if before.objects.has(id) { before.is_within(id, [result]) }
 
-  proved require every id, _ in @objects {
-    if gone.has(id) { @is_within(id, [heir]) }
-  }
+  was = before.objects.get(id) else return id
+  if id == stage or @objects.has(id) { id } else { @nearest_survivor(before, was.parent) }
+}
 
+fn Scene.remove(edit self, gone: Set<Int>) {
+  proved require every id in gone { @can_edit(id) }
   claim if fails { identical(self, old self) }
   claim succeeds == every id, was in old @objects { not gone.has(id) or was.prop is none }
   claim if succeeds {
@@ -91,7 +83,7 @@ fn Scene.remove(edit self, gone: Set<Int>, heir: Int) {
     }
   }
 
-  claim if succeeds { @remains_of(old self, heir) }
+  claim if succeeds { @remains_of(old self) }
 
   for id, object in @objects {
     if gone.has(id) and object.prop is not none { fail Refusal.locked(id) }
@@ -99,47 +91,49 @@ fn Scene.remove(edit self, gone: Set<Int>, heir: Int) {
 
   prove every id, object in @objects { not gone.has(id) or object.prop is none }
 
+  heirs = @heirs_of(gone)
   var kept = Map<Int, Object>()
   for id, object in @objects {
     invariant every other: Int {
       kept.has(other) == (@objects.has(other) and not _rest.has(other) and not gone.has(other))
     }
 
-    invariant every other, now in kept { @is_relinked(@objects[other], now, gone, heir) }
+    invariant every other, now in kept { @is_relinked(@objects[other], now, heirs) }
 
-    if not gone.has(id) { kept[id] = @relinked(object, gone, heir) }
-  }
-
-  prove kept.has(heir) and kept[heir].pose == @objects[heir].pose
-  prove every id, was in @objects {
-    if kept.get(id) is some(now) and was.aim is some(aimed) and not kept.has(aimed.target) {
-      now.aim is some(aim)
-        and aim.target == heir
-        and is_same_point(kept[heir].pose, aim.offset, @objects[aimed.target].pose, aimed.offset)
-    }
+    if not gone.has(id) { kept[id] = @relinked(object, heirs) }
   }
 
   @objects = kept
 }
 
-spec fn Scene.is_relinked(self, was: Object, now: Object, gone: Set<Int>, heir: Int) -> Bool {
-  now == Object {
-    ..was,
-    parent: if gone.has(was.parent) { heir } else { was.parent },
-    aim: now.aim,
+// For each object that goes, the nearest one that holds it and stays.
+type Heirs = Map<Int, Int>
+
+// Parents go first, so that no chain is followed twice, however deep it is.
+fn Scene.heirs_of(self, gone: Set<Int>) -> Heirs {
+  var heirs = Map<Int, Int>()
+  for id in gone.keys().sorted_by(id => @objects[id].rank) {
+    parent = @objects[id].parent
+    heirs[id] = heirs.get(parent) else parent
   }
-    and if was.aim is some(aimed) and gone.has(aimed.target) {
+
+  heirs
+}
+
+spec fn Scene.is_relinked(self, was: Object, now: Object, heirs: Heirs) -> Bool {
+  now == Object { ..was, parent: heirs.get(was.parent) else was.parent, aim: now.aim }
+    and if was.aim is some(aimed) and heirs.get(aimed.target) is some(heir) {
       now.aim is some(aim) and aim.target == heir and @is_same_spot(aim, self, aimed)
     } else {
       now.aim == was.aim
     }
 }
 
-fn Scene.relinked(self, take object: Object, gone: Set<Int>, heir: Int) -> Object {
-  claim @is_relinked(old object, result, gone, heir)
+fn Scene.relinked(self, take object: Object, heirs: Heirs) -> Object {
+  claim @is_relinked(old object, result, heirs)
 
-  if gone.has(object.parent) { object.parent = heir }
-  if object.aim is some(aim) and gone.has(aim.target) {
+  if heirs.get(object.parent) is some(heir) { object.parent = heir }
+  if object.aim is some(aim) and heirs.get(aim.target) is some(heir) {
     object.aim = Aim { target: heir, offset: @objects[heir].pose.offset_of(@spot(aim)) }
   }
 
