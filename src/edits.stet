@@ -27,6 +27,7 @@ pub type Edit =
   | duplicate(Duplicate)
   | dissolve(OneObject)
   | delete(OneObject)
+  | prune(OneObject)
   | aim(AimAt)
   | clear_aim(OneObject)
   | lock(Lock)
@@ -69,6 +70,7 @@ pub fn apply(edit scene: Scene, change: Edit) -> Created {
     }
     :dissolve(dissolve) => scene.dissolve(dissolve.object)
     :delete(delete) => scene.delete(delete.object)
+    :prune(prune) => scene.prune(prune.object)
     :aim(aim) => scene.set_aim(aim.object, Aim { target: aim.target, offset: aim.offset })
     :clear_aim(clear) => scene.set_aim(clear.object, none)
     :lock(lock) => scene.set_prop(lock.object, lock.prop)

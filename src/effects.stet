@@ -16,6 +16,7 @@ pub spec fn Edit.leads(self, before: Scene, after: Scene, created: Created) -> B
         and after.has_duplicated(before, it.object, it.parent, it.at, created.copies)
       :dissolve(it) => after.has_dissolved(before, it.object)
       :delete(it) => after.has_deleted(before, it.object)
+      :prune(it) => after.has_pruned(before, it.object)
       :aim(it) => before.objects.get(it.object) is some(was)
         and after.has_replaced(before, it.object, Object {
           ..was,

@@ -1001,10 +1001,14 @@ fn batch(steps: [Str]) -> Text { `{"op":"batch","edits":[` + steps.join(",") + "
 
 data ShownReport is Json { changes: Changes, shots: List<AffectedShot> }
 
-// Saves a batch, which has to be one revision with just these changes and affected shots.
 fn save_batch(steps: [Str], changes: Changes, shots: [Int]) -> Reply {
+  save_edit(batch(steps), changes, shots)
+}
+
+// Saves an edit or a batch, which has to be one revision with just these changes and shots.
+fn save_edit(change: Str, changes: Changes, shots: [Int]) -> Reply {
   revision = current_revision()
-  reply = preview_and_send(batch(steps))
+  reply = preview_and_send(change)
   expect reply.status() == 200 and reply.int_at("based_on") == revision
   report = json.decode<ShownReport>(reply.body)
   expect report.changes == changes and report.shots.map(shot => shot.id) == shots
@@ -1312,6 +1316,125 @@ test "nobody sees or changes a set between a batch's steps" {
         and seen.has(before)
         and seen.has(after)
     }
+  })
+}
+
+// Makes the first set, at revision 11. Its empty groups are 4, which holds 5, and 7, which is
+// outside the booth (1), and 8, which is on the table (3). Shot 1 is of the table.
+fn cluttered_booth() {
+  _ = admin().post("/sets", `{"name":"Booth"}`)
+  for change in [
+    `{"op":"add","name":"booth","kind":"group","at":{"x":1000,"turns":1}}`,
+    `{"op":"add","name":"seating","kind":"group","parent":1}`,
+    `{"op":"add","name":"table","kind":"scenery","parent":2,"at":{"x":200}}`,
+    `{"op":"add","name":"practicals","kind":"group","parent":1}`,
+    `{"op":"add","name":"spares","kind":"group","parent":4}`,
+    `{"op":"add","name":"A","kind":"camera","at":{"y":-4000}}`,
+    `{"op":"add","name":"extras","kind":"group"}`,
+    `{"op":"add","name":"place settings","kind":"group","parent":3}`,
+    `{"op":"add","name":"lamp","kind":"light","parent":1,"at":{"z":1500}}`,
+    `{"op":"aim","object":9,"target":3}`,
+  ] {
+    _ = send(admin(), change)
+  }
+
+  _ = admin().post("/sets/1/shots", `{"name":"table","camera":6,"subjects":[3]}`)
+  expect current_revision() == 11
+}
+
+fn prune(id: Int) -> Text { json.object().put("op", "prune").put("object", id).finish() }
+
+fn object_ids() -> List<Int> {
+  json.decode<ShownSet>(admin().get("/sets/1").body).objects.map(object => object.id)
+}
+
+test "a prune removes the empty groups at any depth, and a second is saved with no change" {
+  with_server(() => {
+    cluttered_booth()
+    reply = save_edit(prune(1), Changes { removed: [4, 5, 8] }, shots: [])
+    entry = admin().get("/sets/1/edits/12")
+    expect entry.json_at("request") == prune(1) and entry.json_at("report") == reply.body
+    _ = save_edit(prune(1), Changes {}, shots: [])
+    expect current_revision() == 13
+  })
+}
+
+test "the whole stage can be pruned" {
+  with_server(() => {
+    cluttered_booth()
+    _ = save_edit(prune(0), Changes { removed: [4, 5, 7, 8] }, shots: [])
+    expect object_ids() == [0, 1, 2, 3, 6, 9]
+  })
+}
+
+test "a prune keeps the object that it names, of any kind, and the groups outside it" {
+  with_server(() => {
+    cluttered_booth()
+    cases: List<(Int, List<Int>)> = [(4, [5]), (3, [8]), (7, []), (6, []), (9, [])]
+    (id, removed) = each(cases)
+    _ = save_edit(prune(id), Changes { removed }, shots: [])
+    expect object_ids().has(id)
+  })
+}
+
+test "a prune needs an object that exists, and takes based_on" {
+  with_server(() => {
+    cluttered_booth()
+    expect refusal(preview_and_send(prune(99))) == "no_such_object"
+    expect malformed_field(`{"op":"prune"}`) == "object"
+    for route in ["previews", "edits"] {
+      expect refusal(admin().post("/sets/1/{route}?based_on=10", prune(1))) == "stale"
+    }
+
+    expect current_revision() == 11
+    expect admin().post("/sets/1/edits?based_on=11", prune(1)).status() == 200
+  })
+}
+
+test "a prune is refused if it would remove a locked group, and by no other lock" {
+  with_server(() => {
+    cluttered_booth()
+    for id in [2, 3, 5, 9] {
+      expect_saved(json.object().put("op", "lock").put("object", id).put("prop", "marks").finish())
+    }
+
+    for id in [0, 1, 4] { expect_locked(prune(id), by: 5) }
+    _ = save_edit(prune(5), Changes {}, shots: [])
+    _ = save_edit(prune(2), Changes { removed: [8] }, shots: [])
+    expect_saved(`{"op":"unlock","object":5}`)
+    _ = save_edit(prune(0), Changes { removed: [4, 5, 7] }, shots: [])
+  })
+}
+
+test "a lock and a prune that arrive together can't both succeed" {
+  with_server(() => {
+    cluttered_booth()
+    expect race([`{"op":"lock","object":5,"prop":"marks"}`, prune(0)]) == [200, 409]
+  })
+}
+
+test "each aim at a pruned group keeps its spot, and passes to that group's nearest survivor" {
+  with_server(() => {
+    cluttered_booth()
+    expect_saved(`{"op":"move","object":4,"to":{"x":30,"turns":1}}`)
+    expect_saved(`{"op":"aim","object":9,"target":5,"offset":{"x":7}}`)
+    expect_saved(`{"op":"lock","object":9,"prop":"pendant"}`)
+    expect_saved(`{"op":"aim","object":6,"target":8,"offset":{"z":700}}`)
+    _ = save_edit(prune(0), Changes { removed: [4, 5, 7, 8], reaimed: [6, 9] }, shots: [1])
+    expect field(9, "aim")
+      == `{"target":1,"offset":{"x":30,"y":7,"z":0},"on_stage":{"x":993,"y":30,"z":0}}`
+    expect field(6, "aim")
+      == `{"target":3,"offset":{"x":0,"y":0,"z":700},"on_stage":{"x":1000,"y":200,"z":700}}`
+  })
+}
+
+test "a shot loses a pruned subject, and its supervisor is told" {
+  with_server(() => {
+    cluttered_booth()
+    _ = admin().post("/sets/1/shots", `{"name":"crowd","camera":6,"subjects":[2,4,7]}`)
+    reply = save_edit(prune(1), Changes { removed: [4, 5, 8] }, shots: [2])
+    expect reply.json_at("shots.0.causes") == `[{"object":4,"reason":"left"}]`
+    expect subjects(2) == "[2,7]" and revisions_for(2) == [13]
   })
 }
 

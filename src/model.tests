@@ -114,6 +114,13 @@ pub fn Model.after(self, change: Edit) -> Model? {
       next.delete(it.object)
     }
     :delete(it) => if @can_edit(it.object) { next.delete(it.object) } else { return none }
+    :prune(it) => {
+      if not @rows.has(it.object) { return none }
+      for id in @ids() {
+        is_inside = id != it.object and @holds(it.object, id)
+        if is_inside and @is_empty_group(id) and next.rows.has(id) { next.delete(id) }
+      }
+    }
     :duplicate(it) => {
       if not @can_edit(it.object) or not @rows.has(it.parent else 0) { return none }
       next.duplicate(it.object)
@@ -142,6 +149,11 @@ pub fn Model.after(self, change: Edit) -> Model? {
 }
 
 fn Model.can_aim(self, id: Int) -> Bool { @can_edit(id) and @rows[id].kind is :light | :camera }
+
+fn Model.is_empty_group(self, id: Int) -> Bool {
+  @rows[id].kind == :group
+    and not @rows.any((inner, row) => row.kind is :scenery | :light | :camera and @holds(id, inner))
+}
 
 fn Model.put_under(edit self, id: Int, parent: Int) {
   @rows[id].local = @inward(parent, @pose(id))

@@ -13,6 +13,7 @@ pub type Request =
   | duplicate(Duplicate)
   | dissolve(OneObject)
   | delete(OneObject)
+  | prune(OneObject)
   | aim(AimAt)
   | clear_aim(OneObject)
   | lock(Lock)
@@ -33,6 +34,7 @@ pub fn Request.job(self) -> Job {
     :duplicate(it) => :single(:duplicate(it))
     :dissolve(it) => :single(:dissolve(it))
     :delete(it) => :single(:delete(it))
+    :prune(it) => :single(:prune(it))
     :aim(it) => :single(:aim(it))
     :clear_aim(it) => :single(:clear_aim(it))
     :lock(it) => :single(:lock(it))

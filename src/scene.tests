@@ -217,3 +217,29 @@ test "a copy has to be within reach, and can't be of the stage" {
   expect scene.duplicate(desk, Destination { local: Pose { z: reach - 699 } }) fails :out_of_reach
   expect scene.duplicate(stage) fails :stage_is_fixed
 }
+
+test "scenery, a light or a camera fills each group that holds it, even a newer one" {
+  var scene = office()
+  inner = scene.add("inner", :group, stage, Pose {})
+  _ = scene.add("thing", each(Kind.scenery, Kind.light, Kind.camera), inner, Pose {})
+  spare = scene.add("spare", :group, inner, Pose {})
+  outer = scene.add("outer", :group, stage, Pose {})
+  scene.reparent([inner], outer)
+  ids = scene.objects.keys()
+  scene.prune(stage)
+  expect scene.objects.keys() == ids.filter(id => id != spare)
+}
+
+test "a prune leaves a bare stage" {
+  var scene = Scene.empty()
+  scene.prune(stage)
+  expect scene.objects.keys() == [stage]
+}
+
+test "a light whose pruned target was inside it becomes its own target" {
+  var scene = office()
+  mark = scene.add("mark", :group, lamp, Pose { x: 40 })
+  scene.set_aim(lamp, Aim { target: mark })
+  scene.prune(each(stage, lamp))
+  expect scene.objects[lamp].aim == Aim { target: lamp, offset: Point { x: 40 } }
+}
