@@ -1245,6 +1245,7 @@ test "a batch that misuses a label is malformed, and a label lasts for just one 
       `{"op":"duplicate","object":1,"parent":"a"}`,
       `{"op":"dissolve","object":"a"}`,
       `{"op":"delete","object":"a"}`,
+      `{"op":"prune","object":"a"}`,
       `{"op":"aim","object":"a","target":1}`,
       `{"op":"aim","object":3,"target":"a"}`,
       `{"op":"clear_aim","object":"a"}`,
@@ -1435,6 +1436,66 @@ test "a shot loses a pruned subject, and its supervisor is told" {
     reply = save_edit(prune(1), Changes { removed: [4, 5, 8] }, shots: [2])
     expect reply.json_at("shots.0.causes") == `[{"object":4,"reason":"left"}]`
     expect subjects(2) == "[2,7]" and revisions_for(2) == [13]
+  })
+}
+
+test "a batch prunes the groups that its earlier steps emptied, and only if it says to" {
+  with_server(() => {
+    cluttered_booth()
+    var steps: List<Str> = [
+      `{"op":"add","name":"furniture","kind":"group","as":"furniture"}`,
+      `{"op":"reparent","objects":[3,9],"parent":"furniture"}`,
+    ]
+
+    var changes = Changes { added: [10], regrouped: [3, 9] }
+    if each(true, false) {
+      steps.push(`{"op":"prune","object":0}`)
+      changes.removed = [1, 2, 4, 5, 7, 8]
+    }
+
+    _ = save_batch(steps, changes, shots: [])
+    expect field(3, "on_stage") == `{"x":1000,"y":200,"z":0,"turns":1}`
+  })
+}
+
+test "a step can prune a label or a copy, and the ids that it removes stay used" {
+  with_server(() => {
+    cluttered_booth()
+    cases: List<(Str, List<Int>)> = [
+      (`{"op":"prune","object":"twin"}`, [10, 11, 12, 16]),
+      (`{"op":"prune","object":{"copy_of":4,"in":"twin"}}`, [10, 11, 12, 13, 15, 16]),
+    ]
+
+    (step, added) = each(cases)
+    twin = `{"op":"duplicate","object":1,"at":{"x":5000},"as":"twin"}`
+    _ = save_batch([twin, step], Changes { added }, shots: [])
+    expect send(admin(), add_group).int_at("created") == 17
+  })
+}
+
+test "a step can't name a group that was pruned, and a prune can't have a label" {
+  with_server(() => {
+    cluttered_booth()
+    steps = [
+      `{"op":"add","name":"g","kind":"group","as":"g"}`,
+      `{"op":"prune","object":0}`,
+      `{"op":"rename","object":"g","name":"h"}`,
+    ]
+
+    _ = refuse_batch(steps, "no_such_object", at: 2)
+    expect object_ids() == [0, 1, 2, 3, 4, 5, 6, 7, 8, 9]
+    expect malformed_field(batch([`{"op":"prune","object":1,"as":"g"}`])) == "edits[0].as"
+  })
+}
+
+test "a step can't prune a group that's locked at that point" {
+  with_server(() => {
+    cluttered_booth()
+    (lock, unlock) = (`{"op":"lock","object":5,"prop":"marks"}`, `{"op":"unlock","object":5}`)
+    step = `{"op":"prune","object":1}`
+    expect refuse_batch([lock, step], "locked", at: 1).contains("object 5 ")
+    expect_saved(lock)
+    _ = save_batch([unlock, step], Changes { removed: [4, 5, 8] }, shots: [])
   })
 }
 

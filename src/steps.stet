@@ -33,6 +33,7 @@ pub type Step =
   | duplicate(Duplicate)
   | dissolve(OneObject)
   | delete(OneObject)
+  | prune(OneObject)
   | aim(AimAt)
   | clear_aim(OneObject)
   | lock(Lock)
@@ -58,7 +59,7 @@ pub fn Step.refs(self) -> List<Ref> {
     :duplicate(it) => if it.parent is some(parent) { [it.object, parent] } else { [it.object] }
     :aim(it) => [it.object, it.target]
     :lock(it) => [it.object]
-    :dissolve(it) | :delete(it) | :clear_aim(it) | :unlock(it) => [it.object]
+    :dissolve(it) | :delete(it) | :prune(it) | :clear_aim(it) | :unlock(it) => [it.object]
   }
 }
 
@@ -86,6 +87,7 @@ pub fn Step.resolved(self, labels: Labels) -> Edit {
     })
     :dissolve(it) => :dissolve(edits.OneObject { object: it.object.resolved(labels) })
     :delete(it) => :delete(edits.OneObject { object: it.object.resolved(labels) })
+    :prune(it) => :prune(edits.OneObject { object: it.object.resolved(labels) })
     :aim(it) => :aim(edits.AimAt {
       object: it.object.resolved(labels),
       target: it.target.resolved(labels),
@@ -122,6 +124,7 @@ pub spec fn Step.means(self, change: Edit, labels: Labels) -> Bool {
     (:lock(a), :lock(b)) => a.object.means(b.object, labels) and a.prop == b.prop
     (:dissolve(a), :dissolve(b))
       | (:delete(a), :delete(b))
+      | (:prune(a), :prune(b))
       | (:clear_aim(a), :clear_aim(b))
       | (:unlock(a), :unlock(b)) => a.object.means(b.object, labels)
     else => false
