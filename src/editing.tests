@@ -2,7 +2,7 @@
 import json
 import ./changes { Changes }
 import ./drafts { Draft }
-import ./edits { Edit }
+import ./edits { Edit, OneObject }
 import ./generated { Dressing, Steps }
 import ./geometry { Point, Pose }
 import ./model { Model }
@@ -95,6 +95,25 @@ test "edits agree with the model in a set of any shape" (dressing: Dressing, ste
   var (contents, model) = dress_both(dressing)
   for step in steps {
     edit_both(edit contents, edit model, step.edit_of(model.ids()))
+  }
+}
+
+// Generated kinds alone would seldom nest one empty group in another, or aim at one.
+test "each prune of a set that's mostly groups agrees with the model" (dressing: Dressing) {
+  var sparse = copy dressing
+  for edit piece in sparse.pieces[..5] { piece.kind = :group }
+  (before, dressed) = dress_both(sparse)
+  for object in dressed.ids() {
+    var contents = copy before, model = copy dressed
+    change = Edit.prune(OneObject { object })
+    edit_both(edit contents, edit model, change)
+    for id, was in before.scene.objects {
+      expect was.kind == :group or contents.scene.objects.get(id)?.pose == was.pose
+    }
+
+    once = model.rows
+    edit_both(edit contents, edit model, change)
+    expect contents.scene.stored() == once
   }
 }
 

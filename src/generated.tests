@@ -34,6 +34,7 @@ pub type Step =
   | duplicate_far(Pick, Near)
   | dissolve(Pick)
   | delete(Pick)
+  | prune(Pick)
   | aim(Pick, Pick, Near)
   | clear_aim(Pick)
   | lock(Pick, Prop)
@@ -60,6 +61,7 @@ pub fn Step.edit_of(self, ids: [Int]) -> Edit {
     :duplicate_far(id, at) => :duplicate(Duplicate { object: pick(ids, id), at: at.far_pose() })
     :dissolve(id) => :dissolve(OneObject { object: pick(ids, id) })
     :delete(id) => :delete(OneObject { object: pick(ids, id) })
+    :prune(id) => :prune(OneObject { object: pick(ids, id) })
     :aim(id, target, offset) => :aim(AimAt {
       object: pick(ids, id),
       target: pick(ids, target),
