@@ -75,6 +75,7 @@ spec fn Contents.may_follow(self, before: Contents, change: Edit) -> Bool {
   change.keeps_locks(before.scene, @scene)
     and change.keeps_locked_spots(before.scene, @scene)
     and change.keeps_poses(before.scene, @scene)
+    and change.prunes_only_groups(before.scene, @scene)
     and change.keeps_aims(before.scene, @scene)
     and shots.are_repaired(@shots, before.shots, before.scene, @scene)
     and @scene.next_id >= before.scene.next_id

@@ -42,6 +42,13 @@ pub spec fn Edit.keeps_poses(self, before: Scene, after: Scene) -> Bool {
   }
 }
 
+// A prune never removes or moves any scenery, light or camera.
+pub spec fn Edit.prunes_only_groups(self, before: Scene, after: Scene) -> Bool {
+  self is not :prune(_) or every id, was in before.objects {
+    was.kind == :group or (after.objects.get(id) is some(now) and now.pose == was.pose)
+  }
+}
+
 // An aim keeps its target while that exists, and after that the same spot on the stage. An object
 // that aims at nothing doesn't start to by itself.
 pub spec fn Edit.keeps_aims(self, before: Scene, after: Scene) -> Bool {

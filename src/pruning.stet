@@ -9,7 +9,10 @@ pub fn Scene.prune(edit self, root: Int) {
 
   _ = @find(root)
   filled = @filled()
-  @remove(@within([root]).filter(id => id != root and not filled.has(id)))
+  gone = @within([root]).filter(id => id != root and not filled.has(id))
+  prove every id: Int { gone.has(id) == @is_prunable(id, root) }
+
+  @remove(gone)
 }
 
 // True if this is a group with no scenery, light or camera anywhere inside it.
@@ -37,14 +40,115 @@ pub spec fn Scene.has_pruned(self, before: Scene, root: Int) -> Bool {
 
 // Returns the scenery, lights and cameras, and all that holds any of them.
 fn Scene.filled(self) -> Set<Int> {
+  claim every id, _ in @objects { result.has(id) != @is_empty_group(id) }
+
   var found = Set<Int>()
   for id, object in @objects {
+    // Nothing is found wrongly, and nothing so far has been missed.
+    invariant every other in found { @objects.has(other) and not @is_empty_group(other) }
+    invariant every other in found { found.has(@objects[other].parent) }
+    invariant every done, thing in @objects {
+      _rest.has(done) or thing.kind == :group or found.has(done)
+    }
+
     if object.kind == :group { continue }
 
     // This stops where an earlier climb has been, or at the stage, which is its own parent.
     var holder = id
-    while found.add(holder) { holder = @objects[holder].parent }
+    spec earlier = found
+    while found.add(holder) {
+      invariant @objects.has(holder) and @is_within(id, [holder])
+      invariant every other in found { @objects.has(other) and not @is_empty_group(other) }
+      invariant every other in found {
+        found.has(@objects[other].parent) or @objects[other].parent == holder
+      }
+
+      invariant every other in earlier { found.has(other) }
+      invariant found.has(id) or holder == id
+
+      proof if holder != stage { is_within_parent(self, id, holder) }
+      holder = @objects[holder].parent
+    }
+  }
+
+  prove every outer: Int, inner: Int {
+    if found.has(inner) and @is_within(inner, [outer]) { found.has(outer) }
+  } by {
+    has_holders(self, found, inner, outer)
   }
 
   found
+}
+
+// A set that has the parent of each of its objects has all that holds them.
+proof fn has_holders(scene: Scene, ids: Set<Int>, inner: Int, outer: Int) {
+  require every id in ids {
+    scene.objects.get(id) is some(object) and ids.has(object.parent)
+  }
+
+  decreases scene.objects.get(inner)?.rank else 0
+  claim if ids.has(inner) and scene.is_within(inner, [outer]) { ids.has(outer) }
+
+  if scene.objects.get(inner) is some(object) and inner != stage {
+    has_holders(scene, ids, object.parent, outer)
+  }
+}
+
+// Straight after a prune, the same prune isn't refused, and removes nothing.
+pub proof fn second_prune_removes_nothing(before: Scene, once: Scene, twice: Scene, root: Int) {
+  require before.can_prune(root) and once.has_pruned(before, root)
+  claim once.can_prune(root)
+  claim if twice.has_pruned(once, root) {
+    every id, _ in once.objects { twice.objects.has(id) }
+  }
+
+  prove every id, object in before.objects {
+    if once.objects.has(id) { once.objects.has(object.parent) }
+  } by {
+    parent_outlasts_prune(before, id, root)
+  }
+
+  prove every id, object in once.objects {
+    before.objects.get(id) is some(was) and object.parent == was.parent and object.kind == was.kind
+  }
+
+  prove every inner: Int, outer: Int {
+    if once.objects.has(inner) {
+      once.is_within(inner, [outer]) == before.is_within(inner, [outer])
+    }
+  } by {
+    is_nested_alike(before, once, inner, outer)
+  }
+
+  prove every id, object in before.objects { object.kind == :group or once.objects.has(id) } by {
+    prove before.is_within(id, [id])
+  }
+
+  prove every id, _ in once.objects { not once.is_prunable(id, root) }
+}
+
+proof fn parent_outlasts_prune(scene: Scene, id: Int, root: Int) {
+  require scene.objects.has(id)
+  claim if scene.is_prunable(scene.objects[id].parent, root) { scene.is_prunable(id, root) }
+
+  if id != stage {
+    parent_is_outside(scene, id)
+    prove every inner: Int {
+      if scene.is_within(inner, [id]) { scene.is_within(inner, [scene.objects[id].parent]) }
+    } by {
+      is_within_parent(scene, inner, id)
+    }
+  }
+}
+
+proof fn is_nested_alike(before: Scene, after: Scene, inner: Int, outer: Int) {
+  require every id, now in after.objects { before.objects.get(id)?.parent == now.parent }
+  decreases after.objects.get(inner)?.rank else 0
+  claim if after.objects.has(inner) {
+    after.is_within(inner, [outer]) == before.is_within(inner, [outer])
+  }
+
+  if after.objects.get(inner) is some(object) and inner != stage {
+    is_nested_alike(before, after, object.parent, outer)
+  }
 }

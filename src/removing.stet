@@ -103,7 +103,23 @@ fn Scene.remove(edit self, gone: Set<Int>) {
     if not gone.has(id) { kept[id] = @relinked(object, heirs) }
   }
 
+  prove every id, was in @objects {
+    if kept.get(id) is some(now)
+        and was.aim is some(aimed)
+        and heirs.get(aimed.target) is some(heir) {
+      now.aim is some(aim)
+        and aim.target == heir
+        and kept.has(heir)
+        and is_same_point(kept[heir].pose, aim.offset, @objects[aimed.target].pose, aimed.offset)
+    }
+  }
+
   @objects = kept
+  prove every id, _ in old @objects {
+    @nearest_survivor(old self, id) == (heirs.get(id) else id)
+  } by {
+    heir_is_nearest(old self, self, heirs, id)
+  }
 }
 
 // For each object that goes, the nearest one that holds it and stays.
@@ -111,13 +127,59 @@ type Heirs = Map<Int, Int>
 
 // Parents go first, so that no chain is followed twice, however deep it is.
 fn Scene.heirs_of(self, gone: Set<Int>) -> Heirs {
+  proved require every id in gone { @can_edit(id) }
+  claim every id: Int { result.has(id) == gone.has(id) }
+  claim @are_heirs(result)
+
+  order = gone.keys().sorted_by(id => @objects[id].rank)
+  prove every id: Int { order.has(id) == gone.has(id) }
+  prove every at, id in order {
+    not gone.has(@objects[id].parent) or order[..at].has(@objects[id].parent)
+  }
+
   var heirs = Map<Int, Int>()
-  for id in gone.keys().sorted_by(id => @objects[id].rank) {
+  for at, id in order {
+    invariant every other: Int { heirs.has(other) == order[..at].has(other) }
+    invariant every done, _ in heirs {
+      heirs.has(@objects[done].parent) == gone.has(@objects[done].parent)
+    }
+
+    invariant every done, heir in heirs {
+      @objects.has(heir) and not gone.has(heir) and @objects[heir].rank < @objects[done].rank
+    }
+
+    invariant every done, heir in heirs {
+      heir == (heirs.get(@objects[done].parent) else @objects[done].parent)
+    }
+
     parent = @objects[id].parent
     heirs[id] = heirs.get(parent) else parent
   }
 
   heirs
+}
+
+// True if each object's heir stays, and is its parent, or its parent's heir if that goes too.
+spec fn Scene.are_heirs(self, heirs: Heirs) -> Bool {
+  every id, heir in heirs {
+    id != stage
+      and @objects.get(id) is some(object)
+      and heir == (heirs.get(object.parent) else object.parent)
+      and not heirs.has(heir)
+      and @objects.get(heir) is some(holder)
+      and holder.rank < object.rank
+  }
+}
+
+proof fn heir_is_nearest(before: Scene, after: Scene, heirs: Heirs, id: Int) {
+  require before.objects.has(id) and before.are_heirs(heirs)
+  require every other, _ in before.objects { after.objects.has(other) != heirs.has(other) }
+  decreases before.objects[id].rank
+  claim after.nearest_survivor(before, id) == (heirs.get(id) else id)
+
+  if id != stage {
+    heir_is_nearest(before, after, heirs, before.objects[id].parent)
+  }
 }
 
 spec fn Scene.is_relinked(self, was: Object, now: Object, heirs: Heirs) -> Bool {
