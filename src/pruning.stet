@@ -57,6 +57,7 @@ fn Scene.filled(self) -> Set<Int> {
     var holder = id
     spec earlier = found
     while found.add(holder) {
+      // The climb from `id` has reached `holder`, which is the only parent that may be missing.
       invariant @objects.has(holder) and @is_within(id, [holder])
       invariant every other in found { @objects.has(other) and not @is_empty_group(other) }
       invariant every other in found {

@@ -1,4 +1,4 @@
-// Dissolves and deletes objects, and repairs the aims that pointed at them.
+// Dissolves and deletes objects, and repairs the aims that pointed at whatever is removed.
 part of scene
 
 // Removes a group, and hands its children to its parent.
