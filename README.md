@@ -58,10 +58,13 @@ An object is a `group`, `scenery`, a `light` or a `camera`, and any of them can 
 | `dissolve` | `object` | Removes a group, and hands its children to its parent |
 | `duplicate` | `object`, `parent?`, `at?` | Copies it with all that's inside, by default under the same parent and at the same place on the stage |
 | `delete` | `object` | Removes it with all that's inside |
+| `prune` | `object` | Removes the empty groups inside it, at any depth. It stays itself, and may be of any kind, or 0 for the whole stage |
 | `aim`, `clear_aim` | `object`, and to aim, `target`, `offset?` | Aims a light or a camera at a target, or at `{x, y, z}` from it |
 | `lock`, `unlock` | `object`, and to lock, `prop` | Locks it to the named real prop. If it's locked to another, that gets 409 `locked` until it's unlocked. Props' names are compared exactly |
 
-A lock holds an object's position and facing, and the spot on the stage that it aims at. A move that would shift that spot gets 409 `locked`, naming the light or camera, even if it's a `prop_moved` move of something else. Only an `aim`, a `clear_aim` or a `prop_moved` move of that very object may shift it. Its target can still be regrouped, dissolved, deleted or turned about the spot.
+A group is empty if it has no scenery, light or camera anywhere inside it. A prune that finds none is still saved, and no other edit clears them out. Aims at a pruned group are repaired, and shots drop it, as after a delete. If one of the groups is locked, the prune gets 409 `locked`, naming it, and removes nothing.
+
+A lock holds an object's position and facing, and the spot on the stage that it aims at. A move that would shift that spot gets 409 `locked`, naming the light or camera, even if it's a `prop_moved` move of something else. Only an `aim`, a `clear_aim` or a `prop_moved` move of that very object may shift it. Its target can still be regrouped, dissolved, deleted, pruned or turned about the spot.
 
 A report has:
 - `based_on`, the revision before the edit, and `created` and `copies`, the ids of what it made.
@@ -91,7 +94,7 @@ A refusal's `field` begins with the step's place, counted from 0, such as `edits
 There's one report, whose `changes` and `shots` compare the set before the batch with the set after it. Its `steps` has each step's `created` and `copies`, and the batch itself has no `created` and empty `copies`. A saved batch is one revision, even if it changes nothing, and one entry in the history, with its steps and their labels. An idempotency key covers all of it.
 
 ## Limits
-- When a target is dissolved or deleted, its aims keep their spot and pass to the nearest surviving object that held it, and that never refuses the edit. Until they're aimed again, they don't follow its former children, and may count for more shots. The report's `reaimed` says which those are.
+- When a target is dissolved, deleted or pruned, its aims keep their spot and pass to the nearest surviving object that held it, and that never refuses the edit. Until they're aimed again, they don't follow its former children, and may count for more shots. The report's `reaimed` says which those are.
 - `prop_moved` moves only the named object and its contents. Others that are locked to the same prop each need a move of their own.
 - The number of sets and the history have no quota. One move of a full set adds a report of about 450 KB.
 - A batch that creates most of its 20,000 objects and affects most shots can have a report of over 1 MiB, which isn't kept for its idempotency key. A repeat then does nothing and gets 409 `already_done`, and the report is in the history.
@@ -102,11 +105,12 @@ A proof covers every call that runs to its end. That none overflows or runs out 
 
 **Proved of every edit,** alone or as a step, in the function that edits and previews both call:
 - It does what the table above says, and nothing else. A `move` carries just what's inside the object, and no other edit changes where an existing object stands or faces.
-- It's refused exactly if it names a missing object, edits the stage, dissolves or aims the wrong kind, aims an object at itself, puts one inside itself or out of reach, breaks a lock, or locks an object that's locked to another prop. A refused edit changes nothing. A stale `based_on` refuses it too, and so can a quota. That nothing else does is only tested.
+- It's refused exactly if it names a missing object, edits the stage itself, dissolves or aims the wrong kind, aims an object at itself, puts one inside itself or out of reach, breaks a lock, or locks an object that's locked to another prop. A refused edit changes nothing. A stale `based_on` refuses it too, and so can a quota. That nothing else does is only tested.
 - No edit removes a locked object, or moves it, unless it's a `move` of that very object with `prop_moved`. It keeps its prop until it's unlocked.
 - No edit shifts the spot that a locked light or camera aims at, unless it's an `aim`, a `clear_aim` or a `prop_moved` move of that very object.
+- A prune never removes or moves any scenery, light or camera. Straight after one, the same prune removes nothing more.
 - In a duplicate, each object has its own copy, nested and arranged like the originals. Internal aims point to the copies, external ones keep their targets, and no original changes.
-- An aim changes only by `aim` or `clear_aim`, or when its target is removed, and then it points at the same spot on the stage. An existing object becomes its own target only by losing a target that was inside it.
+- An aim changes only by `aim` or `clear_aim`, or when its target is removed, and then it passes to the nearest surviving object that held the target, and points at the same spot on the stage. An existing object becomes its own target only by losing a target that was inside it.
 - Every object's parents lead to the stage, no aim names an object that's gone, and no object's id is used twice.
 - A shot keeps all that's left of what it named, gains a dissolved subject's children, and names nothing that's gone.
 - A report's `changes` list every object that they should, and no other.
@@ -136,4 +140,4 @@ The proofs stop at the SQL statements, so they don't cover migrations, or anothe
 - That a preview gets the same reply as its edit.
 - That an edit or a batch is saved whole or not at all, under simulated faults.
 - That changes take turns, and that a preview or a read of a set sees just one revision while edits and batches arrive, both in simulation and through two real servers.
-- That a full set fits in a request's limits. Its slowest edit takes about a second, and a script requires batches of 100 steps to take under ten. A script also counts what Postgres reads for a large edit, in databases with different statistics.
+- That a full set fits in a request's limits. Its slowest edit takes about a second, and scripts require batches of 100 steps, prunes included, to take under ten. A script also counts what Postgres reads for a large edit, in databases with different statistics.
