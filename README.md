@@ -101,11 +101,12 @@ There's one report, whose `changes` and `shots` compare the set before the batch
 - A body may have 256 KiB, even a batch's. 100 steps on a full set take about two seconds, and the set's other changes wait for them.
 
 ## What's proved, and what's tested
-A proof covers every call that runs to its end. That none overflows or runs out of time is only tested.
+The proofs cover working out an edit and its report, for a set that's in memory. Reading the request, loading the set, writing the changes and sending the reply are only tested, except as said below. It's also only tested that no request overflows a number or runs out of time.
 
-**Proved of every edit,** alone or as a step, in the function that edits and previews both call:
+**Proved of every edit,** whether it's previewed or saved, alone or as a step:
 - It does what the table above says, and nothing else. A `move` carries just what's inside the object, and no other edit changes where an existing object stands or faces.
-- It's refused exactly if it names a missing object, edits the stage itself, dissolves or aims the wrong kind, aims an object at itself, puts one inside itself or out of reach, breaks a lock, or locks an object that's locked to another prop. A refused edit changes nothing. A stale `based_on` refuses it too, and so can a quota. That nothing else does is only tested.
+- It's refused if it names a missing object, edits the stage itself, dissolves or aims the wrong kind, aims an object at itself, puts one inside itself or out of reach, breaks a lock, or locks an object that's locked to another prop. It then changes nothing. Any other edit can be made, unless `based_on` or a quota stops it.
+- A stale `based_on` is always refused. That a current one passes is only tested, and so are the quotas.
 - No edit removes a locked object, or moves it, unless it's a `move` of that very object with `prop_moved`. It keeps its prop until it's unlocked.
 - No edit shifts the spot that a locked light or camera aims at, unless it's an `aim`, a `clear_aim` or a `prop_moved` move of that very object.
 - A prune never removes or moves any scenery, light or camera. Straight after one, the same prune removes nothing more.
@@ -114,26 +115,27 @@ A proof covers every call that runs to its end. That none overflows or runs out 
 - Every object's parents lead to the stage, no aim names an object that's gone, and no object's id is used twice.
 - A shot keeps all that's left of what it named, gains a dissolved subject's children, and names nothing that's gone.
 - A report's `changes` list every object that they should, and no other.
-- A report's `shots` have every affected shot, and no other. Each listed cause is true, and if `cause_count` is ten or less, none is missing. A light with no aim counts for every shot that has a camera or a subject.
+- A report's `shots` have every affected shot, and no other, where "affected" goes by names, nesting and aims, as under Edits. Each listed cause is true, and if `cause_count` is ten or less, none is missing. A light with no aim counts for every shot that has a camera or a subject.
 
-**Proved of every batch that succeeds:**
-- Its steps lead from the set before it to the set after it, in order. Each is an edit that the set could take at that point, and does what it would do alone, with the same repairs to aims and shots. A label stands for what an earlier step with that label created, and `steps` has each one's `created`.
+**Proved of every batch that succeeds.** That a good batch does succeed is only tested.
+- It does just what its steps would do one at a time, in order, with the same repairs to aims and shots.
+- A label stands for what an earlier step with that label created, and the report's `steps` has each step's `created`.
 - An object that was locked keeps its prop and its place, unless a step gives its id in an `unlock` or a `prop_moved` move. It keeps the spot that it aims at too, unless a step gives its id in one of those, an `aim` or a `clear_aim`.
 - If it has no `move`, no existing object stands or faces differently.
-- Its report's `changes` and `shots` are true of its two ends, in the same way as an edit's.
+- Its report's `changes` and `shots` are as exact as an edit's, and compare the set before the batch with the set after it.
 
-**Proved of every route that saves a set,** including any that's added later. The build lets only src/store.stet write a set's rows, and its callers have to prove that:
-- What's saved for an edit or a batch is just what it does, and keeps the rules above on locks, aims and shots. The report that goes into the history with it has the true `changes` and `shots`. This goes by the edit that the route says it's making, which is the one that's recorded.
+**Proved of what any route hands over to be saved,** including a route that's added later, since the build lets only src/store.stet write a set's rows:
+- The new set is just what the edit or batch makes of the old one, and keeps the rules above on locks, aims and shots. Its report has the true `changes` and `shots`.
 - A change to the plan alters no object, and gives no shot an object that's missing.
 
 **Proved of a set's stored form:** it's never refused when it's loaded, and every object then stands where it did. An object or a shot loses nothing on its way into a row's record and back.
 
-The proofs stop at the SQL statements, so they don't cover migrations, or another program that writes to the database. **These are checked at run time:**
-- Before each commit, every object and shot that was added or changed is read back and compared, and the set has to be at the revision that was loaded. Otherwise the request fails, and nothing is saved.
+No proof covers the SQL, the migrations, or another program that writes to the database. **These are checked at run time:**
+- Before each commit, every object and shot that was written is read back and compared, and the set has to be at the revision that was loaded. Otherwise the request fails, and nothing is saved. That wouldn't notice a change that was never written, or a row that wasn't deleted.
 - Foreign keys keep each parent, target and shot's camera in existence, and each load checks that the objects make a scene.
 
 **These are only tested:**
-- Generated edits, in generated sets, are compared with a separate, plain model, both in memory and through the routes and the SQL. That covers which way a quarter turn goes and how far the reach is, which the claims take from the code. It also covers `cause_count`, `copies`, the order of a report's lists, the replies' JSON, and the history.
+- Generated edits, in generated sets, are compared with a separate, plain model, both in memory and through the routes and the SQL. That covers which way a quarter turn goes and how far the reach is, which the claims take from the code. It also covers that a request is read as the edit that it asks for, that every change reaches the database, `cause_count`, `copies`, the order of a report's lists, the replies' JSON, and the history.
 - Generated batches are compared with that model too, which takes their steps one at a time. That covers which ids they give out, `copies`, and which step is refused. Their codes are compared with those of single edits. Examples cover a batch's form, and its limit of 20,000 new objects.
 - The roles, the quotas, the refusals' codes and which object they name, that an account has just one working token, and that a token is never stored or logged.
 - That no route but `/healthz` ignores a name in its query. The test finds the routes by itself.
