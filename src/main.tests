@@ -839,6 +839,97 @@ test "a blank shot filter is refused, and a blank cursor asks for the first page
   })
 }
 
+// Replaces account 2's token, and returns a client who has the new one.
+fn shut_out() -> TestClient {
+  with_token("new", admin().post("/accounts/2/token", "").text_at("token"))
+}
+
+// The reads leave the server some open connections, so that no request has to wait for a new one.
+fn slow_down_database() {
+  set_peer("sql", :slow(20ms))
+  _ = tasks.map_index(12, _ => admin().get("/sets/1"))
+}
+
+test "a write whose body was held back while its token was replaced gets 401" {
+  with_server(() => {
+    light_booth()
+    writes: List<(Str, Str, Str)> = [
+      ("POST", "/accounts/2/token", "\{}"),
+      ("POST", "/accounts", `{"name":"me","role":"admin"}`),
+      ("POST", "/sets", `{"name":"Street"}`),
+      ("POST", "/sets/1/edits", `{"op":"delete","object":5}`),
+      ("POST", "/sets/1/edits", `{"op":"delete","object":99}`),
+      ("POST", "/sets/1/shots", `{"name":"wide","camera":4}`),
+      ("PUT", "/sets/1/shots/1", `{"name":"wide","camera":4,"subjects":[]}`),
+      ("DELETE", "/sets/1/shots/1", "\{}"),
+    ]
+
+    // The library signs a caller in again by itself after 3 s, but doesn't answer 401.
+    held_for = each(1s, 20s)
+    var ann = hire("ann", :admin)
+    for (method, path, body) in writes {
+      (reply, (successor, rows)) = tasks.all(
+        () => ann.with_slow_body(held_for).call(method, path, body),
+        () => {
+          wait(100ms)
+          (shut_out(), test_db.read_rows())
+        },
+      )
+
+      expect reply.status() == 401 and reply.body == ann.get("/sets").body
+      expect test_db.read_rows() == rows and successor.get("/sets").status() == 200
+      ann = successor
+    }
+
+    own = ann.with_slow_body(held_for).post("/accounts/2/token", "\{}")
+    expect with_token("ann", own.text_at("token")).get("/sets").status() == 200
+    expect ann.get("/sets").status() == 401
+  })
+}
+
+test "a delete that's waiting for its set doesn't hold up its token's replacement, and gets 401" {
+  with_server(() => {
+    light_booth()
+    ann = hire("ann", :artist)
+
+    // The batch takes seconds. Its last step may leave the delete nothing to do.
+    last = each(add_group, `{"op":"delete","object":5}`)
+    slow_down_database()
+    (saved, deleted, revision_then) = tasks.all(
+      () => send(admin(), batch(List.filled(99, add_group) + [last])),
+      () => {
+        wait(300ms)
+        send(ann, `{"op":"delete","object":5}`)
+      },
+      () => {
+        wait(600ms)
+        _ = shut_out()
+        current_revision()
+      },
+    )
+
+    expect revision_then == 9 and saved.status() == 200
+    expect deleted.status() == 401 and current_revision() == 10
+  })
+}
+
+test "of two admins who replace each other's tokens at once, one is too late" {
+  with_server(() => {
+    admins = [hire("ann", :admin), hire("bo", :admin)]
+    slow_down_database()
+    (late, delay) = (each(0, 1), each(0ms, 10ms, 30ms))
+    replies = tasks.map_index(2, at => {
+      if at == late { wait(delay) }
+      admins[at].post("/accounts/{3 - at}/token", "")
+    })
+
+    expect replies.map(reply => reply.status()).sorted() == [201, 401]
+    for at, reply in replies {
+      expect admins[at].get("/sets").status() == if reply.status() == 201 { 200 } else { 401 }
+    }
+  })
+}
+
 test "a supervisor asks afterward which shots an edit affected" {
   with_server(() => {
     (ann, sue) = (diner(), hire("sue", :supervisor))
