@@ -755,9 +755,11 @@ const documented_names: [(Str, Str)] = [
   ("POST /sets/:id/previews", "based_on"),
 ]
 
-// Sends a route a request that's good apart from its query, about the first of everything.
+// Sends a route a request that's good apart from its query. It's about account 2, or else the first
+// of everything.
 fn call_route(client: TestClient, method: Str, pattern: Str, query: Str) -> Reply {
-  path = pattern.split('/').map(part => if part.starts_with(":") { "1" } else { part }).join("/")
+  id = if pattern.starts_with("/accounts") { "2" } else { "1" }
+  path = pattern.split('/').map(part => if part.starts_with(":") { id } else { part }).join("/")
   body = match "{method} {pattern}"[..] {
     "POST /accounts" => `{"name":"bo","role":"artist"}`
     "POST /sets" => `{"name":"Street"}`
@@ -910,6 +912,32 @@ test "a delete that's waiting for its set doesn't hold up its token's replacemen
 
     expect revision_then == 9 and saved.status() == 200
     expect deleted.status() == 401 and current_revision() == 10
+  })
+}
+
+// This finds each route by itself, including any that's added later. Each run replaces the token a
+// little later than the last, so that the answer falls between each two of a write's statements.
+test "no route saves anything under a token once its replacement has been answered" {
+  set_time_limit(5m)
+  with_server(() => {
+    light_booth()
+    ann = hire("ann", :admin)
+    (method, pattern) = each(served_routes().filter(route => route.0 is not "GET" | "HEAD"))
+    head_start = 20ms * each(-3..14)
+    slow_down_database()
+    (reply, (successor, rows)) = tasks.all(
+      () => {
+        wait(max(0ms - head_start, 0ms))
+        call_route(ann, method, pattern, "")
+      },
+      () => {
+        wait(max(head_start, 0ms))
+        (shut_out(), test_db.read_rows())
+      },
+    )
+
+    expect test_db.read_rows() == rows and successor.get("/sets").status() == 200
+    expect reply.status() is 200 | 201 | 204 | 401
   })
 }
 

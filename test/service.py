@@ -14,10 +14,10 @@ class Server:
         self.port = port
         self.process = process
 
-    def call(self, method, path, body=None):
+    def call(self, method, path, body=None, token=TOKEN):
         """Returns the reply's status and its JSON."""
         with contextlib.closing(http.client.HTTPConnection("127.0.0.1", self.port, timeout=60)) as link:
-            headers = {"Authorization": f"Bearer {TOKEN}", "Content-Type": "application/json"}
+            headers = {"Authorization": f"Bearer {token}", "Content-Type": "application/json"}
             link.request(method, path, None if body is None else json.dumps(body), headers)
             reply = link.getresponse()
             return reply.status, json.loads(reply.read() or "null")
