@@ -18,6 +18,7 @@
 12. A supervisor is told of every shot that a batch affects from start to end, and of no other.
 13. A prune never removes or moves any scenery, light or camera.
 14. Straight after a prune, the same prune removes nothing more.
+15. Nothing is saved under a token after its replacement has been answered, and an account can't put off that answer by keeping busy.
 
 ## Other rules
 - A locked object can't be deleted or dissolved, even by name, until it's unlocked. Anyone in the crew may lock or unlock one.
@@ -46,3 +47,4 @@
 - A query's first unknown name is the one that's refused. That comes after a 401, a 403 or a path that no route has, and before the path's ids, the body or an idempotency key are looked at.
 - A blank `based_on`, `shot` or `limit` gets 400. A blank `after` asks for the first page.
 - An account can't be removed or given another role. To shut someone out, an admin replaces their token.
+- A token has to work when the whole of its request has arrived. A read or a preview that's under way by then may finish after the token's replacement. A write that's waiting for its set gets its 401 when its turn comes.

@@ -10,7 +10,7 @@ limits src/main.stet
   nobody may use db.unchecked
 
   // Every write to a set goes through src/store, whose callers have to prove that it keeps the rules.
-  only src/store may use src/access.LockedSet.objects, src/access.LockedSet.shots
-  only src/store may use src/access.LockedSet.own_row, src/history.record
+  only src/store may use src/access.WritableSet.objects, src/access.WritableSet.shots
+  only src/store may use src/access.WritableSet.own_row, src/history.record
   only src/access, src/store may use src/access.writable_sets
-  only src/history may use src/access.LockedSet.history
+  only src/history may use src/access.WritableSet.history

@@ -4,13 +4,13 @@ import json { Json }
 import sql { Row }
 import server/auth
 import server/db { Tx }
-import server/http { Created, Staff }
+import server/http { Created }
 import server/row
 import server/verbs { Verbs }
-import ./access { Role }
+import ./access { Admin, Login, Role }
 import ./names { Name }
 
-pub fn add_routes(edit router: http.Router<Text>) {
+pub fn add_routes(edit router: http.Router<Login>) {
   router.change("POST /accounts", add_account)
 
   // A token is never stored, so a retry can't be sent the same one. It gets a new one.
@@ -20,22 +20,25 @@ pub fn add_routes(edit router: http.Router<Text>) {
 data NewAccount is Json { name: Name, role: Role }
 data Added is Json, Row { id: Int }
 
-fn add_account(admin: Staff<Text>, edit tx: Tx, new: NewAccount) -> Created<Added> {
-  Created(row.required(tx.execute_one<Added>("""
-    insert into {access.accounts_for_admin(admin)} (name, role) values ({new.name}, {new.role})
-    returning *
-    """)))
+fn add_account(admin: Admin, edit tx: Tx, new: NewAccount) -> Created<Added> {
+  accounts = access.writable_accounts(edit tx, admin)
+  Created(
+    row.required(
+      tx.execute_one<Added>(
+        "insert into {accounts} (name, role) values ({new.name}, {new.role}) returning *"
+      )
+    )
+  )
 }
 
 // The account's last token stops working. `must_change` fails with 404 if no row matches.
-fn replace_token(admin: Staff<Text>, edit tx: Tx, id: Int) -> http.Response {
+fn replace_token(admin: Admin, edit tx: Tx, id: Int) -> http.Response {
   if id == access.admin_id {
     fail error.conflict("to replace this token, change ADMIN_TOKEN", code: "token_is_a_setting")
   }
 
+  account = access.lock_account(edit tx, admin, id)
   token = auth.new_token()
-  tx.must_change(
-    "update {access.accounts_for_admin(admin)} set token_hash = {token.hash} where id = {id}"
-  )
+  tx.must_change("update {account} set token_hash = {token.hash}")
   http.json_with_token(201, "token", token)
 }

@@ -1,16 +1,16 @@
 // The routes that edit a set, or say what an edit would do.
 import error
 import server/db { Tx }
-import server/http { SignedIn }
+import server/http
 import server/verbs { Verbs }
-import ./access
+import ./access { Login, Member }
 import ./changes
 import ./contents { Contents, Made, Report }
 import ./impact
 import ./requests { Job, Request }
 import ./store
 
-pub fn add_routes(edit router: http.Router<Text>) {
+pub fn add_routes(edit router: http.Router<Login>) {
   router.change("POST /sets/:id/edits", make_edit)
   router.query("POST /sets/:id/previews", preview_edit)
 }
@@ -20,7 +20,7 @@ data Condition { based_on: Int? = none }
 Condition is http.Query { null_is_none = false }
 
 fn make_edit(
-  member: SignedIn<Text>,
+  member: Member,
   edit tx: Tx,
   id: Int,
   condition: Condition,
@@ -31,12 +31,12 @@ fn make_edit(
   revision = set.visible.row.revision
   opened = store.open(edit tx, set)
   (after, report) = work_out(opened.contents, revision, condition, job, () => pause(edit tx))
-  store.save_edit(edit tx, opened, member, job, after, report)
+  store.save_edit(edit tx, opened, job, after, report)
   report
 }
 
 fn preview_edit(
-  member: SignedIn<Text>,
+  member: Member,
   edit tx: Tx,
   id: Int,
   condition: Condition,

@@ -4,12 +4,12 @@ import format { Flat }
 import json { AsText, Json, RawJson }
 import sql { Row }
 import server/db { Page, Tx }
-import server/http { SignedIn }
+import server/http
 import server/owned
 import server/verbs { Verbs }
-import ./access { LockedSet }
+import ./access { Login, Member, WritableSet }
 
-pub fn add_routes(edit router: http.Router<Text>) {
+pub fn add_routes(edit router: http.Router<Login>) {
   router.query("GET /sets/:id/edits", list_edits)
   router.query("GET /sets/:id/edits/:revision", show_edit)
 }
@@ -17,11 +17,10 @@ pub fn add_routes(edit router: http.Router<Text>) {
 // The edit and its report are kept as the JSON of their day, and are never read as types again.
 pub data Entry { revision: Int, shot_ids: List<Int>, request: RawJson, report: RawJson }
 
-pub fn record(edit tx: Tx, set: LockedSet, author: SignedIn<Text>, entry: Entry) {
-  author_id = author.id.to_int() else panic("sign_in gives an account's id")
+pub fn record(edit tx: Tx, set: WritableSet, entry: Entry) {
   tx.execute("""
     insert into {set.history()} (set_id, revision, author_id, shot_ids, request, report)
-    values ({set.visible.row.id}, {entry.revision}, {author_id},
+    values ({set.row.id}, {entry.revision}, {set.author},
       {entry.shot_ids}::bigint[], {entry.request.text()}, {entry.report.text()})
     """)
 }
@@ -38,7 +37,7 @@ data Filter { shot: Int? = none }
 Filter is http.Query { null_is_none = false }
 
 fn list_edits(
-  member: SignedIn<Text>,
+  member: Member,
   edit tx: Tx,
   id: Int,
   filter: Filter,
@@ -52,7 +51,7 @@ fn list_edits(
 data EntryRow is Row { summary: Summary, request: AsText<RawJson>, report: AsText<RawJson> }
 data Detail is Json { summary: Flat<Summary>, request: RawJson, report: RawJson }
 
-fn show_edit(member: SignedIn<Text>, edit tx: Tx, id: Int, revision: Int) -> Detail {
+fn show_edit(member: Member, edit tx: Tx, id: Int, revision: Int) -> Detail {
   rows = access.find_set(edit tx, member, id).history()
   found = error.found(tx.one<EntryRow>("select * from {rows} where revision = {revision}"))
   Detail { summary: Flat(found.summary), request: found.request.value, report: found.report.value }

@@ -8,7 +8,7 @@ import system
 import server/config
 import server/db { Db, Tx }
 import server/http
-import ./access { Role }
+import ./access { Login, Role }
 import ./accounts
 import ./database
 import ./editing
@@ -17,7 +17,7 @@ import ./planning
 import ./queries
 import ./sets
 
-fn add_routes(edit router: http.Router<Text>) {
+fn add_routes(edit router: http.Router<Login>) {
   accounts.add_routes(edit router)
   history.add_routes(edit router)
 

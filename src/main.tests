@@ -936,8 +936,12 @@ test "no route saves anything under a token once its replacement has been answer
       },
     )
 
-    expect test_db.read_rows() == rows and successor.get("/sets").status() == 200
+    expect successor.get("/sets").status() == 200 and test_db.read_rows() == rows
     expect reply.status() is 200 | 201 | 204 | 401
+
+    // The runs go from a write that's too late to one that's in time.
+    if head_start == -60ms { expect reply.status() == 401 }
+    if head_start == 260ms { expect reply.status() != 401 }
   })
 }
 

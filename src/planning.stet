@@ -2,16 +2,16 @@
 import error
 import json { Json }
 import server/db { Tx }
-import server/http { Created, SignedIn }
+import server/http { Created }
 import server/verbs { Verbs }
-import ./access { Supervisor }
+import ./access { Login, Member, Supervisor }
 import ./names { Name }
 import ./refusals
 import ./scene { Scene }
 import ./shots { Shot }
 import ./store
 
-pub fn add_routes(edit router: http.Router<Text>) {
+pub fn add_routes(edit router: http.Router<Login>) {
   router.query("GET /sets/:id/shots", list_shots)
   router.change("POST /sets/:id/shots", add_shot)
   router.change("PUT /sets/:id/shots/:shot_id", replace_shot)
@@ -21,7 +21,7 @@ pub fn add_routes(edit router: http.Router<Text>) {
 data ShotView { id: Int, name: Text, camera: Int?, subjects: List<Int> }
 data ShotList is Json { shots: List<ShotView> }
 
-fn list_shots(member: SignedIn<Text>, edit tx: Tx, id: Int) -> ShotList {
+fn list_shots(member: Member, edit tx: Tx, id: Int) -> ShotList {
   planned = store.load_shots(edit tx, access.find_set(edit tx, member, id))
   ShotList {
     shots: planned.map((shot_id, shot) => ShotView {

@@ -3,6 +3,7 @@
 import error
 import url
 import server/http
+import ./access { Login }
 
 // The names that each route's handler reads. A route that isn't listed takes none.
 table takes(method: Str, pattern: Str, name: Str) -> Bool {
@@ -16,8 +17,12 @@ table takes(method: Str, pattern: Str, name: Str) -> Bool {
 // request but a health check comes through here.
 pub data KnownNamesOnly {}
 
-pub KnownNamesOnly is http.Order<Text> {
-  fn answer(self, edit arrived: http.Arrived<Text>, steps: http.OrderSteps<Text>) -> http.Response {
+pub KnownNamesOnly is http.Order<Login> {
+  fn answer(
+    self,
+    edit arrived: http.Arrived<Login>,
+    steps: http.OrderSteps<Login>,
+  ) -> http.Response {
     arrived.require_path()
     route = arrived.require_route()
     (_, query) = arrived.request().target().cut('?')

@@ -2,17 +2,17 @@
 import json { Json }
 import sql { Row }
 import server/db { Page, Tx }
-import server/http { Created, SignedIn }
+import server/http { Created }
 import server/owned
 import server/row_ids { Id }
 import server/verbs { Verbs }
-import ./access { Sets }
+import ./access { Login, Member, Sets }
 import ./geometry { Point, Pose }
 import ./names { Name }
 import ./scene { Kind, Object, Scene, stage }
 import ./store
 
-pub fn add_routes(edit router: http.Router<Text>) {
+pub fn add_routes(edit router: http.Router<Login>) {
   router.change("POST /sets", add_set)
   router.read("GET /sets", list_sets)
   router.query("GET /sets/:id", show_set)
@@ -21,11 +21,11 @@ pub fn add_routes(edit router: http.Router<Text>) {
 data NewSet is Json { name: Name }
 data Summary is Json, Row { id: Id<Sets>, name: Text }
 
-fn add_set(member: SignedIn<Text>, edit tx: Tx, new: NewSet) -> Created<Summary> {
+fn add_set(member: Member, edit tx: Tx, new: NewSet) -> Created<Summary> {
   Created(Summary { id: Id<Sets>(store.create(edit tx, member, new.name)), name: new.name })
 }
 
-fn list_sets(member: SignedIn<Text>, paging: owned.Wanted<100>) -> Page<Summary> {
+fn list_sets(member: Member, paging: owned.Wanted<100>) -> Page<Summary> {
   db.page<Summary>(access.sets(member), "id", paging.page())
 }
 
@@ -44,7 +44,7 @@ data ObjectView {
 
 data SetView is Json { id: Int, name: Text, revision: Int, objects: List<ObjectView> }
 
-fn show_set(member: SignedIn<Text>, edit tx: Tx, id: Int) -> SetView {
+fn show_set(member: Member, edit tx: Tx, id: Int) -> SetView {
   set = access.find_set(edit tx, member, id)
   scene = store.load_scene(edit tx, set)
   var objects = scene.objects.map((object_id, object) => view(scene, object_id, object))

@@ -4,9 +4,8 @@ import error
 import json
 import sql { Row }
 import server/db { Tx }
-import server/http { SignedIn }
 import server/row
-import ./access { LockedSet, VisibleSet }
+import ./access { LockedSet, Member, VisibleSet, WritableSet }
 import ./contents { Contents, Report }
 import ./geometry { Point, Pose }
 import ./history
@@ -66,14 +65,17 @@ fn ObjectRow.stored(self) -> Stored {
 }
 
 // Returns the id of a new set, which has nothing but its stage.
-pub fn create(edit tx: Tx, member: SignedIn<Text>, name: Str) -> Int {
+pub fn create(edit tx: Tx, member: Member, name: Str) -> Int {
   empty = Scene.empty()
-  id = row.required(tx.execute_one<Int>("""
-    insert into {access.writable_sets(member)} (name, next_object_id) values ({name}, {empty.next_id})
-    returning id
-    """))
+  sets = access.writable_sets(edit tx, member)
+  id = row.required(
+    tx.execute_one<Int>(
+      "insert into {sets} (name, next_object_id) values ({name}, {empty.next_id}) returning id"
+    )
+  )
 
-  save_objects(edit tx, access.lock_set(edit tx, member, id), Map(), empty.stored())
+  set = access.lock_set(edit tx, member, id).writable(edit tx)
+  save_objects(edit tx, set, Map(), empty.stored())
   id
 }
 
@@ -106,19 +108,13 @@ pub fn open(edit tx: Tx, take set: LockedSet) -> OpenSet {
 
 // Saves what an edit or a batch did, as one revision and one entry in the history. Only the rows
 // that differ are written.
-pub fn save_edit(
-  edit tx: Tx,
-  set: OpenSet,
-  author: SignedIn<Text>,
-  job: Job,
-  after: Contents,
-  report: Report,
-) {
+pub fn save_edit(edit tx: Tx, set: OpenSet, job: Job, after: Contents, report: Report) {
   proved require job.leads(set.contents, after, report)
   proved require report.is_true_of(set.contents, after)
 
-  revision = save(edit tx, set, after)
-  history.record(edit tx, set.locked, author, history.Entry {
+  rows = set.locked.writable(edit tx)
+  revision = save(edit tx, rows, set.contents, after)
+  history.record(edit tx, rows, history.Entry {
     revision,
     shot_ids: report.shots.map(shot => shot.id),
     request: job.json(),
@@ -134,36 +130,37 @@ pub fn save_plan(edit tx: Tx, set: OpenSet, after: Contents) {
     shot.fits(after.scene) or (set.contents.shots.get(id) is some(was) and identical(was, shot))
   }
 
-  _ = save(edit tx, set, after)
+  rows = set.locked.writable(edit tx)
+  _ = save(edit tx, rows, set.contents, after)
 }
 
 // Returns the set's new revision.
-fn save(edit tx: Tx, set: OpenSet, after: Contents) -> Int {
+fn save(edit tx: Tx, set: WritableSet, before: Contents, after: Contents) -> Int {
   after.check_quotas()
 
   // A second save would be checked against contents that the first has replaced.
   revision = tx.execute_one<Int>("""
-    update {set.locked.own_row()}
+    update {set.own_row()}
     set revision = revision + 1,
       next_object_id = {after.scene.next_id}, next_shot_id = {after.next_shot_id}
-    where revision = {set.locked.visible.row.revision}
+    where revision = {set.row.revision}
     returning revision
     """)
     else panic("an open set is saved only once")
 
-  save_objects(edit tx, set.locked, set.contents.scene.stored(), after.scene.stored())
-  save_shots(edit tx, set.locked, set.contents.shots, after.shots)
+  save_objects(edit tx, set, before.scene.stored(), after.scene.stored())
+  save_shots(edit tx, set, before.shots, after.shots)
   revision
 }
 
-fn save_objects(edit tx: Tx, set: LockedSet, before: Map<Int, Stored>, after: Map<Int, Stored>) {
+fn save_objects(edit tx: Tx, set: WritableSet, before: Map<Int, Stored>, after: Map<Int, Stored>) {
   gone = before.keys().filter(id => not after.has(id))
   tx.execute("delete from {set.objects()} where id = any({gone})")
 
   ids = after.filter_map((id, stored) => if before.get(id) == stored { none } else { id })
   if ids.is_empty() { return }
 
-  rows = ids.map(id => ObjectRow.of(set.visible.row.id, id, after[id]))
+  rows = ids.map(id => ObjectRow.of(set.row.id, id, after[id]))
   _ = tx.insert_all(set.objects(), rows, on_conflict: """
     (set_id, id) do update
     set name = excluded.name, kind = excluded.kind, parent_id = excluded.parent_id,
@@ -178,14 +175,14 @@ fn save_objects(edit tx: Tx, set: LockedSet, before: Map<Int, Stored>, after: Ma
   }
 }
 
-fn save_shots(edit tx: Tx, set: LockedSet, before: Shots, after: Shots) {
+fn save_shots(edit tx: Tx, set: WritableSet, before: Shots, after: Shots) {
   gone = before.keys().filter(id => not after.has(id))
   tx.execute("delete from {set.shots()} where id = any({gone})")
 
   ids = after.filter_map((id, shot) => if before.get(id) == shot { none } else { id })
   if ids.is_empty() { return }
 
-  rows = ids.map(id => ShotRow.of(set.visible.row.id, id, after[id]))
+  rows = ids.map(id => ShotRow.of(set.row.id, id, after[id]))
   _ = tx.insert_all(set.shots(), rows, on_conflict: """
     (set_id, id) do update
     set name = excluded.name, camera_id = excluded.camera_id, subject_ids = excluded.subject_ids
@@ -199,6 +196,6 @@ fn save_shots(edit tx: Tx, set: LockedSet, before: Shots, after: Shots) {
 
 // No proof can see what a statement does, so each row that's written is read back before the
 // commit. A column that an update leaves out then fails the request, and doesn't damage the set.
-fn not_as_written(set: LockedSet) -> error.Error {
-  error.new(500, "the rows of set {set.visible.row.id} don't read back as they were written")
+fn not_as_written(set: WritableSet) -> error.Error {
+  error.new(500, "the rows of set {set.row.id} don't read back as they were written")
 }
