@@ -2,7 +2,7 @@
 import json
 import ./changes { Changes }
 import ./drafts { Draft }
-import ./edits { Edit, OneObject }
+import ./edits { Edit, OneObject, Reparent }
 import ./generated { Dressing, Steps }
 import ./geometry { Point, Pose }
 import ./model { Model }
@@ -200,6 +200,24 @@ test "a step can't give the shots too many subjects, even if a later one would d
   ]
 
   expect refusal_of(before, steps) == "set_full edits[2]"
+}
+
+test "a reparent may fill the shots with subjects, and no more" {
+  var scene = Scene.empty()
+  group = scene.add("all", :group, 0, Pose {})
+  var parts = List<Int>(), shots = Map<Int, Shot>()
+  for _ in 0..200 { parts.push(scene.add("part", :scenery, group, Pose {})) }
+  for id in 1..=1000 {
+    shots[id] = Shot { name: "a", camera: none, subjects: Set.of([group]) }
+  }
+
+  before = Contents { scene, shots, next_shot_id: 1001 }
+
+  all = json.encode(Edit.reparent(Reparent { objects: parts, parent: 0 }))
+  expect refusal_of(before, [add_group, all]) == "set_full edits[1]"
+  most = json.encode(Edit.reparent(Reparent { objects: parts[..199], parent: 0 }))
+  (after, _) = work_out_body(before, most)
+  expect after.shots.all((_, shot) => shot.subjects == Set.of([group] + parts[..199]))
 }
 
 // Each of these steps would double a rank, if the next one took the scene just as it was left.

@@ -1622,6 +1622,84 @@ test "a step can't prune a group that's locked at that point" {
   })
 }
 
+// Makes the first set, at revision 12. A booth (1) holds a table (2), and seating (3) that holds a
+// bench (4). Outside it are an empty group (5), a camera (6), and a light (10) that aims at a mark
+// (8). The mark is in a group (7), and holds another (9). Shot 1 is of the booth.
+fn marked_booth() {
+  _ = admin().post("/sets", `{"name":"Booth"}`)
+  for change in [
+    `{"op":"add","name":"booth","kind":"group","at":{"x":1000}}`,
+    `{"op":"add","name":"table","kind":"scenery","parent":1,"at":{"x":200}}`,
+    `{"op":"add","name":"seating","kind":"group","parent":1}`,
+    `{"op":"add","name":"bench","kind":"scenery","parent":3}`,
+    `{"op":"add","name":"furniture","kind":"group"}`,
+    `{"op":"add","name":"A","kind":"camera","at":{"y":-4000}}`,
+    `{"op":"add","name":"marks","kind":"group"}`,
+    `{"op":"add","name":"mark","kind":"group","parent":7,"at":{"x":-3000}}`,
+    `{"op":"add","name":"spare","kind":"group","parent":8}`,
+    `{"op":"add","name":"key","kind":"light","at":{"z":2000}}`,
+    `{"op":"aim","object":10,"target":8}`,
+  ] {
+    _ = send(admin(), change)
+  }
+
+  _ = admin().post("/sets/1/shots", `{"name":"booth","camera":6,"subjects":[1]}`)
+  expect current_revision() == 12
+}
+
+fn reparent(objects: List<Int>, parent: Int) -> Text {
+  json.object().put("op", "reparent").put("objects", objects).put("parent", parent).finish()
+}
+
+test "an object that's regrouped out of a subject becomes one, and its moves are still reported" {
+  with_server(() => {
+    marked_booth()
+    _ = save_edit(reparent([2], 5), Changes { regrouped: [2] }, shots: [])
+    expect subjects(1) == "[1,2]"
+    expect causes_of(`{"op":"move","object":2,"to":{"x":0}}`) == [(1, 2, :moved)]
+  })
+}
+
+test "a reparent adds to the subjects just the objects that it lists and takes out of them" {
+  with_server(() => {
+    marked_booth()
+    cases: List<(Text, Str, List<(Int, Int, Reason)>)> = [
+      (reparent([4], 1), "[1]", []),
+      (reparent([2], 3), "[1]", []),
+      (reparent([1], 5), "[1]", []),
+      (reparent([9], 0), "[1]", []),
+      (reparent([3], 0), "[1,3]", [(1, 3, :entered)]),
+      (reparent([3, 4], 0), "[1,3,4]", [(1, 3, :entered)]),
+      (reparent([4, 1, 4], 5), "[1,4]", []),
+    ]
+
+    (change, kept, causes) = each(cases)
+    expect causes_of(change) == causes and subjects(1) == kept
+  })
+}
+
+test "a shot keeps what's regrouped into only its camera or its target, and not what leaves them" {
+  with_server(() => {
+    marked_booth()
+    expect_saved(`{"op":"aim","object":6,"target":5}`)
+    holder = each(5, 6)
+    expect_saved(reparent([2, 7], holder))
+    expect subjects(1) == "[1,2]"
+    expect_saved(reparent([7], 0))
+    expect subjects(1) == "[1,2]"
+  })
+}
+
+test "a shot still has its scenery after a batch regroups it and prunes the old groups" {
+  with_server(() => {
+    marked_booth()
+    expect_saved(`{"op":"aim","object":10,"target":4}`)
+    expect causes_of(batch([reparent([2, 4], 5), prune(0)])) == [(1, 1, :left)]
+    expect subjects(1) == "[2,4]"
+    expect causes_of(`{"op":"delete","object":2}`) == [(1, 2, :left)]
+  })
+}
+
 data ShownAim { target: Int, offset: Point, on_stage: Point }
 
 data ShownObject {
