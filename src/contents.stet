@@ -78,6 +78,7 @@ spec fn Contents.may_follow(self, before: Contents, change: Edit) -> Bool {
     and change.prunes_only_groups(before.scene, @scene)
     and change.keeps_aims(before.scene, @scene)
     and shots.are_repaired(@shots, before.shots, before.scene, @scene)
+    and shots.lose_nothing(@shots, before.shots, before.scene, @scene)
     and @scene.next_id >= before.scene.next_id
     and @next_shot_id == before.next_shot_id
 }

@@ -102,6 +102,13 @@ pub fn Model.after(self, change: Edit) -> Model? {
         if not @can_edit(id) or @holds(id, it.parent) { return none }
         next.put_under(id, it.parent)
       }
+
+      for shot_id, shot in @shots {
+        if shot.subjects.any(subject => next.holds(subject, it.parent)) { continue }
+        next.shots[shot_id].subjects.extend(
+          it.objects.filter(id => shot.subjects.any(subject => @holds(subject, id)))
+        )
+      }
     }
     :dissolve(it) => {
       if not @can_edit(it.object) or @rows[it.object].kind != :group { return none }

@@ -1,6 +1,6 @@
 // Planned shots, and how they keep up with the objects that they name.
 import ./quotas
-import ./scene { Scene }
+import ./scene { Scene, stage }
 
 pub data Shot {
   name: Text,
@@ -13,6 +13,26 @@ pub type Shots = Map<Int, Shot>
 pub spec fn Shot.fits(self, scene: Scene) -> Bool {
   (if @camera is some(camera) { scene.objects.has(camera) } else { true })
     and every id in @subjects { scene.objects.has(id) }
+}
+
+// True if an object is one of this shot's subjects, or is inside one.
+pub spec fn Shot.features(self, scene: Scene, id: Int) -> Bool {
+  decreases scene.objects.get(id)?.rank else 0
+
+  object = scene.objects.get(id) else return false
+  @subjects.has(id) or (id != stage and @features(scene, object.parent))
+}
+
+// True if whatever was a shot's subject, or inside one, still is unless it has gone. This is about
+// harm, and doesn't depend on how shots are repaired.
+pub spec fn lose_nothing(now: Shots, was: Shots, before: Scene, after: Scene) -> Bool {
+  opaque
+
+  every shot_id, planned in was {
+    now.get(shot_id) is some(shot) and every id, _ in after.objects {
+      if planned.features(before, id) { shot.features(after, id) }
+    }
+  }
 }
 
 // True if this keeps all that's left of what `was` named, and has gained just the children of its
