@@ -19,6 +19,7 @@
 13. A prune never removes or moves any scenery, light or camera.
 14. Straight after a prune, the same prune removes nothing more.
 15. Nothing is saved under a token after its replacement has been answered, and an account can't put off that answer by keeping busy.
+16. What was a shot's subject, or inside one, is still one or inside one after any reparent.
 
 ## Other rules
 - A locked object can't be deleted or dissolved, even by name, until it's unlocked. Anyone in the crew may lock or unlock one.
@@ -34,6 +35,7 @@
 - If a repaired aim now belongs to the stage, a light counts for every shot and a camera covers the whole set, until someone aims it again.
 - A locked light's or camera's repaired aim is still held, so its new target can't then be moved in a way that shifts the spot.
 - When a shot's subject is dissolved, its children become subjects. A deleted or pruned subject is dropped, and a shot whose camera is deleted stays in the plan without one.
+- An object that became a subject by being reparented stays one, even if it's put back, until the shot is replaced.
 - A shot that has lost its camera and has no subjects covers nothing, so no light counts for it.
 - A report in the history stays as it was made, even if the rules for reports have changed since.
 - A group or another camera affects a shot through its own position only if the shot names it.
@@ -42,7 +44,7 @@
 - A step that names a copy that was never made gets `no_such_object`, whatever else is wrong with it. A label whose object has gone is refused just as that id would be, so another fault of the step may come first.
 - `copy_of` may name an original that has since gone, as long as its copy hasn't.
 - A step that breaks several locks may name another of them than it would alone.
-- A set may have 20,000 objects, nested to any depth, and 1,000 shots with 200,000 subjects in all. A dissolve that would pass that last limit is refused.
+- A set may have 20,000 objects, nested to any depth, and 1,000 shots with 200,000 subjects in all. A dissolve or a reparent that would pass that last limit is refused.
 - An object stands within 1,000 km of the stage's origin along each axis. A name has 1 to 200 characters.
 - A query's first unknown name is the one that's refused. That comes after a 401, a 403 or a path that no route has, and before the path's ids, the body or an idempotency key are looked at.
 - A blank `based_on`, `shot` or `limit` gets 400. A blank `after` asks for the first page.

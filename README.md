@@ -75,6 +75,8 @@ A report has:
 
 Objects have no size and cameras no lens, so the service goes by names, nesting and aims, and not by what is in frame. A shot covers its camera, its subjects, its camera's target, and all that's inside those. It's affected through what it names, the scenery and lights that it covers, and any light that's aimed at a covered object or at something that holds one. A light with no aim counts as one that's aimed at the stage, wherever it's nested, so aim it to narrow its shots.
 
+An object that a `reparent` lists becomes a subject of a shot if it was inside one of that shot's subjects, and its new parent is neither one of them nor inside one. The old subjects stay. If that would give the set's shots over 200,000 subjects in all, the reparent gets 409 `set_full`.
+
 A malformed request gets 400. One that the set can't take gets 409, with a `code`: `no_such_object`, `locked`, `inside_itself`, `not_a_group`, `not_a_camera`, `cannot_aim`, `aims_at_itself`, `stage_is_fixed`, `out_of_reach`, `set_full` or `stale`.
 
 ## Batches
@@ -97,6 +99,7 @@ There's one report, whose `changes` and `shots` compare the set before the batch
 
 ## Limits
 - When a target is dissolved, deleted or pruned, its aims keep their spot and pass to the nearest surviving object that held it, and that never refuses the edit. Until they're aimed again, they don't follow its former children, and may count for more shots. The report's `reaimed` says which those are.
+- A reparent only keeps what was inside a shot's subjects. An object that was inside just its camera, or its camera's target, doesn't become a subject when it's taken out, so the shot no longer covers it. To keep it, name the target as a subject too.
 - `prop_moved` moves only the named object and its contents. Others that are locked to the same prop each need a move of their own.
 - The number of sets and the history have no quota. One move of a full set adds a report of about 450 KB.
 - A batch that creates most of its 20,000 objects and affects most shots can have a report of over 1 MiB, which isn't kept for its idempotency key. A repeat then does nothing and gets 409 `already_done`, and the report is in the history.
@@ -115,7 +118,8 @@ The proofs cover working out an edit and its report, for a set that's in memory.
 - In a duplicate, each object has its own copy, nested and arranged like the originals. Internal aims point to the copies, external ones keep their targets, and no original changes.
 - An aim changes only by `aim` or `clear_aim`, or when its target is removed, and then it passes to the nearest surviving object that held the target, and points at the same spot on the stage. An existing object becomes its own target only by losing a target that was inside it.
 - Every object's parents lead to the stage, no aim names an object that's gone, and no object's id is used twice.
-- A shot keeps all that's left of what it named, gains a dissolved subject's children, and names nothing that's gone.
+- A shot keeps all that's left of what it named, gains just a dissolved subject's children and what a reparent takes out of its subjects, and names nothing that's gone.
+- Whatever was a shot's subject, or inside one, is still one or inside one, unless it was removed.
 - A report's `changes` list every object that they should, and no other.
 - A report's `shots` have every affected shot, and no other, where "affected" goes by names, nesting and aims, as under Edits. Each listed cause is true, and if `cause_count` is ten or less, none is missing. A light with no aim counts for every shot that has a camera or a subject.
 

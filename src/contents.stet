@@ -31,11 +31,13 @@ pub fn Contents.edited(self, change: Edit) -> (Contents, Created) {
   var scene = copy @scene
   created = edits.apply(edit scene, change) catch refusal { fail refusals.explain(refusal) }
   after = Contents {
-    shots: shots.repaired(@shots, @scene, scene),
+    shots: shots.repaired(@shots, change, @scene, scene),
     scene,
     next_shot_id: @next_shot_id,
   }
 
+  proof edits.parents_are_explained(change, @scene, after.scene, created)
+  proof shots.repair_loses_nothing(after.shots, @shots, change, @scene, after.scene)
   after.check_quotas()
   (after, created)
 }
@@ -77,7 +79,7 @@ spec fn Contents.may_follow(self, before: Contents, change: Edit) -> Bool {
     and change.keeps_poses(before.scene, @scene)
     and change.prunes_only_groups(before.scene, @scene)
     and change.keeps_aims(before.scene, @scene)
-    and shots.are_repaired(@shots, before.shots, before.scene, @scene)
+    and shots.are_repaired(@shots, before.shots, change, before.scene, @scene)
     and shots.lose_nothing(@shots, before.shots, before.scene, @scene)
     and @scene.next_id >= before.scene.next_id
     and @next_shot_id == before.next_shot_id

@@ -30,3 +30,27 @@ pub spec fn Edit.leads(self, before: Scene, after: Scene, created: Created) -> B
         and after.has_replaced(before, it.object, Object { ..was, prop: none })
     }
 }
+
+// True if each object that's left has the parent that it had, or the one that a reparent gave it,
+// or its grandparent in place of a parent that has gone.
+pub spec fn Edit.explains_parents(self, before: Scene, after: Scene) -> Bool {
+  every id, was in before.objects {
+    if after.objects.get(id) is some(now) {
+      now.parent == was.parent
+        or (self is :reparent(it) and it.objects.has(id) and now.parent == it.parent)
+        or (not after.objects.has(was.parent) and now.parent == before.objects[was.parent].parent)
+    }
+  }
+}
+
+pub proof fn parents_are_explained(change: Edit, before: Scene, after: Scene, created: Created) {
+  require change.leads(before, after, created)
+  claim change.explains_parents(before, after)
+
+  match change {
+    :dissolve(it) => scene.dissolve_lifts_children(before, after, it.object)
+    :delete(it) => scene.delete_keeps_parents(before, after, it.object)
+    :prune(it) => scene.prune_keeps_parents(before, after, it.object)
+    else => {}
+  }
+}

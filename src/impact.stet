@@ -4,10 +4,11 @@
 // or reaimed.
 import json { Json }
 import ./changes { Changes, is_moved, is_reaimed }
+import ./quotas
 import ./scene { Scene, is_on_stage, is_within_parent, stage }
-import ./shots { Shot, Shots }
+import ./shots { IdLists, Shot, Shots, is_listed }
 
-part causes, depending, tracing
+part causes, depending, straying, tracing
 
 pub type Reason = entered | left | moved | reaimed
 pub data Cause { object: Int, reason: Reason }

@@ -1,4 +1,4 @@
-import ./edits { Edit }
+import ./edits { Edit, OneObject }
 import ./geometry { Pose }
 import ./scene { Aim, Kind }
 
@@ -38,8 +38,9 @@ fn diner() -> (Scene, Shots) {
 fn affected_by(change: Str) -> List<AffectedShot> {
   (before, planned) = diner()
   var after = copy before
-  _ = edits.apply(edit after, json.decode<Edit>(change))
-  repaired = shots.repaired(planned, before, after)
+  asked = json.decode<Edit>(change)
+  _ = edits.apply(edit after, asked)
+  repaired = shots.repaired(planned, asked, before, after)
   affected_shots(
     Side { scene: before, shots: planned },
     Side { scene: after, shots: repaired },
@@ -115,13 +116,14 @@ test "an edit that a shot can't see doesn't affect it" {
 test "shots are told apart across batches" {
   (before, _) = diner()
   var after = copy before
-  after.delete(car)
+  change = Edit.delete(OneObject { object: car })
+  _ = edits.apply(edit after, change)
   planned = Map.of(List.filled_by(200, id => id), id => {
     subjects = Set.of([if id % 3 == 0 { car } else { cup }])
     (id, Shot { name: "take", camera: camera_b, subjects })
   })
 
-  repaired = shots.repaired(planned, before, after)
+  repaired = shots.repaired(planned, change, before, after)
   affected = affected_shots(
     Side { scene: before, shots: planned },
     Side { scene: after, shots: repaired },

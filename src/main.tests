@@ -1179,9 +1179,16 @@ test "a batch reports only the shots that end up different" {
 test "a batch repairs the shots after each step" {
   with_server(() => {
     turned_booth()
-    (removal, left) =
-      each((`{"op":"dissolve","object":1}`, "[2]"), (`{"op":"delete","object":1}`, "[]"))
-    expect_saved(batch([`{"op":"reparent","objects":[6],"parent":0}`, removal]))
+    (dissolve, delete) = (`{"op":"dissolve","object":1}`, `{"op":"delete","object":1}`)
+    cases: List<(List<Text>, Str)> = [
+      ([reparent([6], 0), dissolve], "[2,6]"),
+      ([reparent([6], 0), delete], "[6]"),
+      ([reparent([5], 1), dissolve], "[2,5,6]"),
+      ([reparent([6], 0), reparent([6], 1)], "[1,6]"),
+    ]
+
+    (steps, left) = each(cases)
+    expect_saved(batch(steps.map(step => step[..])))
     expect subjects(1) == left
   })
 }

@@ -103,12 +103,7 @@ pub proof fn second_prune_removes_nothing(before: Scene, once: Scene, twice: Sce
     every id, _ in once.objects { twice.objects.has(id) }
   }
 
-  prove every id, object in before.objects {
-    if once.objects.has(id) { once.objects.has(object.parent) }
-  } by {
-    parent_outlasts_prune(before, id, root)
-  }
-
+  prune_keeps_parents(before, once, root)
   prove every id, object in once.objects {
     before.objects.get(id) is some(was) and object.parent == was.parent and object.kind == was.kind
   }
@@ -126,6 +121,19 @@ pub proof fn second_prune_removes_nothing(before: Scene, once: Scene, twice: Sce
   }
 
   prove every id, _ in once.objects { not once.is_prunable(id, root) }
+}
+
+pub proof fn prune_keeps_parents(before: Scene, after: Scene, root: Int) {
+  require after.has_pruned(before, root)
+  claim every id, was in before.objects {
+    if after.objects.get(id) is some(now) { now.parent == was.parent }
+  }
+
+  prove every id, object in before.objects {
+    if after.objects.has(id) { after.objects.has(object.parent) }
+  } by {
+    parent_outlasts_prune(before, id, root)
+  }
 }
 
 proof fn parent_outlasts_prune(scene: Scene, id: Int, root: Int) {

@@ -43,6 +43,22 @@ pub spec fn Scene.has_deleted(self, before: Scene, id: Int) -> Bool {
   }
 }
 
+pub proof fn dissolve_lifts_children(before: Scene, after: Scene, group: Int) {
+  require after.has_dissolved(before, group)
+  claim every id, was in before.objects {
+    if after.objects.get(id) is some(now) {
+      now.parent == if was.parent == group { before.objects[group].parent } else { was.parent }
+    }
+  }
+}
+
+pub proof fn delete_keeps_parents(before: Scene, after: Scene, root: Int) {
+  require after.has_deleted(before, root)
+  claim every id, was in before.objects {
+    if after.objects.get(id) is some(now) { now.parent == was.parent }
+  }
+}
+
 // True if only unlocked objects have gone since `before`, and the rest have changed only in their
 // links to those. Each such link now leads to the nearest survivor, and an aim still points at the
 // same spot. If it's that survivor's own aim, it becomes its own target.

@@ -74,6 +74,30 @@ with running(int(os.environ["PORT"])) as server:
     steps += [step("duplicate", object=last - 699)]
     assert len(timed("duplicates and deletes", "/edits", steps)["changes"]["added"]) == 400
 
+    # In another set, every shot is of a group (2) that holds the rest, which is one chain of scenery.
+    path = server.new_set(NAME)
+    save(step("add", name=NAME, kind="camera"), step("add", name=NAME, kind="group"))
+    for _ in range(SHOTS):
+        server.must("POST", path + "/shots", {"name": NAME, "camera": 1, "subjects": [2]})
+    steps, last = [step("add", name=NAME, kind="scenery", parent=2)], 3
+    while last < OBJECTS:
+        count = min(last - 2, OBJECTS - last)
+        steps.append(step("duplicate", object=last - count + 1, parent=last))
+        last += count
+    save(*steps)
+
+    # What's reparented out of the group joins every shot, and they have room for all but one of these.
+    selection = list(range(OBJECTS - SUBJECTS + 1, OBJECTS + 1))
+    before = server.must("GET", path + "/shots")
+    for objects in [selection, list(range(3, OBJECTS + 1))]:
+        status, reply = server.call("POST", path + "/edits", step("reparent", objects=objects, parent=0))
+        assert (status, reply.get("code")) == (409, "set_full"), (status, reply)
+    assert server.must("GET", path + "/shots") == before
+
+    steps = [step("reparent", objects=selection[1:], parent=[0, 2][at % 2]) for at in range(STEPS)]
+    assert not timed("reparents in and out of every shot", "/edits", steps)["shots"]
+    assert [each["subjects"] for each in server.must("GET", path + "/shots")["shots"]] == [[2] + selection[1:]] * SHOTS
+
     # Another set is two chains of lights. One batch replaces every object, and so every row.
     path = server.new_set(NAME)
     half, last = OBJECTS // 2, 1
