@@ -1707,6 +1707,45 @@ test "a shot still has its scenery after a batch regroups it and prunes the old 
   })
 }
 
+test "replacing a shot needs its subjects, which may be none" {
+  with_server(() => {
+    marked_booth()
+    reply = admin().put("/sets/1/shots/1", `{"name":"renamed","camera":6}`)
+    expect reply.status() == 400 and reply.text_at("field") == "subjects"
+    expect subjects(1) == "[1]" and current_revision() == 12
+
+    emptied = admin().put("/sets/1/shots/1", `{"name":"renamed","camera":6,"subjects":[]}`)
+    expect emptied.status() == 204 and subjects(1) == "[]"
+  })
+}
+
+test "a change to the plan can insist on the revision that the shots were listed at" {
+  with_server(() => {
+    marked_booth()
+    expect admin().get("/sets/1/shots").int_at("revision") == 12
+    (shot, bare) = (`{"name":"table","camera":6,"subjects":[2]}`, `{"name":"room","camera":6}`)
+    expect refusal(admin().put("/sets/1/shots/1?based_on=11", shot)) == "stale"
+    expect admin().put("/sets/1/shots/1?based_on=12", shot).status() == 204
+
+    // It's checked before the shot or its objects are looked for.
+    missing = `{"name":"table","camera":99,"subjects":[99]}`
+    for reply in [
+      admin().delete("/sets/1/shots/1?based_on=12"),
+      admin().delete("/sets/1/shots/99?based_on=12"),
+      admin().put("/sets/1/shots/99?based_on=12", shot),
+      admin().put("/sets/1/shots/1?based_on=12", missing),
+      admin().post("/sets/1/shots?based_on=12", shot),
+      admin().post("/sets/1/shots?based_on=12", missing),
+    ] {
+      expect refusal(reply) == "stale"
+    }
+
+    expect admin().post("/sets/1/shots?based_on=13", bare).status() == 201
+    expect subjects(1) == "[2]" and subjects(2) == "[]"
+    expect admin().get("/sets/1/shots").int_at("revision") == 14
+  })
+}
+
 data ShownAim { target: Int, offset: Point, on_stage: Point }
 
 data ShownObject {
