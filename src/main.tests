@@ -1746,6 +1746,48 @@ test "a change to the plan can insist on the revision that the shots were listed
   })
 }
 
+// This finds each route by itself, including any that's added later.
+test "of the changes to a set that are based on one revision, just one is saved" {
+  with_server(() => {
+    light_booth()
+    routes = served_routes().filter(((method, pattern)) => {
+      method is not "GET" | "HEAD"
+        and pattern.starts_with("/sets/:id")
+        and pattern != "/sets/:id/previews"
+    })
+
+    expect routes.size >= 4
+    slow_down_database()
+    pair = [each(routes), each(routes)]
+    replies = tasks.map_index(2, at => {
+      wait(10ms * at)
+      call_route(admin(), pair[at].0, pair[at].1, "based_on=9")
+    })
+
+    expect replies[0].status() is 200 | 201 | 204 and refusal(replies[1]) == "stale"
+    expect current_revision() == 10
+  })
+}
+
+// This finds each field by itself, from what's listed.
+test "no part of a shot can be left out of its replacement" {
+  with_server(() => {
+    marked_booth()
+    listed = admin().get("/sets/1/shots").json_at("shots.0")
+    var whole = json.decode<Map<Text, json.Tree>>(listed)
+    _ = whole.swap_remove("id")
+    for name in whole.keys() {
+      var partial = copy whole
+      _ = partial.swap_remove(name)
+      reply = admin().put("/sets/1/shots/1", json.encode_deep(partial))
+      expect reply.status() == 400 and reply.text_at("field") == name
+    }
+
+    expect admin().put("/sets/1/shots/1", json.encode_deep(whole)).status() == 204
+    expect admin().get("/sets/1/shots").json_at("shots.0") == listed
+  })
+}
+
 data ShownAim { target: Int, offset: Point, on_stage: Point }
 
 data ShownObject {
