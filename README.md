@@ -38,9 +38,11 @@ Each takes a bearer token. The whole crew sees every set. A supervisor may do al
 | `POST /sets/:id/previews` | artist | Returns the same report or refusal, and saves nothing |
 | `GET /sets/:id/edits` | artist | Lists the edits and batches, newest first. `?shot=N` keeps those that affected one shot |
 | `GET /sets/:id/edits/:revision` | artist | Shows the edit that made that revision, with its author and its report |
-| `GET /sets/:id/shots` | artist | Lists the planned shots |
-| `POST /sets/:id/shots` | supervisor | Plans `{name, camera, subjects}` |
-| `PUT` or `DELETE /sets/:id/shots/:shot` | supervisor | Replaces or drops a shot |
+| `GET /sets/:id/shots` | artist | Lists the planned `shots`, and the set's `revision` when they were read |
+| `POST /sets/:id/shots` | supervisor | Plans `{name, camera, subjects}`, where `subjects` may be left out |
+| `PUT` or `DELETE /sets/:id/shots/:shot` | supervisor | Replaces or drops a shot. A replacement needs all three fields, and `"subjects": []` empties those |
+
+Planning, replacing and dropping a shot take `?based_on=N`, as an edit does. It's checked before the shot or its objects are looked for.
 
 Once a token's replacement has been answered, nothing more is saved under the old one, through any copy of the server. A write that began earlier is either saved before that answer, or gets 401. The replacement waits only for writes that are already being saved.
 
@@ -146,6 +148,7 @@ No proof covers the SQL, the migrations, or another program that writes to the d
 - The roles, the quotas, the refusals' codes and which object they name, that an account has just one working token, and that a token is never stored or logged.
 - That nothing is saved under a token after its replacement has been answered. One test finds the routes by itself, and replaces the token at each point in a write. A script does it through two real servers, and requires an answer within ten seconds while the account keeps busy.
 - That no route but `/healthz` ignores a name in its query. The test finds the routes by itself.
+- That a change to the plan is refused if its `based_on` is stale, or if it's a replacement that leaves out a field.
 - That a preview gets the same reply as its edit.
 - That an edit or a batch is saved whole or not at all, under simulated faults.
 - That changes take turns, and that a preview or a read of a set sees just one revision while edits and batches arrive, both in simulation and through two real servers.

@@ -5,6 +5,7 @@ import server/http
 import server/verbs { Verbs }
 import ./access { Login, Member }
 import ./changes
+import ./conditions { Condition }
 import ./contents { Contents, Made, Report }
 import ./impact
 import ./requests { Job, Request }
@@ -14,10 +15,6 @@ pub fn add_routes(edit router: http.Router<Login>) {
   router.change("POST /sets/:id/edits", make_edit)
   router.query("POST /sets/:id/previews", preview_edit)
 }
-
-// A client passes a preview's `based_on`, so that the edit can't do anything that wasn't previewed.
-data Condition { based_on: Int? = none }
-Condition is http.Query { null_is_none = false }
 
 fn make_edit(
   member: Member,
@@ -71,10 +68,7 @@ fn work_out(
 
   claim if succeeds { job.leads(before, result.0, result.1) }
 
-  if condition.based_on is some(expected) and expected != revision {
-    fail error.conflict("the set is now at revision {revision}", code: "stale")
-  }
-
+  condition.check(revision)
   match job {
     :single(change) => {
       (after, created) = before.edited(change)

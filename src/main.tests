@@ -728,13 +728,13 @@ fn unknown_name(reply: Reply) -> Text {
 test "a misspelled guard or filter is refused, and nothing is saved" {
   with_server(() => {
     light_booth()
-    (change, shot) = (`{"op":"delete","object":5}`, `{"name":"wide","camera":4}`)
+    (change, shot) = (`{"op":"delete","object":5}`, `{"name":"wide","camera":4,"subjects":[]}`)
     for path in ["/sets/1/previews", "/sets/1/edits"] {
       expect unknown_name(admin().post("{path}?basedOn=0", change)) == "basedOn"
       expect unknown_name(admin().post("{path}?based_on=9&basedOn=0", change)) == "basedOn"
     }
 
-    expect unknown_name(admin().put("/sets/1/shots/1?based_on=0", shot)) == "based_on"
+    expect unknown_name(admin().put("/sets/1/shots/1?basedOn=0", shot)) == "basedOn"
     expect unknown_name(admin().get("/sets/1/edits?shots=1")) == "shots"
     expect current_revision() == 9
 
@@ -753,6 +753,9 @@ const documented_names: [(Str, Str)] = [
   ("GET /sets/:id/edits", "shot"),
   ("POST /sets/:id/edits", "based_on"),
   ("POST /sets/:id/previews", "based_on"),
+  ("POST /sets/:id/shots", "based_on"),
+  ("PUT /sets/:id/shots/:shot_id", "based_on"),
+  ("DELETE /sets/:id/shots/:shot_id", "based_on"),
 ]
 
 // Sends a route a request that's good apart from its query. It's about account 2, or else the first
@@ -764,7 +767,8 @@ fn call_route(client: TestClient, method: Str, pattern: Str, query: Str) -> Repl
     "POST /accounts" => `{"name":"bo","role":"artist"}`
     "POST /sets" => `{"name":"Street"}`
     "POST /sets/:id/edits" | "POST /sets/:id/previews" => `{"op":"delete","object":5}`
-    "POST /sets/:id/shots" | "PUT /sets/:id/shots/:shot_id" => `{"name":"wide","camera":4}`
+    "POST /sets/:id/shots" | "PUT /sets/:id/shots/:shot_id" =>
+      `{"name":"wide","camera":4,"subjects":[]}`
     else => ""
   }
 
@@ -1924,7 +1928,9 @@ fn set_up_crew(name: Str) -> Customer {
   _ = artist.post("{set}/edits", camera)
   _ = artist.get("{set}/edits/1")
   _ = supervisor.post("{set}/shots", `{"name":"wide","camera":1}`)
-  _ = supervisor.put("{set}/shots/1", `{"name":"close","camera":1}`)
+  _ = supervisor.put("{set}/shots/1?based_on=2", `{"name":"close","camera":1,"subjects":[0,1]}`)
+  _ = supervisor.post("{set}/shots?based_on=3", `{"name":"spare","camera":1}`)
+  _ = supervisor.delete("{set}/shots/2?based_on=4")
   Customer {
     people: [supervisor, artist],
     refused: [(artist, "POST PUT DELETE /sets/:id/shots/*")],

@@ -7,10 +7,12 @@ import ./access { Login }
 
 // The names that each route's handler reads. A route that isn't listed takes none.
 table takes(method: Str, pattern: Str, name: Str) -> Bool {
-  "GET" or "HEAD" | "/sets"                                   | "limit" or "after"           => true
-  "GET" or "HEAD" | "/sets/:id/edits"                         | "limit" or "after" or "shot" => true
-  "POST"          | "/sets/:id/edits" or "/sets/:id/previews" | "based_on"                   => true
-  _               | _                                         | _                            => false
+  "GET" or "HEAD"   | "/sets"                                   | "limit" or "after"           => true
+  "GET" or "HEAD"   | "/sets/:id/edits"                         | "limit" or "after" or "shot" => true
+  "POST"            | "/sets/:id/edits" or "/sets/:id/previews" | "based_on"                   => true
+  "POST"            | "/sets/:id/shots"                         | "based_on"                   => true
+  "PUT" or "DELETE" | "/sets/:id/shots/:shot_id"                | "based_on"                   => true
+  _                 | _                                         | _                            => false
 }
 
 // The usual order of a request, with its query's names checked just before its route runs. Every
