@@ -1704,10 +1704,37 @@ test "a shot keeps what's regrouped into only its camera or its target, and not 
 test "a shot still has its scenery after a batch regroups it and prunes the old groups" {
   with_server(() => {
     marked_booth()
-    expect_saved(`{"op":"aim","object":10,"target":4}`)
-    expect causes_of(batch([reparent([2, 4], 5), prune(0)])) == [(1, 1, :left)]
+    reply = save_batch(
+      [reparent([2, 4], 5), prune(0)],
+      Changes { regrouped: [2, 4], removed: [1, 3, 9] },
+      shots: [1],
+    )
+
+    expect reply.json_at("shots.0.causes") == `[{"object":1,"reason":"left"}]`
     expect subjects(1) == "[2,4]"
     expect causes_of(`{"op":"delete","object":2}`) == [(1, 2, :left)]
+  })
+}
+
+test "a prune keeps a mark that's aimed at and what holds it, and not what's inside it" {
+  with_server(() => {
+    marked_booth()
+    if each(false, true) { expect_saved(`{"op":"lock","object":8,"prop":"tape"}`) }
+    cases: List<(Int, List<Int>)> = [(0, [5, 9]), (7, [9])]
+    (id, removed) = each(cases)
+    _ = save_edit(prune(id), Changes { removed }, shots: [])
+    expect field(10, "aim.target") == "8"
+  })
+}
+
+test "a prune keeps a locked mark and what holds it, until it's unlocked" {
+  with_server(() => {
+    marked_booth()
+    expect_saved(`{"op":"clear_aim","object":10}`)
+    expect_saved(`{"op":"lock","object":9,"prop":"tape"}`)
+    _ = save_edit(prune(0), Changes { removed: [5] }, shots: [])
+    expect_saved(`{"op":"unlock","object":9}`)
+    _ = save_edit(prune(0), Changes { removed: [7, 8, 9] }, shots: [])
   })
 }
 
