@@ -125,7 +125,8 @@ pub fn Model.after(self, change: Edit) -> Model? {
       if not @rows.has(it.object) { return none }
       for id in @ids() {
         is_inside = id != it.object and @holds(it.object, id)
-        if is_inside and @is_empty_group(id) and next.rows.has(id) { next.delete(id) }
+        is_kept = @ids().any(inner => @is_mark(inner) and @holds(id, inner))
+        if is_inside and @is_empty_group(id) and not is_kept and next.rows.has(id) { next.delete(id) }
       }
     }
     :duplicate(it) => {
@@ -160,6 +161,10 @@ fn Model.can_aim(self, id: Int) -> Bool { @can_edit(id) and @rows[id].kind is :l
 fn Model.is_empty_group(self, id: Int) -> Bool {
   @rows[id].kind == :group
     and not @rows.any((inner, row) => row.kind is :scenery | :light | :camera and @holds(id, inner))
+}
+
+fn Model.is_mark(self, id: Int) -> Bool {
+  @rows[id].prop is not none or @rows.any((_, row) => row.aim?.target == id)
 }
 
 fn Model.put_under(edit self, id: Int, parent: Int) {
