@@ -1,13 +1,13 @@
 # Notes
 
 ## Open questions about the spec
-- Should a prune step round an empty group that's locked? The ticket has every empty group go, and rule 2 says that a locked one can't. For now the whole prune gets 409 `locked`, as a delete does. The other choice is to keep that group and those that hold it, and remove the rest.
+None.
 
 ## Rules that must always hold
 1. Regrouping never moves anything. Changing an object's parent, or dissolving its group, leaves every object's position and facing on the stage as they were.
 2. An object that's locked to a real prop never moves or disappears because of an edit to something else. Nor does such an edit change where a locked light or camera points.
 3. In a duplicate, a link to something that was copied too points to that copy, and any other link keeps its target. The originals don't change.
-4. A light or a camera never aims at something that's gone, and never swings because its target was regrouped, dissolved, deleted or pruned.
+4. A light or a camera never aims at something that's gone, and never swings because its target was regrouped, dissolved or deleted.
 5. Every object stands on the stage through a chain of parents. None is inside itself, or left without its parent.
 6. A supervisor is told of every shot that an edit affects, including through a light with no aim, and a preview says just what the edit would then do.
 7. An edit happens whole or not at all, and edits that arrive together can't break a rule between them.
@@ -20,11 +20,10 @@
 14. Straight after a prune, the same prune removes nothing more.
 15. Nothing is saved under a token after its replacement has been answered, and an account can't put off that answer by keeping busy.
 16. What was a shot's subject, or inside one, is still one or inside one after any reparent.
+17. A prune never changes an aim.
 
 ## Other rules
 - A locked object can't be deleted or dissolved, even by name, until it's unlocked. Anyone in the crew may lock or unlock one.
-- A prune that would remove a locked group is refused, and removes nothing. No other lock stops it.
-- A group is empty even if something aims at it or a shot names it. A prune repairs those as a delete does, so each aim passes to the nearest surviving object that held its own target.
 - A lock doesn't hold what's inside the object. Several objects may be locked to one prop.
 - A refusal names just one lock. If a move would both carry a locked object and swing a locked light or camera, it names the one that it would carry.
 - Locking an object again to the same prop succeeds, and is saved as an edit.

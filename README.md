@@ -62,13 +62,13 @@ An object is a `group`, `scenery`, a `light` or a `camera`, and any of them can 
 | `dissolve` | `object` | Removes a group, and hands its children to its parent |
 | `duplicate` | `object`, `parent?`, `at?` | Copies it with all that's inside, by default under the same parent and at the same place on the stage |
 | `delete` | `object` | Removes it with all that's inside |
-| `prune` | `object` | Removes the empty groups inside it, at any depth. It stays itself, and may be of any kind, or 0 for the whole stage |
+| `prune` | `object` | Removes the empty groups inside it, at any depth, apart from marks that are in use. It stays itself, and may be of any kind, or 0 for the whole stage |
 | `aim`, `clear_aim` | `object`, and to aim, `target`, `offset?` | Aims a light or a camera at a target, or at `{x, y, z}` from it |
 | `lock`, `unlock` | `object`, and to lock, `prop` | Locks it to the named real prop. If it's locked to another, that gets 409 `locked` until it's unlocked. Props' names are compared exactly |
 
-A group is empty if it has no scenery, light or camera anywhere inside it. A prune that finds none is still saved, and no other edit clears them out. Aims at a pruned group are repaired, and shots drop it, as after a delete. If one of the groups is locked, the prune gets 409 `locked`, naming it, and removes nothing.
+A group is empty if it has no scenery, light or camera anywhere inside it. A prune keeps one that's locked, or that any light or camera in the set aims at, and the groups that hold it. It removes the other empty groups, even those inside a kept one, so it changes no aim and no lock refuses it. Being a shot's subject doesn't keep a group, and the shot drops it, as after a delete. A prune that finds none is still saved, and no other edit clears them out.
 
-A lock holds an object's position and facing, and the spot on the stage that it aims at. A move that would shift that spot gets 409 `locked`, naming the light or camera, even if it's a `prop_moved` move of something else. Only an `aim`, a `clear_aim` or a `prop_moved` move of that very object may shift it. Its target can still be regrouped, dissolved, deleted, pruned or turned about the spot.
+A lock holds an object's position and facing, and the spot on the stage that it aims at. A move that would shift that spot gets 409 `locked`, naming the light or camera, even if it's a `prop_moved` move of something else. Only an `aim`, a `clear_aim` or a `prop_moved` move of that very object may shift it. Its target can still be regrouped, dissolved, deleted or turned about the spot.
 
 A report has:
 - `based_on`, the revision before the edit, and `created` and `copies`, the ids of what it made.
@@ -100,7 +100,7 @@ A refusal's `field` begins with the step's place, counted from 0, such as `edits
 There's one report, whose `changes` and `shots` compare the set before the batch with the set after it. Its `steps` has each step's `created` and `copies`, and the batch itself has no `created` and empty `copies`. A saved batch is one revision, even if it changes nothing, and one entry in the history, with its steps and their labels. An idempotency key covers all of it.
 
 ## Limits
-- When a target is dissolved, deleted or pruned, its aims keep their spot and pass to the nearest surviving object that held it, and that never refuses the edit. Until they're aimed again, they don't follow its former children, and may count for more shots. The report's `reaimed` says which those are.
+- When a target is dissolved or deleted, its aims keep their spot and pass to the nearest surviving object that held it, and that never refuses the edit. Until they're aimed again, they don't follow its former children, and may count for more shots. The report's `reaimed` says which those are.
 - A reparent only keeps what was inside a shot's subjects. An object that was inside just its camera, or its camera's target, doesn't become a subject when it's taken out, so the shot no longer covers it. To keep it, name the target as a subject too.
 - `prop_moved` moves only the named object and its contents. Others that are locked to the same prop each need a move of their own.
 - The number of sets and the history have no quota. One move of a full set adds a report of about 450 KB.
@@ -116,7 +116,7 @@ The proofs cover working out an edit and its report, for a set that's in memory.
 - A stale `based_on` is always refused. That a current one passes is only tested, and so are the quotas.
 - No edit removes a locked object, or moves it, unless it's a `move` of that very object with `prop_moved`. It keeps its prop until it's unlocked.
 - No edit shifts the spot that a locked light or camera aims at, unless it's an `aim`, a `clear_aim` or a `prop_moved` move of that very object.
-- A prune never removes or moves any scenery, light or camera. Straight after one, the same prune removes nothing more.
+- A prune never removes or moves any scenery, light or camera, or changes the aim of one. No lock refuses it. Straight after one, the same prune removes nothing more.
 - In a duplicate, each object has its own copy, nested and arranged like the originals. Internal aims point to the copies, external ones keep their targets, and no original changes.
 - An aim changes only by `aim` or `clear_aim`, or when its target is removed, and then it passes to the nearest surviving object that held the target, and points at the same spot on the stage. An existing object becomes its own target only by losing a target that was inside it.
 - Every object's parents lead to the stage, no aim names an object that's gone, and no object's id is used twice.

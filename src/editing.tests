@@ -108,7 +108,10 @@ test "each prune of a set that's mostly groups agrees with the model" (dressing:
     change = Edit.prune(OneObject { object })
     edit_both(edit contents, edit model, change)
     for id, was in before.scene.objects {
-      expect was.kind == :group or contents.scene.objects.get(id)?.pose == was.pose
+      expect was.kind == :group
+        or (contents.scene.objects.get(id) is some(now)
+          and now.pose == was.pose
+          and now.aim == was.aim)
     }
 
     once = model.rows

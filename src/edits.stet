@@ -60,9 +60,6 @@ pub fn apply(edit scene: Scene, change: Edit) -> Created {
   claim change.keeps_aims(old scene, scene)
   claim aims_at_itself_only_by_repair(old scene, scene)
 
-  // No lock refuses a prune.
-  claim if change is :prune(it) { succeeds == (old scene).objects.has(it.object) }
-
   match change {
     :add(new) => return Created { id: scene.add(new.name, new.kind, new.parent, new.at) }
     :rename(rename) => scene.rename(rename.object, rename.name)

@@ -1526,40 +1526,55 @@ test "a prune needs an object that exists, and takes based_on" {
   })
 }
 
-test "a prune is refused if it would remove a locked group, and by no other lock" {
+test "no lock refuses a prune, or keeps the empty groups inside its object" {
   with_server(() => {
     cluttered_booth()
     for id in [2, 3, 5, 9] {
       expect_saved(json.object().put("op", "lock").put("object", id).put("prop", "marks").finish())
     }
 
-    for id in [0, 1, 4] { expect_locked(prune(id), by: 5) }
-    _ = save_edit(prune(5), Changes {}, shots: [])
+    for id in [4, 5] { _ = save_edit(prune(id), Changes {}, shots: []) }
     _ = save_edit(prune(2), Changes { removed: [8] }, shots: [])
+    _ = save_edit(prune(1), Changes {}, shots: [])
+    _ = save_edit(prune(0), Changes { removed: [7] }, shots: [])
     expect_saved(`{"op":"unlock","object":5}`)
-    _ = save_edit(prune(0), Changes { removed: [4, 5, 7] }, shots: [])
+    _ = save_edit(prune(0), Changes { removed: [4, 5] }, shots: [])
   })
 }
 
-test "a lock and a prune that arrive together can't both succeed" {
+test "a group that's locked or aimed at as it's pruned is either kept, or already gone" {
   with_server(() => {
     cluttered_booth()
-    expect race([`{"op":"lock","object":5,"prop":"marks"}`, prune(0)]) == [200, 409]
+    marking = each(`{"op":"lock","object":5,"prop":"marks"}`, `{"op":"aim","object":9,"target":5}`)
+    late = each(0, 1)
+    slow_down_database()
+    replies = tasks.map_index(2, at => {
+      if at == late { wait(30ms) }
+      if at == 0 { send(admin(), marking) } else { send(admin(), prune(0)) }
+    })
+
+    if late == 0 {
+      expect refusal(replies[0]) == "no_such_object"
+      expect replies[1].json_at("changes.removed") == "[4,5,7,8]"
+    } else {
+      expect replies[0].status() == 200 and replies[1].json_at("changes.removed") == "[7,8]"
+    }
   })
 }
 
-test "each aim at a pruned group keeps its spot, and passes to that group's nearest survivor" {
+test "a prune keeps the target of a light or a camera that's outside what it prunes" {
   with_server(() => {
     cluttered_booth()
     expect_saved(`{"op":"move","object":4,"to":{"x":30,"turns":1}}`)
     expect_saved(`{"op":"aim","object":9,"target":5,"offset":{"x":7}}`)
     expect_saved(`{"op":"lock","object":9,"prop":"pendant"}`)
     expect_saved(`{"op":"aim","object":6,"target":8,"offset":{"z":700}}`)
-    _ = save_edit(prune(0), Changes { removed: [4, 5, 7, 8], reaimed: [6, 9] }, shots: [1])
+    for id in [4, 3] { _ = save_edit(prune(id), Changes {}, shots: []) }
+    _ = save_edit(prune(0), Changes { removed: [7] }, shots: [])
     expect field(9, "aim")
-      == `{"target":1,"offset":{"x":30,"y":7,"z":0},"on_stage":{"x":993,"y":30,"z":0}}`
+      == `{"target":5,"offset":{"x":7,"y":0,"z":0},"on_stage":{"x":993,"y":30,"z":0}}`
     expect field(6, "aim")
-      == `{"target":3,"offset":{"x":0,"y":0,"z":700},"on_stage":{"x":1000,"y":200,"z":700}}`
+      == `{"target":8,"offset":{"x":0,"y":0,"z":700},"on_stage":{"x":1000,"y":200,"z":700}}`
   })
 }
 
@@ -1622,14 +1637,13 @@ test "a step can't name a group that was pruned, and a prune can't have a label"
   })
 }
 
-test "a step can't prune a group that's locked at that point" {
+test "a step's prune keeps a group that's locked at that point" {
   with_server(() => {
     cluttered_booth()
     (lock, unlock) = (`{"op":"lock","object":5,"prop":"marks"}`, `{"op":"unlock","object":5}`)
     step = `{"op":"prune","object":1}`
-    expect refuse_batch([lock, step], "locked", at: 1).contains("object 5 ")
-    expect_saved(lock)
-    _ = save_batch([unlock, step], Changes { removed: [4, 5, 8] }, shots: [])
+    _ = save_batch([lock, step], Changes { removed: [8] }, shots: [])
+    _ = save_batch([unlock, step], Changes { removed: [4, 5] }, shots: [])
   })
 }
 

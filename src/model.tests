@@ -126,7 +126,9 @@ pub fn Model.after(self, change: Edit) -> Model? {
       for id in @ids() {
         is_inside = id != it.object and @holds(it.object, id)
         is_kept = @ids().any(inner => @is_mark(inner) and @holds(id, inner))
-        if is_inside and @is_empty_group(id) and not is_kept and next.rows.has(id) { next.delete(id) }
+        if is_inside and @is_empty_group(id) and not is_kept and next.rows.has(id) {
+          next.delete(id)
+        }
       }
     }
     :duplicate(it) => {

@@ -1,35 +1,46 @@
-// Clears out the groups that have nothing in them.
+// Clears out the groups that have nothing in them, and that aren't in use as marks.
 part of scene
 
-// Removes the empty groups inside an object, which itself stays.
+// Removes the spare groups inside an object, which itself stays.
 pub fn Scene.prune(edit self, root: Int) {
   claim if fails { identical(self, old self) }
-  claim succeeds == (old self).can_prune(root)
+  claim succeeds == (old @objects).has(root)
   claim if succeeds { @has_pruned(old self, root) }
+  claim every id: Int {
+    if (old self).is_target(id) { @objects.has(id) }
+  }
 
   _ = @find(root)
-  filled = @filled()
-  gone = @within([root]).filter(id => id != root and not filled.has(id))
+  needed = @needed()
+  gone = @within([root]).filter(id => id != root and not needed.has(id))
   prove every id: Int { gone.has(id) == @is_prunable(id, root) }
+  prove every id in gone { not @is_in_use(id) } by { prove @is_within(id, [id]) }
 
   @remove(gone)
 }
 
-// True if this is a group with no scenery, light or camera anywhere inside it.
-spec fn Scene.is_empty_group(self, id: Int) -> Bool {
-  every inner, object in @objects {
-    if @is_within(inner, [id]) { object.kind == :group }
+// True if a light or a camera aims at this object.
+spec fn Scene.is_target(self, id: Int) -> Bool {
+  any _, object in @objects {
+    object.kind is :light | :camera and object.aim is some(aim) and aim.target == id
+  }
+}
+
+// True if this is scenery, a light or a camera, or a group that's locked or aimed at.
+spec fn Scene.is_in_use(self, id: Int) -> Bool {
+  @objects.get(id) is some(object)
+    and (object.kind != :group or object.prop is not none or @is_target(id))
+}
+
+// True if neither this object nor anything inside it is in use, which makes it an empty group.
+spec fn Scene.is_spare(self, id: Int) -> Bool {
+  every inner, _ in @objects {
+    if @is_within(inner, [id]) { not @is_in_use(inner) }
   }
 }
 
 spec fn Scene.is_prunable(self, id: Int, root: Int) -> Bool {
-  id != root and @is_within(id, [root]) and @is_empty_group(id)
-}
-
-pub spec fn Scene.can_prune(self, root: Int) -> Bool {
-  @objects.has(root) and every id, object in @objects {
-    if @is_prunable(id, root) { object.prop is none }
-  }
+  id != root and @is_within(id, [root]) and @is_spare(id)
 }
 
 pub spec fn Scene.has_pruned(self, before: Scene, root: Int) -> Bool {
@@ -38,20 +49,32 @@ pub spec fn Scene.has_pruned(self, before: Scene, root: Int) -> Bool {
   }
 }
 
-// Returns the scenery, lights and cameras, and all that holds any of them.
-fn Scene.filled(self) -> Set<Int> {
-  claim every id, _ in @objects { result.has(id) != @is_empty_group(id) }
+fn Scene.targets(self) -> Set<Int> {
+  claim every id: Int { result.has(id) == @is_target(id) }
 
+  var found = Set<Int>()
+  for _, object in @objects {
+    if object.kind.can_aim and object.aim is some(aim) { found.add(aim.target) }
+  }
+
+  found
+}
+
+// Returns the objects that are in use, and all that holds any of them.
+fn Scene.needed(self) -> Set<Int> {
+  claim every id, _ in @objects { result.has(id) != @is_spare(id) }
+
+  targets = @targets()
   var found = Set<Int>()
   for id, object in @objects {
     // Nothing is found wrongly, and nothing so far has been missed.
-    invariant every other in found { @objects.has(other) and not @is_empty_group(other) }
+    invariant every other in found { @objects.has(other) and not @is_spare(other) }
     invariant every other in found { found.has(@objects[other].parent) }
-    invariant every done, thing in @objects {
-      _rest.has(done) or thing.kind == :group or found.has(done)
+    invariant every done, _ in @objects {
+      _rest.has(done) or not @is_in_use(done) or found.has(done)
     }
 
-    if object.kind == :group { continue }
+    if object.kind == :group and object.prop is none and not targets.has(id) { continue }
 
     // This stops where an earlier climb has been, or at the stage, which is its own parent.
     var holder = id
@@ -59,7 +82,7 @@ fn Scene.filled(self) -> Set<Int> {
     while found.add(holder) {
       // The climb from `id` has reached `holder`, which is the only parent that may be missing.
       invariant @objects.has(holder) and @is_within(id, [holder])
-      invariant every other in found { @objects.has(other) and not @is_empty_group(other) }
+      invariant every other in found { @objects.has(other) and not @is_spare(other) }
       invariant every other in found {
         found.has(@objects[other].parent) or @objects[other].parent == holder
       }
@@ -97,8 +120,8 @@ proof fn has_holders(scene: Scene, ids: Set<Int>, inner: Int, outer: Int) {
 
 // Straight after a prune, the same prune isn't refused, and removes nothing.
 pub proof fn second_prune_removes_nothing(before: Scene, once: Scene, twice: Scene, root: Int) {
-  require before.can_prune(root) and once.has_pruned(before, root)
-  claim once.can_prune(root)
+  require before.objects.has(root) and once.has_pruned(before, root)
+  claim once.objects.has(root)
   claim if twice.has_pruned(once, root) {
     every id, _ in once.objects { twice.objects.has(id) }
   }
@@ -116,9 +139,11 @@ pub proof fn second_prune_removes_nothing(before: Scene, once: Scene, twice: Sce
     is_nested_alike(before, once, inner, outer)
   }
 
-  prove every id, object in before.objects { object.kind == :group or once.objects.has(id) } by {
+  prove every id, _ in before.objects { not before.is_in_use(id) or once.objects.has(id) } by {
     prove before.is_within(id, [id])
   }
+
+  prove every id, _ in before.objects { not before.is_in_use(id) or once.is_in_use(id) }
 
   prove every id, _ in once.objects { not once.is_prunable(id, root) }
 }

@@ -236,10 +236,10 @@ test "a prune leaves a bare stage" {
   expect scene.objects.keys() == [stage]
 }
 
-test "a light whose pruned target was inside it becomes its own target" {
+test "a prune keeps a light's target, even inside the light" {
   var scene = office()
   mark = scene.add("mark", :group, lamp, Pose { x: 40 })
   scene.set_aim(lamp, Aim { target: mark })
   scene.prune(each(stage, lamp))
-  expect scene.objects[lamp].aim == Aim { target: lamp, offset: Point { x: 40 } }
+  expect scene.objects[lamp].aim == Aim { target: mark } and scene.objects.has(mark)
 }

@@ -10,7 +10,7 @@ pub spec fn Edit.is_valid(self, scene: Scene) -> Bool {
     :duplicate(it) => scene.can_duplicate(it.object, it.parent, it.at)
     :dissolve(it) => scene.can_dissolve(it.object)
     :delete(it) => scene.can_delete(it.object)
-    :prune(it) => scene.can_prune(it.object)
+    :prune(it) => scene.objects.has(it.object)
     :aim(it) => scene.can_aim(it.object) and scene.objects.has(it.target) and it.target != it.object
     :clear_aim(it) => scene.can_aim(it.object)
     :lock(it) => scene.can_lock(it.object, it.prop)

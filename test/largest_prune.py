@@ -74,15 +74,25 @@ with running(int(os.environ["PORT"])) as server:
     save(step("add", name=NAME, kind="group", parent=SUBJECTS), *chain(camera + 1, half))
     save(step("add", name=NAME, kind="light"), step("aim", object=light, target=half), *chain(light, OBJECTS))
 
-    def spots():
-        return [each["aim"]["on_stage"] for each in server.must("GET", path)["objects"] if each.get("aim")]
+    def aims():
+        return [each["aim"] for each in server.must("GET", path)["objects"] if each.get("aim")]
 
-    # Each step shortens the chain, and so repairs every aim again.
-    before = spots()
-    alone = timed("preview: repair every aim", "/previews", prune)
-    steps = [step("prune", object=at * half // STEPS) for at in reversed(range(STEPS))]
-    report = preview_and_save("repair every aim 100 times", batch(steps))
-    assert report["changes"] == alone["changes"] and report["shots"] == alone["shots"]
-    assert report["changes"]["removed"] == [id for id in range(1, half + 1) if id != camera]
+    # The mark keeps the whole chain.
+    before = aims()
+    report = preview_and_save("100 times keep every aim", batch([prune] * STEPS))
+    assert not any(report["changes"].values()) and not report["shots"] and aims() == before
+
+    # Each of these shortens the chain, and so repairs every aim again.
+    steps = [step("delete", object=half - at) for at in range(STEPS)]
+    report = timed("repair every aim 100 times", "/edits", batch(steps))
     assert report["changes"]["reaimed"] == list(range(light, OBJECTS + 1))
-    assert len(report["shots"]) == SHOTS and spots() == before
+    assert [each["on_stage"] for each in aims()] == [each["on_stage"] for each in before]
+
+    # The copies of the light are inside it. Once they've gone, nothing keeps the chain.
+    save(step("delete", object=light + 1), step("clear_aim", object=light))
+    alone = timed("preview: drop every subject", "/previews", prune)
+    steps = [step("prune", object=at * (half - STEPS) // STEPS) for at in reversed(range(STEPS))]
+    report = preview_and_save("drop every subject in 100 steps", batch(steps))
+    assert report["changes"] == alone["changes"] and report["shots"] == alone["shots"]
+    assert report["changes"]["removed"] == [id for id in range(1, half - STEPS + 1) if id != camera]
+    assert len(report["shots"]) == SHOTS
