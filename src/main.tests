@@ -989,6 +989,25 @@ test "a supervisor asks afterward which shots an edit affected" {
   })
 }
 
+test "anyone in the crew can look up an edit's author" {
+  with_server(() => {
+    light_booth()
+    ann = hire("Ann", :artist)
+    _ = send(ann, `{"op":"rename","object":2,"name":"counter"}`)
+    expect ann.get("/sets/1/edits/10").int_at("author") == 2
+
+    first = `{"id":1,"name":"admin","role":"admin"}`
+    second = `{"id":2,"name":"Ann","role":"artist"}`
+    expect ann.get("/accounts").json_at("items") == "[{first},{second}]"
+    page = ann.get("/accounts?limit=1")
+    expect page.json_at("items") == "[{first}]"
+    expect ann.get("/accounts?after={page.text_at("next")}").json_at("items") == "[{second}]"
+
+    expect anonymous().get("/accounts").status() == 401
+    expect unknown_name(ann.get("/accounts?role=admin")) == "role"
+  })
+}
+
 // Each run has other faults. The edit deletes an object, updates two more, and changes a shot.
 test "an edit is saved whole or not at all, whatever fails" {
   set_time_limit(5m)
