@@ -1008,6 +1008,43 @@ test "anyone in the crew can look up an edit's author" {
   })
 }
 
+type Hires = List<(Role, Bool)> where it.size <= 6
+type PageSize = Int where 1 <= it <= 4
+data ShownPage is Json { items: List<json.RawJson>, next: Text? }
+
+test "the pages of accounts show each once, in order, with just its id, name and role" (
+  hires: Hires,
+  limit: PageSize,
+) {
+  with_server(() => {
+    var expected: List<Text> = [`{"id":1,"name":"admin","role":"admin"}`], reader = admin()
+    for at, (role, _) in hires {
+      account = json.object().put("name", "crew {9 - at}").put("role", role.name).finish()
+      id = admin().post("/accounts", account).int_at("id")
+      expected.push(account.replace("\{", "\{\"id\":{id},"))
+    }
+
+    // Only some accounts get a token, which also moves their rows.
+    for at, (_, has_token) in reverse hires {
+      if has_token {
+        reader = with_token("crew", admin().post("/accounts/{at + 2}/token", "").text_at("token"))
+      }
+    }
+
+    var listed = List<Text>(), after = ""
+    loop {
+      reply = reader.get("/accounts?limit={limit}&after={after}")
+      expect reply.status() == 200
+      page = json.decode<ShownPage>(reply.body)
+      expect 1 <= page.items.size <= limit
+      for item in page.items { listed.push(item.text()) }
+      after = page.next else break
+    }
+
+    expect listed == expected
+  })
+}
+
 // Each run has other faults. The edit deletes an object, updates two more, and changes a shot.
 test "an edit is saved whole or not at all, whatever fails" {
   set_time_limit(5m)
