@@ -30,6 +30,7 @@ Each takes a bearer token. The whole crew sees every set. A supervisor may do al
 
 | Route | Who | What it does |
 |-|-|-|
+| `GET /accounts` | artist | Lists every account's `id`, `name` and `role`, in order of id. The history's `author` is one of those ids |
 | `POST /accounts` | admin | Adds `{name, role}`, where the role is `artist`, `supervisor` or `admin` |
 | `POST /accounts/:id/token` | admin | Returns a new token, and ends the account's last one. Account 1's is ADMIN_TOKEN, which only that setting can change, so it gets 409 `token_is_a_setting` |
 | `POST /sets`, `GET /sets` | artist | Adds `{name}`, or lists the sets |
@@ -46,7 +47,7 @@ Planning, replacing and dropping a shot take `?based_on=N`, as an edit does. It'
 
 Once a token's replacement has been answered, nothing more is saved under the old one, through any copy of the server. A write that began earlier is either saved before that answer, or gets 401. The replacement waits only for writes that are already being saved.
 
-The lists of sets and edits come in pages, of 100 or a smaller `?limit=N`: pass one's `next` as `?after=`. A write that's sent again within a day with the same `idempotency-key` header isn't done twice, except that each request for a token makes a new one. `GET /healthz` needs no token.
+The lists of accounts, sets and edits come in pages, of 100 or a smaller `?limit=N`: pass one's `next` as `?after=`. A write that's sent again within a day with the same `idempotency-key` header isn't done twice, except that each request for a token makes a new one. `GET /healthz` needs no token.
 
 On every route but that one, a query name that the route doesn't take gets 400, with the code `unknown_name` and that name as its `field`, as an unknown field in a body does. Nothing is saved.
 
@@ -145,7 +146,7 @@ No proof covers the SQL, the migrations, or another program that writes to the d
 **These are only tested:**
 - Generated edits, in generated sets, are compared with a separate, plain model, both in memory and through the routes and the SQL. That covers which way a quarter turn goes and how far the reach is, which the claims take from the code. It also covers that a request is read as the edit that it asks for, that every change reaches the database, `cause_count`, `copies`, the order of a report's lists, the replies' JSON, and the history.
 - Generated batches are compared with that model too, which takes their steps one at a time. That covers which ids they give out, `copies`, and which step is refused. Their codes are compared with those of single edits. Examples cover a batch's form, and its limit of 20,000 new objects.
-- The roles, the quotas, the refusals' codes and which object they name, that an account has just one working token, and that a token is never stored or logged.
+- The roles, the quotas, the refusals' codes and which object they name, the list of accounts, that an account has just one working token, and that a token is never stored or logged.
 - That nothing is saved under a token after its replacement has been answered. One test finds the routes by itself, and replaces the token at each point in a write. A script does it through two real servers, and requires an answer within ten seconds while the account keeps busy.
 - That no route but `/healthz` ignores a name in its query. The test finds the routes by itself.
 - That a change to the plan is refused if its `based_on` is stale, or if it's a replacement that leaves out a field.

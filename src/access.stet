@@ -96,6 +96,13 @@ Accounts is tables.OfMember {
   member_column = "id"
 }
 
+// All that the crew may see of an account.
+pub data Profile { id: Int, name: Text, role: Role }
+pub Profile is Json
+pub Profile is Row
+
+pub fn profiles(_: Member) -> sql.Rows<Profile> { Accounts.whole().any_owner_read<Profile>("true") }
+
 // To change a token, use `lock_account` instead.
 pub fn writable_accounts(edit tx: Tx, admin: Admin) -> sql.Writable<Accounts, sql.Everyone> {
   hold_token(edit tx, http.caller_of_staff(admin))

@@ -1,20 +1,26 @@
-// Admins add accounts, and hand out their tokens.
+// Admins add accounts, and hand out their tokens. The whole crew can list them.
 import error
 import json { Json }
 import sql { Row }
 import server/auth
-import server/db { Tx }
+import server/db { Page, Tx }
 import server/http { Created }
+import server/owned
 import server/row
 import server/verbs { Verbs }
-import ./access { Admin, Login, Role }
+import ./access { Admin, Login, Member, Profile, Role }
 import ./names { Name }
 
 pub fn add_routes(edit router: http.Router<Login>) {
+  router.read("GET /accounts", list_accounts)
   router.change("POST /accounts", add_account)
 
   // A token is never stored, so a retry can't be sent the same one. It gets a new one.
   router.change("POST /accounts/:id/token", replace_token, key: :ignored)
+}
+
+fn list_accounts(member: Member, paging: owned.Wanted<100>) -> Page<Profile> {
+  db.page<Profile>(access.profiles(member), "id", paging.page())
 }
 
 data NewAccount is Json { name: Name, role: Role }

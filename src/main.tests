@@ -746,6 +746,8 @@ test "a misspelled guard or filter is refused, and nothing is saved" {
 
 // The query names in README.md, by route. A route that isn't here takes none.
 const documented_names: [(Str, Str)] = [
+  ("GET /accounts", "limit"),
+  ("GET /accounts", "after"),
   ("GET /sets", "limit"),
   ("GET /sets", "after"),
   ("GET /sets/:id/edits", "limit"),
@@ -784,7 +786,7 @@ test "no route but the health check ignores a name in its query" (other: ShortTe
     light_booth()
     before = test_db.read_rows()
     routes = served_routes().filter(((_, pattern)) => pattern != "/healthz")
-    expect routes.size >= 13
+    expect routes.size >= 14
     for (method, pattern) in routes {
       for name in ["limit", "after", "shot", "based_on", "id", other[..]] {
         reply = call_route(admin(), method, pattern, "{name.percent_encode()}=nonsense")
@@ -2039,6 +2041,7 @@ test "strangers get nothing, and artists can't change the plan" {
   set_time_limit(5m)
   access_test.run(with_server, set_up_crew, [
     :shared("/sets/*"),
-    :untested("/accounts/*"),  // Only admins can call these, which the first test checks.
+    :shared("GET /accounts"),
+    :untested("POST /accounts/*"),  // Only admins can call these, which the first test checks.
   ])
 }

@@ -7,7 +7,7 @@ import ./access { Login }
 
 // The names that each route's handler reads. A route that isn't listed takes none.
 table takes(method: Str, pattern: Str, name: Str) -> Bool {
-  "GET" or "HEAD"   | "/sets"                                   | "limit" or "after"           => true
+  "GET" or "HEAD"   | "/accounts" or "/sets"                    | "limit" or "after"           => true
   "GET" or "HEAD"   | "/sets/:id/edits"                         | "limit" or "after" or "shot" => true
   "POST"            | "/sets/:id/edits" or "/sets/:id/previews" | "based_on"                   => true
   "POST"            | "/sets/:id/shots"                         | "based_on"                   => true
