@@ -69,7 +69,7 @@ An object is a `group`, `scenery`, a `light` or a `camera`, and any of them can 
 
 A group is empty if it has no scenery, light or camera anywhere inside it. A prune keeps one that's locked, or that any light or camera in the set aims at, and the groups that hold it. It removes the other empty groups, even those inside a kept one, so it changes no aim and no lock refuses it. Being a shot's subject doesn't keep a group, and the shot drops it, as after a delete. A prune that finds none is still saved, and no other edit clears them out.
 
-A lock holds an object's position and facing, and the spot on the stage that it aims at. A move that would shift that spot gets 409 `locked`, naming the light or camera, even if it's a `prop_moved` move of something else. Only an `aim`, a `clear_aim` or a `prop_moved` move of that very object may shift it. Its target can still be regrouped, dissolved, deleted or turned about the spot.
+A lock holds an object's position and facing, and the spot on the stage that it aims at. A move that would shift that spot gets 409 `locked`, naming the light or camera, even if it's a `prop_moved` move of something else. Only an `aim`, a `clear_aim` or a `prop_moved` move of that very object may shift it. Its target can still be regrouped, dissolved, deleted or turned about the spot. A locked object can't be deleted or dissolved, even by name, until it's unlocked, which anyone in the crew may do.
 
 A report has:
 - `based_on`, the revision before the edit, and `created` and `copies`, the ids of what it made.
@@ -78,7 +78,7 @@ A report has:
 
 Objects have no size and cameras no lens, so the service goes by names, nesting and aims, and not by what is in frame. A shot covers its camera, its subjects, its camera's target, and all that's inside those. It's affected through what it names, the scenery and lights that it covers, and any light that's aimed at a covered object or at something that holds one. A light with no aim counts as one that's aimed at the stage, wherever it's nested, so aim it to narrow its shots.
 
-An object that a `reparent` lists becomes a subject of a shot if it was inside one of that shot's subjects, and its new parent is neither one of them nor inside one. The old subjects stay. If that would give the set's shots over 200,000 subjects in all, the reparent gets 409 `set_full`.
+When a shot's subject is dissolved, its children become subjects, and one that's deleted or pruned is dropped. An object that a `reparent` lists becomes a subject of a shot if it was inside one of that shot's subjects, and its new parent is neither one of them nor inside one. The old subjects stay. If that would give the set's shots over 200,000 subjects in all, the reparent gets 409 `set_full`.
 
 A malformed request gets 400. One that the set can't take gets 409, with a `code`: `no_such_object`, `locked`, `inside_itself`, `not_a_group`, `not_a_camera`, `cannot_aim`, `aims_at_itself`, `stage_is_fixed`, `out_of_reach`, `set_full` or `stale`.
 
@@ -103,10 +103,14 @@ There's one report, whose `changes` and `shots` compare the set before the batch
 ## Limits
 - When a target is dissolved or deleted, its aims keep their spot and pass to the nearest surviving object that held it, and that never refuses the edit. Until they're aimed again, they don't follow its former children, and may count for more shots. The report's `reaimed` says which those are.
 - A reparent only keeps what was inside a shot's subjects. An object that was inside just its camera, or its camera's target, doesn't become a subject when it's taken out, so the shot no longer covers it. To keep it, name the target as a subject too.
-- `prop_moved` moves only the named object and its contents. Others that are locked to the same prop each need a move of their own.
+- A light that aims at a group stops counting for a subject that's reparented out of that group, even though it still points at the same spot.
+- A shot whose camera is deleted no longer covers that camera's target.
+- Several objects may be locked to one prop, but `prop_moved` moves only the named object and its contents, so the others stay behind until they're moved too. Nested objects that are locked to one prop can't each have a `prop_moved` move, because the inner one's lock refuses the outer one's move. A batch can unlock the inner one, move the outer and lock the inner one again.
+- In the history, `made_at` can run backward when edits wait for each other. The revisions give the order.
 - The number of sets and the history have no quota. One move of a full set adds a report of about 450 KB.
 - A batch that creates most of its 20,000 objects and affects most shots can have a report of over 1 MiB, which isn't kept for its idempotency key. A repeat then does nothing and gets 409 `already_done`, and the report is in the history.
-- A body may have 256 KiB, even a batch's. 100 steps on a full set take about two seconds, and the set's other changes wait for them.
+- A body may have 256 KiB, even a batch's. A batch of 100 steps on a full set is tested to take under ten seconds, and the set's other changes wait for it.
+- One very busy set can hold up the others.
 
 ## What's proved, and what's tested
 The proofs cover working out an edit and its report, for a set that's in memory. Reading the request, loading the set, writing the changes and sending the reply are only tested, except as said below. It's also only tested that no request overflows a number or runs out of time.
