@@ -1,5 +1,6 @@
 // Generates batches, and works out what each should do by giving the model its edits one at a time.
 import json { Tree }
+import ./bodies { batch }
 import ./contents { Made, Report }
 import ./edits { Edit }
 import ./generated { Near, Step }
@@ -49,7 +50,7 @@ pub fn Draft.trial(self, model: Model, based_on: Int) -> Trial {
     next = taken
   }
 
-  body = `{"op":"batch","edits":[` + written.join(",") + "]}"
+  body = batch(written.map(step => step[..]))
   Trial { body, edits, refused_at, report: model.batch_report(made, next, based_on), next }
 }
 

@@ -1,8 +1,9 @@
 // Runs generated edits on both the program and the model, and compares them after each.
 import json
+import ./bodies { add_group, batch, reparent }
 import ./changes { Changes }
 import ./drafts { Draft }
-import ./edits { Edit, OneObject, Reparent }
+import ./edits { Edit, OneObject }
 import ./generated { Dressing, Steps }
 import ./geometry { Point, Pose }
 import ./model { Model }
@@ -151,13 +152,9 @@ test "a batch does what its steps do one at a time" (dressing: Dressing, draft: 
   expect after.scene.next_id == trial.next.next_id
 }
 
-fn work_out_batch(before: Contents, steps: [Str]) -> (Contents, Report) {
-  work_out_body(before, `{"op":"batch","edits":[` + steps.join(",") + "]}")
-}
-
 // Returns the code and the field of a batch's refusal.
 fn refusal_of(before: Contents, steps: [Str]) -> Text {
-  _ = work_out_batch(before, steps) catch error.Error(e) {
+  _ = work_out_body(before, batch(steps)) catch error.Error(e) {
     return "{e.client_code()} {error.field_of(e)}"
   }
 
@@ -172,8 +169,6 @@ fn half_full_set() -> Contents {
   Contents { scene, shots: Map(), next_shot_id: 1 }
 }
 
-const add_group: Str = `{"op":"add","name":"group","kind":"group"}`
-
 test "a batch may create 20,000 objects in all, and each step has to fit in the set" {
   before = half_full_set()
   steps: List<Str> = [
@@ -183,7 +178,7 @@ test "a batch may create 20,000 objects in all, and each step has to fit in the 
     `{"op":"delete","object":"b"}`,
   ]
 
-  (after, report) = work_out_batch(before, steps)
+  (after, report) = work_out_body(before, batch(steps))
   expect report.changes == Changes {} and after.scene.next_id == 30_001
   expect refusal_of(before, steps + [add_group]) == "set_full edits[4]"
   expect refusal_of(before, [steps[0], add_group, steps[1]]) == "set_full edits[1]"
@@ -216,10 +211,8 @@ test "a reparent may fill the shots with subjects, and no more" {
 
   before = Contents { scene, shots, next_shot_id: 1001 }
 
-  all = json.encode(Edit.reparent(Reparent { objects: parts, parent: 0 }))
-  expect refusal_of(before, [add_group, all]) == "set_full edits[1]"
-  most = json.encode(Edit.reparent(Reparent { objects: parts[..199], parent: 0 }))
-  (after, _) = work_out_body(before, most)
+  expect refusal_of(before, [add_group, reparent(parts, 0)]) == "set_full edits[1]"
+  (after, _) = work_out_body(before, reparent(parts[..199], 0))
   expect after.shots.all((_, shot) => shot.subjects == Set.of([group] + parts[..199]))
 }
 
@@ -231,6 +224,6 @@ test "a batch can copy an object into itself at every step" {
   }
 
   empty = Contents { scene: Scene.empty(), shots: Map(), next_shot_id: 1 }
-  (after, report) = work_out_batch(empty, steps.map(step => step[..]))
+  (after, report) = work_out_body(empty, batch(steps.map(step => step[..])))
   expect report.changes.added.size == 100 and after.scene.objects[100].parent == 99
 }

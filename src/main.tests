@@ -10,6 +10,7 @@ import server/scenarios {
   Reply, TestClient, anonymous, as_user, checkpoint, served_routes, set_peer, wait,
 }
 import server/test_db
+import ./bodies { add_group, batch, prune, reparent }
 import ./changes { Changes }
 import ./drafts { Draft }
 import ./generated { Dressing, Step, Steps }
@@ -1182,8 +1183,6 @@ fn turned_booth() {
   expect current_revision() == 10
 }
 
-fn batch(steps: [Str]) -> Text { `{"op":"batch","edits":[` + steps.join(",") + "]}" }
-
 data ShownReport is Json { changes: Changes, shots: List<AffectedShot> }
 
 fn save_batch(steps: [Str], changes: Changes, shots: [Int]) -> Reply {
@@ -1220,8 +1219,6 @@ fn malformed_field(body: Str) -> Text {
 fn subjects(shot: Int) -> Text {
   admin().get("/sets/1/shots").json_at("shots.{shot - 1}.subjects")
 }
-
-const add_group: Str = `{"op":"add","name":"group","kind":"group"}`
 
 test "a batch reports only the shots that end up different" {
   with_server(() => {
@@ -1337,15 +1334,15 @@ test "a batch groups a selection, and can then move the group" {
   with_server(() => {
     turned_booth()
     add = `{"op":"add","name":"all","kind":"group","at":{"x":500,"turns":2},"as":"g"}`
-    reparent = `{"op":"reparent","objects":[1,5],"parent":"g"}`
+    regroup = `{"op":"reparent","objects":[1,5],"parent":"g"}`
     grouped = Changes { added: [7], regrouped: [1, 5] }
     if each(false, true) {
       move = `{"op":"move","object":"g","to":{"x":600,"turns":2}}`
       moved = Changes { ..grouped, moved: [1, 2, 5, 6], reaimed: [3, 6] }
-      _ = save_batch([add, reparent, move], moved, shots: [1, 2])
+      _ = save_batch([add, regroup, move], moved, shots: [1, 2])
       expect field(5, "on_stage.x") == "-2900"
     } else {
-      _ = save_batch([add, reparent], grouped, shots: [])
+      _ = save_batch([add, regroup], grouped, shots: [])
     }
 
     expect field(5, "local") == `{"x":3500,"y":0,"z":0,"turns":2}`
@@ -1534,8 +1531,6 @@ fn cluttered_booth() {
   _ = admin().post("/sets/1/shots", `{"name":"table","camera":6,"subjects":[3]}`)
   expect current_revision() == 11
 }
-
-fn prune(id: Int) -> Text { json.object().put("op", "prune").put("object", id).finish() }
 
 fn object_ids() -> List<Int> {
   json.decode<ShownSet>(admin().get("/sets/1").body).objects.map(object => object.id)
@@ -1728,10 +1723,6 @@ fn marked_booth() {
 
   _ = admin().post("/sets/1/shots", `{"name":"booth","camera":6,"subjects":[1]}`)
   expect current_revision() == 12
-}
-
-fn reparent(objects: List<Int>, parent: Int) -> Text {
-  json.object().put("op", "reparent").put("objects", objects).put("parent", parent).finish()
 }
 
 test "an object that's regrouped out of a subject becomes one, and its moves are still reported" {
