@@ -20,27 +20,37 @@ import ./impact { AffectedShot, Reason }
 import ./model { Model }
 import ./scene { Aim, Kind, Stored }
 import ./shots { Shot }
-
-with scenarios
-
-const admin_token: Str = "the admin's token for tests"
-
-// The test database accepts any client, so its password is empty.
-with Keys, KeyChecks =
-  FakeKeys.with_keys([("DATABASE_URL", "".bytes), ("ADMIN_TOKEN", admin_token.bytes)])
-
-fn with_server(scene: fn()) { test_db.run(main, database.Migrations.steps, scene) }
-
-fn with_token(name: Str, token: Str) -> TestClient {
-  as_user(name).with_header("authorization", "Bearer {token}")
+import ./server_tests/helpers/crew { admin, hire, with_token }
+import ./server_tests/helpers/routes { call_route, unknown_name }
+import ./server_tests/helpers/sending {
+  causes_of, expect_saved, malformed_field, preview, preview_and_send, refusal, refuse_batch,
+  save_batch, save_edit, send,
+}
+import ./server_tests/helpers/shown {
+  ShownAim, ShownObject, ShownSet, current_revision, field, object_ids, revisions_for, shown_set,
+  subjects,
 }
 
-fn admin() -> TestClient { with_token("admin", admin_token) }
+with scenarios, Keys, KeyChecks = server_keys()
 
-fn hire(name: Str, role: Role) -> TestClient {
-  body = json.object().text("name", name).text("role", role.name).finish()
-  id = admin().post("/accounts", body).int_at("id")
-  with_token(name, admin().post("/accounts/{id}/token", "").text_at("token"))
+pub const admin_token: Str = "the admin's token for tests"
+
+// The test database accepts any client, so its password is empty.
+pub fn server_keys() -> FakeKeys {
+  FakeKeys.with_keys([("DATABASE_URL", "".bytes), ("ADMIN_TOKEN", admin_token.bytes)])
+}
+
+// The first version's migrations ended with "create_history", which is the tenth.
+const first_version_migrations = 10
+
+// Runs a test's scene. `setup` has any statements to run on the database before the server starts.
+pub fn with_server(setup: [Sql] = [], scene: fn()) {
+  test_db.run(main, database.Migrations.steps, inserts: setup, scene)
+}
+
+// Here `setup` runs on the first version's tables, which the server then has to upgrade.
+pub fn with_upgraded_server(setup: [Sql], scene: fn()) {
+  test_db.run(main, database.Migrations.steps[..first_version_migrations], inserts: setup, scene)
 }
 
 test "only admins hand out tokens, and a new token ends the last one" {
@@ -73,7 +83,7 @@ const stored_tokens: Sql = """
   """
 
 test "an upgrade ends a token that was stored for the first admin, and no other" {
-  test_db.run(main, database.Migrations.steps[..10], inserts: [stored_tokens], () => {
+  with_upgraded_server(setup: [stored_tokens], () => {
     expect admin().get("/sets").status() == 200
     expect test_db.rows("select name from account where token_hash is not null") == [["ann"]]
   })
@@ -130,23 +140,6 @@ test "the whole crew sees a new set" {
     expect ann.post("/sets", `{"name":"a\u0000b"}`).status() == 400
     expect bo.get("/sets").json_at("items") == `[{"id":1,"name":"Diner"}]`
   })
-}
-
-fn send(client: TestClient, change: Str) -> Reply { client.post("/sets/1/edits", change) }
-
-fn refusal(reply: Reply) -> Text {
-  expect reply.status() == 409
-  reply.text_at("code")
-}
-
-// Returns one field of an object in the first set, as JSON.
-fn field(id: Int, name: Str) -> Text {
-  set = admin().get("/sets/1")
-  for at in 0..set.int_at("objects.size") {
-    if set.int_at("objects.{at}.id") == id { return set.json_at("objects.{at}.{name}") }
-  }
-
-  panic("there's no object {id}")
 }
 
 // Makes the first set, and returns an artist. It has a booth (1), with a table (2) that has a cup
@@ -446,8 +439,6 @@ test "a shot that's planned as its subject is deleted is refused, or else told o
   })
 }
 
-fn preview(client: TestClient, change: Str) -> Reply { client.post("/sets/1/previews", change) }
-
 test "a preview saves nothing, and says what the edit then does" {
   with_server(() => {
     ann = diner()
@@ -576,18 +567,6 @@ fn light_booth() {
   expect current_revision() == 9
 }
 
-fn current_revision() -> Int { admin().get("/sets/1").int_at("revision") }
-
-// Sends an edit, whose preview has to get the same reply.
-fn preview_and_send(change: Str) -> Reply {
-  foreseen = preview(admin(), change)
-  reply = send(admin(), change)
-  expect foreseen.status() == reply.status() and foreseen.body == reply.body
-  reply
-}
-
-fn expect_saved(change: Str) { expect preview_and_send(change).status() == 200 }
-
 fn expect_locked(change: Str, by: Int) {
   before = admin().get("/sets/1").body
   reply = preview_and_send(change)
@@ -686,15 +665,6 @@ test "two artists can't both lock an object to their own props" {
   })
 }
 
-data ShownImpact is Json { shots: List<AffectedShot> }
-
-// Makes an edit, and returns each of its causes as a shot, an object and a reason.
-fn causes_of(change: Str) -> List<(Int, Int, Reason)> {
-  affected = json.decode<ShownImpact>(preview_and_send(change).body).shots
-  expect affected.all(shot => shot.cause_count == shot.causes.size)
-  affected.flat_map(shot => shot.causes.map(cause => (shot.id, cause.object, cause.reason)))
-}
-
 test "a light with no aim counts for every shot, wherever it's nested" {
   with_server(() => {
     light_booth()
@@ -713,17 +683,9 @@ test "aiming a light narrows its shots, and clearing its aim widens them" {
     expect causes_of(`{"op":"add","name":"fill","kind":"light","parent":1}`)
       == [(1, 7, :entered), (2, 7, :entered)]
 
-    shown = json.decode<ShownSet>(admin().get("/sets/1").body).objects
+    shown = shown_set().objects
     expect shown.filter(object => object.aim is not none).map(object => object.id) == [3]
   })
-}
-
-// An empty name gets no `field`, whether it's in the query or the body.
-data ShownProblem is Json { field: Text = "" }
-
-fn unknown_name(reply: Reply) -> Text {
-  expect reply.status() == 400 and reply.text_at("code") == "unknown_name"
-  json.decode<ShownProblem>(reply.body).field
 }
 
 test "a misspelled guard or filter is refused, and nothing is saved" {
@@ -760,23 +722,6 @@ const documented_names: [(Str, Str)] = [
   ("PUT /sets/:id/shots/:shot_id", "based_on"),
   ("DELETE /sets/:id/shots/:shot_id", "based_on"),
 ]
-
-// Sends a route a request that's good apart from its query. It's about account 2, or else the first
-// of everything.
-fn call_route(client: TestClient, method: Str, pattern: Str, query: Str) -> Reply {
-  id = if pattern.starts_with("/accounts") { "2" } else { "1" }
-  path = pattern.split('/').map(part => if part.starts_with(":") { id } else { part }).join("/")
-  body = match "{method} {pattern}"[..] {
-    "POST /accounts" => `{"name":"bo","role":"artist"}`
-    "POST /sets" => `{"name":"Street"}`
-    "POST /sets/:id/edits" | "POST /sets/:id/previews" => `{"op":"delete","object":5}`
-    "POST /sets/:id/shots" | "PUT /sets/:id/shots/:shot_id" =>
-      `{"name":"wide","camera":4,"subjects":[]}`
-    else => ""
-  }
-
-  client.call(method, "{path}?{query}", body)
-}
 
 type ShortText = Text where it.size <= 40
 
@@ -1112,7 +1057,7 @@ const forgetful_updates: Sql = """
   """
 
 test "an edit isn't saved unless its rows read back as they were written" {
-  test_db.run(main, database.Migrations.steps, inserts: [forgetful_updates], () => {
+  with_server(setup: [forgetful_updates], () => {
     ann = diner()
     _ = admin().post("/sets/1/shots", `{"name":"insert","camera":6,"subjects":[3]}`)
     _ = send(ann, `{"op":"lock","object":4,"prop":"practical"}`)
@@ -1135,7 +1080,7 @@ const analyzed_set: Sql = """
 
 // test/query_plans.py starts from a new database, which has no statistics to lose.
 test "an upgrade keeps a set, and drops what Postgres had learned of its size" {
-  test_db.run(main, database.Migrations.steps[..10], inserts: [analyzed_set], () => {
+  with_upgraded_server(setup: [analyzed_set], () => {
     expect field(0, "name") == `"stage"`
     expect test_db.rows("""
       select attname from pg_stats where tablename = 'object' and attname in ('set_id', 'id')
@@ -1181,43 +1126,6 @@ fn turned_booth() {
   _ = admin().post("/sets/1/shots", `{"name":"booth","camera":4,"subjects":[1]}`)
   _ = admin().post("/sets/1/shots", `{"name":"door","camera":4,"subjects":[5]}`)
   expect current_revision() == 10
-}
-
-data ShownReport is Json { changes: Changes, shots: List<AffectedShot> }
-
-fn save_batch(steps: [Str], changes: Changes, shots: [Int]) -> Reply {
-  save_edit(batch(steps), changes, shots)
-}
-
-// Saves an edit or a batch, which has to be one revision with just these changes and shots.
-fn save_edit(change: Str, changes: Changes, shots: [Int]) -> Reply {
-  revision = current_revision()
-  reply = preview_and_send(change)
-  expect reply.status() == 200 and reply.int_at("based_on") == revision
-  report = json.decode<ShownReport>(reply.body)
-  expect report.changes == changes and report.shots.map(shot => shot.id) == shots
-  expect current_revision() == revision + 1
-  reply
-}
-
-// Sends a batch that has to be refused at one step, and to change no row.
-fn refuse_batch(steps: [Str], code: Str, at: Int) -> Reply {
-  before = test_db.read_rows()
-  reply = preview_and_send(batch(steps))
-  expect refusal(reply) == code and reply.text_at("field") == "edits[{at}]"
-  expect test_db.read_rows() == before
-  reply
-}
-
-// Returns the `field` of a malformed request, which is refused before `based_on` is looked at.
-fn malformed_field(body: Str) -> Text {
-  reply = admin().post("/sets/1/edits?based_on=0", body)
-  expect reply.status() == 400 and preview(admin(), body).body == reply.body
-  reply.text_at("field")
-}
-
-fn subjects(shot: Int) -> Text {
-  admin().get("/sets/1/shots").json_at("shots.{shot - 1}.subjects")
 }
 
 test "a batch reports only the shots that end up different" {
@@ -1305,11 +1213,6 @@ const add_and_aim_fill: [Str] = [
   `{"op":"add","name":"fill","kind":"light","at":{"z":3000},"as":"fill"}`,
   `{"op":"aim","object":"fill","target":5}`,
 ]
-
-fn revisions_for(shot: Int) -> List<Int> {
-  listed = admin().get("/sets/1/edits?shot={shot}")
-  List.filled_by(listed.int_at("items.size"), at => listed.int_at("items.{at}.revision"))
-}
 
 test "a light that's added and aimed in one batch is one entry, for just the shot that it lights" {
   with_server(() => {
@@ -1530,10 +1433,6 @@ fn cluttered_booth() {
 
   _ = admin().post("/sets/1/shots", `{"name":"table","camera":6,"subjects":[3]}`)
   expect current_revision() == 11
-}
-
-fn object_ids() -> List<Int> {
-  json.decode<ShownSet>(admin().get("/sets/1").body).objects.map(object => object.id)
 }
 
 test "a prune removes the empty groups at any depth, and a second is saved with no change" {
@@ -1882,20 +1781,6 @@ test "no part of a shot can be left out of its replacement" {
   })
 }
 
-data ShownAim { target: Int, offset: Point, on_stage: Point }
-
-data ShownObject {
-  id: Int,
-  name: Text,
-  kind: Kind,
-  parent: Int?,
-  local: Pose,
-  on_stage: Pose,
-  locked_to: Text?,
-  aim: ShownAim?,
-}
-
-data ShownSet is Json { revision: Int, objects: List<ShownObject> }
 data ShownShot { id: Int, name: Text, camera: Int?, subjects: List<Int> }
 data ShownPlan is Json { shots: List<ShownShot> }
 
@@ -1917,7 +1802,7 @@ fn expect_shown_as(model: Model, revision: Int) {
     }
   })
 
-  expect json.decode<ShownSet>(admin().get("/sets/1").body) == ShownSet { revision, objects }
+  expect shown_set() == ShownSet { revision, objects }
   expect json.decode<ShownPlan>(admin().get("/sets/1/shots").body).shots
     == model.shots.map((id, shot) => {
       ShownShot {
@@ -1932,15 +1817,14 @@ fn expect_shown_as(model: Model, revision: Int) {
 // Previews an edit and makes it, in both the server and the model, or sees both refuse it. Returns
 // the shots that it affected.
 fn send_to_both(edit model: Model, edit revision: Int, change: Edit) -> List<Int> {
-  foreseen = preview(admin(), json.encode(change))
-  reply = send(admin(), json.encode(change))
+  reply = preview_and_send(json.encode(change))
   next = model.after(change) else {
-    expect refusal(reply) == refusal(foreseen)
+    expect reply.status() == 409
     return []
   }
 
   report = model.report(change, next, based_on: revision)
-  expect reply.body == json.encode(report) and foreseen.body == reply.body
+  expect reply.body == json.encode(report)
   model = next
   revision += 1
   expect admin().get("/sets/1/edits/{revision}").json_at("report") == reply.body
