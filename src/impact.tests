@@ -12,7 +12,7 @@ const camera_b = 9
 
 // Shot 1 is through camera A, which aims at the table. Shot 2 is of the street, through camera B.
 // The key light aims at the booth, which holds the table.
-fn diner() -> (Scene, Shots) {
+fn set_with_two_shots() -> (Scene, Shots) {
   var scene = Scene.empty()
   for change in [
     `{"op":"add","name":"booth","kind":"group"}`,
@@ -36,7 +36,7 @@ fn diner() -> (Scene, Shots) {
 }
 
 fn affected_by(change: Str) -> List<AffectedShot> {
-  (before, planned) = diner()
+  (before, planned) = set_with_two_shots()
   var after = copy before
   asked = json.decode<Edit>(change)
   _ = edits.apply(edit after, asked)
@@ -69,7 +69,7 @@ test "a light affects the shots of what it's aimed at" {
 }
 
 test "a light with no aim counts as one aimed at the stage does, and a camera with none doesn't" {
-  (before, _) = diner()
+  (before, _) = set_with_two_shots()
   planned = Map.of_pairs([
     (1, Shot { name: "only a camera", camera: camera_b, subjects: Set() }),
     (2, Shot { name: "only a subject", camera: none, subjects: Set.of([car]) }),
@@ -114,7 +114,7 @@ test "an edit that a shot can't see doesn't affect it" {
 }
 
 test "shots are told apart across batches" {
-  (before, _) = diner()
+  (before, _) = set_with_two_shots()
   var after = copy before
   change = Edit.delete(OneObject { object: car })
   _ = edits.apply(edit after, change)

@@ -22,6 +22,9 @@ import ./scene { Aim, Kind, Stored }
 import ./shots { Shot }
 import ./server_tests/helpers/crew { admin, hire, with_token }
 import ./server_tests/helpers/routes { call_route, unknown_name }
+import ./server_tests/helpers/samples {
+  set_for_batches, set_for_lights, set_for_poses, set_for_prunes, set_for_subjects_and_marks,
+}
 import ./server_tests/helpers/sending {
   causes_of, expect_saved, malformed_field, preview, preview_and_send, refusal, refuse_batch,
   save_batch, save_edit, send,
@@ -142,28 +145,9 @@ test "the whole crew sees a new set" {
   })
 }
 
-// Makes the first set, and returns an artist. It has a booth (1), with a table (2) that has a cup
-// (3) on it, and a lamp (4). Outside the booth are a key light (5) and a camera (6).
-fn diner() -> TestClient {
-  ann = hire("ann", :artist)
-  expect ann.post("/sets", `{"name":"Diner"}`).int_at("id") == 1
-  for at, change in [
-    `{"op":"add","name":"booth","kind":"group","at":{"x":1000,"turns":1}}`,
-    `{"op":"add","name":"table","kind":"scenery","parent":1,"at":{"x":200,"y":30,"turns":1}}`,
-    `{"op":"add","name":"cup","kind":"scenery","parent":2,"at":{"x":5,"z":700}}`,
-    `{"op":"add","name":"lamp","kind":"light","parent":1,"at":{"z":2000}}`,
-    `{"op":"add","name":"key","kind":"light","at":{"y":-3000,"z":3000}}`,
-    `{"op":"add","name":"A","kind":"camera","at":{"y":-4000,"z":1500}}`,
-  ] {
-    expect send(ann, change).int_at("created") == at + 1
-  }
-
-  ann
-}
-
 test "an object is stored relative to its parent, and shown on the stage too" {
   with_server(() => {
-    _ = diner()
+    _ = set_for_poses()
     expect field(3, "local") == `{"x":5,"y":0,"z":700,"turns":0}`
     expect field(3, "on_stage") == `{"x":965,"y":200,"z":700,"turns":2}`
     expect test_db.rows("select parent_id, x, y, z from object where id = 3")
@@ -173,7 +157,7 @@ test "an object is stored relative to its parent, and shown on the stage too" {
 
 test "a pose is whole millimeters and quarter turns, within reach" {
   with_server(() => {
-    ann = diner()
+    ann = set_for_poses()
     for at in [
       `{"x":1.5}`,
       `{"turns":4}`,
@@ -191,7 +175,7 @@ test "a pose is whole millimeters and quarter turns, within reach" {
 
 test "a set loads with a parent and its child at opposite corners of the stage" {
   with_server(() => {
-    ann = diner()
+    ann = set_for_poses()
     corner = `{"x":1000000000,"y":-1000000000,"z":1000000000,"turns":3}`
     opposite = `{"x":-1000000000,"y":1000000000,"z":-1000000000,"turns":0}`
     _ = send(ann, `{"op":"move","object":5,"to":` + corner + "}")
@@ -204,7 +188,7 @@ test "a set loads with a parent and its child at opposite corners of the stage" 
 
 test "an edit can't name another set's object" {
   with_server(() => {
-    ann = diner()
+    ann = set_for_poses()
     change = `{"op":"add","name":"saucer","kind":"scenery","parent":2}`
     expect ann.post("/sets/2/edits", change).status() == 404
     _ = ann.post("/sets", `{"name":"Street"}`)
@@ -214,7 +198,7 @@ test "an edit can't name another set's object" {
 
 test "a refusal says why" {
   with_server(() => {
-    ann = diner()
+    ann = set_for_poses()
     for (change, code) in [
       (`{"op":"rename","object":9,"name":"a"}`, "no_such_object"),
       (`{"op":"lock","object":0,"prop":"floor"}`, "stage_is_fixed"),
@@ -230,7 +214,7 @@ test "a refusal says why" {
 
 test "a move and a new name are saved" {
   with_server(() => {
-    ann = diner()
+    ann = set_for_poses()
     expect send(ann, `{"op":"move","object":1,"to":{"x":-500}}`).status() == 200
     expect send(ann, `{"op":"rename","object":3,"name":"mug"}`).status() == 200
     expect field(3, "local") == `{"x":5,"y":0,"z":700,"turns":0}`
@@ -241,7 +225,7 @@ test "a move and a new name are saved" {
 
 test "a locked object only moves with its prop, or once it's unlocked" {
   with_server(() => {
-    ann = diner()
+    ann = set_for_poses()
     expect send(ann, `{"op":"lock","object":2,"prop":"real table"}`).status() == 200
     expect field(2, "locked_to") == `"real table"`
     expect refusal(send(ann, `{"op":"move","object":1,"to":{}}`)) == "locked"
@@ -258,7 +242,7 @@ test "a locked object only moves with its prop, or once it's unlocked" {
 
 test "an object that changes parent stays in place, and then follows the new one" {
   with_server(() => {
-    ann = diner()
+    ann = set_for_poses()
     expect send(ann, `{"op":"reparent","objects":[3],"parent":5}`).status() == 200
     expect field(3, "on_stage") == `{"x":965,"y":200,"z":700,"turns":2}`
     expect field(3, "local") == `{"x":965,"y":3200,"z":-2300,"turns":2}`
@@ -277,7 +261,7 @@ fn race(changes: [Str]) -> List<Int> {
 
 test "two artists can't make a loop between them" {
   with_server(() => {
-    _ = diner()
+    _ = set_for_poses()
     statuses = race([
       `{"op":"reparent","objects":[1],"parent":5}`,
       `{"op":"reparent","objects":[5],"parent":3}`,
@@ -288,7 +272,7 @@ test "two artists can't make a loop between them" {
 
 test "an aim is saved, outlasts its target's regrouping, and can be cleared" {
   with_server(() => {
-    ann = diner()
+    ann = set_for_poses()
     _ = send(ann, `{"op":"aim","object":5,"target":3,"offset":{"x":1,"y":2,"z":3}}`)
     _ = send(ann, `{"op":"reparent","objects":[3],"parent":0}`)
     expect field(5, "aim")
@@ -301,7 +285,7 @@ test "an aim is saved, outlasts its target's regrouping, and can be cleared" {
 
 test "dissolving and deleting repair the links that are saved, and an id is never used again" {
   with_server(() => {
-    ann = diner()
+    ann = set_for_poses()
     _ = send(ann, `{"op":"aim","object":5,"target":1}`)
     _ = send(ann, `{"op":"aim","object":4,"target":3}`)
     expect send(ann, `{"op":"dissolve","object":1}`).status() == 200
@@ -319,7 +303,7 @@ test "dissolving and deleting repair the links that are saved, and an id is neve
 
 test "a light that loses a target inside it keeps the spot, and goes on carrying it" {
   with_server(() => {
-    ann = diner()
+    ann = set_for_poses()
     _ = send(ann, `{"op":"add","name":"flag","kind":"scenery","parent":5,"at":{"x":400}}`)
     _ = send(ann, `{"op":"aim","object":5,"target":7}`)
     expect send(ann, `{"op":"delete","object":7}`).json_at("changes.reaimed") == "[5]"
@@ -336,7 +320,7 @@ test "a light that loses a target inside it keeps the spot, and goes on carrying
 
 test "a lock and a delete that arrive together can't both succeed" {
   with_server(() => {
-    _ = diner()
+    _ = set_for_poses()
     expect race([`{"op":"lock","object":3,"prop":"real cup"}`, `{"op":"delete","object":1}`])
       == [200, 409]
   })
@@ -344,7 +328,7 @@ test "a lock and a delete that arrive together can't both succeed" {
 
 test "a duplicate is saved with its links repaired" {
   with_server(() => {
-    ann = diner()
+    ann = set_for_poses()
     _ = send(ann, `{"op":"aim","object":4,"target":3}`)
     reply = send(ann, `{"op":"duplicate","object":1,"at":{"x":5000}}`)
     expect reply.int_at("created") == 7 and reply.json_at("copies.3") == `{"original":4,"id":10}`
@@ -355,7 +339,7 @@ test "a duplicate is saved with its links repaired" {
 
 test "duplicates that arrive together get different ids" {
   with_server(() => {
-    _ = diner()
+    _ = set_for_poses()
     change = `{"op":"duplicate","object":1}`
     expect race([change, change, change]) == [200, 200, 200]
     expect admin().get("/sets/1").int_at("objects.size") == 7 + 3 * 4
@@ -364,7 +348,7 @@ test "duplicates that arrive together get different ids" {
 
 test "a retry doesn't duplicate twice, even if a reply is lost" {
   with_server(() => {
-    ann = diner().with_header("idempotency-key", "k")
+    ann = set_for_poses().with_header("idempotency-key", "k")
     change = `{"op":"duplicate","object":1}`
     _ = simulate(only: [:lost_reply], () => send(ann, change))
     expect send(ann, change).int_at("created") == 7
@@ -374,7 +358,7 @@ test "a retry doesn't duplicate twice, even if a reply is lost" {
 
 test "supervisors plan shots, and artists only read them" {
   with_server(() => {
-    (ann, sue) = (diner(), hire("sue", :supervisor))
+    (ann, sue) = (set_for_poses(), hire("sue", :supervisor))
     wide = `{"name":"wide","camera":6,"subjects":[5,1,5]}`
     expect ann.post("/sets/1/shots", wide).status() == 403
     expect sue.post("/sets/1/shots", wide).int_at("id") == 1
@@ -397,7 +381,7 @@ test "supervisors plan shots, and artists only read them" {
 
 test "a shot needs a camera, and subjects that exist" {
   with_server(() => {
-    _ = diner()
+    _ = set_for_poses()
     expect refusal(admin().post("/sets/1/shots", `{"name":"a","camera":5}`)) == "not_a_camera"
     expect refusal(admin().post("/sets/1/shots", `{"name":"a","camera":9}`)) == "no_such_object"
     expect refusal(admin().post("/sets/1/shots", `{"name":"a","camera":6,"subjects":[9]}`))
@@ -407,7 +391,7 @@ test "a shot needs a camera, and subjects that exist" {
 
 test "a shot keeps a dissolved group's children, and loses what's deleted" {
   with_server(() => {
-    ann = diner()
+    ann = set_for_poses()
     _ = admin().post("/sets/1/shots", `{"name":"wide","camera":6,"subjects":[1]}`)
     _ = send(ann, `{"op":"dissolve","object":1}`)
     expect ann.get("/sets/1/shots").json_at("shots.0.subjects") == "[2,4]"
@@ -420,7 +404,7 @@ test "a shot keeps a dissolved group's children, and loses what's deleted" {
 
 test "a shot that's planned as its subject is deleted is refused, or else told of the delete" {
   with_server(() => {
-    ann = diner()
+    ann = set_for_poses()
     set_peer("sql", :slow(20ms))
     late = each(0, 1)
     replies = tasks.map_index(2, at => {
@@ -441,7 +425,7 @@ test "a shot that's planned as its subject is deleted is refused, or else told o
 
 test "a preview saves nothing, and says what the edit then does" {
   with_server(() => {
-    ann = diner()
+    ann = set_for_poses()
     _ = send(ann, `{"op":"aim","object":5,"target":3}`)
     for (change, changes) in [
       (
@@ -473,7 +457,7 @@ test "a preview saves nothing, and says what the edit then does" {
 
 test "a supervisor asks which shots an edit would affect" {
   with_server(() => {
-    (_, sue) = (diner(), hire("sue", :supervisor))
+    (_, sue) = (set_for_poses(), hire("sue", :supervisor))
     _ = sue.post("/sets/1/shots", `{"name":"empty room","camera":6}`)
     _ = sue.post("/sets/1/shots", `{"name":"insert","camera":6,"subjects":[3]}`)
     expect preview(sue, `{"op":"move","object":2,"to":{}}`).json_at("shots")
@@ -487,7 +471,7 @@ test "a supervisor asks which shots an edit would affect" {
 
 test "a shot's causes are all counted, and the first ten are listed" {
   with_server(() => {
-    ann = diner()
+    ann = set_for_poses()
     for _ in 0..4 { _ = send(ann, `{"op":"duplicate","object":2,"parent":2}`) }
     _ = admin().post("/sets/1/shots", `{"name":"stack","camera":6,"subjects":[2]}`)
     reply = send(ann, `{"op":"delete","object":1}`)
@@ -497,7 +481,7 @@ test "a shot's causes are all counted, and the first ten are listed" {
 
 test "an edit can insist that nothing has changed since its preview, not even a shot" {
   with_server(() => {
-    (ann, change) = (diner(), `{"op":"delete","object":2}`)
+    (ann, change) = (set_for_poses(), `{"op":"delete","object":2}`)
     expect preview(ann, change).int_at("based_on") == 6
     _ = admin().post("/sets/1/shots", `{"name":"insert","camera":6,"subjects":[3]}`)
     expect refusal(ann.post("/sets/1/edits?based_on=6", change)) == "stale"
@@ -509,7 +493,7 @@ test "an edit can insist that nothing has changed since its preview, not even a 
 
 test "a preview that's based on an old revision is refused, as its edit is" {
   with_server(() => {
-    stale = diner().post("/sets/1/previews?based_on=5", `{"op":"delete","object":2}`)
+    stale = set_for_poses().post("/sets/1/previews?based_on=5", `{"op":"delete","object":2}`)
     expect refusal(stale) == "stale"
   })
 }
@@ -532,7 +516,7 @@ type Requests = List<(Step, BasedOn)> where 1 <= it.size <= 6
 
 test "a preview gets just the reply that the same request gets as an edit" (requests: Requests) {
   with_server(() => {
-    ann = diner()
+    ann = set_for_poses()
     _ = admin().post("/sets/1/shots", `{"name":"insert","camera":6,"subjects":[3]}`)
     for (step, based_on) in requests {
       set = json.decode<ShownSet>(ann.get("/sets/1").body)
@@ -545,28 +529,6 @@ test "a preview gets just the reply that the same request gets as an edit" (requ
   })
 }
 
-// Makes the first set, at revision 9. A booth (1) holds a table (2) and a bulb (6) with no aim.
-// Outside it are a key light (3) that's aimed at the table, a camera (4) and a door (5). Shot 1 is
-// of the table, and shot 2 is of the door.
-fn light_booth() {
-  _ = admin().post("/sets", `{"name":"Booth"}`)
-  for change in [
-    `{"op":"add","name":"booth","kind":"group","at":{"x":1000}}`,
-    `{"op":"add","name":"table","kind":"scenery","parent":1,"at":{"x":200}}`,
-    `{"op":"add","name":"key","kind":"light","at":{"z":2000}}`,
-    `{"op":"add","name":"A","kind":"camera","at":{"y":-4000}}`,
-    `{"op":"add","name":"door","kind":"scenery","at":{"x":-3000}}`,
-    `{"op":"add","name":"bulb","kind":"light","parent":1,"at":{"z":1500}}`,
-    `{"op":"aim","object":3,"target":2}`,
-  ] {
-    _ = send(admin(), change)
-  }
-
-  _ = admin().post("/sets/1/shots", `{"name":"table","camera":4,"subjects":[2]}`)
-  _ = admin().post("/sets/1/shots", `{"name":"door","camera":4,"subjects":[5]}`)
-  expect current_revision() == 9
-}
-
 fn expect_locked(change: Str, by: Int) {
   before = admin().get("/sets/1").body
   reply = preview_and_send(change)
@@ -576,7 +538,7 @@ fn expect_locked(change: Str, by: Int) {
 
 test "a locked light's target can't be moved, even with its own prop" {
   with_server(() => {
-    light_booth()
+    set_for_lights()
     expect_saved(`{"op":"lock","object":3,"prop":"stand"}`)
     expect_locked(`{"op":"move","object":1,"to":{"x":6000}}`, by: 3)
     expect current_revision() == 10
@@ -592,7 +554,7 @@ test "a locked light's target can't be moved, even with its own prop" {
 
 test "a light that's locked as its target is moved stays on the spot that it was locked on" {
   with_server(() => {
-    light_booth()
+    set_for_lights()
     set_peer("sql", :slow(20ms))
     changes = [
       `{"op":"lock","object":3,"prop":"stand"}`,
@@ -614,7 +576,7 @@ test "a light that's locked as its target is moved stays on the spot that it was
 
 test "a locked light's target can be turned about the spot, regrouped and deleted" {
   with_server(() => {
-    light_booth()
+    set_for_lights()
     expect_saved(`{"op":"lock","object":3,"prop":"stand"}`)
     turned = preview_and_send(`{"op":"move","object":2,"to":{"x":200,"turns":1}}`)
     expect turned.json_at("changes.moved") == "[2]" and turned.json_at("changes.reaimed") == "[]"
@@ -627,7 +589,7 @@ test "a locked light's target can be turned about the spot, regrouped and delete
 
 test "a locked camera holds a spot that's offset from its target, until its aim is cleared" {
   with_server(() => {
-    light_booth()
+    set_for_lights()
     expect_saved(`{"op":"aim","object":4,"target":5,"offset":{"x":100}}`)
     expect_saved(`{"op":"lock","object":4,"prop":"dolly"}`)
     turn_door = `{"op":"move","object":5,"to":{"x":-3000,"turns":1}}`
@@ -641,7 +603,7 @@ test "a locked camera holds a spot that's offset from its target, until its aim 
 
 test "an object can't be locked to another prop until it's unlocked" {
   with_server(() => {
-    light_booth()
+    set_for_lights()
     expect_saved(`{"op":"lock","object":2,"prop":"oak table"}`)
     expect_locked(`{"op":"lock","object":2,"prop":"bar"}`, by: 2)
     expect_locked(`{"op":"lock","object":2,"prop":"Oak table"}`, by: 2)
@@ -657,7 +619,7 @@ test "an object can't be locked to another prop until it's unlocked" {
 
 test "two artists can't both lock an object to their own props" {
   with_server(() => {
-    _ = diner()
+    _ = set_for_poses()
     expect race([
       `{"op":"lock","object":2,"prop":"oak table"}`,
       `{"op":"lock","object":2,"prop":"bar"}`,
@@ -667,7 +629,7 @@ test "two artists can't both lock an object to their own props" {
 
 test "a light with no aim counts for every shot, wherever it's nested" {
   with_server(() => {
-    light_booth()
+    set_for_lights()
     expect causes_of(`{"op":"move","object":6,"to":{"z":500}}`) == [(1, 6, :moved), (2, 6, :moved)]
     expect causes_of(`{"op":"reparent","objects":[6],"parent":0}`) == []
     expect causes_of(`{"op":"delete","object":6}`) == [(1, 6, :left), (2, 6, :left)]
@@ -676,7 +638,7 @@ test "a light with no aim counts for every shot, wherever it's nested" {
 
 test "aiming a light narrows its shots, and clearing its aim widens them" {
   with_server(() => {
-    light_booth()
+    set_for_lights()
     expect causes_of(`{"op":"aim","object":6,"target":1}`) == [(1, 6, :reaimed), (2, 6, :left)]
     expect causes_of(`{"op":"move","object":6,"to":{"z":500}}`) == [(1, 6, :moved)]
     expect causes_of(`{"op":"clear_aim","object":6}`) == [(1, 6, :reaimed), (2, 6, :entered)]
@@ -690,7 +652,7 @@ test "aiming a light narrows its shots, and clearing its aim widens them" {
 
 test "a misspelled guard or filter is refused, and nothing is saved" {
   with_server(() => {
-    light_booth()
+    set_for_lights()
     (change, shot) = (`{"op":"delete","object":5}`, `{"name":"wide","camera":4,"subjects":[]}`)
     for path in ["/sets/1/previews", "/sets/1/edits"] {
       expect unknown_name(admin().post("{path}?basedOn=0", change)) == "basedOn"
@@ -729,7 +691,7 @@ type ShortText = Text where it.size <= 40
 // takes, so a route has to refuse either the name or the value.
 test "no route but the health check ignores a name in its query" (other: ShortText) {
   with_server(() => {
-    light_booth()
+    set_for_lights()
     before = test_db.read_rows()
     routes = served_routes().filter(((_, pattern)) => pattern != "/healthz")
     expect routes.size >= 14
@@ -751,7 +713,7 @@ test "no route but the health check ignores a name in its query" (other: ShortTe
 
 test "a caller or a path is refused before an unknown name is" {
   with_server(() => {
-    ann = diner()
+    ann = set_for_poses()
     expect anonymous().get("/sets/1?x=1").status() == 401
     expect ann.delete("/sets/1/shots/1?x=1").status() == 403
     expect ann.post("/accounts/2/token?x=1", "").status() == 403
@@ -762,7 +724,7 @@ test "a caller or a path is refused before an unknown name is" {
 
 test "a query's names are decoded and compared exactly, with or without values" {
   with_server(() => {
-    ann = diner()
+    ann = set_for_poses()
     for (query, name) in [
       ("Shot=1", "Shot"),
       ("shot+=1", "shot "),
@@ -786,7 +748,7 @@ test "a query's names are decoded and compared exactly, with or without values" 
 
 test "a blank shot filter is refused, and a blank cursor asks for the first page" {
   with_server(() => {
-    light_booth()
+    set_for_lights()
     reply = admin().get(each("/sets/1/edits?shot=", "/sets/1/edits?shot"))
     expect reply.status() == 400 and reply.text_at("field") == "shot"
     expect admin().get("/sets/1/edits?after=").body == admin().get("/sets/1/edits").body
@@ -806,7 +768,7 @@ fn slow_down_database() {
 
 test "a write whose body was held back while its token was replaced gets 401" {
   with_server(() => {
-    light_booth()
+    set_for_lights()
     writes: List<(Str, Str, Str)> = [
       ("POST", "/accounts/2/token", "\{}"),
       ("POST", "/accounts", `{"name":"me","role":"admin"}`),
@@ -843,7 +805,7 @@ test "a write whose body was held back while its token was replaced gets 401" {
 
 test "a delete that's waiting for its set doesn't hold up its token's replacement, and gets 401" {
   with_server(() => {
-    light_booth()
+    set_for_lights()
     ann = hire("ann", :artist)
 
     // The batch takes seconds. Its last step may leave the delete nothing to do.
@@ -872,7 +834,7 @@ test "a delete that's waiting for its set doesn't hold up its token's replacemen
 test "no route saves anything under a token once its replacement has been answered" {
   set_time_limit(5m)
   with_server(() => {
-    light_booth()
+    set_for_lights()
     ann = hire("ann", :admin)
     (method, pattern) = each(served_routes().filter(route => route.0 is not "GET" | "HEAD"))
     head_start = 20ms * each(-3..14)
@@ -916,7 +878,7 @@ test "of two admins who replace each other's tokens at once, one is too late" {
 
 test "a supervisor asks afterward which shots an edit affected" {
   with_server(() => {
-    (ann, sue) = (diner(), hire("sue", :supervisor))
+    (ann, sue) = (set_for_poses(), hire("sue", :supervisor))
     _ = sue.post("/sets/1/shots", `{"name":"insert","camera":6,"subjects":[3]}`)
     made = send(ann, `{"op":"delete","object":2}`)
     _ = send(ann, `{"op":"dissolve","object":1}`)
@@ -939,7 +901,7 @@ test "a supervisor asks afterward which shots an edit affected" {
 
 test "anyone in the crew can look up an edit's author" {
   with_server(() => {
-    light_booth()
+    set_for_lights()
     ann = hire("Ann", :artist)
     _ = send(ann, `{"op":"rename","object":2,"name":"counter"}`)
     expect ann.get("/sets/1/edits/10").int_at("author") == 2
@@ -997,7 +959,7 @@ test "the pages of accounts show each once, in order, with just its id, name and
 test "an edit is saved whole or not at all, whatever fails" {
   set_time_limit(5m)
   with_server(() => {
-    ann = diner()
+    ann = set_for_poses()
     _ = admin().post("/sets/1/shots", `{"name":"wide","camera":6,"subjects":[1]}`)
     reply = simulate(() => send(ann, `{"op":"dissolve","object":1}`))
 
@@ -1028,7 +990,7 @@ fn look(client: TestClient, is_preview: Bool) -> Text {
 // Each look starts a little later than the last, so the commit falls between each two of those.
 test "a read or a preview sees just one revision while an edit arrives" {
   with_server(() => {
-    ann = diner()
+    ann = set_for_poses()
     _ = admin().post("/sets/1/shots", `{"name":"insert","camera":6,"subjects":[3]}`)
     is_preview = each(false, true)
     before = look(ann, is_preview)
@@ -1058,7 +1020,7 @@ const forgetful_updates: Sql = """
 
 test "an edit isn't saved unless its rows read back as they were written" {
   with_server(setup: [forgetful_updates], () => {
-    ann = diner()
+    ann = set_for_poses()
     _ = admin().post("/sets/1/shots", `{"name":"insert","camera":6,"subjects":[3]}`)
     _ = send(ann, `{"op":"lock","object":4,"prop":"practical"}`)
     paths = ["/sets/1", "/sets/1/shots", "/sets/1/edits"]
@@ -1091,7 +1053,7 @@ test "an upgrade keeps a set, and drops what Postgres had learned of its size" {
 
 test "edits and shots in one set leave another alone" {
   with_server(() => {
-    ann = diner()
+    ann = set_for_poses()
     _ = admin().post("/sets/1/shots", `{"name":"wide","camera":6,"subjects":[1]}`)
     paths = ["/sets/1", "/sets/1/shots", "/sets/1/edits"]
     before = paths.map(path => ann.get(path).body)
@@ -1105,32 +1067,9 @@ test "edits and shots in one set leave another alone" {
   })
 }
 
-// Makes the first set, at revision 10. A booth (1) holds a table (2) and a lamp (6) that's aimed at
-// it. Outside are a key light (3) that's aimed at the booth, a camera (4) and a door (5). Shot 1 is
-// of the booth, and shot 2 is of the door.
-fn turned_booth() {
-  _ = admin().post("/sets", `{"name":"Booth"}`)
-  for change in [
-    `{"op":"add","name":"booth","kind":"group","at":{"x":1000,"turns":1}}`,
-    `{"op":"add","name":"table","kind":"scenery","parent":1,"at":{"x":200}}`,
-    `{"op":"add","name":"key","kind":"light","at":{"z":2000}}`,
-    `{"op":"add","name":"A","kind":"camera","at":{"y":-4000}}`,
-    `{"op":"add","name":"door","kind":"scenery","at":{"x":-3000}}`,
-    `{"op":"add","name":"lamp","kind":"light","parent":1,"at":{"z":1500}}`,
-    `{"op":"aim","object":3,"target":1}`,
-    `{"op":"aim","object":6,"target":2}`,
-  ] {
-    _ = send(admin(), change)
-  }
-
-  _ = admin().post("/sets/1/shots", `{"name":"booth","camera":4,"subjects":[1]}`)
-  _ = admin().post("/sets/1/shots", `{"name":"door","camera":4,"subjects":[5]}`)
-  expect current_revision() == 10
-}
-
 test "a batch reports only the shots that end up different" {
   with_server(() => {
-    turned_booth()
+    set_for_batches()
     reply = save_batch(
       [`{"op":"dissolve","object":1}`, `{"op":"aim","object":3,"target":2}`],
       Changes { removed: [1], regrouped: [2, 6], reaimed: [3] },
@@ -1145,7 +1084,7 @@ test "a batch reports only the shots that end up different" {
 
 test "a batch repairs the shots after each step" {
   with_server(() => {
-    turned_booth()
+    set_for_batches()
     (dissolve, delete) = (`{"op":"dissolve","object":1}`, `{"op":"delete","object":1}`)
     cases: List<(List<Text>, Str)> = [
       ([reparent([6], 0), dissolve], "[2,6]"),
@@ -1162,7 +1101,7 @@ test "a batch repairs the shots after each step" {
 
 test "a step can't break a lock that a later one would mend, but may follow an unlock" {
   with_server(() => {
-    turned_booth()
+    set_for_batches()
     lock = `{"op":"lock","object":2,"prop":"oak table"}`
     away = `{"op":"move","object":1,"to":{"x":6000,"turns":1}}`
     back = `{"op":"move","object":1,"to":{"x":1000,"turns":1}}`
@@ -1182,7 +1121,7 @@ test "a step can't break a lock that a later one would mend, but may follow an u
 
 test "a batch has 1 to 100 steps, none of which is a batch, and is checked before based_on" {
   with_server(() => {
-    turned_booth()
+    set_for_batches()
     for count in [0, 101] {
       expect malformed_field(batch(List.filled(count, add_group))) == "edits"
     }
@@ -1216,7 +1155,7 @@ const add_and_aim_fill: [Str] = [
 
 test "a light that's added and aimed in one batch is one entry, for just the shot that it lights" {
   with_server(() => {
-    turned_booth()
+    set_for_batches()
     expect refusal(admin().post("/sets/1/edits?based_on=9", batch(add_and_aim_fill))) == "stale"
     reply = save_batch(add_and_aim_fill, Changes { added: [7] }, shots: [2])
     expect reply.body
@@ -1235,7 +1174,7 @@ test "a light that's added and aimed in one batch is one entry, for just the sho
 
 test "a batch groups a selection, and can then move the group" {
   with_server(() => {
-    turned_booth()
+    set_for_batches()
     add = `{"op":"add","name":"all","kind":"group","at":{"x":500,"turns":2},"as":"g"}`
     regroup = `{"op":"reparent","objects":[1,5],"parent":"g"}`
     grouped = Changes { added: [7], regrouped: [1, 5] }
@@ -1254,7 +1193,7 @@ test "a batch groups a selection, and can then move the group" {
 
 test "a step can name a copy that an earlier step made, and no other" {
   with_server(() => {
-    turned_booth()
+    set_for_batches()
     twin = `{"op":"duplicate","object":1,"at":{"x":5000},"as":"twin"}`
     aim = `{"op":"aim","object":3,"target":{"copy_of":2,"in":"twin"}}`
     _ = refuse_batch([twin, aim.replace(`"copy_of":2`, `"copy_of":5`)], "no_such_object", at: 1)
@@ -1272,7 +1211,7 @@ test "a step can name a copy that an earlier step made, and no other" {
 
 test "a label is never an id, and a copy can be named after its original has gone" {
   with_server(() => {
-    turned_booth()
+    set_for_batches()
     steps = [
       `{"op":"add","name":"cup","kind":"scenery","parent":2,"as":"5"}`,
       `{"op":"duplicate","object":2,"as":"twin"}`,
@@ -1287,7 +1226,7 @@ test "a label is never an id, and a copy can be named after its original has gon
 
 test "what a batch undoes isn't reported, though it takes a revision and its ids" {
   with_server(() => {
-    turned_booth()
+    set_for_batches()
     steps: List<Str> = [
       `{"op":"move","object":5,"to":{}}`,
       `{"op":"move","object":5,"to":{"x":-3000}}`,
@@ -1303,7 +1242,7 @@ test "what a batch undoes isn't reported, though it takes a revision and its ids
 
 test "a batch that misuses a label is malformed, and a label lasts for just one batch" {
   with_server(() => {
-    turned_booth()
+    set_for_batches()
     add = `{"op":"add","name":"a","kind":"group","as":"a"}`
     (twin, missing) = (`{"op":"duplicate","object":1,"as":"a"}`, `{"op":"delete","object":99}`)
     expect_saved(batch([add]))
@@ -1356,7 +1295,7 @@ test "a batch that misuses a label is malformed, and a label lasts for just one 
 
 test "a retry doesn't run a batch twice, and its key can't be used for other steps" {
   with_server(() => {
-    turned_booth()
+    set_for_batches()
     sender = admin().with_header("idempotency-key", "k")
     _ = simulate(only: [:lost_reply], () => send(sender, batch(add_and_aim_fill)))
     expect send(sender, batch(add_and_aim_fill)).int_at("steps.0.created") == 7
@@ -1368,7 +1307,7 @@ test "a retry doesn't run a batch twice, and its key can't be used for other ste
 test "a batch is saved whole or not at all, whatever fails" {
   set_time_limit(5m)
   with_server(() => {
-    turned_booth()
+    set_for_batches()
     steps = batch([add_group, `{"op":"dissolve","object":1}`, `{"op":"aim","object":3,"target":7}`])
     reply = simulate(() => send(admin(), steps))
 
@@ -1386,7 +1325,7 @@ test "a batch is saved whole or not at all, whatever fails" {
 // Each request starts a little later than the last, so some arrive between each two of the steps.
 test "nobody sees or changes a set between a batch's steps" {
   with_server(() => {
-    turned_booth()
+    set_for_batches()
     lock = `{"op":"lock","object":2,"prop":"oak table"}`
     expect_saved(lock)
     steps = batch([`{"op":"unlock","object":2}`, `{"op":"move","object":1,"to":{"x":6000}}`, lock])
@@ -1412,32 +1351,9 @@ test "nobody sees or changes a set between a batch's steps" {
   })
 }
 
-// Makes the first set, at revision 11. Its empty groups are 4, which holds 5, and 7, which is
-// outside the booth (1), and 8, which is on the table (3). Shot 1 is of the table.
-fn cluttered_booth() {
-  _ = admin().post("/sets", `{"name":"Booth"}`)
-  for change in [
-    `{"op":"add","name":"booth","kind":"group","at":{"x":1000,"turns":1}}`,
-    `{"op":"add","name":"seating","kind":"group","parent":1}`,
-    `{"op":"add","name":"table","kind":"scenery","parent":2,"at":{"x":200}}`,
-    `{"op":"add","name":"practicals","kind":"group","parent":1}`,
-    `{"op":"add","name":"spares","kind":"group","parent":4}`,
-    `{"op":"add","name":"A","kind":"camera","at":{"y":-4000}}`,
-    `{"op":"add","name":"extras","kind":"group"}`,
-    `{"op":"add","name":"place settings","kind":"group","parent":3}`,
-    `{"op":"add","name":"lamp","kind":"light","parent":1,"at":{"z":1500}}`,
-    `{"op":"aim","object":9,"target":3}`,
-  ] {
-    _ = send(admin(), change)
-  }
-
-  _ = admin().post("/sets/1/shots", `{"name":"table","camera":6,"subjects":[3]}`)
-  expect current_revision() == 11
-}
-
 test "a prune removes the empty groups at any depth, and a second is saved with no change" {
   with_server(() => {
-    cluttered_booth()
+    set_for_prunes()
     reply = save_edit(prune(1), Changes { removed: [4, 5, 8] }, shots: [])
     entry = admin().get("/sets/1/edits/12")
     expect entry.json_at("request") == prune(1) and entry.json_at("report") == reply.body
@@ -1448,7 +1364,7 @@ test "a prune removes the empty groups at any depth, and a second is saved with 
 
 test "the whole stage can be pruned" {
   with_server(() => {
-    cluttered_booth()
+    set_for_prunes()
     _ = save_edit(prune(0), Changes { removed: [4, 5, 7, 8] }, shots: [])
     expect object_ids() == [0, 1, 2, 3, 6, 9]
   })
@@ -1456,7 +1372,7 @@ test "the whole stage can be pruned" {
 
 test "a prune keeps the object that it names, of any kind, and the groups outside it" {
   with_server(() => {
-    cluttered_booth()
+    set_for_prunes()
     cases: List<(Int, List<Int>)> = [(4, [5]), (3, [8]), (7, []), (6, []), (9, [])]
     (id, removed) = each(cases)
     _ = save_edit(prune(id), Changes { removed }, shots: [])
@@ -1466,7 +1382,7 @@ test "a prune keeps the object that it names, of any kind, and the groups outsid
 
 test "a prune needs an object that exists, and takes based_on" {
   with_server(() => {
-    cluttered_booth()
+    set_for_prunes()
     expect refusal(preview_and_send(prune(99))) == "no_such_object"
     expect malformed_field(`{"op":"prune"}`) == "object"
     for route in ["previews", "edits"] {
@@ -1480,7 +1396,7 @@ test "a prune needs an object that exists, and takes based_on" {
 
 test "no lock refuses a prune, or keeps the empty groups inside its object" {
   with_server(() => {
-    cluttered_booth()
+    set_for_prunes()
     for id in [2, 3, 5, 9] {
       expect_saved(json.object().put("op", "lock").put("object", id).put("prop", "marks").finish())
     }
@@ -1496,7 +1412,7 @@ test "no lock refuses a prune, or keeps the empty groups inside its object" {
 
 test "a group that's locked or aimed at as it's pruned is either kept, or already gone" {
   with_server(() => {
-    cluttered_booth()
+    set_for_prunes()
     marking = each(`{"op":"lock","object":5,"prop":"marks"}`, `{"op":"aim","object":9,"target":5}`)
     late = each(0, 1)
     slow_down_database()
@@ -1516,7 +1432,7 @@ test "a group that's locked or aimed at as it's pruned is either kept, or alread
 
 test "a prune keeps the target of a light or a camera that's outside what it prunes" {
   with_server(() => {
-    cluttered_booth()
+    set_for_prunes()
     expect_saved(`{"op":"move","object":4,"to":{"x":30,"turns":1}}`)
     expect_saved(`{"op":"aim","object":9,"target":5,"offset":{"x":7}}`)
     expect_saved(`{"op":"lock","object":9,"prop":"pendant"}`)
@@ -1532,7 +1448,7 @@ test "a prune keeps the target of a light or a camera that's outside what it pru
 
 test "a shot loses a pruned subject, and its supervisor is told" {
   with_server(() => {
-    cluttered_booth()
+    set_for_prunes()
     _ = admin().post("/sets/1/shots", `{"name":"crowd","camera":6,"subjects":[2,4,7]}`)
     reply = save_edit(prune(1), Changes { removed: [4, 5, 8] }, shots: [2])
     expect reply.json_at("shots.0.causes") == `[{"object":4,"reason":"left"}]`
@@ -1542,7 +1458,7 @@ test "a shot loses a pruned subject, and its supervisor is told" {
 
 test "a batch prunes the groups that its earlier steps emptied, and only if it says to" {
   with_server(() => {
-    cluttered_booth()
+    set_for_prunes()
     var steps: List<Str> = [
       `{"op":"add","name":"furniture","kind":"group","as":"furniture"}`,
       `{"op":"reparent","objects":[3,9],"parent":"furniture"}`,
@@ -1561,7 +1477,7 @@ test "a batch prunes the groups that its earlier steps emptied, and only if it s
 
 test "a step can prune a label or a copy, and the ids that it removes stay used" {
   with_server(() => {
-    cluttered_booth()
+    set_for_prunes()
     cases: List<(Str, List<Int>)> = [
       (`{"op":"prune","object":"twin"}`, [10, 11, 12, 16]),
       (`{"op":"prune","object":{"copy_of":4,"in":"twin"}}`, [10, 11, 12, 13, 15, 16]),
@@ -1576,7 +1492,7 @@ test "a step can prune a label or a copy, and the ids that it removes stay used"
 
 test "a step can't name a group that was pruned, and a prune can't have a label" {
   with_server(() => {
-    cluttered_booth()
+    set_for_prunes()
     steps = [
       `{"op":"add","name":"g","kind":"group","as":"g"}`,
       `{"op":"prune","object":0}`,
@@ -1591,7 +1507,7 @@ test "a step can't name a group that was pruned, and a prune can't have a label"
 
 test "a step's prune keeps a group that's locked at that point" {
   with_server(() => {
-    cluttered_booth()
+    set_for_prunes()
     (lock, unlock) = (`{"op":"lock","object":5,"prop":"marks"}`, `{"op":"unlock","object":5}`)
     step = `{"op":"prune","object":1}`
     _ = save_batch([lock, step], Changes { removed: [8] }, shots: [])
@@ -1599,34 +1515,9 @@ test "a step's prune keeps a group that's locked at that point" {
   })
 }
 
-// Makes the first set, at revision 12. A booth (1) holds a table (2), and seating (3) that holds a
-// bench (4). Outside it are an empty group (5), a camera (6), and a light (10) that aims at a mark
-// (8). The mark is in a group (7), and holds another (9). Shot 1 is of the booth.
-fn marked_booth() {
-  _ = admin().post("/sets", `{"name":"Booth"}`)
-  for change in [
-    `{"op":"add","name":"booth","kind":"group","at":{"x":1000}}`,
-    `{"op":"add","name":"table","kind":"scenery","parent":1,"at":{"x":200}}`,
-    `{"op":"add","name":"seating","kind":"group","parent":1}`,
-    `{"op":"add","name":"bench","kind":"scenery","parent":3}`,
-    `{"op":"add","name":"furniture","kind":"group"}`,
-    `{"op":"add","name":"A","kind":"camera","at":{"y":-4000}}`,
-    `{"op":"add","name":"marks","kind":"group"}`,
-    `{"op":"add","name":"mark","kind":"group","parent":7,"at":{"x":-3000}}`,
-    `{"op":"add","name":"spare","kind":"group","parent":8}`,
-    `{"op":"add","name":"key","kind":"light","at":{"z":2000}}`,
-    `{"op":"aim","object":10,"target":8}`,
-  ] {
-    _ = send(admin(), change)
-  }
-
-  _ = admin().post("/sets/1/shots", `{"name":"booth","camera":6,"subjects":[1]}`)
-  expect current_revision() == 12
-}
-
 test "an object that's regrouped out of a subject becomes one, and its moves are still reported" {
   with_server(() => {
-    marked_booth()
+    set_for_subjects_and_marks()
     _ = save_edit(reparent([2], 5), Changes { regrouped: [2] }, shots: [])
     expect subjects(1) == "[1,2]"
     expect causes_of(`{"op":"move","object":2,"to":{"x":0}}`) == [(1, 2, :moved)]
@@ -1635,7 +1526,7 @@ test "an object that's regrouped out of a subject becomes one, and its moves are
 
 test "a reparent adds to the subjects just the objects that it lists and takes out of them" {
   with_server(() => {
-    marked_booth()
+    set_for_subjects_and_marks()
     cases: List<(Text, Str, List<(Int, Int, Reason)>)> = [
       (reparent([4], 1), "[1]", []),
       (reparent([2], 3), "[1]", []),
@@ -1653,7 +1544,7 @@ test "a reparent adds to the subjects just the objects that it lists and takes o
 
 test "a shot keeps what's regrouped into only its camera or its target, and not what leaves them" {
   with_server(() => {
-    marked_booth()
+    set_for_subjects_and_marks()
     expect_saved(`{"op":"aim","object":6,"target":5}`)
     holder = each(5, 6)
     expect_saved(reparent([2, 7], holder))
@@ -1665,7 +1556,7 @@ test "a shot keeps what's regrouped into only its camera or its target, and not 
 
 test "a shot still has its scenery after a batch regroups it and prunes the old groups" {
   with_server(() => {
-    marked_booth()
+    set_for_subjects_and_marks()
     reply = save_batch(
       [reparent([2, 4], 5), prune(0)],
       Changes { regrouped: [2, 4], removed: [1, 3, 9] },
@@ -1680,7 +1571,7 @@ test "a shot still has its scenery after a batch regroups it and prunes the old 
 
 test "a prune keeps a mark that's aimed at and what holds it, and not what's inside it" {
   with_server(() => {
-    marked_booth()
+    set_for_subjects_and_marks()
     if each(false, true) { expect_saved(`{"op":"lock","object":8,"prop":"tape"}`) }
     cases: List<(Int, List<Int>)> = [(0, [5, 9]), (7, [9])]
     (id, removed) = each(cases)
@@ -1691,7 +1582,7 @@ test "a prune keeps a mark that's aimed at and what holds it, and not what's ins
 
 test "a prune keeps a locked mark and what holds it, until it's unlocked" {
   with_server(() => {
-    marked_booth()
+    set_for_subjects_and_marks()
     expect_saved(`{"op":"clear_aim","object":10}`)
     expect_saved(`{"op":"lock","object":9,"prop":"tape"}`)
     _ = save_edit(prune(0), Changes { removed: [5] }, shots: [])
@@ -1702,7 +1593,7 @@ test "a prune keeps a locked mark and what holds it, until it's unlocked" {
 
 test "replacing a shot needs its subjects, which may be none" {
   with_server(() => {
-    marked_booth()
+    set_for_subjects_and_marks()
     reply = admin().put("/sets/1/shots/1", `{"name":"renamed","camera":6}`)
     expect reply.status() == 400 and reply.text_at("field") == "subjects"
     expect subjects(1) == "[1]" and current_revision() == 12
@@ -1714,7 +1605,7 @@ test "replacing a shot needs its subjects, which may be none" {
 
 test "a change to the plan can insist on the revision that the shots were listed at" {
   with_server(() => {
-    marked_booth()
+    set_for_subjects_and_marks()
     expect admin().get("/sets/1/shots").int_at("revision") == 12
     (shot, bare) = (`{"name":"table","camera":6,"subjects":[2]}`, `{"name":"room","camera":6}`)
     expect refusal(admin().put("/sets/1/shots/1?based_on=11", shot)) == "stale"
@@ -1742,7 +1633,7 @@ test "a change to the plan can insist on the revision that the shots were listed
 // This finds each route by itself, including any that's added later.
 test "of the changes to a set that are based on one revision, just one is saved" {
   with_server(() => {
-    light_booth()
+    set_for_lights()
     routes = served_routes().filter(((method, pattern)) => {
       method is not "GET" | "HEAD"
         and pattern.starts_with("/sets/:id")
@@ -1765,7 +1656,7 @@ test "of the changes to a set that are based on one revision, just one is saved"
 // This finds each field by itself, from what's listed.
 test "no part of a shot can be left out of its replacement" {
   with_server(() => {
-    marked_booth()
+    set_for_subjects_and_marks()
     listed = admin().get("/sets/1/shots").json_at("shots.0")
     var whole = json.decode<Map<Text, json.Tree>>(listed)
     _ = whole.swap_remove("id")
