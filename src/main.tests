@@ -21,6 +21,7 @@ import ./model { Model }
 import ./scene { Aim, Kind, Stored }
 import ./shots { Shot }
 import ./server_tests/helpers/crew { admin, hire, with_token }
+import ./server_tests/helpers/races { Race, race, send_at_once, slow_down_database }
 import ./server_tests/helpers/routes { call_route, unknown_name }
 import ./server_tests/helpers/samples {
   set_for_batches, set_for_lights, set_for_poses, set_for_prunes, set_for_subjects_and_marks,
@@ -253,16 +254,10 @@ test "an object that changes parent stays in place, and then follows the new one
   })
 }
 
-// Sends the edits at once, each from its own artist, and returns their statuses in rising order.
-fn race(changes: [Str]) -> List<Int> {
-  artists = List.filled_by(changes.size, at => hire("artist{at}", :artist))
-  tasks.map_index(changes.size, at => Int(send(artists[at], changes[at]).status())).sorted()
-}
-
 test "two artists can't make a loop between them" {
   with_server(() => {
     _ = set_for_poses()
-    statuses = race([
+    statuses = send_at_once([
       `{"op":"reparent","objects":[1],"parent":5}`,
       `{"op":"reparent","objects":[5],"parent":3}`,
     ])
@@ -321,8 +316,10 @@ test "a light that loses a target inside it keeps the spot, and goes on carrying
 test "a lock and a delete that arrive together can't both succeed" {
   with_server(() => {
     _ = set_for_poses()
-    expect race([`{"op":"lock","object":3,"prop":"real cup"}`, `{"op":"delete","object":1}`])
-      == [200, 409]
+    expect send_at_once([
+      `{"op":"lock","object":3,"prop":"real cup"}`,
+      `{"op":"delete","object":1}`,
+    ]) == [200, 409]
   })
 }
 
@@ -341,7 +338,7 @@ test "duplicates that arrive together get different ids" {
   with_server(() => {
     _ = set_for_poses()
     change = `{"op":"duplicate","object":1}`
-    expect race([change, change, change]) == [200, 200, 200]
+    expect send_at_once([change, change, change]) == [200, 200, 200]
     expect admin().get("/sets/1").int_at("objects.size") == 7 + 3 * 4
   })
 }
@@ -406,18 +403,16 @@ test "a shot that's planned as its subject is deleted is refused, or else told o
   with_server(() => {
     ann = set_for_poses()
     set_peer("sql", :slow(20ms))
-    late = each(0, 1)
-    replies = tasks.map_index(2, at => {
-      if at == late { wait(30ms) }
-      if at == 0 { return send(ann, `{"op":"delete","object":2}`) }
-      admin().post("/sets/1/shots", `{"name":"insert","camera":6,"subjects":[3]}`)
-    })
+    Race { first: deleted, second: planned, .. } = race(
+      () => send(ann, `{"op":"delete","object":2}`),
+      () => admin().post("/sets/1/shots", `{"name":"insert","camera":6,"subjects":[3]}`),
+    )
 
     plan = ann.get("/sets/1/shots").json_at("shots")
-    if replies[0].int_at("based_on") == 6 {
-      expect refusal(replies[1]) == "no_such_object" and plan == "[]"
+    if deleted.int_at("based_on") == 6 {
+      expect refusal(planned) == "no_such_object" and plan == "[]"
     } else {
-      expect replies[1].status() == 201 and replies[0].int_at("shots.0.id") == 1
+      expect planned.status() == 201 and deleted.int_at("shots.0.id") == 1
       expect plan == `[{"id":1,"name":"insert","camera":6,"subjects":[]}]`
     }
   })
@@ -556,20 +551,15 @@ test "a light that's locked as its target is moved stays on the spot that it was
   with_server(() => {
     set_for_lights()
     set_peer("sql", :slow(20ms))
-    changes = [
-      `{"op":"lock","object":3,"prop":"stand"}`,
-      `{"op":"move","object":1,"to":{"x":6000}}`,
-    ]
-    late = each(0, 1)
-    replies = tasks.map_index(2, at => {
-      if at == late { wait(30ms) }
-      send(admin(), changes[at])
-    })
+    Race { first: locked, second: moved, .. } = race(
+      () => send(admin(), `{"op":"lock","object":3,"prop":"stand"}`),
+      () => send(admin(), `{"op":"move","object":1,"to":{"x":6000}}`),
+    )
 
-    if replies[0].int_at("based_on") == 9 {
-      expect refusal(replies[1]) == "locked" and field(3, "aim.on_stage.x") == "1200"
+    if locked.int_at("based_on") == 9 {
+      expect refusal(moved) == "locked" and field(3, "aim.on_stage.x") == "1200"
     } else {
-      expect replies[1].int_at("based_on") == 9 and field(3, "aim.on_stage.x") == "6200"
+      expect moved.int_at("based_on") == 9 and field(3, "aim.on_stage.x") == "6200"
     }
   })
 }
@@ -620,7 +610,7 @@ test "an object can't be locked to another prop until it's unlocked" {
 test "two artists can't both lock an object to their own props" {
   with_server(() => {
     _ = set_for_poses()
-    expect race([
+    expect send_at_once([
       `{"op":"lock","object":2,"prop":"oak table"}`,
       `{"op":"lock","object":2,"prop":"bar"}`,
     ]) == [200, 409]
@@ -760,12 +750,6 @@ fn shut_out() -> TestClient {
   with_token("new", admin().post("/accounts/2/token", "").text_at("token"))
 }
 
-// The reads leave the server some open connections, so that no request has to wait for a new one.
-fn slow_down_database() {
-  set_peer("sql", :slow(20ms))
-  _ = tasks.map_index(12, _ => admin().get("/sets/1"))
-}
-
 test "a write whose body was held back while its token was replaced gets 401" {
   with_server(() => {
     set_for_lights()
@@ -861,17 +845,17 @@ test "no route saves anything under a token once its replacement has been answer
 
 test "of two admins who replace each other's tokens at once, one is too late" {
   with_server(() => {
-    admins = [hire("ann", :admin), hire("bo", :admin)]
+    (ann, bo) = (hire("ann", :admin), hire("bo", :admin))
     slow_down_database()
-    (late, delay) = (each(0, 1), each(0ms, 10ms, 30ms))
-    replies = tasks.map_index(2, at => {
-      if at == late { wait(delay) }
-      admins[at].post("/accounts/{3 - at}/token", "")
-    })
+    Race { first: by_ann, second: by_bo, .. } = race(
+      lag: each(0ms, 10ms, 30ms),
+      () => ann.post("/accounts/3/token", ""),
+      () => bo.post("/accounts/2/token", ""),
+    )
 
-    expect replies.map(reply => reply.status()).sorted() == [201, 401]
-    for at, reply in replies {
-      expect admins[at].get("/sets").status() == if reply.status() == 201 { 200 } else { 401 }
+    expect [by_ann.status(), by_bo.status()].sorted() == [201, 401]
+    for (client, reply) in [(ann, by_ann), (bo, by_bo)] {
+      expect client.get("/sets").status() == if reply.status() == 201 { 200 } else { 401 }
     }
   })
 }
@@ -1414,18 +1398,15 @@ test "a group that's locked or aimed at as it's pruned is either kept, or alread
   with_server(() => {
     set_for_prunes()
     marking = each(`{"op":"lock","object":5,"prop":"marks"}`, `{"op":"aim","object":9,"target":5}`)
-    late = each(0, 1)
     slow_down_database()
-    replies = tasks.map_index(2, at => {
-      if at == late { wait(30ms) }
-      if at == 0 { send(admin(), marking) } else { send(admin(), prune(0)) }
-    })
+    Race { first: marked, second: pruned, was_first_late } =
+      race(() => send(admin(), marking), () => send(admin(), prune(0)))
 
-    if late == 0 {
-      expect refusal(replies[0]) == "no_such_object"
-      expect replies[1].json_at("changes.removed") == "[4,5,7,8]"
+    if was_first_late {
+      expect refusal(marked) == "no_such_object"
+      expect pruned.json_at("changes.removed") == "[4,5,7,8]"
     } else {
-      expect replies[0].status() == 200 and replies[1].json_at("changes.removed") == "[7,8]"
+      expect marked.status() == 200 and pruned.json_at("changes.removed") == "[7,8]"
     }
   })
 }
