@@ -1,9 +1,7 @@
 // These tests run the real server beside an empty database, on a simulated network and clock.
 import json { Json }
-import keys { FakeKeys }
 import sql
 import tasks
-import server/db { Schema }
 import server/scenarios { TestClient, anonymous, served_routes, set_peer, wait }
 import server/test_db
 import ./bodies { add_group, batch, prune, reparent }
@@ -31,27 +29,9 @@ import ./server_tests/helpers/shown {
   subjects,
 }
 
-with scenarios, Keys, KeyChecks = server_keys()
+import ./main
 
-pub const admin_token: Str = "the admin's token for tests"
-
-// The test database accepts any client, so its password is empty.
-pub fn server_keys() -> FakeKeys {
-  FakeKeys.with_keys([("DATABASE_URL", "".bytes), ("ADMIN_TOKEN", admin_token.bytes)])
-}
-
-// The first version's migrations ended with "create_history", which is the tenth.
-const first_version_migrations = 10
-
-// Runs a test's scene. `setup` has any statements to run on the database before the server starts.
-pub fn with_server(setup: [Sql] = [], scene: fn()) {
-  test_db.run(main, database.Migrations.steps, inserts: setup, scene)
-}
-
-// Here `setup` runs on the first version's tables, which the server then has to upgrade.
-pub fn with_upgraded_server(setup: [Sql], scene: fn()) {
-  test_db.run(main, database.Migrations.steps[..first_version_migrations], inserts: setup, scene)
-}
+with main
 
 test "the whole crew sees a new set" {
   with_server(() => {

@@ -1,16 +1,15 @@
 // The list of accounts, and which roles may call each route.
 import json { Json }
-import keys
 import server/access_test { Customer }
 import server/scenarios { anonymous }
 import /src/access { Role }
-import /src/main { server_keys, with_server }
+import /src/main { with_server }
 import ./helpers/crew { admin, hire, with_token }
 import ./helpers/routes { unknown_name }
 import ./helpers/samples { set_for_lights }
 import ./helpers/sending { send }
 
-with scenarios, Keys, keys.KeyChecks = server_keys()
+with main
 
 type Hires = List<(Role, Bool)> where it.size <= 6
 type PageSize = Int where 1 <= it <= 4

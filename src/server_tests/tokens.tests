@@ -1,13 +1,12 @@
 // Handing out tokens, and replacing them while their holders are at work.
 import codec
-import keys
 import sql
 import tasks
 import server/scenarios { TestClient, anonymous, checkpoint, served_routes, wait }
 import server/test_db
 import /src/access { Role }
 import /src/bodies { add_group, batch }
-import /src/main { admin_token, server_keys, with_server, with_upgraded_server }
+import /src/main { admin_token, with_server, with_upgraded_server }
 import ./helpers/crew { admin, hire, with_token }
 import ./helpers/races { Race, race, slow_down_database }
 import ./helpers/routes { call_route }
@@ -15,7 +14,7 @@ import ./helpers/samples { set_for_lights }
 import ./helpers/sending { refusal, send }
 import ./helpers/shown { current_revision }
 
-with scenarios, Keys, keys.KeyChecks = server_keys()
+with main
 
 const stored_tokens: Sql = """
   update account set token_hash = 'first';
