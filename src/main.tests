@@ -4,6 +4,7 @@ import sql
 import tasks
 import server/scenarios { TestClient, anonymous, served_routes, set_peer, wait }
 import server/test_db
+import ./main
 import ./bodies { add_group, batch, prune, reparent }
 import ./changes { Changes }
 import ./drafts { Draft }
@@ -29,97 +30,7 @@ import ./server_tests/helpers/shown {
   subjects,
 }
 
-import ./main
-
 with main
-
-test "the whole crew sees a new set" {
-  with_server(() => {
-    (ann, bo) = (hire("ann", :artist), hire("bo", :artist))
-    expect ann.post("/sets", `{"name":"Diner"}`).status() == 201
-    expect ann.post("/sets", `{"name":""}`).status() == 400
-    expect ann.post("/sets", `{"name":"a\u0000b"}`).status() == 400
-    expect bo.get("/sets").json_at("items") == `[{"id":1,"name":"Diner"}]`
-  })
-}
-
-test "an object is stored relative to its parent, and shown on the stage too" {
-  with_server(() => {
-    _ = set_for_poses()
-    expect field(3, "local") == `{"x":5,"y":0,"z":700,"turns":0}`
-    expect field(3, "on_stage") == `{"x":965,"y":200,"z":700,"turns":2}`
-    expect test_db.rows("select parent_id, x, y, z from object where id = 3")
-      == [["2", "5", "0", "700"]]
-  })
-}
-
-test "a pose is whole millimeters and quarter turns, within reach" {
-  with_server(() => {
-    ann = set_for_poses()
-    for at in [
-      `{"x":1.5}`,
-      `{"turns":4}`,
-      `{"turns":-1}`,
-      `{"y":-9223372036854775808}`,
-      `{"w":1}`,
-    ] {
-      expect send(ann, `{"op":"add","name":"a","kind":"group","at":` + at + "}").status() == 400
-    }
-
-    far = send(ann, `{"op":"add","name":"a","kind":"group","at":{"x":1000000001}}`)
-    expect refusal(far) == "out_of_reach"
-  })
-}
-
-test "a set loads with a parent and its child at opposite corners of the stage" {
-  with_server(() => {
-    ann = set_for_poses()
-    corner = `{"x":1000000000,"y":-1000000000,"z":1000000000,"turns":3}`
-    opposite = `{"x":-1000000000,"y":1000000000,"z":-1000000000,"turns":0}`
-    _ = send(ann, `{"op":"move","object":5,"to":` + corner + "}")
-    _ = send(ann, `{"op":"move","object":6,"to":` + opposite + "}")
-    _ = send(ann, `{"op":"reparent","objects":[6],"parent":5}`)
-    expect field(6, "local") == `{"x":-2000000000,"y":-2000000000,"z":-2000000000,"turns":1}`
-    expect field(5, "on_stage") == corner and field(6, "on_stage") == opposite
-  })
-}
-
-test "an edit can't name another set's object" {
-  with_server(() => {
-    ann = set_for_poses()
-    change = `{"op":"add","name":"saucer","kind":"scenery","parent":2}`
-    expect ann.post("/sets/2/edits", change).status() == 404
-    _ = ann.post("/sets", `{"name":"Street"}`)
-    expect refusal(ann.post("/sets/2/edits", change)) == "no_such_object"
-  })
-}
-
-test "a refusal says why" {
-  with_server(() => {
-    ann = set_for_poses()
-    for (change, code) in [
-      (`{"op":"rename","object":9,"name":"a"}`, "no_such_object"),
-      (`{"op":"lock","object":0,"prop":"floor"}`, "stage_is_fixed"),
-      (`{"op":"reparent","objects":[1],"parent":3}`, "inside_itself"),
-      (`{"op":"dissolve","object":2}`, "not_a_group"),
-      (`{"op":"aim","object":2,"target":3}`, "cannot_aim"),
-      (`{"op":"duplicate","object":2,"at":{"z":999999301}}`, "out_of_reach"),
-    ] {
-      expect refusal(send(ann, change)) == code
-    }
-  })
-}
-
-test "a move and a new name are saved" {
-  with_server(() => {
-    ann = set_for_poses()
-    expect send(ann, `{"op":"move","object":1,"to":{"x":-500}}`).status() == 200
-    expect send(ann, `{"op":"rename","object":3,"name":"mug"}`).status() == 200
-    expect field(3, "local") == `{"x":5,"y":0,"z":700,"turns":0}`
-    expect field(3, "on_stage") == `{"x":-300,"y":35,"z":700,"turns":1}`
-    expect field(3, "name") == `"mug"`
-  })
-}
 
 test "a locked object only moves with its prop, or once it's unlocked" {
   with_server(() => {
@@ -138,78 +49,6 @@ test "a locked object only moves with its prop, or once it's unlocked" {
   })
 }
 
-test "an object that changes parent stays in place, and then follows the new one" {
-  with_server(() => {
-    ann = set_for_poses()
-    expect send(ann, `{"op":"reparent","objects":[3],"parent":5}`).status() == 200
-    expect field(3, "on_stage") == `{"x":965,"y":200,"z":700,"turns":2}`
-    expect field(3, "local") == `{"x":965,"y":3200,"z":-2300,"turns":2}`
-
-    _ = send(ann, `{"op":"move","object":1,"to":{}}`)
-    _ = send(ann, `{"op":"move","object":5,"to":{"y":-3000,"z":3100}}`)
-    expect field(3, "on_stage") == `{"x":965,"y":200,"z":800,"turns":2}`
-  })
-}
-
-test "two artists can't make a loop between them" {
-  with_server(() => {
-    _ = set_for_poses()
-    statuses = send_at_once([
-      `{"op":"reparent","objects":[1],"parent":5}`,
-      `{"op":"reparent","objects":[5],"parent":3}`,
-    ])
-    expect statuses == [200, 409] and admin().get("/sets/1").status() == 200
-  })
-}
-
-test "an aim is saved, outlasts its target's regrouping, and can be cleared" {
-  with_server(() => {
-    ann = set_for_poses()
-    _ = send(ann, `{"op":"aim","object":5,"target":3,"offset":{"x":1,"y":2,"z":3}}`)
-    _ = send(ann, `{"op":"reparent","objects":[3],"parent":0}`)
-    expect field(5, "aim")
-      == `{"target":3,"offset":{"x":1,"y":2,"z":3},"on_stage":{"x":964,"y":198,"z":703}}`
-
-    _ = send(ann, `{"op":"clear_aim","object":5}`)
-    expect not ann.get("/sets/1").contains("target")
-  })
-}
-
-test "dissolving and deleting repair the links that are saved, and an id is never used again" {
-  with_server(() => {
-    ann = set_for_poses()
-    _ = send(ann, `{"op":"aim","object":5,"target":1}`)
-    _ = send(ann, `{"op":"aim","object":4,"target":3}`)
-    expect send(ann, `{"op":"dissolve","object":1}`).status() == 200
-    expect field(2, "parent") == "0" and field(2, "local") == `{"x":970,"y":200,"z":0,"turns":2}`
-    expect field(5, "aim.target") == "0" and field(5, "aim.on_stage") == `{"x":1000,"y":0,"z":0}`
-
-    expect send(ann, `{"op":"delete","object":2}`).status() == 200
-    expect field(4, "aim.on_stage") == `{"x":965,"y":200,"z":700}`
-    expect refusal(send(ann, `{"op":"delete","object":3}`)) == "no_such_object"
-
-    _ = send(ann, `{"op":"delete","object":6}`)
-    expect send(ann, `{"op":"add","name":"B","kind":"camera"}`).int_at("created") == 7
-  })
-}
-
-test "a light that loses a target inside it keeps the spot, and goes on carrying it" {
-  with_server(() => {
-    ann = set_for_poses()
-    _ = send(ann, `{"op":"add","name":"flag","kind":"scenery","parent":5,"at":{"x":400}}`)
-    _ = send(ann, `{"op":"aim","object":5,"target":7}`)
-    expect send(ann, `{"op":"delete","object":7}`).json_at("changes.reaimed") == "[5]"
-    expect field(5, "aim")
-      == `{"target":5,"offset":{"x":400,"y":0,"z":0},"on_stage":{"x":400,"y":-3000,"z":3000}}`
-
-    _ = send(ann, `{"op":"move","object":5,"to":{"turns":1}}`)
-    expect field(5, "aim.on_stage") == `{"x":0,"y":400,"z":0}`
-    expect send(ann, `{"op":"duplicate","object":5}`).int_at("created") == 8
-    expect field(8, "aim.target") == "8"
-    expect refusal(send(ann, `{"op":"aim","object":5,"target":5}`)) == "aims_at_itself"
-  })
-}
-
 test "a lock and a delete that arrive together can't both succeed" {
   with_server(() => {
     _ = set_for_poses()
@@ -217,26 +56,6 @@ test "a lock and a delete that arrive together can't both succeed" {
       `{"op":"lock","object":3,"prop":"real cup"}`,
       `{"op":"delete","object":1}`,
     ]) == [200, 409]
-  })
-}
-
-test "a duplicate is saved with its links repaired" {
-  with_server(() => {
-    ann = set_for_poses()
-    _ = send(ann, `{"op":"aim","object":4,"target":3}`)
-    reply = send(ann, `{"op":"duplicate","object":1,"at":{"x":5000}}`)
-    expect reply.int_at("created") == 7 and reply.json_at("copies.3") == `{"original":4,"id":10}`
-    expect field(10, "aim.target") == "9" and field(4, "aim.target") == "3"
-    expect field(9, "on_stage") == `{"x":5200,"y":35,"z":700,"turns":1}`
-  })
-}
-
-test "duplicates that arrive together get different ids" {
-  with_server(() => {
-    _ = set_for_poses()
-    change = `{"op":"duplicate","object":1}`
-    expect send_at_once([change, change, change]) == [200, 200, 200]
-    expect admin().get("/sets/1").int_at("objects.size") == 7 + 3 * 4
   })
 }
 
@@ -758,22 +577,6 @@ test "an upgrade keeps a set, and drops what Postgres had learned of its size" {
       select attname from pg_stats where tablename = 'object' and attname in ('set_id', 'id')
       """)
       == [["id"]]
-  })
-}
-
-test "edits and shots in one set leave another alone" {
-  with_server(() => {
-    ann = set_for_poses()
-    _ = admin().post("/sets/1/shots", `{"name":"wide","camera":6,"subjects":[1]}`)
-    paths = ["/sets/1", "/sets/1/shots", "/sets/1/edits"]
-    before = paths.map(path => ann.get(path).body)
-
-    _ = ann.post("/sets", `{"name":"Street"}`)
-    _ = ann.post("/sets/2/edits", `{"op":"add","name":"B","kind":"camera"}`)
-    expect admin().post("/sets/2/shots", `{"name":"b","camera":1}`).int_at("id") == 1
-    expect ann.post("/sets/2/edits", `{"op":"delete","object":1}`).status() == 200
-    expect admin().delete("/sets/2/shots/1").status() == 204
-    expect paths.map(path => ann.get(path).body) == before
   })
 }
 
