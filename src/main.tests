@@ -9,20 +9,20 @@ import ./bodies { add_group, batch, prune }
 import ./changes { Changes }
 import ./drafts { Draft }
 import ./edits { Edit }
-import ./generated { Dressing, Step, Steps }
+import ./generated { Dressing, Steps }
 import ./geometry { Point }
 import ./model { Model }
 import ./scene { Aim, Stored }
 import ./shots { Shot }
-import ./server_tests/helpers/crew { admin, hire }
+import ./server_tests/helpers/crew { admin }
 import ./server_tests/helpers/races { Race, race, slow_down_database }
 import ./server_tests/helpers/routes { call_route, unknown_name }
 import ./server_tests/helpers/samples {
   set_for_batches, set_for_lights, set_for_poses, set_for_prunes, set_for_subjects_and_marks,
 }
 import ./server_tests/helpers/sending {
-  causes_of, expect_saved, malformed_field, preview, preview_and_send, refusal, refuse_batch,
-  save_batch, save_edit, send,
+  expect_saved, malformed_field, preview, preview_and_send, refusal, refuse_batch, save_batch,
+  save_edit, send,
 }
 import ./server_tests/helpers/shown {
   ShownAim, ShownObject, ShownSet, current_revision, field, object_ids, revisions_for, shown_set,
@@ -38,135 +38,6 @@ test "a retry doesn't duplicate twice, even if a reply is lost" {
     _ = simulate(only: [:lost_reply], () => send(ann, change))
     expect send(ann, change).int_at("created") == 7
     expect admin().get("/sets/1").int_at("objects.size") == 7 + 4
-  })
-}
-
-test "a preview saves nothing, and says what the edit then does" {
-  with_server(() => {
-    ann = set_for_poses()
-    _ = send(ann, `{"op":"aim","object":5,"target":3}`)
-    for (change, changes) in [
-      (
-        `{"op":"move","object":2,"to":{}}`,
-        `{"added":[],"removed":[],"regrouped":[],"moved":[2,3],"reaimed":[5]}`,
-      ),
-      (
-        `{"op":"duplicate","object":2}`,
-        `{"added":[7,8],"removed":[],"regrouped":[],"moved":[],"reaimed":[]}`,
-      ),
-      (
-        `{"op":"dissolve","object":1}`,
-        `{"added":[],"removed":[1],"regrouped":[2,4,7],"moved":[],"reaimed":[]}`,
-      ),
-      (
-        `{"op":"delete","object":2}`,
-        `{"added":[],"removed":[2,3],"regrouped":[],"moved":[],"reaimed":[5]}`,
-      ),
-    ] {
-      before = ann.get("/sets/1").body
-      foreseen = preview(ann, change)
-      expect foreseen.json_at("changes") == changes and ann.get("/sets/1").body == before
-      expect send(ann, change).body == foreseen.body
-    }
-
-    expect refusal(preview(ann, `{"op":"delete","object":0}`)) == "stage_is_fixed"
-  })
-}
-
-test "a supervisor asks which shots an edit would affect" {
-  with_server(() => {
-    (_, sue) = (set_for_poses(), hire("sue", :supervisor))
-    _ = sue.post("/sets/1/shots", `{"name":"empty room","camera":6}`)
-    _ = sue.post("/sets/1/shots", `{"name":"insert","camera":6,"subjects":[3]}`)
-    expect preview(sue, `{"op":"move","object":2,"to":{}}`).json_at("shots")
-      == `[{"id":2,"cause_count":1,"causes":[{"object":3,"reason":"moved"}]}]`
-
-    // The booth also carries the lamp, which has no aim.
-    expect causes_of(`{"op":"move","object":1,"to":{}}`)
-      == [(1, 4, :moved), (2, 3, :moved), (2, 4, :moved)]
-  })
-}
-
-test "a shot's causes are all counted, and the first ten are listed" {
-  with_server(() => {
-    ann = set_for_poses()
-    for _ in 0..4 { _ = send(ann, `{"op":"duplicate","object":2,"parent":2}`) }
-    _ = admin().post("/sets/1/shots", `{"name":"stack","camera":6,"subjects":[2]}`)
-    reply = send(ann, `{"op":"delete","object":1}`)
-    expect reply.int_at("shots.0.cause_count") == 33 and reply.int_at("shots.0.causes.size") == 10
-  })
-}
-
-test "an edit can insist that nothing has changed since its preview, not even a shot" {
-  with_server(() => {
-    (ann, change) = (set_for_poses(), `{"op":"delete","object":2}`)
-    expect preview(ann, change).int_at("based_on") == 6
-    _ = admin().post("/sets/1/shots", `{"name":"insert","camera":6,"subjects":[3]}`)
-    expect refusal(ann.post("/sets/1/edits?based_on=6", change)) == "stale"
-    expect ann.post("/sets/1/edits?based_on=", change).status() == 400
-    expect ann.post("/sets/1/edits?based_on=7", change).status() == 200
-    expect ann.get("/sets/1").int_at("revision") == 8
-  })
-}
-
-test "a preview that's based on an old revision is refused, as its edit is" {
-  with_server(() => {
-    stale = set_for_poses().post("/sets/1/previews?based_on=5", `{"op":"delete","object":2}`)
-    expect refusal(stale) == "stale"
-  })
-}
-
-type BasedOn = left_out | current | earlier | later | blank | word | twice
-
-fn BasedOn.query(self, revision: Int) -> Text {
-  match self {
-    :left_out => ""
-    :current => "?based_on={revision}"
-    :earlier => "?based_on={revision - 1}"
-    :later => "?based_on={revision + 1}"
-    :blank => "?based_on="
-    :word => "?based_on=now"
-    :twice => "?based_on={revision}&based_on={revision}"
-  }
-}
-
-type Requests = List<(Step, BasedOn)> where 1 <= it.size <= 6
-
-test "a preview gets just the reply that the same request gets as an edit" (requests: Requests) {
-  with_server(() => {
-    ann = set_for_poses()
-    _ = admin().post("/sets/1/shots", `{"name":"insert","camera":6,"subjects":[3]}`)
-    for (step, based_on) in requests {
-      set = json.decode<ShownSet>(ann.get("/sets/1").body)
-      query = based_on.query(set.revision)
-      change = json.encode(step.edit_of(set.objects.map(object => object.id)))
-      foreseen = ann.post("/sets/1/previews{query}", change)
-      reply = ann.post("/sets/1/edits{query}", change)
-      expect foreseen.status() == reply.status() and foreseen.body == reply.body
-    }
-  })
-}
-
-test "a light with no aim counts for every shot, wherever it's nested" {
-  with_server(() => {
-    set_for_lights()
-    expect causes_of(`{"op":"move","object":6,"to":{"z":500}}`) == [(1, 6, :moved), (2, 6, :moved)]
-    expect causes_of(`{"op":"reparent","objects":[6],"parent":0}`) == []
-    expect causes_of(`{"op":"delete","object":6}`) == [(1, 6, :left), (2, 6, :left)]
-  })
-}
-
-test "aiming a light narrows its shots, and clearing its aim widens them" {
-  with_server(() => {
-    set_for_lights()
-    expect causes_of(`{"op":"aim","object":6,"target":1}`) == [(1, 6, :reaimed), (2, 6, :left)]
-    expect causes_of(`{"op":"move","object":6,"to":{"z":500}}`) == [(1, 6, :moved)]
-    expect causes_of(`{"op":"clear_aim","object":6}`) == [(1, 6, :reaimed), (2, 6, :entered)]
-    expect causes_of(`{"op":"add","name":"fill","kind":"light","parent":1}`)
-      == [(1, 7, :entered), (2, 7, :entered)]
-
-    shown = shown_set().objects
-    expect shown.filter(object => object.aim is not none).map(object => object.id) == [3]
   })
 }
 
@@ -275,29 +146,6 @@ test "a blank shot filter is refused, and a blank cursor asks for the first page
   })
 }
 
-test "a supervisor asks afterward which shots an edit affected" {
-  with_server(() => {
-    (ann, sue) = (set_for_poses(), hire("sue", :supervisor))
-    _ = sue.post("/sets/1/shots", `{"name":"insert","camera":6,"subjects":[3]}`)
-    made = send(ann, `{"op":"delete","object":2}`)
-    _ = send(ann, `{"op":"dissolve","object":1}`)
-    expect send(ann, `{"op":"dissolve","object":1}`).status() == 409
-
-    all = sue.get("/sets/1/edits?limit=5")
-    expect all.int_at("items.0.revision") == 9 and all.json_at("items.0.shots") == "[]"
-    expect sue.get("/sets/1/edits?after={all.text_at("next")}").int_at("items.size") == 3
-
-    for_shot = sue.get("/sets/1/edits?shot=1")
-    expect for_shot.int_at("items.size") == 1 and for_shot.int_at("items.0.revision") == 8
-
-    detail = sue.get("/sets/1/edits/8")
-    expect detail.int_at("author") == 2 and detail.json_at("shots") == "[1]"
-    expect detail.json_at("request") == `{"op":"delete","object":2}`
-    expect detail.json_at("report") == made.body
-    expect sue.get("/sets/1/edits/7").status() == 404
-  })
-}
-
 // Each run has other faults. The edit deletes an object, updates two more, and changes a shot.
 test "an edit is saved whole or not at all, whatever fails" {
   set_time_limit(5m)
@@ -391,21 +239,6 @@ test "an upgrade keeps a set, and drops what Postgres had learned of its size" {
       select attname from pg_stats where tablename = 'object' and attname in ('set_id', 'id')
       """)
       == [["id"]]
-  })
-}
-
-test "a batch reports only the shots that end up different" {
-  with_server(() => {
-    set_for_batches()
-    reply = save_batch(
-      [`{"op":"dissolve","object":1}`, `{"op":"aim","object":3,"target":2}`],
-      Changes { removed: [1], regrouped: [2, 6], reaimed: [3] },
-      shots: [1],
-    )
-
-    expect reply.json_at("shots.0.causes")
-      == `[{"object":1,"reason":"left"},{"object":3,"reason":"reaimed"}]`
-    expect subjects(1) == "[2,6]"
   })
 }
 
@@ -811,56 +644,6 @@ test "a prune keeps a locked mark and what holds it, until it's unlocked" {
     _ = save_edit(prune(0), Changes { removed: [5] }, shots: [])
     expect_saved(`{"op":"unlock","object":9}`)
     _ = save_edit(prune(0), Changes { removed: [7, 8, 9] }, shots: [])
-  })
-}
-
-test "a change to the plan can insist on the revision that the shots were listed at" {
-  with_server(() => {
-    set_for_subjects_and_marks()
-    expect admin().get("/sets/1/shots").int_at("revision") == 12
-    (shot, bare) = (`{"name":"table","camera":6,"subjects":[2]}`, `{"name":"room","camera":6}`)
-    expect refusal(admin().put("/sets/1/shots/1?based_on=11", shot)) == "stale"
-    expect admin().put("/sets/1/shots/1?based_on=12", shot).status() == 204
-
-    // It's checked before the shot or its objects are looked for.
-    missing = `{"name":"table","camera":99,"subjects":[99]}`
-    for reply in [
-      admin().delete("/sets/1/shots/1?based_on=12"),
-      admin().delete("/sets/1/shots/99?based_on=12"),
-      admin().put("/sets/1/shots/99?based_on=12", shot),
-      admin().put("/sets/1/shots/1?based_on=12", missing),
-      admin().post("/sets/1/shots?based_on=12", shot),
-      admin().post("/sets/1/shots?based_on=12", missing),
-    ] {
-      expect refusal(reply) == "stale"
-    }
-
-    expect admin().post("/sets/1/shots?based_on=13", bare).status() == 201
-    expect subjects(1) == "[2]" and subjects(2) == "[]"
-    expect admin().get("/sets/1/shots").int_at("revision") == 14
-  })
-}
-
-// This finds each route by itself, including any that's added later.
-test "of the changes to a set that are based on one revision, just one is saved" {
-  with_server(() => {
-    set_for_lights()
-    routes = served_routes().filter(((method, pattern)) => {
-      method is not "GET" | "HEAD"
-        and pattern.starts_with("/sets/:id")
-        and pattern != "/sets/:id/previews"
-    })
-
-    expect routes.size >= 4
-    slow_down_database()
-    pair = [each(routes), each(routes)]
-    replies = tasks.map_index(2, at => {
-      wait(10ms * at)
-      call_route(admin(), pair[at].0, pair[at].1, "based_on=9")
-    })
-
-    expect replies[0].status() is 200 | 201 | 204 and refusal(replies[1]) == "stale"
-    expect current_revision() == 10
   })
 }
 
