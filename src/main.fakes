@@ -1,6 +1,7 @@
 // Runs the real server beside an empty database, on a simulated network and clock, for the tests
 // in server_tests/. Each of their files says `with main`, to get the providers below.
 import keys { FakeKeys, KeyChecks }
+import sql
 import server/db { Schema }
 import server/scenarios
 import server/test_db
