@@ -1,16 +1,16 @@
-// These tests run the real server beside an empty database, on a simulated network and clock.
+// Sends generated edits and batches to both the server and the model, and compares them.
 import json { Json }
-import ./main
-import ./drafts { Draft }
-import ./edits { Edit }
-import ./generated { Dressing, Steps }
-import ./geometry { Point }
-import ./model { Model }
-import ./scene { Aim, Stored }
-import ./shots { Shot }
-import ./server_tests/helpers/crew { admin }
-import ./server_tests/helpers/sending { preview_and_send }
-import ./server_tests/helpers/shown { ShownAim, ShownObject, ShownSet, revisions_for, shown_set }
+import /src/drafts { Draft }
+import /src/edits { Edit }
+import /src/generated { Dressing, Steps }
+import /src/geometry { Point }
+import /src/main { with_server }
+import /src/model { Model }
+import /src/scene { Aim, Stored }
+import /src/shots { Shot }
+import ./helpers/crew { admin }
+import ./helpers/sending { preview_and_send }
+import ./helpers/shown { ShownAim, ShownObject, ShownSet, revisions_for, shown_set }
 
 with main
 
@@ -65,7 +65,7 @@ fn send_to_both(edit model: Model, edit revision: Int, change: Edit) -> List<Int
 }
 
 // Makes the first set, and returns its model and its revision.
-fn dress_both(dressing: Dressing) -> (Model, Int) {
+fn dress_server_and_model(dressing: Dressing) -> (Model, Int) {
   _ = admin().post("/sets", `{"name":"Generated"}`)
   var model = Model.empty(), revision = 0
   (opening, planned) = dressing.opening()
@@ -83,7 +83,7 @@ fn dress_both(dressing: Dressing) -> (Model, Int) {
 test "what's saved agrees with the model" (dressing: Dressing, steps: Steps) {
   set_time_limit(5m)
   with_server(() => {
-    var (model, revision) = dress_both(dressing)
+    var (model, revision) = dress_server_and_model(dressing)
     expect_shown_as(model, revision)
     var affecting = List<(Int, Int)>()  // a shot, and a revision that affected it
     for step in steps {
@@ -105,7 +105,7 @@ test "what's saved agrees with the model" (dressing: Dressing, steps: Steps) {
 test "what a batch saves agrees with the model" (dressing: Dressing, drafts: [Draft; 2]) {
   set_time_limit(5m)
   with_server(() => {
-    var (model, revision) = dress_both(dressing)
+    var (model, revision) = dress_server_and_model(dressing)
     for draft in drafts {
       trial = draft.trial(model, based_on: revision)
       reply = preview_and_send(trial.body)
