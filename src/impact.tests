@@ -49,23 +49,24 @@ fn affected_by(change: Str) -> List<AffectedShot> {
 }
 
 // Returns each cause as its shot, its object and its reason.
-fn causes_of(change: Str) -> List<(Int, Int, Reason)> {
-  affected_by(change)
-    .flat_map(shot => shot.causes.map(cause => (shot.id, cause.object, cause.reason)))
+pub fn list_causes(affected: [AffectedShot]) -> List<(Int, Int, Reason)> {
+  affected.flat_map(shot => shot.causes.map(cause => (shot.id, cause.object, cause.reason)))
 }
 
+fn traced_causes(change: Str) -> List<(Int, Int, Reason)> { list_causes(affected_by(change)) }
+
 test "a move affects the shots of whatever it carries" {
-  expect causes_of(`{"op":"move","object":3,"to":{"x":1}}`) == [(1, cup, :moved)]
-  expect causes_of(`{"op":"move","object":1,"to":{"x":1}}`)
+  expect traced_causes(`{"op":"move","object":3,"to":{"x":1}}`) == [(1, cup, :moved)]
+  expect traced_causes(`{"op":"move","object":1,"to":{"x":1}}`)
     == [(1, table_top, :moved), (1, cup, :moved), (1, key_light, :reaimed), (1, camera_a, :reaimed)]
-  expect causes_of(`{"op":"move","object":5,"to":{"turns":1}}`)
+  expect traced_causes(`{"op":"move","object":5,"to":{"turns":1}}`)
     == [(1, camera_a, :moved), (2, street, :moved), (2, car, :moved)]
 }
 
 test "a light affects the shots of what it's aimed at" {
-  expect causes_of(`{"op":"move","object":7,"to":{"x":1}}`) == [(1, key_light, :moved)]
-  expect causes_of(`{"op":"duplicate","object":7}`) == [(1, 10, :entered)]
-  expect causes_of(`{"op":"aim","object":7,"target":4}`) == [(1, key_light, :left)]
+  expect traced_causes(`{"op":"move","object":7,"to":{"x":1}}`) == [(1, key_light, :moved)]
+  expect traced_causes(`{"op":"duplicate","object":7}`) == [(1, 10, :entered)]
+  expect traced_causes(`{"op":"aim","object":7,"target":4}`) == [(1, key_light, :left)]
 }
 
 test "a light with no aim counts as one aimed at the stage does, and a camera with none doesn't" {
@@ -90,13 +91,13 @@ test "a light with no aim counts as one aimed at the stage does, and a camera wi
 }
 
 test "regrouping affects a shot that gains or loses an object" {
-  expect causes_of(`{"op":"reparent","objects":[3],"parent":6}`)
+  expect traced_causes(`{"op":"reparent","objects":[3],"parent":6}`)
     == [(1, cup, :left), (2, cup, :entered)]
 }
 
 test "a shot is affected when something that it names is removed" {
-  expect causes_of(`{"op":"delete","object":9}`) == [(2, camera_b, :left)]
-  expect causes_of(`{"op":"dissolve","object":5}`).has((2, street, :left))
+  expect traced_causes(`{"op":"delete","object":9}`) == [(2, camera_b, :left)]
+  expect traced_causes(`{"op":"dissolve","object":5}`).has((2, street, :left))
 }
 
 test "an edit that a shot can't see doesn't affect it" {

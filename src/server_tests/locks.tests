@@ -5,8 +5,10 @@ import /src/changes { Changes }
 import /src/main { with_server }
 import ./helpers/crew { admin }
 import ./helpers/races { Race, race, send_at_once }
-import ./helpers/samples { set_for_batches, set_for_lights, set_for_poses }
-import ./helpers/sending { expect_saved, preview_and_send, refusal, refuse_batch, save_batch, send }
+import ./helpers/samples { set_for_batches, set_for_lights, set_for_limits, set_for_poses }
+import ./helpers/sending {
+  causes_in, expect_saved, preview_and_send, refusal, refuse_batch, save_batch, send,
+}
 import ./helpers/shown { current_revision, field }
 
 with main
@@ -148,5 +150,22 @@ test "a light that's locked as its target is moved stays on the spot that it was
     } else {
       expect moved.int_at("based_on") == 9 and field(3, "aim.on_stage.x") == "6200"
     }
+  })
+}
+
+test "nested objects on one prop move in a batch that unlocks the inner one" {
+  with_server(() => {
+    set_for_limits()
+    lock_inner = `{"op":"lock","object":2,"prop":"car"}`
+    move_outer = `{"op":"move","object":1,"to":{"x":2000},"prop_moved":true}`
+    expect_saved(`{"op":"lock","object":1,"prop":"car"}`)
+    expect_saved(lock_inner)
+    expect_locked(move_outer, by: 2)
+
+    steps = [`{"op":"unlock","object":2}`, move_outer, lock_inner]
+    reply = save_batch(steps, Changes { moved: [1, 2], reaimed: [4] }, shots: [1])
+    expect causes_in(reply) == [(1, 2, :moved), (1, 4, :reaimed)]
+    expect field(2, "on_stage.x") == "2200"
+    expect field(1, "locked_to") == `"car"` and field(2, "locked_to") == `"car"`
   })
 }

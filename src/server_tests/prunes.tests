@@ -5,7 +5,7 @@ import /src/changes { Changes }
 import /src/main { with_server }
 import ./helpers/crew { admin }
 import ./helpers/races { Race, race, slow_down_database }
-import ./helpers/samples { set_for_prunes, set_for_subjects_and_marks }
+import ./helpers/samples { set_for_limits, set_for_prunes, set_for_subjects_and_marks }
 import ./helpers/sending {
   expect_saved, malformed_field, preview_and_send, refusal, refuse_batch, save_batch, save_edit,
   send,
@@ -184,5 +184,15 @@ test "a step can't name a group that was pruned, and a prune can't have a label"
     _ = refuse_batch(steps, "no_such_object", at: 2)
     expect object_ids() == [0, 1, 2, 3, 4, 5, 6, 7, 8, 9]
     expect malformed_field(batch([`{"op":"prune","object":1,"as":"g"}`])) == "edits[0].as"
+  })
+}
+
+test "a light's copy keeps its mark from a step's prune, until the copy has gone too" {
+  with_server(() => {
+    set_for_limits()
+    expect_saved(`{"op":"aim","object":4,"target":5}`)
+    replacing = [`{"op":"duplicate","object":4}`, `{"op":"delete","object":4}`, prune(0)]
+    _ = save_batch(replacing, Changes { added: [6], removed: [4] }, shots: [])
+    _ = save_batch([`{"op":"delete","object":6}`, prune(0)], Changes { removed: [5, 6] }, shots: [])
   })
 }

@@ -1,11 +1,14 @@
 // Previews, and which shots a report says that an edit affects.
 import json
+import /src/bodies { reparent }
 import /src/changes { Changes }
 import /src/generated { Step }
 import /src/main { with_server }
 import ./helpers/crew { admin, hire }
-import ./helpers/samples { set_for_batches, set_for_lights, set_for_poses }
-import ./helpers/sending { causes_of, preview, refusal, save_batch, send }
+import ./helpers/samples { set_for_batches, set_for_lights, set_for_limits, set_for_poses }
+import ./helpers/sending {
+  causes_in, causes_of, expect_saved, preview, refusal, save_batch, save_edit, send,
+}
 import ./helpers/shown { ShownSet, shown_set, subjects }
 
 with main
@@ -132,5 +135,25 @@ test "a batch reports only the shots that end up different" {
     expect reply.json_at("shots.0.causes")
       == `[{"object":1,"reason":"left"},{"object":3,"reason":"reaimed"}]`
     expect subjects(1) == "[2,6]"
+  })
+}
+
+test "a light that aims at a group stops counting for a subject that's reparented out of it" {
+  with_server(() => {
+    set_for_limits()
+    reply = save_edit(reparent([2], 0), Changes { regrouped: [2] }, shots: [1])
+    expect causes_in(reply) == [(1, 4, :left)]
+    _ = save_edit(`{"op":"move","object":4,"to":{"z":2500}}`, Changes { moved: [4] }, shots: [])
+  })
+}
+
+test "a shot whose camera is deleted no longer covers that camera's target" {
+  with_server(() => {
+    set_for_limits()
+    expect admin().post("/sets/1/shots", `{"name":"room","camera":3}`).int_at("id") == 2
+    expect_saved(`{"op":"aim","object":3,"target":2}`)
+    reply = save_edit(`{"op":"delete","object":3}`, Changes { removed: [3] }, shots: [1, 2])
+    expect causes_in(reply) == [(1, 3, :left), (2, 2, :left), (2, 3, :left), (2, 4, :left)]
+    expect causes_of(`{"op":"move","object":2,"to":{"x":300}}`) == [(1, 2, :moved)]
   })
 }

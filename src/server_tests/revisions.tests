@@ -5,9 +5,11 @@ import /src/main { with_server }
 import ./helpers/crew { admin, hire }
 import ./helpers/races { slow_down_database }
 import ./helpers/routes { call_route }
-import ./helpers/samples { set_for_lights, set_for_poses, set_for_subjects_and_marks }
-import ./helpers/sending { preview, refusal, send }
-import ./helpers/shown { current_revision, subjects }
+import ./helpers/samples {
+  set_for_lights, set_for_limits, set_for_poses, set_for_subjects_and_marks,
+}
+import ./helpers/sending { expect_saved, preview, refusal, send }
+import ./helpers/shown { current_revision, revisions_for, subjects }
 
 with main
 
@@ -100,5 +102,29 @@ test "a supervisor asks afterward which shots an edit affected" {
     expect detail.json_at("request") == `{"op":"delete","object":2}`
     expect detail.json_at("report") == made.body
     expect sue.get("/sets/1/edits/7").status() == 404
+  })
+}
+
+test "a dropped shot's edits are still listed, and a new shot gets neither its id nor its edits" {
+  with_server(() => {
+    set_for_limits()
+    expect_saved(`{"op":"move","object":2,"to":{"x":300}}`)
+    expect admin().delete("/sets/1/shots/1").status() == 204
+    expect revisions_for(1) == [8] and admin().get("/sets/1/edits/9").status() == 404
+    expect admin().post("/sets/1/shots", `{"name":"room","camera":3}`).int_at("id") == 2
+    expect revisions_for(2) == []
+  })
+}
+
+test "a retry gets its first reply, even though its based_on is now stale" {
+  with_server(() => {
+    set_for_limits()
+    (path, shot) = ("/sets/1/shots?based_on=7", `{"name":"room","camera":3}`)
+    for _ in 0..2 {
+      reply = admin().with_header("idempotency-key", "k").post(path, shot)
+      expect reply.status() == 201 and reply.int_at("id") == 2 and current_revision() == 8
+    }
+
+    expect refusal(admin().post(path, shot)) == "stale"
   })
 }

@@ -118,3 +118,19 @@ pub fn set_for_subjects_and_marks() {
 
   build(admin(), "Booth", edits, shots: [`{"name":"booth","camera":6,"subjects":[1]}`])
 }
+
+// A small set that shows the limits in README.md, at revision 7. A booth (1) holds a table (2).
+// Outside it are a camera (3), a key light (4) that's aimed at the booth, and an empty group (5) to
+// use as a mark. Shot 1 is of the table.
+pub fn set_for_limits() {
+  edits = [
+    `{"op":"add","name":"booth","kind":"group","at":{"x":1000}}`,
+    `{"op":"add","name":"table","kind":"scenery","parent":1,"at":{"x":200}}`,
+    `{"op":"add","name":"A","kind":"camera","at":{"y":-4000}}`,
+    `{"op":"add","name":"key","kind":"light","at":{"z":2000}}`,
+    `{"op":"add","name":"mark","kind":"group","at":{"x":-3000}}`,
+    `{"op":"aim","object":4,"target":1}`,
+  ]
+
+  build(admin(), "Booth", edits, shots: [`{"name":"table","camera":3,"subjects":[2]}`])
+}

@@ -4,7 +4,7 @@ import server/scenarios { Reply, TestClient }
 import server/test_db
 import /src/bodies { batch }
 import /src/changes { Changes }
-import /src/impact { AffectedShot, Reason }
+import /src/impact { AffectedShot, Reason, list_causes }
 import ./crew { admin }
 import ./shown { current_revision }
 
@@ -61,9 +61,12 @@ pub fn malformed_field(body: Str) -> Text {
   reply.text_at("field")
 }
 
-// Makes an edit, and returns each of its causes as a shot, an object and a reason.
-pub fn causes_of(change: Str) -> List<(Int, Int, Reason)> {
-  affected = json.decode<ShownReport>(preview_and_send(change).body).shots
+// Returns each of a report's causes as a shot, an object and a reason.
+pub fn causes_in(reply: Reply) -> List<(Int, Int, Reason)> {
+  affected = json.decode<ShownReport>(reply.body).shots
   expect affected.all(shot => shot.cause_count == shot.causes.size)
-  affected.flat_map(shot => shot.causes.map(cause => (shot.id, cause.object, cause.reason)))
+  list_causes(affected)
 }
+
+// Makes an edit, and returns its causes.
+pub fn causes_of(change: Str) -> List<(Int, Int, Reason)> { causes_in(preview_and_send(change)) }
