@@ -1,4 +1,4 @@
-// Finds why each of a batch of shots is affected.
+// Finds why each of a bundle of shots is affected.
 part of impact
 
 // Returns, for each slot, whether that object was moved or else reaimed.
@@ -31,28 +31,28 @@ fn Slots.set_each(self, edit reasons: List<Reason?>, ids: [Int], reason: Reason)
   for id in ids { reasons[@of[id]] = reason }
 }
 
-// An object that may be a cause, with the shots of a batch that did and that do depend on it.
+// An object that may be a cause, with the shots of a bundle that did and that do depend on it.
 data Suspect { object: Int, did: Mask, does: Mask, own_change: Reason? }
 
-// Traces a batch of shots on both sides of an edit.
+// Traces a bundle of shots on both sides of an edit.
 fn suspects_for(
-  batch: [Int],
+  bundle: [Int],
   before: Side,
   after: Side,
   earlier: Layout,
   later: Layout,
   own_changes: [Reason?],
 ) -> List<Suspect> {
-  proved require batch.size <= batch_size
+  proved require bundle.size <= bundle_size
   proved require identical(earlier.scene, before.scene) and identical(later.scene, after.scene)
   proved require identical(earlier.slots, later.slots)
   proved require earlier.slots.has_own_changes(own_changes, before, after)
-  claim every at, id in batch { are_suspects(result, at, before, after, id) }
+  claim every at, id in bundle { are_suspects(result, at, before, after, id) }
 
-  (were, are) = (planned(before.shots, batch), planned(after.shots, batch))
+  (were, are) = (planned(before.shots, bundle), planned(after.shots, bundle))
   (did, does) = (earlier.dependents(were), later.dependents(are))
   suspects = earlier.slots.suspects(did, does, own_changes)
-  prove every at, id in batch { are_suspects(suspects, at, before, after, id) } by {
+  prove every at, id in bundle { are_suspects(suspects, at, before, after, id) } by {
     suspects_suffice(earlier.slots, did, does, own_changes, suspects, at, before, after, id)
   }
 
@@ -67,22 +67,22 @@ fn planned(shots: Shots, ids: [Int]) -> List<Shot> {
 }
 
 fn affected_among(
-  batch: [Int],
+  bundle: [Int],
   suspects: [Suspect],
   before: Side,
   after: Side,
 ) -> List<AffectedShot> {
-  proved require batch.size <= batch_size
-  proved require every at, id in batch { are_suspects(suspects, at, before, after, id) }
+  proved require bundle.size <= bundle_size
+  proved require every at, id in bundle { are_suspects(suspects, at, before, after, id) }
   claim every shot in result { shot.cause_count > 0 and shot.is_explained(before, after) }
-  claim every id in batch {
+  claim every id in bundle {
     if is_affected(before, after, id) {
       any shot in result { shot.id == id }
     }
   }
 
   var affected = List<AffectedShot>()
-  for at, id in batch {
+  for at, id in bundle {
     shot = tally(id, at, suspects)
     proof tally_explains(shot, at, suspects, before, after)
     if shot.cause_count > 0 { affected.push(shot) }
@@ -131,7 +131,7 @@ proof fn suspects_suffice(
   }
 }
 
-// True if these include every cause of the batch's shot `at`, and each gives its true reason.
+// True if these include every cause of the bundle's shot `at`, and each gives its true reason.
 spec fn are_suspects(
   suspects: [Suspect],
   at: Int,
@@ -211,9 +211,9 @@ fn Slots.suspects(self, did: [Mask], does: [Mask], own_changes: [Reason?]) -> Li
   found
 }
 
-// Counts the causes of the batch's shot `at`, and lists the first of them.
+// Counts the causes of the bundle's shot `at`, and lists the first of them.
 fn tally(id: Int, at: Int, suspects: [Suspect]) -> AffectedShot {
-  proved require 0 <= at < batch_size
+  proved require 0 <= at < bundle_size
   claim result.id == id and result.is_tally_of(at, suspects)
 
   var shot = AffectedShot { id, cause_count: 0, causes: [] }

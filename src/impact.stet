@@ -83,10 +83,10 @@ pub fn affected_shots(before: Side, after: Side, changes: Changes) -> List<Affec
   shot_ids = before.shots.keys()
   var affected = List<AffectedShot>(), start = 0
   while start < shot_ids.size {
-    end = min(start + batch_size, shot_ids.size)
-    batch = shot_ids[start..end]
-    suspects = suspects_for(batch, before, after, earlier, later, own_changes)
-    affected.append(affected_among(batch, suspects, before, after))
+    end = min(start + bundle_size, shot_ids.size)
+    bundle = shot_ids[start..end]
+    suspects = suspects_for(bundle, before, after, earlier, later, own_changes)
+    affected.append(affected_among(bundle, suspects, before, after))
     start = end
   }
 

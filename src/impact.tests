@@ -114,7 +114,7 @@ test "an edit that a shot can't see doesn't affect it" {
   expect affected_by(change).is_empty()
 }
 
-test "shots are told apart across batches" {
+test "shots are told apart across bundles" {
   (before, _) = set_with_two_shots()
   var after = copy before
   change = Edit.delete(OneObject { object: car })

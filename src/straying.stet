@@ -16,13 +16,13 @@ pub fn find_strays(shots: Shots, scene: Scene, ids: [Int], parent: Int) -> IdLis
   (layout, shot_ids, listed) = (Layout.of(scene, slots), shots.keys(), Set.of(ids).keys())
   var strays = Map<Int, List<Int>>(), count = 0, start = 0
   while start < shot_ids.size {
-    end = min(start + batch_size, shot_ids.size)
-    batch = shot_ids[start..end]
-    for at, found in layout.strays(shots, batch, listed, parent) {
+    end = min(start + bundle_size, shot_ids.size)
+    bundle = shot_ids[start..end]
+    for at, found in layout.strays(shots, bundle, listed, parent) {
       // Each becomes a subject. Many in many shots could fill the memory before those were counted.
       count += found.size
       quotas.check_subjects(count)
-      strays[batch[at]] = found
+      strays[bundle[at]] = found
     }
 
     start = end
@@ -31,39 +31,39 @@ pub fn find_strays(shots: Shots, scene: Scene, ids: [Int], parent: Int) -> IdLis
   strays
 }
 
-// Returns the strays of each of a batch of shots.
-fn Layout.strays(self, shots: Shots, batch: [Int], ids: [Int], parent: Int) -> List<List<Int>> {
-  proved require batch.size <= batch_size
+// Returns the strays of each of a bundle of shots.
+fn Layout.strays(self, shots: Shots, bundle: [Int], ids: [Int], parent: Int) -> List<List<Int>> {
+  proved require bundle.size <= bundle_size
   proved require @scene.objects.has(parent) and every id in ids { @scene.objects.has(id) }
-  claim result.size == batch.size
-  claim every at, shot_id in batch {
+  claim result.size == bundle.size
+  claim every at, shot_id in bundle {
     every id: Int {
       result[at].has(id) == (ids.has(id) and shots[shot_id].would_lose(@scene, id, parent))
     }
   }
 
-  featured = @featuring(shots, batch)
+  featured = @featuring(shots, bundle)
   staying = featured[@slots.of[parent]]
   masks = ids.map(id => (id, featured[@slots.of[id]]))
-  List.filled_by(batch.size, at => {
+  List.filled_by(bundle.size, at => {
     if has_shot(staying, at) { return [] }
     masks.filter_map(((id, mask)) => if has_shot(mask, at) { id } else { none })
   })
 }
 
 // Marks each shot's subjects and all that's inside them, which is what it covers with no camera.
-fn Layout.featuring(self, shots: Shots, batch: [Int]) -> List<Mask> {
-  proved require batch.size <= batch_size
+fn Layout.featuring(self, shots: Shots, bundle: [Int]) -> List<Mask> {
+  proved require bundle.size <= bundle_size
   claim result.size == @slots.ids.size
-  claim every at, shot_id in batch {
+  claim every at, shot_id in bundle {
     shots.get(shot_id) is some(shot) and every id, _ in @scene.objects {
       @slots.marks(result, id, at) == shot.features(@scene, id)
     }
   }
 
-  bare = batch.map(id => Shot { name: "", camera: none, subjects: shots[id].subjects })
+  bare = bundle.map(id => Shot { name: "", camera: none, subjects: shots[id].subjects })
   featured = @covering(bare, @naming(bare))
-  prove every at, shot_id in batch {
+  prove every at, shot_id in bundle {
     every id: Int {
       covers(@scene, bare[at], id) == shots[shot_id].features(@scene, id)
     }

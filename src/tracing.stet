@@ -1,9 +1,9 @@
-// Finds which of a batch of shots depend on each object.
+// Finds which of a bundle of shots depend on each object.
 part of impact
 
-// Shots are traced a batch at a time, so that a full set takes few passes over its objects. A mask
-// has a bit for each of a batch's shots.
-const batch_size = 64
+// Shots are traced a bundle at a time, so that a full set takes few passes over its objects. A mask
+// has a bit for each of a bundle's shots.
+const bundle_size = 64
 type Mask = u64
 
 fn has_shot(mask: Mask, at: Int) -> Bool {
@@ -45,14 +45,14 @@ fn Slots.add(edit self, id: Int) {
   @ids.push(id)
 }
 
-// A scene's links, between slots. Every batch visits every object, and this lets it do that without
-// looking each one up.
+// A scene's links, between slots. Every bundle visits every object, and this lets it do that
+// without looking each one up.
 type Layout {
   scene: read Scene,
   slots: read Slots,
-  order: List<Int>,      // the ids, with each after its parent's
-  top_down: List<Link>,  // from each of those to its parent
-  roles: List<Role>,     // for each slot
+  order: List<Int>,           // the ids, with each after its parent's
+  top_down: List<Link>,       // from each of those to its parent
+  presences: List<Presence>,  // for each slot
 }
   claim every id: Int { @order.has(id) == @scene.objects.has(id) }
   claim every id, _ in @scene.objects { @slots.of.has(id) }
@@ -63,30 +63,31 @@ type Layout {
       and @slots.of.get(id) == link.from
       and @slots.of.get(object.parent) == link.to
   }
-  claim @top_down.size == @order.size and @roles.size == @slots.ids.size
+  claim @top_down.size == @order.size and @presences.size == @slots.ids.size
   claim every slot, id in @slots.ids {
-    @roles.get(slot) is some(role) and role.is_of(@scene, @slots, id)
+    @presences.get(slot) is some(presence) and presence.is_of(@scene, @slots, id)
   }
 
 data Link { from: Int, to: Int }
 
-data Role {
+// How an object can appear in a picture.
+data Presence {
   shows: Bool = false,  // Groups and cameras don't show in a picture.
   lights: Int? = none,  // the slot of a light's target, or of the stage if it has no aim
 }
 
-spec fn Role.is_of(self, scene: Scene, slots: Slots, id: Int) -> Bool {
-  object = scene.objects.get(id) else return self == Role {}
+spec fn Presence.is_of(self, scene: Scene, slots: Slots, id: Int) -> Bool {
+  object = scene.objects.get(id) else return self == Presence {}
   @shows == (object.kind is :scenery | :light)
     and @lights
       == if object.kind == :light { slots.of.get(object.aim?.target else stage) } else { none }
 }
 
-fn Role.of(scene: Scene, slots: Slots, id: Int) -> Role {
+fn Presence.of(scene: Scene, slots: Slots, id: Int) -> Presence {
   claim result.is_of(scene, slots, id)
 
-  object = scene.objects.get(id) else return Role {}
-  Role {
+  object = scene.objects.get(id) else return Presence {}
+  Presence {
     shows: object.kind is :scenery | :light,
     lights: if object.kind == :light { slots.of[object.aim?.target else stage] } else { none },
   }
@@ -98,22 +99,28 @@ fn Layout.of(scene: Scene, slots: Slots) -> Layout {
 
   order = scene.top_down()
   top_down = order.map(id => Link { from: slots.of[id], to: slots.of[scene.objects[id].parent] })
-  Layout { scene, slots, order, top_down, roles: slots.ids.map(id => Role.of(scene, slots, id)) }
+  Layout {
+    scene,
+    slots,
+    order,
+    top_down,
+    presences: slots.ids.map(id => Presence.of(scene, slots, id)),
+  }
 }
 
 // Returns, for each slot, which of these shots depend on that object.
-fn Layout.dependents(self, batch: [Shot]) -> List<Mask> {
-  proved require batch.size <= batch_size
+fn Layout.dependents(self, bundle: [Shot]) -> List<Mask> {
+  proved require bundle.size <= bundle_size
   claim result.size == @slots.ids.size
-  claim every at, shot in batch { @slots.traces(result, at, @scene, shot) }
+  claim every at, shot in bundle { @slots.traces(result, at, @scene, shot) }
 
-  named = @naming(batch)
-  covered = @covering(batch, named)
-  holding = @holding(batch, covered)
+  named = @naming(bundle)
+  covered = @covering(bundle, named)
+  holding = @holding(bundle, covered)
   depends = List.filled_by(named.size, slot => {
-    role = @roles[slot]
-    own = if role.shows { covered[slot] } else { named[slot] }
-    if role.lights is some(target) { either(own, holding[target]) } else { own }
+    presence = @presences[slot]
+    own = if presence.shows { covered[slot] } else { named[slot] }
+    if presence.lights is some(target) { either(own, holding[target]) } else { own }
   })
 
   depends
@@ -126,7 +133,7 @@ spec fn Slots.traces(self, masks: [Mask], at: Int, scene: Scene, shot: Shot) -> 
   every id: Int { @marks(masks, id, at) == depends_on(scene, shot, id) }
 }
 
-// True if the mask for this object has the batch's shot `at`.
+// True if the mask for this object has the bundle's shot `at`.
 spec fn Slots.marks(self, masks: [Mask], id: Int, at: Int) -> Bool {
   @of.get(id) is some(slot) and masks.get(slot) is some(mask) and has_bit(mask, at)
 }
@@ -142,16 +149,16 @@ fn Slots.mark(self, edit masks: List<Mask>, id: Int, at: Int) {
 }
 
 // Marks what each shot names.
-fn Layout.naming(self, batch: [Shot]) -> List<Mask> {
-  proved require batch.size <= batch_size
+fn Layout.naming(self, bundle: [Shot]) -> List<Mask> {
+  proved require bundle.size <= bundle_size
   claim result.size == @slots.ids.size
-  claim every at, shot in batch {
+  claim every at, shot in bundle {
     every id: Int { @slots.marks(result, id, at) == names(shot, id) }
   }
 
   var named = List<Mask>.filled(@slots.ids.size, 0)
-  for at, shot in batch {
-    invariant every other, earlier in batch {
+  for at, shot in bundle {
+    invariant every other, earlier in bundle {
       every id: Int {
         @slots.marks(named, id, other) == (other < at and names(earlier, id))
       }
@@ -187,21 +194,21 @@ fn Slots.spread(self, edit masks: List<Mask>, from: Int, to: Int) {
 }
 
 // Marks what each shot covers, by passing its marks from parents to children.
-fn Layout.covering(self, batch: [Shot], named: List<Mask>) -> List<Mask> {
+fn Layout.covering(self, bundle: [Shot], named: List<Mask>) -> List<Mask> {
   proved require named.size == @slots.ids.size
-  proved require every at, shot in batch {
+  proved require every at, shot in bundle {
     every id: Int { @slots.marks(named, id, at) == names(shot, id) }
   }
 
   claim result.size == @slots.ids.size
-  claim every at, shot in batch {
+  claim every at, shot in bundle {
     every id, _ in @scene.objects { @slots.marks(result, id, at) == covers(@scene, shot, id) }
   }
 
   var covered = copy named
-  for at, shot in batch {
+  for at, shot in bundle {
     invariant covered.size == @slots.ids.size
-    invariant every other, earlier in batch {
+    invariant every other, earlier in bundle {
       every id: Int {
         @slots.marks(covered, id, other)
           == (names(earlier, id) or (other < at and looks_at(@scene, earlier, id)))
@@ -215,7 +222,7 @@ fn Layout.covering(self, batch: [Shot], named: List<Mask>) -> List<Mask> {
 
   for done, link in @top_down {
     invariant covered.size == @slots.ids.size
-    invariant every at, shot in batch {
+    invariant every at, shot in bundle {
       every id, _ in @scene.objects {
         @slots.marks(covered, id, at)
           == if @order[..done].has(id) {
@@ -236,14 +243,14 @@ fn Layout.covering(self, batch: [Shot], named: List<Mask>) -> List<Mask> {
 }
 
 // Marks what holds anything covered, by passing the marks from children to parents.
-fn Layout.holding(self, batch: [Shot], covered: List<Mask>) -> List<Mask> {
+fn Layout.holding(self, bundle: [Shot], covered: List<Mask>) -> List<Mask> {
   proved require covered.size == @slots.ids.size
-  proved require every at, shot in batch {
+  proved require every at, shot in bundle {
     every id, _ in @scene.objects { @slots.marks(covered, id, at) == covers(@scene, shot, id) }
   }
 
   claim result.size == @slots.ids.size
-  claim every at, shot in batch {
+  claim every at, shot in bundle {
     every id, _ in @scene.objects {
       @slots.marks(result, id, at) == holds_covered(@scene, shot, id)
     }
@@ -252,7 +259,7 @@ fn Layout.holding(self, batch: [Shot], covered: List<Mask>) -> List<Mask> {
   var holding = copy covered
   for left, link in reverse @top_down {
     invariant holding.size == @slots.ids.size
-    invariant every at, shot in batch {
+    invariant every at, shot in bundle {
       every id, _ in @scene.objects {
         (not covers(@scene, shot, id) or @slots.marks(holding, id, at))
           and (not @slots.marks(holding, id, at) or holds_covered(@scene, shot, id))
@@ -260,7 +267,7 @@ fn Layout.holding(self, batch: [Shot], covered: List<Mask>) -> List<Mask> {
     }
 
     // An object's marks are final once it has been visited, since its children came before it.
-    invariant every at in 0..batch.size {
+    invariant every at in 0..bundle.size {
       every id, object in @scene.objects {
         if not @order[..left].has(id) and @slots.marks(holding, id, at) {
           @slots.marks(holding, object.parent, at)
@@ -271,7 +278,7 @@ fn Layout.holding(self, batch: [Shot], covered: List<Mask>) -> List<Mask> {
     spec child = @order[left]
     prove @slots.ids[link.from] == child and @slots.ids[link.to] == @scene.objects[child].parent
     prove child == stage or @order[..left].has(@scene.objects[child].parent)
-    prove every _, shot in batch {
+    prove every _, shot in bundle {
       if holds_covered(@scene, shot, child) {
         holds_covered(@scene, shot, @scene.objects[child].parent)
       }
@@ -282,7 +289,7 @@ fn Layout.holding(self, batch: [Shot], covered: List<Mask>) -> List<Mask> {
     @slots.spread(edit holding, link.from, link.to)
   }
 
-  prove every at, shot in batch {
+  prove every at, shot in bundle {
     every id, _ in @scene.objects {
       if holds_covered(@scene, shot, id) { @slots.marks(holding, id, at) }
     }
