@@ -3,12 +3,12 @@
 part of batches
 
 pub spec fn Batch.is_harmless(self, before: Scene, after: Scene) -> Bool {
-  keep_locks(@edits, before, after) and keep_poses(@edits, before, after)
+  unreleased_locks_hold(@edits, before, after) and poses_hold_without_a_move(@edits, before, after)
 }
 
 // An object that was locked keeps its prop, its place and the spot that it aims at, unless a step
 // gives its very id and is of a kind that may change those. So no label can get round a lock.
-spec fn keep_locks(steps: [Step], before: Scene, after: Scene) -> Bool {
+spec fn unreleased_locks_hold(steps: [Step], before: Scene, after: Scene) -> Bool {
   opaque
 
   every id, was in before.objects {
@@ -36,7 +36,7 @@ spec fn sets_aim_of(step: Step, id: Int) -> Bool {
 }
 
 // However a batch regroups things, none of them stands or faces differently unless it has a move.
-spec fn keep_poses(steps: [Step], before: Scene, after: Scene) -> Bool {
+spec fn poses_hold_without_a_move(steps: [Step], before: Scene, after: Scene) -> Bool {
   opaque
 
   (any step in steps { step is :move(_) }) or every id, was in before.objects {
@@ -49,19 +49,19 @@ spec fn are_new(labels: Labels, first: Int) -> Bool {
   every _, created in labels { created.is_from(first) }
 }
 
-proof fn turn_keeps_locks(turn: Turn, steps: [Step], at: Int, before: Scene) {
-  require 0 <= at < steps.size and identical(turn.step, steps[at])
-  require keep_locks(steps[..at], before, turn.before.scene)
-    and are_new(turn.labels, before.next_id)
-  claim keep_locks(steps[..at + 1], before, turn.after.scene)
+proof fn locks_hold_after_step(taken: TakenStep, steps: [Step], at: Int, before: Scene) {
+  require 0 <= at < steps.size and identical(taken.step, steps[at])
+  require unreleased_locks_hold(steps[..at], before, taken.before.scene)
+    and are_new(taken.labels, before.next_id)
+  claim unreleased_locks_hold(steps[..at + 1], before, taken.after.scene)
 }
 
-proof fn turn_keeps_poses(turn: Turn, steps: [Step], at: Int, before: Scene) {
-  require 0 <= at < steps.size and identical(turn.step, steps[at])
-  require keep_poses(steps[..at], before, turn.before.scene)
-  require every id, _ in turn.edited.scene.objects {
-    turn.before.scene.objects.has(id) or id >= before.next_id
+proof fn poses_hold_after_step(taken: TakenStep, steps: [Step], at: Int, before: Scene) {
+  require 0 <= at < steps.size and identical(taken.step, steps[at])
+  require poses_hold_without_a_move(steps[..at], before, taken.before.scene)
+  require every id, _ in taken.edited.scene.objects {
+    taken.before.scene.objects.has(id) or id >= before.next_id
   }
 
-  claim keep_poses(steps[..at + 1], before, turn.after.scene)
+  claim poses_hold_without_a_move(steps[..at + 1], before, taken.after.scene)
 }

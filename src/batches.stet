@@ -42,25 +42,27 @@ pub fn Batch.run(
   claim if succeeds { @is_harmless(before.scene, result.0.scene) }
 
   var contents = copy before, made = List<Made>(), labels = Map<Text, Created>()
-  spec var turns = Turns { all: [] }
+  spec var trail = Trail { steps: [] }
   for at, step in @edits {
     // The steps so far were taken in order, each with the labels of those before it.
-    invariant made.size == at and turns.all.size == at and are_joined(turns.all, before, contents)
-    invariant every done, turn in turns.all { identical(turn.step, @edits[done]) }
-    invariant every done, turn in turns.all { made[done].created == turn.created.id }
-    invariant every done, turn in turns.all {
-      are_labels_after(turn.labels, done, @edits, turns.all)
+    invariant made.size == at
+      and trail.steps.size == at
+      and are_joined(trail.steps, before, contents)
+    invariant every done, taken in trail.steps { identical(taken.step, @edits[done]) }
+    invariant every done, taken in trail.steps { made[done].created == taken.created.id }
+    invariant every done, taken in trail.steps {
+      are_labels_after(taken.labels, done, @edits, trail.steps)
     }
 
-    invariant are_labels_after(labels, at, @edits, turns.all)
+    invariant are_labels_after(labels, at, @edits, trail.steps)
 
     // A label never stands for an object that was there before the batch.
     invariant contents.scene.next_id >= before.scene.next_id
       and are_new(labels, before.scene.next_id)
 
     // The steps so far have done no harm.
-    invariant keep_locks(@edits[..at], before.scene, contents.scene)
-      and keep_poses(@edits[..at], before.scene, contents.scene)
+    invariant unreleased_locks_hold(@edits[..at], before.scene, contents.scene)
+      and poses_hold_without_a_move(@edits[..at], before.scene, contents.scene)
 
     change = step.resolved(labels) catch refusal { fail blame(at, refusal) }
     (after, created) = contents.edited(change) catch refusal { fail blame(at, refusal) }
@@ -72,10 +74,19 @@ pub fn Batch.run(
     spec edited = after
     contents = after
     contents.scene.lower_ranks()
-    spec taken = Turn { step, before: earlier, labels, change, created, edited, after: contents }
-    proof turn_keeps_locks(taken, @edits, at, before.scene)
-    proof turn_keeps_poses(taken, @edits, at, before.scene)
-    spec turns = Turns { all: turns.all + [taken] }
+    spec latest = TakenStep {
+      step,
+      before: earlier,
+      labels,
+      change,
+      created,
+      edited,
+      after: contents,
+    }
+
+    proof locks_hold_after_step(latest, @edits, at, before.scene)
+    proof poses_hold_after_step(latest, @edits, at, before.scene)
+    spec trail = Trail { steps: trail.steps + [latest] }
 
     made.push(Made.of(created))
     if step.label() is some(label) { labels[label] = created }

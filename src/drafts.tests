@@ -3,18 +3,18 @@ import json { Tree }
 import ./bodies { batch }
 import ./contents { Made, Report }
 import ./edits { Edit }
-import ./generated { Near, Step }
+import ./generated { DrawnEdit, Near }
 import ./model { Model }
 
 // Whether a step names an object that the batch created by its id, by a label or as a copy.
 pub type Naming = by_id | by_label | as_copy
 
 // Most generated edits are refused, so those are left out of the batch unless `keeps_refused`.
-pub data Draft { steps: [(Step, Naming); 10], keeps_refused: Bool }
+pub data Draft { steps: [(DrawnEdit, Naming); 10], keeps_refused: Bool }
 
 // Every batch begins by adding a group with a light in it, and duplicating that. Generated steps
 // alone would seldom leave a later one a copy to name.
-const opening: List<(Step, Naming)> = [
+const opening: List<(DrawnEdit, Naming)> = [
   (:add(:group, 0, Near { x: 9, y: 0, z: 0, turns: 1 }), :by_label),
   (:add(:light, 0, Near { x: 1, y: 2, z: 3, turns: 0 }), :by_label),
   (:duplicate(0, none, none), :by_label),
@@ -31,10 +31,10 @@ pub data Trial {
 pub fn Draft.trial(self, model: Model, based_on: Int) -> Trial {
   var next = copy model, edits = List<Edit>(), made = List<Made>(), written = List<Text>()
   var refused_at: Int? = none
-  for (step, naming) in opening + @steps[..] {
+  for (drawn, naming) in opening + @steps[..] {
     // A step may name any object that the batch has created, even one that has gone.
     created = List.filled_by(next.next_id - model.next_id, at => model.next_id + at)
-    change = step.edit_of(if naming == :by_id { next.ids() } else { created + next.ids() })
+    change = drawn.edit_of(if naming == :by_id { next.ids() } else { created + next.ids() })
     after = next.after(change)
     if after is none and not @keeps_refused { continue }
 

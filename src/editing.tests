@@ -4,7 +4,7 @@ import ./bodies { add_group, batch, reparent }
 import ./changes { Changes }
 import ./drafts { Draft }
 import ./edits { Edit, OneObject }
-import ./generated { Dressing, Steps }
+import ./generated { DrawnEdits, Dressing }
 import ./geometry { Point, Pose }
 import ./model { Model }
 import ./scene { Aim, Kind, Scene }
@@ -62,7 +62,7 @@ fn edit_both(edit contents: Contents, edit model: Model, change: Edit) {
   model = next
 }
 
-test "edits agree with the model" (steps: Steps) {
+test "edits agree with the model" (drawn_edits: DrawnEdits) {
   var contents = dressed_set()
   var model = Model {
     rows: contents.scene.stored(),
@@ -70,8 +70,8 @@ test "edits agree with the model" (steps: Steps) {
     next_id: contents.scene.next_id,
   }
 
-  for step in steps {
-    edit_both(edit contents, edit model, step.edit_of(model.ids()))
+  for drawn in drawn_edits {
+    edit_both(edit contents, edit model, drawn.edit_of(model.ids()))
   }
 }
 
@@ -92,10 +92,13 @@ fn dress_both(dressing: Dressing) -> (Contents, Model) {
   (contents, model)
 }
 
-test "edits agree with the model in a set of any shape" (dressing: Dressing, steps: Steps) {
+test "edits agree with the model in a set of any shape" (
+  dressing: Dressing,
+  drawn_edits: DrawnEdits,
+) {
   var (contents, model) = dress_both(dressing)
-  for step in steps {
-    edit_both(edit contents, edit model, step.edit_of(model.ids()))
+  for drawn in drawn_edits {
+    edit_both(edit contents, edit model, drawn.edit_of(model.ids()))
   }
 }
 

@@ -23,7 +23,8 @@ pub table Prop | text: Str {
   other        | "other"
 }
 
-pub type Step =
+// An edit that's drawn at random, before there are any objects for it to name.
+pub type DrawnEdit =
   | add(Kind, Pick, Near)
   | add_far(Kind, Pick, Near)
   | rename(Pick)
@@ -40,9 +41,9 @@ pub type Step =
   | lock(Pick, Prop)
   | unlock(Pick)
 
-pub type Steps = List<Step> where it.size <= 16
+pub type DrawnEdits = List<DrawnEdit> where it.size <= 16
 
-pub fn Step.edit_of(self, ids: [Int]) -> Edit {
+pub fn DrawnEdit.edit_of(self, ids: [Int]) -> Edit {
   match self {
     :add(kind, parent, at) =>
       :add(Add { name: "new", kind, parent: pick(ids, parent), at: at.pose() })

@@ -2,7 +2,7 @@
 part of batches
 
 // One step as it was taken.
-spec type Turn {
+spec type TakenStep {
   step: Step,
   before: Contents,
   labels: Labels,
@@ -15,37 +15,38 @@ spec type Turn {
   claim @step.means(@change, @labels) and @edited.is_edit_of(@before, @change, @created)
   claim is_reranked(@after, @edited)
 
-spec data Turns { all: List<Turn> }
+// The steps of one batch, in the order that they were taken.
+spec data Trail { steps: List<TakenStep> }
 
 // True if this batch's steps lead from `before` to `after` one at a time, and `made` has what each
 // of them created.
 pub spec fn Batch.leads(self, before: Contents, after: Contents, made: [Made]) -> Bool {
   opaque
 
-  any turns: Turns {
-    turns.all.size == @edits.size
+  any trail: Trail {
+    trail.steps.size == @edits.size
       and made.size == @edits.size
-      and are_joined(turns.all, before, after)
-      and (every at, turn in turns.all {
-        identical(turn.step, @edits[at]) and made[at].created == turn.created.id
+      and are_joined(trail.steps, before, after)
+      and (every at, taken in trail.steps {
+        identical(taken.step, @edits[at]) and made[at].created == taken.created.id
       })
-      and every at, turn in turns.all { are_labels_after(turn.labels, at, @edits, turns.all) }
+      and every at, taken in trail.steps { are_labels_after(taken.labels, at, @edits, trail.steps) }
   }
 }
 
-// True if each turn begins with what the last one left.
-spec fn are_joined(turns: [Turn], before: Contents, after: Contents) -> Bool {
-  identical(after, if turns.is_empty() { before } else { turns[turns.size - 1].after })
-    and every at, turn in turns {
-      identical(turn.before, if at == 0 { before } else { turns[at - 1].after })
+// True if each step begins with what the last one left.
+spec fn are_joined(trail: [TakenStep], before: Contents, after: Contents) -> Bool {
+  identical(after, if trail.is_empty() { before } else { trail[trail.size - 1].after })
+    and every at, taken in trail {
+      identical(taken.before, if at == 0 { before } else { trail[at - 1].after })
     }
 }
 
 // True if each label stands for what one of the first `count` steps created, which has that label.
-spec fn are_labels_after(labels: Labels, count: Int, steps: [Step], turns: [Turn]) -> Bool {
-  count <= steps.size and count <= turns.size and every label, created in labels {
+spec fn are_labels_after(labels: Labels, count: Int, steps: [Step], trail: [TakenStep]) -> Bool {
+  count <= steps.size and count <= trail.size and every label, created in labels {
     any at in 0..count {
-      steps[at].label() == label and identical(turns[at].created, created)
+      steps[at].label() == label and identical(trail[at].created, created)
     }
   }
 }

@@ -2,7 +2,7 @@
 import json { Json }
 import /src/drafts { Draft }
 import /src/edits { Edit }
-import /src/generated { Dressing, Steps }
+import /src/generated { DrawnEdits, Dressing }
 import /src/geometry { Point }
 import /src/main { with_server }
 import /src/model { Model }
@@ -80,14 +80,14 @@ fn dress_server_and_model(dressing: Dressing) -> (Model, Int) {
   (model, revision)
 }
 
-test "what's saved agrees with the model" (dressing: Dressing, steps: Steps) {
+test "what's saved agrees with the model" (dressing: Dressing, drawn_edits: DrawnEdits) {
   set_time_limit(5m)
   with_server(() => {
     var (model, revision) = dress_server_and_model(dressing)
     expect_shown_as(model, revision)
     var affecting = List<(Int, Int)>()  // a shot, and a revision that affected it
-    for step in steps {
-      for shot in send_to_both(edit model, edit revision, step.edit_of(model.ids())) {
+    for drawn in drawn_edits {
+      for shot in send_to_both(edit model, edit revision, drawn.edit_of(model.ids())) {
         affecting.push((shot, revision))
       }
 

@@ -2,7 +2,7 @@
 import json
 import /src/bodies { reparent }
 import /src/changes { Changes }
-import /src/generated { Step }
+import /src/generated { DrawnEdit }
 import /src/main { with_server }
 import ./helpers/crew { admin, hire }
 import ./helpers/samples { set_for_batches, set_for_lights, set_for_limits, set_for_poses }
@@ -27,7 +27,7 @@ fn BasedOn.query(self, revision: Int) -> Text {
   }
 }
 
-type Requests = List<(Step, BasedOn)> where 1 <= it.size <= 6
+type Requests = List<(DrawnEdit, BasedOn)> where 1 <= it.size <= 6
 
 test "a preview saves nothing, and says what the edit then does" {
   with_server(() => {
@@ -65,10 +65,10 @@ test "a preview gets just the reply that the same request gets as an edit" (requ
   with_server(() => {
     ann = set_for_poses()
     _ = admin().post("/sets/1/shots", `{"name":"insert","camera":6,"subjects":[3]}`)
-    for (step, based_on) in requests {
+    for (drawn, based_on) in requests {
       set = json.decode<ShownSet>(ann.get("/sets/1").body)
       query = based_on.query(set.revision)
-      change = json.encode(step.edit_of(set.objects.map(object => object.id)))
+      change = json.encode(drawn.edit_of(set.objects.map(object => object.id)))
       foreseen = ann.post("/sets/1/previews{query}", change)
       reply = ann.post("/sets/1/edits{query}", change)
       expect foreseen.status() == reply.status() and foreseen.body == reply.body
