@@ -1,7 +1,7 @@
 // Several edits that are previewed or saved as one.
 import error
-import ./contents { Contents, Made }
-import ./edits { Created, Edit }
+import ./contents { Contents, NewIdsView }
+import ./edits { Edit, NewIds }
 import ./labels { Definer, Labels }
 import ./quotas
 import ./scene { Scene }
@@ -37,19 +37,19 @@ pub fn Batch.run(
   self,
   before: Contents,
   after_step: fn() fails error.Error,
-) -> (Contents, List<Made>) {
+) -> (Contents, List<NewIdsView>) {
   claim if succeeds { @leads(before, result.0, result.1) }
   claim if succeeds { @is_harmless(before.scene, result.0.scene) }
 
-  var contents = copy before, made = List<Made>(), labels = Map<Text, Created>()
+  var contents = copy before, reported = List<NewIdsView>(), labels = Map<Text, NewIds>()
   spec var trail = Trail { steps: [] }
   for at, step in @edits {
     // The steps so far were taken in order, each with the labels of those before it.
-    invariant made.size == at
+    invariant reported.size == at
       and trail.steps.size == at
       and are_joined(trail.steps, before, contents)
     invariant every done, taken in trail.steps { identical(taken.step, @edits[done]) }
-    invariant every done, taken in trail.steps { made[done].created == taken.created.id }
+    invariant every done, taken in trail.steps { reported[done].created == taken.created.id }
     invariant every done, taken in trail.steps {
       are_labels_after(taken.labels, done, @edits, trail.steps)
     }
@@ -88,12 +88,12 @@ pub fn Batch.run(
     proof poses_hold_after_step(latest, @edits, at, before.scene)
     spec trail = Trail { steps: trail.steps + [latest] }
 
-    made.push(Made.of(created))
+    reported.push(NewIdsView.of(created))
     if step.label() is some(label) { labels[label] = created }
     after_step()
   }
 
-  (contents, made)
+  (contents, reported)
 }
 
 fn blame(at: Int, take refusal: error.Error) -> error.Error {

@@ -2,7 +2,7 @@
 // them.
 import json { Json }
 import ./changes { Changes }
-import ./edits { Created, Edit }
+import ./edits { Edit, NewIds }
 import ./impact { AffectedShot, Side }
 import ./quotas
 import ./refusals
@@ -18,7 +18,7 @@ pub fn Contents.check_quotas(self) {
 }
 
 // Returns what one edit makes of these contents, with its repairs and within the quotas.
-pub fn Contents.edited(self, change: Edit) -> (Contents, Created) {
+pub fn Contents.edited(self, change: Edit) -> (Contents, NewIds) {
   claim if succeeds { result.0.is_edit_of(self, change, result.1) }
 
   // An id is never used again, even after its object has gone.
@@ -44,11 +44,12 @@ pub fn Contents.edited(self, change: Edit) -> (Contents, Created) {
 
 pub data Copied { original: Int, id: Int }
 
-// What a single edit, or one step of a batch, created.
-pub data Made { created: Int? = none, copies: List<Copied> = [] }
+// NewIds as a report shows them. A later step looks a copy up by its original, but a client gets
+// the copies as a list.
+pub data NewIdsView { created: Int? = none, copies: List<Copied> = [] }
 
-pub fn Made.of(created: Created) -> Made {
-  Made {
+pub fn NewIdsView.of(created: NewIds) -> NewIdsView {
+  NewIdsView {
     created: created.id,
     copies: created.copies.map((original, id) => Copied { original, id }),
   }
@@ -60,11 +61,11 @@ pub data Report is Json {
   copies: List<Copied>,
   changes: Changes,
   shots: List<AffectedShot>,
-  steps: List<Made>? = none,  // Only a batch has these.
+  steps: List<NewIdsView>? = none,  // Only a batch has these.
 }
 
 // True if `before` can take this edit, and these contents are just what the edit makes of it.
-pub spec fn Contents.is_edit_of(self, before: Contents, change: Edit, created: Created) -> Bool {
+pub spec fn Contents.is_edit_of(self, before: Contents, change: Edit, created: NewIds) -> Bool {
   opaque
 
   change.is_valid(before.scene)

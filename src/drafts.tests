@@ -1,7 +1,7 @@
 // Generates batches, and works out what each should do by giving the model its edits one at a time.
 import json { Tree }
 import ./bodies { batch }
-import ./contents { Made, Report }
+import ./contents { NewIdsView, Report }
 import ./edits { Edit }
 import ./generated { DrawnEdit, Near }
 import ./model { Model }
@@ -29,7 +29,7 @@ pub data Trial {
 }
 
 pub fn Draft.trial(self, model: Model, based_on: Int) -> Trial {
-  var next = copy model, edits = List<Edit>(), made = List<Made>(), written = List<Text>()
+  var next = copy model, edits = List<Edit>(), reported = List<NewIdsView>(), written = List<Text>()
   var refused_at: Int? = none
   for (drawn, naming) in opening + @steps[..] {
     // A step may name any object that the batch has created, even one that has gone.
@@ -38,44 +38,44 @@ pub fn Draft.trial(self, model: Model, based_on: Int) -> Trial {
     after = next.after(change)
     if after is none and not @keeps_refused { continue }
 
-    written.push(write_step(change, naming, made))
+    written.push(write_step(change, naming, reported))
     edits.push(change)
     taken = after else {
-      refused_at = made.size
+      refused_at = reported.size
       break
     }
 
     alone = next.report(change, taken, based_on)
-    made.push(Made { created: alone.created, copies: alone.copies })
+    reported.push(NewIdsView { created: alone.created, copies: alone.copies })
     next = taken
   }
 
   body = batch(written.map(step => step[..]))
-  Trial { body, edits, refused_at, report: model.batch_report(made, next, based_on), next }
+  Trial { body, edits, refused_at, report: model.batch_report(reported, next, based_on), next }
 }
 
 // Each step that creates something is labeled with its place.
-fn write_step(change: Edit, naming: Naming, made: [Made]) -> Text {
+fn write_step(change: Edit, naming: Naming, reported: [NewIdsView]) -> Text {
   var step = json.decode<Tree>(json.encode(change))
   for name in ["object", "parent", "target"] {
-    if step.at(name).as_int() is some(id) { _ = step.put(name, name_of(id, naming, made)) }
+    if step.at(name).as_int() is some(id) { _ = step.put(name, name_of(id, naming, reported)) }
   }
 
   if change is :reparent(it) {
-    _ = step.put("objects", :list(it.objects.map(id => name_of(id, naming, made))))
+    _ = step.put("objects", :list(it.objects.map(id => name_of(id, naming, reported))))
   }
 
-  if change is :add(_) | :duplicate(_) { _ = step.put("as", :text("{made.size}")) }
+  if change is :add(_) | :duplicate(_) { _ = step.put("as", :text("{reported.size}")) }
   step.json()
 }
 
-fn name_of(id: Int, naming: Naming, made: [Made]) -> Tree {
+fn name_of(id: Int, naming: Naming, reported: [NewIdsView]) -> Tree {
   if naming == :by_id { return json.from_int(id) }
-  for at, step in made {
+  for at, step in reported {
     copied = step.copies.first_where(each => each.id == id)
     if step.created == id and (naming == :by_label or copied is none) { return :text("{at}") }
     if copied is some(it) {
-      maker = made.find_where(other => other.created == it.original)
+      maker = reported.find_where(other => other.created == it.original)
       original: Tree = if maker is some(place) {
         :text("{place}")
       } else {

@@ -6,7 +6,7 @@ import server/verbs { Verbs }
 import ./access { Login, Member }
 import ./changes
 import ./conditions { Condition }
-import ./contents { Contents, Made, Report }
+import ./contents { Contents, NewIdsView, Report }
 import ./impact
 import ./requests { Job, Request }
 import ./store
@@ -72,12 +72,12 @@ fn work_out(
   match job {
     :single(change) => {
       (after, created) = before.edited(change)
-      report = compare(before, after, revision, Made.of(created), steps: none)
+      report = compare(before, after, revision, NewIdsView.of(created), steps: none)
       (after, report)
     }
     :batch(batch) => {
-      (after, made) = batch.run(before, after_step)
-      report = compare(before, after, revision, Made {}, steps: made)
+      (after, reported) = batch.run(before, after_step)
+      report = compare(before, after, revision, NewIdsView {}, steps: reported)
       (after, report)
     }
   }
@@ -88,14 +88,14 @@ fn compare(
   before: Contents,
   after: Contents,
   revision: Int,
-  take made: Made,
-  take steps: List<Made>?,
+  take reported: NewIdsView,
+  take steps: List<NewIdsView>?,
 ) -> Report {
   changed = changes.between(before.scene, after.scene)
   Report {
     based_on: revision,
-    created: made.created,
-    copies: made.copies,
+    created: reported.created,
+    copies: reported.copies,
     shots: impact.affected_shots(before.side(), after.side(), changed),
     changes: changed,
     steps,

@@ -35,14 +35,14 @@ pub type Edit =
 
 pub Edit is Json { tag = :member("op") }
 
-// What an edit made. `id` is the new object, or the outermost of the copies.
-pub data Created { id: Int? = none, copies: Copies = Map() }
+// The ids that an edit gave out. `id` is the new object's, or that of the outermost of the copies.
+pub data NewIds { id: Int? = none, copies: Copies = Map() }
 
-pub spec fn Created.is_from(self, first_id: Int) -> Bool {
+pub spec fn NewIds.is_from(self, first_id: Int) -> Bool {
   (@id else first_id) >= first_id and every _, id in @copies { id >= first_id }
 }
 
-pub fn apply(edit scene: Scene, change: Edit) -> Created {
+pub fn apply(edit scene: Scene, change: Edit) -> NewIds {
   claim succeeds == change.is_valid(old scene)
   claim if succeeds { change.leads(old scene, scene, result) }
   claim if fails { identical(scene, old scene) }
@@ -61,14 +61,14 @@ pub fn apply(edit scene: Scene, change: Edit) -> Created {
   claim aims_at_itself_only_by_repair(old scene, scene)
 
   match change {
-    :add(new) => return Created { id: scene.add(new.name, new.kind, new.parent, new.at) }
+    :add(new) => return NewIds { id: scene.add(new.name, new.kind, new.parent, new.at) }
     :rename(rename) => scene.rename(rename.object, rename.name)
     :move(move) => scene.move(move.object, move.to, move.prop_moved)
     :reparent(reparent) => scene.reparent(reparent.objects, reparent.parent)
     :duplicate(duplicate) => {
       destination = Destination { parent: duplicate.parent, local: duplicate.at }
       copies = scene.duplicate(duplicate.object, destination)
-      return Created { id: copies[duplicate.object], copies }
+      return NewIds { id: copies[duplicate.object], copies }
     }
     :dissolve(dissolve) => scene.dissolve(dissolve.object)
     :delete(delete) => scene.delete(delete.object)
@@ -79,5 +79,5 @@ pub fn apply(edit scene: Scene, change: Edit) -> Created {
     :unlock(unlock) => scene.set_prop(unlock.object, none)
   }
 
-  Created {}
+  NewIds {}
 }

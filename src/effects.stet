@@ -2,7 +2,7 @@
 part of edits
 
 // True if `after` is `before` with this edit made, and `created` says what it made.
-pub spec fn Edit.leads(self, before: Scene, after: Scene, created: Created) -> Bool {
+pub spec fn Edit.leads(self, before: Scene, after: Scene, created: NewIds) -> Bool {
   (self is :add(_) | :duplicate(_) or created.id is none)
     and (self is :duplicate(_) or created.copies.is_empty())
     and match self {
@@ -43,7 +43,7 @@ pub spec fn Edit.explains_parents(self, before: Scene, after: Scene) -> Bool {
   }
 }
 
-pub proof fn parents_are_explained(change: Edit, before: Scene, after: Scene, created: Created) {
+pub proof fn parents_are_explained(change: Edit, before: Scene, after: Scene, created: NewIds) {
   require change.leads(before, after, created)
   claim change.explains_parents(before, after)
 

@@ -1,7 +1,7 @@
 // How a batch's steps name objects, including those that its earlier steps created.
 import error
 import json { Json }
-import ./edits { Created }
+import ./edits { NewIds }
 import ./names { Name }
 
 pub type Ref = id(Int) | label(Name) | copied(CopyOf)
@@ -41,16 +41,16 @@ fn definer_of(label: Str, definers: Definers) -> Definer {
 }
 
 // What each labeled step created.
-pub type Labels = Map<Text, Created>
+pub type Labels = Map<Text, NewIds>
 
 // True if this names the object with that id, whether or not it's still there.
 pub spec fn Ref.means(self, id: Int, labels: Labels) -> Bool {
   match self {
     :id(given) => given == id
     :label(label) => labels.get(label)?.id == id
-    :copied(it) => labels.get(it.duplicate) is some(made) and match it.original {
-      :id(original) => made.copies.get(original) == id
-      :label(label) => labels.get(label)?.id is some(original) and made.copies.get(original) == id
+    :copied(it) => labels.get(it.duplicate) is some(new) and match it.original {
+      :id(original) => new.copies.get(original) == id
+      :label(label) => labels.get(label)?.id is some(original) and new.copies.get(original) == id
     }
   }
 }

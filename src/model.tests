@@ -1,7 +1,7 @@
 // A slow, plain version of the rules in SPEC.md, README.md and NOTES.md. It calls none of the
 // program's code, and only borrows its types. Unlike a Scene, it keeps relative poses.
 import ./changes { Changes }
-import ./contents { Copied, Made, Report }
+import ./contents { Copied, NewIdsView, Report }
 import ./edits { Edit }
 import ./geometry { Point, Pose }
 import ./impact { AffectedShot, Cause, Reason }
@@ -255,7 +255,7 @@ pub fn Model.report(self, change: Edit, next: Model, based_on: Int) -> Report {
 }
 
 // Returns the report of the batch that led to `next`, given what each of its steps created.
-pub fn Model.batch_report(self, steps: List<Made>, next: Model, based_on: Int) -> Report {
+pub fn Model.batch_report(self, steps: List<NewIdsView>, next: Model, based_on: Int) -> Report {
   Report { ..@compared_with(next, based_on), steps }
 }
 

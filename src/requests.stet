@@ -2,7 +2,7 @@
 import json { Json, RawJson }
 import ./batches { Batch }
 import ./contents { Contents, Report }
-import ./edits { Add, AimAt, Created, Duplicate, Edit, Lock, Move, OneObject, Rename, Reparent }
+import ./edits { Add, AimAt, Duplicate, Edit, Lock, Move, NewIds, OneObject, Rename, Reparent }
 
 // One field says both whether it's a batch and which edit it is, so this repeats the cases of Edit.
 pub type Request =
@@ -58,11 +58,11 @@ pub fn Job.json(self) -> RawJson {
 // harm to a lock, a pose, an aim or a shot. The report has the ids of what they created.
 pub spec fn Job.leads(self, before: Contents, after: Contents, report: Report) -> Bool {
   match self {
-    :single(change) => any created: Created {
+    :single(change) => any created: NewIds {
       created.id == report.created and after.is_edit_of(before, change, created)
     }
-    :batch(batch) => report.steps is some(made)
-      and batch.leads(before, after, made)
+    :batch(batch) => report.steps is some(reported)
+      and batch.leads(before, after, reported)
       and batch.is_harmless(before.scene, after.scene)
   }
 }

@@ -6,7 +6,7 @@ import json { Json }
 import sql
 import ./geometry { Point, Pose, is_carried }
 
-part aiming, duplicating, moving, nesting, pruning, regrouping, removing, storing
+part aiming, duplicating, moving, nesting, pruning, regrouping, relative_form, removing
 
 // The stage is an object too, which holds all the others. It's its own parent, and never changes.
 pub const stage = 0

@@ -7,7 +7,7 @@ spec type TakenStep {
   before: Contents,
   labels: Labels,
   change: Edit,
-  created: Created,
+  created: NewIds,
   edited: Contents,
   after: Contents,  // the same as `edited`, but for its ranks
 }
@@ -18,17 +18,17 @@ spec type TakenStep {
 // The steps of one batch, in the order that they were taken.
 spec data Trail { steps: List<TakenStep> }
 
-// True if this batch's steps lead from `before` to `after` one at a time, and `made` has what each
-// of them created.
-pub spec fn Batch.leads(self, before: Contents, after: Contents, made: [Made]) -> Bool {
+// True if this batch's steps lead from `before` to `after` one at a time, and `reported` has what
+// each of them created.
+pub spec fn Batch.leads(self, before: Contents, after: Contents, reported: [NewIdsView]) -> Bool {
   opaque
 
   any trail: Trail {
     trail.steps.size == @edits.size
-      and made.size == @edits.size
+      and reported.size == @edits.size
       and are_joined(trail.steps, before, after)
       and (every at, taken in trail.steps {
-        identical(taken.step, @edits[at]) and made[at].created == taken.created.id
+        identical(taken.step, @edits[at]) and reported[at].created == taken.created.id
       })
       and every at, taken in trail.steps { are_labels_after(taken.labels, at, @edits, trail.steps) }
   }

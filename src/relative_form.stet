@@ -1,4 +1,5 @@
 // Converts a scene to and from the form that's stored, where each pose is relative to a parent.
+// This uses no database. src/store.stet is what reads and writes the rows.
 part of scene
 
 pub data Stored { name: Text, kind: Kind, parent: Int, local: Pose, prop: Text?, aim: Aim? }
