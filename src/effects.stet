@@ -50,7 +50,6 @@ pub proof fn parents_are_explained(change: Edit, before: Scene, after: Scene, cr
   match change {
     :dissolve(it) => scene.dissolve_lifts_children(before, after, it.object)
     :delete(it) => scene.delete_keeps_parents(before, after, it.object)
-    :prune(it) => scene.prune_keeps_parents(before, after, it.object)
     else => {}
   }
 }

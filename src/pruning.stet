@@ -16,20 +16,34 @@ pub fn Scene.prune(edit self, root: Int) {
   prove every id: Int { gone.has(id) == @is_prunable(id, root) }
   prove every id in gone { not @is_in_use(id) } by { prove @is_within(id, [id]) }
 
-  @remove(gone)
+  // Nothing that stays is inside these or aims at one, so there's no link to repair.
+  prove every id, object in @objects { gone.has(id) or not gone.has(object.parent) } by {
+    parent_outlasts_prune(self, id, root)
+  }
+
+  drop_objects(edit @objects, gone)
 }
 
-// True if a light or a camera aims at this object.
-spec fn Scene.is_target(self, id: Int) -> Bool {
-  any _, object in @objects {
-    object.kind is :light | :camera and object.aim is some(aim) and aim.target == id
+fn drop_objects(edit objects: Map<Int, Object>, gone: Set<Int>) {
+  claim every id: Int {
+    objects.get(id) == if gone.has(id) { none } else { (old objects).get(id) }
   }
+
+  objects.retain((id, _) => not gone.has(id))
+}
+
+// True if anything aims at this object.
+spec fn Scene.is_target(self, id: Int) -> Bool {
+  any _, object in @objects { object.aim is some(aim) and aim.target == id }
 }
 
 // True if this is scenery, a light or a camera, or a group that's locked or aimed at.
 spec fn Scene.is_in_use(self, id: Int) -> Bool {
   @objects.get(id) is some(object)
-    and (object.kind != :group or object.prop is not none or @is_target(id))
+    and (object.kind != :group
+      or object.prop is not none
+      or object.aim is not none
+      or @is_target(id))
 }
 
 // True if neither this object nor anything inside it is in use, which makes it an empty group.
@@ -43,9 +57,10 @@ spec fn Scene.is_prunable(self, id: Int, root: Int) -> Bool {
   id != root and @is_within(id, [root]) and @is_spare(id)
 }
 
+// True if just the prunable objects have gone since `before`, and the rest are as they were.
 pub spec fn Scene.has_pruned(self, before: Scene, root: Int) -> Bool {
-  @remains_of(before) and every id: Int {
-    @objects.has(id) == (before.objects.has(id) and not before.is_prunable(id, root))
+  every id: Int {
+    @objects.get(id) == if before.is_prunable(id, root) { none } else { before.objects.get(id) }
   }
 }
 
@@ -54,7 +69,7 @@ fn Scene.targets(self) -> Set<Int> {
 
   var found = Set<Int>()
   for _, object in @objects {
-    if object.kind.can_aim and object.aim is some(aim) { found.add(aim.target) }
+    if object.aim is some(aim) { found.add(aim.target) }
   }
 
   found
@@ -74,7 +89,8 @@ fn Scene.needed(self) -> Set<Int> {
       _rest.has(done) or not @is_in_use(done) or found.has(done)
     }
 
-    if object.kind == :group and object.prop is none and not targets.has(id) { continue }
+    is_linked = object.prop is not none or object.aim is not none or targets.has(id)
+    if object.kind == :group and not is_linked { continue }
 
     // This stops where an earlier climb has been, or at the stage, which is its own parent.
     var holder = id
@@ -126,7 +142,6 @@ pub proof fn second_prune_removes_nothing(before: Scene, once: Scene, twice: Sce
     every id, _ in once.objects { twice.objects.has(id) }
   }
 
-  prune_keeps_parents(before, once, root)
   prove every id, object in once.objects {
     before.objects.get(id) is some(was) and object.parent == was.parent and object.kind == was.kind
   }
@@ -146,19 +161,6 @@ pub proof fn second_prune_removes_nothing(before: Scene, once: Scene, twice: Sce
   prove every id, _ in before.objects { not before.is_in_use(id) or once.is_in_use(id) }
 
   prove every id, _ in once.objects { not once.is_prunable(id, root) }
-}
-
-pub proof fn prune_keeps_parents(before: Scene, after: Scene, root: Int) {
-  require after.has_pruned(before, root)
-  claim every id, was in before.objects {
-    if after.objects.get(id) is some(now) { now.parent == was.parent }
-  }
-
-  prove every id, object in before.objects {
-    if after.objects.has(id) { after.objects.has(object.parent) }
-  } by {
-    parent_outlasts_prune(before, id, root)
-  }
 }
 
 proof fn parent_outlasts_prune(scene: Scene, id: Int, root: Int) {

@@ -8,7 +8,7 @@ pub fn Scene.dissolve(edit self, id: Int) {
   claim if succeeds { @has_dissolved(old self, id) }
 
   if @find_editable(id).kind != :group { fail Refusal.not_a_group }
-  @remove(Set.of([id]))
+  @remove(id, Set.of([id]))
 }
 
 // Removes an object and all that's inside it.
@@ -18,7 +18,13 @@ pub fn Scene.delete(edit self, id: Int) {
   claim if succeeds { @has_deleted(old self, id) }
 
   _ = @find_editable(id)
-  @remove(@within([id]))
+  prove every inner, object in @objects {
+    if @is_within(inner, [id]) { @objects[id].rank <= object.rank }
+  } by {
+    rank_rises_inward(self, inner, id)
+  }
+
+  @remove(id, @within([id]))
 }
 
 pub spec fn Scene.can_dissolve(self, id: Int) -> Bool {
@@ -89,8 +95,19 @@ spec fn Scene.nearest_survivor(self, before: Scene, id: Int) -> Int {
   if id == stage or @objects.has(id) { id } else { @nearest_survivor(before, was.parent) }
 }
 
-fn Scene.remove(edit self, gone: Set<Int>) {
-  proved require every id in gone { @can_edit(id) }
+// True if `gone` is `root`, and perhaps some of what's inside it, with no gap between them.
+spec fn Scene.is_branch(self, gone: Set<Int>, root: Int) -> Bool {
+  @can_edit(root) and gone.has(root) and every id in gone {
+    @can_edit(id)
+      and @objects[root].rank <= @objects[id].rank
+      and (id == root or gone.has(@objects[id].parent))
+  }
+}
+
+// Removes a branch. It has one heir, which is its root's parent, and which takes over every link
+// that led into it.
+fn Scene.remove(edit self, root: Int, gone: Set<Int>) {
+  proved require @is_branch(gone, root)
   claim if fails { identical(self, old self) }
   claim succeeds == every id, was in old @objects { not gone.has(id) or was.prop is none }
   claim if succeeds {
@@ -107,22 +124,20 @@ fn Scene.remove(edit self, gone: Set<Int>) {
 
   prove every id, object in @objects { not gone.has(id) or object.prop is none }
 
-  heirs = @heirs_of(gone)
+  heir = @objects[root].parent
   var kept = Map<Int, Object>()
   for id, object in @objects {
     invariant every other: Int {
       kept.has(other) == (@objects.has(other) and not _rest.has(other) and not gone.has(other))
     }
 
-    invariant every other, now in kept { @is_relinked(@objects[other], now, heirs) }
+    invariant every other, now in kept { @is_relinked(@objects[other], now, gone, heir) }
 
-    if not gone.has(id) { kept[id] = @relinked(object, heirs) }
+    if not gone.has(id) { kept[id] = @relinked(object, gone, heir) }
   }
 
   prove every id, was in @objects {
-    if kept.get(id) is some(now)
-        and was.aim is some(aimed)
-        and heirs.get(aimed.target) is some(heir) {
+    if kept.get(id) is some(now) and was.aim is some(aimed) and gone.has(aimed.target) {
       now.aim is some(aim)
         and aim.target == heir
         and kept.has(heir)
@@ -132,86 +147,44 @@ fn Scene.remove(edit self, gone: Set<Int>) {
 
   @objects = kept
   prove every id, _ in old @objects {
-    @nearest_survivor(old self, id) == (heirs.get(id) else id)
+    @nearest_survivor(old self, id) == if gone.has(id) { heir } else { id }
   } by {
-    heir_is_nearest(old self, self, heirs, id)
+    heir_is_nearest(old self, self, gone, root, id)
   }
 }
 
-// For each object that goes, the nearest one that holds it and stays.
-type Heirs = Map<Int, Int>
-
-// Parents go first, so that no chain is followed twice, however deep it is.
-fn Scene.heirs_of(self, gone: Set<Int>) -> Heirs {
-  proved require every id in gone { @can_edit(id) }
-  claim every id: Int { result.has(id) == gone.has(id) }
-  claim @are_heirs(result)
-
-  order = gone.keys().sorted_by(id => @objects[id].rank)
-  prove every id: Int { order.has(id) == gone.has(id) }
-  prove every at, id in order {
-    not gone.has(@objects[id].parent) or order[..at].has(@objects[id].parent)
-  }
-
-  var heirs = Map<Int, Int>()
-  for at, id in order {
-    invariant every other: Int { heirs.has(other) == order[..at].has(other) }
-    invariant every done, _ in heirs {
-      heirs.has(@objects[done].parent) == gone.has(@objects[done].parent)
-    }
-
-    invariant every done, heir in heirs {
-      @objects.has(heir) and not gone.has(heir) and @objects[heir].rank < @objects[done].rank
-    }
-
-    invariant every done, heir in heirs {
-      heir == (heirs.get(@objects[done].parent) else @objects[done].parent)
-    }
-
-    parent = @objects[id].parent
-    heirs[id] = heirs.get(parent) else parent
-  }
-
-  heirs
-}
-
-// True if each object's heir stays, and is its parent, or its parent's heir if that goes too.
-spec fn Scene.are_heirs(self, heirs: Heirs) -> Bool {
-  every id, heir in heirs {
-    id != stage
-      and @objects.get(id) is some(object)
-      and heir == (heirs.get(object.parent) else object.parent)
-      and not heirs.has(heir)
-      and @objects.get(heir) is some(holder)
-      and holder.rank < object.rank
-  }
-}
-
-proof fn heir_is_nearest(before: Scene, after: Scene, heirs: Heirs, id: Int) {
-  require before.objects.has(id) and before.are_heirs(heirs)
-  require every other, _ in before.objects { after.objects.has(other) != heirs.has(other) }
+// The rule speaks of each object's nearest survivor, and the code of one heir. A deleted branch may
+// be of any depth, so it takes an induction to show that those are the same.
+proof fn heir_is_nearest(before: Scene, after: Scene, gone: Set<Int>, root: Int, id: Int) {
+  require before.objects.has(id) and before.is_branch(gone, root)
+  require every other, _ in before.objects { after.objects.has(other) != gone.has(other) }
   decreases before.objects[id].rank
-  claim after.nearest_survivor(before, id) == (heirs.get(id) else id)
+  claim after.nearest_survivor(before, id)
+    == if gone.has(id) { before.objects[root].parent } else { id }
 
   if id != stage {
-    heir_is_nearest(before, after, heirs, before.objects[id].parent)
+    heir_is_nearest(before, after, gone, root, before.objects[id].parent)
   }
 }
 
-spec fn Scene.is_relinked(self, was: Object, now: Object, heirs: Heirs) -> Bool {
-  now == Object { ..was, parent: heirs.get(was.parent) else was.parent, aim: now.aim }
-    and if was.aim is some(aimed) and heirs.get(aimed.target) is some(heir) {
+spec fn Scene.is_relinked(self, was: Object, now: Object, gone: Set<Int>, heir: Int) -> Bool {
+  now == Object {
+    ..was,
+    parent: if gone.has(was.parent) { heir } else { was.parent },
+    aim: now.aim,
+  }
+    and if was.aim is some(aimed) and gone.has(aimed.target) {
       now.aim is some(aim) and aim.target == heir and @is_same_spot(aim, self, aimed)
     } else {
       now.aim == was.aim
     }
 }
 
-fn Scene.relinked(self, take object: Object, heirs: Heirs) -> Object {
-  claim @is_relinked(old object, result, heirs)
+fn Scene.relinked(self, take object: Object, gone: Set<Int>, heir: Int) -> Object {
+  claim @is_relinked(old object, result, gone, heir)
 
-  if heirs.get(object.parent) is some(heir) { object.parent = heir }
-  if object.aim is some(aim) and heirs.get(aim.target) is some(heir) {
+  if gone.has(object.parent) { object.parent = heir }
+  if object.aim is some(aim) and gone.has(aim.target) {
     object.aim = Aim { target: heir, offset: @objects[heir].pose.offset_of(@spot(aim)) }
   }
 
