@@ -79,7 +79,7 @@ spec fn Contents.may_follow(self, before: Contents, change: Edit) -> Bool {
     and change.keeps_locked_spots(before.scene, @scene)
     and change.keeps_poses(before.scene, @scene)
     and change.prunes_only_groups(before.scene, @scene)
-    and change.prunes_no_target(before.scene, @scene)
+    and change.prunes_without_reaiming(before.scene, @scene)
     and change.keeps_aims(before.scene, @scene)
     and shots.are_repaired(@shots, before.shots, change, before.scene, @scene)
     and shots.lose_nothing(@shots, before.shots, before.scene, @scene)

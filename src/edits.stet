@@ -56,7 +56,7 @@ pub fn apply(edit scene: Scene, change: Edit) -> NewIds {
   claim change.keeps_locked_spots(old scene, scene)
   claim change.keeps_poses(old scene, scene)
   claim change.prunes_only_groups(old scene, scene)
-  claim change.prunes_no_target(old scene, scene)
+  claim change.prunes_without_reaiming(old scene, scene)
   claim change.keeps_aims(old scene, scene)
   claim aims_at_itself_only_by_repair(old scene, scene)
 

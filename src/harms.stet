@@ -50,7 +50,7 @@ pub spec fn Edit.prunes_only_groups(self, before: Scene, after: Scene) -> Bool {
 }
 
 // A prune never changes what a light or a camera aims at.
-pub spec fn Edit.prunes_no_target(self, before: Scene, after: Scene) -> Bool {
+pub spec fn Edit.prunes_without_reaiming(self, before: Scene, after: Scene) -> Bool {
   self is not :prune(_) or every id, was in before.objects {
     was.kind is not :light | :camera or (after.objects.get(id) is some(now) and now.aim == was.aim)
   }

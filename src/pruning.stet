@@ -1,7 +1,7 @@
-// Clears out the groups that have nothing in them, and that aren't in use as marks.
+// Clears out clutter, which is the empty groups that hold no mark.
 part of scene
 
-// Removes the spare groups inside an object, which itself stays.
+// Removes the clutter inside an object, which itself stays.
 pub fn Scene.prune(edit self, root: Int) {
   claim if fails { identical(self, old self) }
   claim succeeds == (old @objects).has(root)
@@ -11,10 +11,12 @@ pub fn Scene.prune(edit self, root: Int) {
   }
 
   _ = @find(root)
-  needed = @needed()
-  gone = @within([root]).filter(id => id != root and not needed.has(id))
+  kept = @all_but_clutter()
+  gone = @within([root]).filter(id => id != root and not kept.has(id))
   prove every id: Int { gone.has(id) == @is_prunable(id, root) }
-  prove every id in gone { not @is_in_use(id) } by { prove @is_within(id, [id]) }
+  prove every id in gone { @objects[id].kind == :group and not @is_mark(id) } by {
+    prove @is_within(id, [id])
+  }
 
   // Nothing that stays is inside these or aims at one, so there's no link to repair.
   prove every id, object in @objects { gone.has(id) or not gone.has(object.parent) } by {
@@ -37,24 +39,29 @@ spec fn Scene.is_target(self, id: Int) -> Bool {
   any _, object in @objects { object.aim is some(aim) and aim.target == id }
 }
 
-// True if this is scenery, a light or a camera, or a group that's locked or aimed at.
-spec fn Scene.is_in_use(self, id: Int) -> Bool {
-  @objects.get(id) is some(object)
-    and (object.kind != :group
-      or object.prop is not none
-      or object.aim is not none
-      or @is_target(id))
+// True if this is a group with no scenery, light or camera anywhere inside it.
+spec fn Scene.is_empty_group(self, id: Int) -> Bool {
+  every inner, object in @objects {
+    if @is_within(inner, [id]) { object.kind == :group }
+  }
 }
 
-// True if neither this object nor anything inside it is in use, which makes it an empty group.
-spec fn Scene.is_spare(self, id: Int) -> Bool {
-  every inner, _ in @objects {
-    if @is_within(inner, [id]) { not @is_in_use(inner) }
+// True if this is locked, or is at either end of an aim. A group can't be given an aim, but a
+// Scene's claims don't say so, and the proofs have to allow for one that has.
+spec fn Scene.is_mark(self, id: Int) -> Bool {
+  @objects.get(id) is some(object)
+    and (object.prop is not none or object.aim is not none or @is_target(id))
+}
+
+// True if this is an empty group that neither is a mark nor holds one.
+spec fn Scene.is_clutter(self, id: Int) -> Bool {
+  @is_empty_group(id) and every inner, _ in @objects {
+    if @is_within(inner, [id]) { not @is_mark(inner) }
   }
 }
 
 spec fn Scene.is_prunable(self, id: Int, root: Int) -> Bool {
-  id != root and @is_within(id, [root]) and @is_spare(id)
+  id != root and @is_within(id, [root]) and @is_clutter(id)
 }
 
 // True if just the prunable objects have gone since `before`, and the rest are as they were.
@@ -75,22 +82,22 @@ fn Scene.targets(self) -> Set<Int> {
   found
 }
 
-// Returns the objects that are in use, and all that holds any of them.
-fn Scene.needed(self) -> Set<Int> {
-  claim every id, _ in @objects { result.has(id) != @is_spare(id) }
+// Returns the scenery, lights, cameras and marks, and all that holds any of them.
+fn Scene.all_but_clutter(self) -> Set<Int> {
+  claim every id, _ in @objects { result.has(id) != @is_clutter(id) }
 
   targets = @targets()
   var found = Set<Int>()
   for id, object in @objects {
     // Nothing is found wrongly, and nothing so far has been missed.
-    invariant every other in found { @objects.has(other) and not @is_spare(other) }
+    invariant every other in found { @objects.has(other) and not @is_clutter(other) }
     invariant every other in found { found.has(@objects[other].parent) }
-    invariant every done, _ in @objects {
-      _rest.has(done) or not @is_in_use(done) or found.has(done)
+    invariant every done, seen in @objects {
+      _rest.has(done) or found.has(done) or (seen.kind == :group and not @is_mark(done))
     }
 
-    is_linked = object.prop is not none or object.aim is not none or targets.has(id)
-    if object.kind == :group and not is_linked { continue }
+    is_mark = object.prop is not none or object.aim is not none or targets.has(id)
+    if object.kind == :group and not is_mark { continue }
 
     // This stops where an earlier climb has been, or at the stage, which is its own parent.
     var holder = id
@@ -98,7 +105,7 @@ fn Scene.needed(self) -> Set<Int> {
     while found.add(holder) {
       // The climb from `id` has reached `holder`, which is the only parent that may be missing.
       invariant @objects.has(holder) and @is_within(id, [holder])
-      invariant every other in found { @objects.has(other) and not @is_spare(other) }
+      invariant every other in found { @objects.has(other) and not @is_clutter(other) }
       invariant every other in found {
         found.has(@objects[other].parent) or @objects[other].parent == holder
       }
@@ -154,11 +161,13 @@ pub proof fn second_prune_removes_nothing(before: Scene, once: Scene, twice: Sce
     is_nested_alike(before, once, inner, outer)
   }
 
-  prove every id, _ in before.objects { not before.is_in_use(id) or once.objects.has(id) } by {
+  prove every id, was in before.objects {
+    once.objects.has(id) or (was.kind == :group and not before.is_mark(id))
+  } by {
     prove before.is_within(id, [id])
   }
 
-  prove every id, _ in before.objects { not before.is_in_use(id) or once.is_in_use(id) }
+  prove every id, _ in before.objects { not before.is_mark(id) or once.is_mark(id) }
 
   prove every id, _ in once.objects { not once.is_prunable(id, root) }
 }
