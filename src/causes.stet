@@ -59,13 +59,6 @@ fn suspects_for(
   suspects
 }
 
-fn planned(shots: Shots, ids: [Int]) -> List<Shot> {
-  claim result.size == ids.size
-  claim every at, id in ids { shots.has(id) and identical(result[at], shots[id]) }
-
-  ids.map(id => shots[id])
-}
-
 fn affected_among(
   bundle: [Int],
   suspects: [Suspect],

@@ -80,14 +80,19 @@ pub fn affected_shots(before: Side, after: Side, changes: Changes) -> List<Affec
   (earlier, later) = (Layout.of(before.scene, slots), Layout.of(after.scene, slots))
   own_changes = slots.own_changes(changes)
 
-  shot_ids = before.shots.keys()
-  var affected = List<AffectedShot>(), start = 0
-  while start < shot_ids.size {
-    end = min(start + bundle_size, shot_ids.size)
-    bundle = shot_ids[start..end]
+  bundles = bundles_of(before.shots)
+  var affected = List<AffectedShot>()
+  for done, bundle in bundles {
+    invariant every traced in bundles[..done] {
+      every id in traced {
+        if is_affected(before, after, id) {
+          any shot in affected { shot.id == id }
+        }
+      }
+    }
+
     suspects = suspects_for(bundle, before, after, earlier, later, own_changes)
     affected.append(affected_among(bundle, suspects, before, after))
-    start = end
   }
 
   affected

@@ -13,73 +13,50 @@ pub fn find_strays(shots: Shots, scene: Scene, ids: [Int], parent: Int) -> IdLis
   }
 
   slots = Slots.numbering(scene.objects.keys())
-  (layout, shot_ids, listed) = (Layout.of(scene, slots), shots.keys(), Set.of(ids).keys())
-  var strays = Map<Int, List<Int>>(), count = 0, start = 0
-  while start < shot_ids.size {
-    end = min(start + bundle_size, shot_ids.size)
-    bundle = shot_ids[start..end]
-    for at, found in layout.strays(shots, bundle, listed, parent) {
+  (layout, bundles, listed) = (Layout.of(scene, slots), bundles_of(shots), Set.of(ids).keys())
+  prove every id: Int { listed.has(id) == ids.has(id) }
+
+  var strays = Map<Int, List<Int>>(), count = 0
+  for done, bundle in bundles {
+    invariant every shot_id, found in strays {
+      shots.get(shot_id) is some(shot) and are_strays(found, shot, scene, listed, parent)
+    }
+
+    invariant every traced in bundles[..done] {
+      every shot_id in traced { strays.has(shot_id) }
+    }
+
+    for at, found in layout.strays(planned(shots, bundle), listed, parent) {
       // Each becomes a subject. Many in many shots could fill the memory before those were counted.
       count += found.size
       quotas.check_subjects(count)
       strays[bundle[at]] = found
     }
-
-    start = end
   }
 
   strays
 }
 
+spec fn are_strays(found: [Int], shot: Shot, scene: Scene, ids: [Int], parent: Int) -> Bool {
+  opaque
+
+  every id: Int {
+    found.has(id) == (ids.has(id) and shot.would_lose(scene, id, parent))
+  }
+}
+
 // Returns the strays of each of a bundle of shots.
-fn Layout.strays(self, shots: Shots, bundle: [Int], ids: [Int], parent: Int) -> List<List<Int>> {
+fn Layout.strays(self, bundle: [Shot], ids: [Int], parent: Int) -> List<List<Int>> {
   proved require bundle.size <= bundle_size
   proved require @scene.objects.has(parent) and every id in ids { @scene.objects.has(id) }
   claim result.size == bundle.size
-  claim every at, shot_id in bundle {
-    every id: Int {
-      result[at].has(id) == (ids.has(id) and shots[shot_id].would_lose(@scene, id, parent))
-    }
-  }
+  claim every at, shot in bundle { are_strays(result[at], shot, @scene, ids, parent) }
 
-  featured = @featuring(shots, bundle)
+  featured = @featuring(bundle)
   staying = featured[@slots.of[parent]]
   masks = ids.map(id => (id, featured[@slots.of[id]]))
   List.filled_by(bundle.size, at => {
     if has_shot(staying, at) { return [] }
     masks.filter_map(((id, mask)) => if has_shot(mask, at) { id } else { none })
   })
-}
-
-// Marks each shot's subjects and all that's inside them, which is what it covers with no camera.
-fn Layout.featuring(self, shots: Shots, bundle: [Int]) -> List<Mask> {
-  proved require bundle.size <= bundle_size
-  claim result.size == @slots.ids.size
-  claim every at, shot_id in bundle {
-    shots.get(shot_id) is some(shot) and every id, _ in @scene.objects {
-      @slots.marks(result, id, at) == shot.features(@scene, id)
-    }
-  }
-
-  bare = bundle.map(id => Shot { name: "", camera: none, subjects: shots[id].subjects })
-  featured = @covering(bare, @naming(bare))
-  prove every at, shot_id in bundle {
-    every id: Int {
-      covers(@scene, bare[at], id) == shots[shot_id].features(@scene, id)
-    }
-  } by {
-    bare_covers_featured(@scene, bare[at], shots[shot_id], id)
-  }
-
-  featured
-}
-
-proof fn bare_covers_featured(scene: Scene, bare: Shot, shot: Shot, id: Int) {
-  require bare.camera is none and identical(bare.subjects, shot.subjects)
-  decreases scene.objects.get(id)?.rank else 0
-  claim covers(scene, bare, id) == shot.features(scene, id)
-
-  if scene.objects.get(id) is some(object) and id != stage {
-    bare_covers_featured(scene, bare, shot, object.parent)
-  }
 }

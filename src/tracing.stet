@@ -6,6 +6,31 @@ part of impact
 const bundle_size = 64
 type Mask = u64
 
+// Returns the shots' ids, in order, in bundles.
+fn bundles_of(shots: Shots) -> List<List<Int>> {
+  claim every bundle in result { bundle.size <= bundle_size }
+  claim every id, _ in shots {
+    any bundle in result { bundle.has(id) }
+  }
+
+  ids = shots.keys()
+  var bundles = List<List<Int>>(), start = 0
+  while start < ids.size {
+    end = min(start + bundle_size, ids.size)
+    bundles.push(ids[start..end])
+    start = end
+  }
+
+  bundles
+}
+
+fn planned(shots: Shots, ids: [Int]) -> List<Shot> {
+  claim result.size == ids.size
+  claim every at, id in ids { shots.has(id) and identical(result[at], shots[id]) }
+
+  ids.map(id => shots[id])
+}
+
 fn has_shot(mask: Mask, at: Int) -> Bool {
   claim result == has_bit(mask, at)
 
@@ -148,6 +173,37 @@ fn Slots.mark(self, edit masks: List<Mask>, id: Int, at: Int) {
   masks[slot] = with_shot(masks[slot], at)
 }
 
+// Marks each shot's subjects.
+fn Layout.subjects(self, bundle: [Shot]) -> List<Mask> {
+  proved require bundle.size <= bundle_size
+  claim result.size == @slots.ids.size
+  claim every at, shot in bundle {
+    every id: Int { @slots.marks(result, id, at) == shot.subjects.has(id) }
+  }
+
+  var masks = List<Mask>.filled(@slots.ids.size, 0)
+  for at, shot in bundle {
+    invariant every other, earlier in bundle {
+      every id: Int {
+        @slots.marks(masks, id, other) == (other < at and earlier.subjects.has(id))
+      }
+    }
+
+    spec was = masks
+    for id in shot.subjects {
+      invariant every object: Int, other: Int {
+        @slots.marks(masks, object, other)
+          == (@slots.marks(was, object, other)
+            or (other == at and shot.subjects.has(object) and not _rest.has(object)))
+      }
+
+      @slots.mark(edit masks, id, at)
+    }
+  }
+
+  masks
+}
+
 // Marks what each shot names.
 fn Layout.naming(self, bundle: [Shot]) -> List<Mask> {
   proved require bundle.size <= bundle_size
@@ -156,23 +212,14 @@ fn Layout.naming(self, bundle: [Shot]) -> List<Mask> {
     every id: Int { @slots.marks(result, id, at) == names(shot, id) }
   }
 
-  var named = List<Mask>.filled(@slots.ids.size, 0)
+  var named = @subjects(bundle)
   for at, shot in bundle {
+    invariant named.size == @slots.ids.size
     invariant every other, earlier in bundle {
       every id: Int {
-        @slots.marks(named, id, other) == (other < at and names(earlier, id))
+        @slots.marks(named, id, other)
+          == (earlier.subjects.has(id) or (other < at and earlier.camera == id))
       }
-    }
-
-    spec was = named
-    for id in shot.subjects {
-      invariant every object: Int, other: Int {
-        @slots.marks(named, object, other)
-          == (@slots.marks(was, object, other)
-            or (other == at and shot.subjects.has(object) and not _rest.has(object)))
-      }
-
-      @slots.mark(edit named, id, at)
     }
 
     if shot.camera is some(camera) { @slots.mark(edit named, camera, at) }
@@ -193,7 +240,45 @@ fn Slots.spread(self, edit masks: List<Mask>, from: Int, to: Int) {
   masks[to] = either(masks[to], masks[from])
 }
 
-// Marks what each shot covers, by passing its marks from parents to children.
+// True if this object, or one that holds it, is marked for the bundle's shot `at`.
+spec fn Layout.is_under_mark(self, masks: [Mask], id: Int, at: Int) -> Bool {
+  decreases @scene.objects.get(id)?.rank else 0
+
+  object = @scene.objects.get(id) else return false
+  @slots.marks(masks, id, at) or (id != stage and @is_under_mark(masks, object.parent, at))
+}
+
+// Passes each object's marks on to all that's inside it.
+fn Layout.spread_inward(self, edit masks: List<Mask>) {
+  proved require masks.size == @slots.ids.size
+  claim masks.size == @slots.ids.size
+  claim every at: Int {
+    every id, _ in @scene.objects {
+      @slots.marks(masks, id, at) == @is_under_mark(old masks, id, at)
+    }
+  }
+
+  for done, link in @top_down {
+    invariant masks.size == @slots.ids.size
+    invariant every at: Int {
+      every id, _ in @scene.objects {
+        @slots.marks(masks, id, at)
+          == if @order[..done].has(id) {
+            @is_under_mark(old masks, id, at)
+          } else {
+            @slots.marks(old masks, id, at)
+          }
+      }
+    }
+
+    spec object = @order[done]
+    prove @slots.ids[link.from] == object and @slots.ids[link.to] == @scene.objects[object].parent
+    prove object == stage or @order[..done].has(@scene.objects[object].parent)
+    @slots.spread(edit masks, from: link.to, to: link.from)
+  }
+}
+
+// Marks what each shot covers.
 fn Layout.covering(self, bundle: [Shot], named: List<Mask>) -> List<Mask> {
   proved require named.size == @slots.ids.size
   proved require every at, shot in bundle {
@@ -220,26 +305,62 @@ fn Layout.covering(self, bundle: [Shot], named: List<Mask>) -> List<Mask> {
     }
   }
 
-  for done, link in @top_down {
-    invariant covered.size == @slots.ids.size
-    invariant every at, shot in bundle {
-      every id, _ in @scene.objects {
-        @slots.marks(covered, id, at)
-          == if @order[..done].has(id) {
-            covers(@scene, shot, id)
-          } else {
-            names(shot, id) or looks_at(@scene, shot, id)
-          }
-      }
-    }
-
-    spec object = @order[done]
-    prove @slots.ids[link.from] == object and @slots.ids[link.to] == @scene.objects[object].parent
-    prove object == stage or @order[..done].has(@scene.objects[object].parent)
-    @slots.spread(edit covered, from: link.to, to: link.from)
+  spec roots = covered
+  @spread_inward(edit covered)
+  prove every at, shot in bundle {
+    every id: Int { @is_under_mark(roots, id, at) == covers(@scene, shot, id) }
+  } by {
+    covered_is_under_mark(self, roots, at, shot, id)
   }
 
   covered
+}
+
+proof fn covered_is_under_mark(layout: Layout, roots: [Mask], at: Int, shot: Shot, id: Int) {
+  require every other: Int {
+    layout.slots.marks(roots, other, at)
+      == (names(shot, other) or looks_at(layout.scene, shot, other))
+  }
+
+  decreases layout.scene.objects.get(id)?.rank else 0
+  claim layout.is_under_mark(roots, id, at) == covers(layout.scene, shot, id)
+
+  if layout.scene.objects.get(id) is some(object) and id != stage {
+    covered_is_under_mark(layout, roots, at, shot, object.parent)
+  }
+}
+
+// Marks each shot's subjects, and all that's inside them.
+fn Layout.featuring(self, bundle: [Shot]) -> List<Mask> {
+  proved require bundle.size <= bundle_size
+  claim result.size == @slots.ids.size
+  claim every at, shot in bundle {
+    every id, _ in @scene.objects { @slots.marks(result, id, at) == shot.features(@scene, id) }
+  }
+
+  var featured = @subjects(bundle)
+  spec roots = featured
+  @spread_inward(edit featured)
+  prove every at, shot in bundle {
+    every id: Int { @is_under_mark(roots, id, at) == shot.features(@scene, id) }
+  } by {
+    featured_is_under_mark(self, roots, at, shot, id)
+  }
+
+  featured
+}
+
+proof fn featured_is_under_mark(layout: Layout, roots: [Mask], at: Int, shot: Shot, id: Int) {
+  require every other: Int {
+    layout.slots.marks(roots, other, at) == shot.subjects.has(other)
+  }
+
+  decreases layout.scene.objects.get(id)?.rank else 0
+  claim layout.is_under_mark(roots, id, at) == shot.features(layout.scene, id)
+
+  if layout.scene.objects.get(id) is some(object) and id != stage {
+    featured_is_under_mark(layout, roots, at, shot, object.parent)
+  }
 }
 
 // Marks what holds anything covered, by passing the marks from children to parents.
