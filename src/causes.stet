@@ -2,9 +2,9 @@
 part of impact
 
 // Returns, for each slot, whether that object was moved or else reaimed.
-fn Slots.own_changes(self, changes: Changes) -> List<Reason?> {
-  claim result.size == @ids.size
-  claim every slot, id in @ids {
+fn own_changes_in(slots: Slots, changes: Changes) -> List<Reason?> {
+  claim result.size == slots.ids.size
+  claim every slot, id in slots.ids {
     result[slot]
       == if changes.moved.has(id) {
         some(Reason.moved)
@@ -15,20 +15,20 @@ fn Slots.own_changes(self, changes: Changes) -> List<Reason?> {
       }
   }
 
-  var found = List<Reason?>.filled(@ids.size, none)
-  @set_each(edit found, changes.reaimed, :reaimed)
-  @set_each(edit found, changes.moved, :moved)
+  var found = List<Reason?>.filled(slots.ids.size, none)
+  set_each(slots, edit found, changes.reaimed, :reaimed)
+  set_each(slots, edit found, changes.moved, :moved)
   found
 }
 
-fn Slots.set_each(self, edit reasons: List<Reason?>, ids: [Int], reason: Reason) {
-  proved require reasons.size == @ids.size
-  claim reasons.size == @ids.size
-  claim every slot, id in @ids {
+fn set_each(slots: Slots, edit reasons: List<Reason?>, ids: [Int], reason: Reason) {
+  proved require reasons.size == slots.ids.size
+  claim reasons.size == slots.ids.size
+  claim every slot, id in slots.ids {
     reasons[slot] == if ids.has(id) { some(reason) } else { (old reasons)[slot] }
   }
 
-  for id in ids { reasons[@of[id]] = reason }
+  for id in ids { reasons[slots.of[id]] = reason }
 }
 
 // An object that may be a cause, with the shots of a bundle that did and that do depend on it.
@@ -46,12 +46,12 @@ fn suspects_for(
   proved require bundle.size <= bundle_size
   proved require identical(earlier.scene, before.scene) and identical(later.scene, after.scene)
   proved require identical(earlier.slots, later.slots)
-  proved require earlier.slots.has_own_changes(own_changes, before, after)
+  proved require are_own_changes(earlier.slots, own_changes, before, after)
   claim every at, id in bundle { are_suspects(result, at, before, after, id) }
 
   (were, are) = (planned(before.shots, bundle), planned(after.shots, bundle))
   (did, does) = (earlier.dependents(were), later.dependents(are))
-  suspects = earlier.slots.suspects(did, does, own_changes)
+  suspects = list_suspects(earlier.slots, did, does, own_changes)
   prove every at, id in bundle { are_suspects(suspects, at, before, after, id) } by {
     suspects_suffice(earlier.slots, did, does, own_changes, suspects, at, before, after, id)
   }
@@ -84,8 +84,8 @@ fn affected_among(
   affected
 }
 
-spec fn Slots.has_own_changes(self, own_changes: [Reason?], before: Side, after: Side) -> Bool {
-  own_changes.size == @ids.size and every slot, id in @ids {
+spec fn are_own_changes(slots: Slots, own_changes: [Reason?], before: Side, after: Side) -> Bool {
+  own_changes.size == slots.ids.size and every slot, id in slots.ids {
     own_changes[slot] == own_change_of(before.scene, after.scene, id)
   }
 }
@@ -104,8 +104,8 @@ proof fn suspects_suffice(
   require before.shots.has(shot_id) and after.shots.has(shot_id)
   require slots.traces(did, at, before.scene, before.shots[shot_id])
   require slots.traces(does, at, after.scene, after.shots[shot_id])
-  require slots.has_own_changes(own_changes, before, after)
-  require slots.has_suspects(did, does, own_changes, suspects)
+  require are_own_changes(slots, own_changes, before, after)
+  require has_all_suspects(slots, did, does, own_changes, suspects)
   claim are_suspects(suspects, at, before, after, shot_id)
 
   prove every id: Int {
@@ -159,8 +159,8 @@ fn is_suspect(did: Mask, does: Mask, own_change: Reason?) -> Bool {
   did != does or (did != 0 and own_change is not none)
 }
 
-spec fn Slots.has_suspects(
-  self,
+spec fn has_all_suspects(
+  slots: Slots,
   did: [Mask],
   does: [Mask],
   own_changes: [Reason?],
@@ -168,29 +168,33 @@ spec fn Slots.has_suspects(
 ) -> Bool {
   opaque
 
-  if did.size != @ids.size or does.size != @ids.size or own_changes.size != @ids.size {
+  if did.size != slots.ids.size
+      or does.size != slots.ids.size
+      or own_changes.size != slots.ids.size {
     return false
   }
 
   (every suspect in suspects {
-    @of.get(suspect.object) is some(slot)
+    slots.of.get(suspect.object) is some(slot)
       and did.get(slot) == suspect.did
       and does.get(slot) == suspect.does
       and own_changes[slot] == suspect.own_change
   })
-    and every slot, id in @ids {
+    and every slot, id in slots.ids {
       if is_suspect(did[slot], does[slot], own_changes[slot]) {
         any suspect in suspects { suspect.object == id }
       }
     }
 }
 
-fn Slots.suspects(self, did: [Mask], does: [Mask], own_changes: [Reason?]) -> List<Suspect> {
-  proved require did.size == @ids.size and does.size == @ids.size and own_changes.size == @ids.size
-  claim @has_suspects(did, does, own_changes, result)
+fn list_suspects(slots: Slots, did: [Mask], does: [Mask], own_changes: [Reason?]) -> List<Suspect> {
+  proved require did.size == slots.ids.size
+    and does.size == slots.ids.size
+    and own_changes.size == slots.ids.size
+  claim has_all_suspects(slots, did, does, own_changes, result)
 
   var found = List<Suspect>()
-  for slot, object in @ids {
+  for slot, object in slots.ids {
     if is_suspect(did[slot], does[slot], own_changes[slot]) {
       found.push(Suspect {
         object,

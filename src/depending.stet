@@ -1,5 +1,5 @@
 // What a shot depends on, in the plainest terms. The code that finds it is proved against these.
-part of impact
+part of tracing
 
 spec fn names(shot: Shot, id: Int) -> Bool { shot.camera == id or shot.subjects.has(id) }
 
@@ -29,7 +29,7 @@ spec fn holds_covered(scene: Scene, shot: Shot, id: Int) -> Bool {
 
 // A shot depends on what it names, the scenery and lights that it covers, and each light that's
 // aimed at a covered object or at something that holds one. One with no aim lights the stage.
-spec fn depends_on(scene: Scene, shot: Shot, id: Int) -> Bool {
+pub spec fn depends_on(scene: Scene, shot: Shot, id: Int) -> Bool {
   opaque
 
   if names(shot, id) { return true }

@@ -5,10 +5,11 @@
 import json { Json }
 import ./changes { Changes, is_moved, is_reaimed }
 import ./quotas
-import ./scene { Scene, is_on_stage, is_within_parent, stage }
+import ./scene { Scene }
 import ./shots { IdLists, Shot, Shots, is_listed }
+import ./tracing { Layout, Mask, Slots, bundle_size, bundles_of, depends_on, has_shot, planned }
 
-part causes, depending, straying, tracing
+part causes, straying
 
 pub type Reason = entered | left | moved | reaimed
 pub data Cause { object: Int, reason: Reason }
@@ -78,7 +79,7 @@ pub fn affected_shots(before: Side, after: Side, changes: Changes) -> List<Affec
 
   slots = Slots.numbering((before.scene.objects.keys() + changes.added).sorted())
   (earlier, later) = (Layout.of(before.scene, slots), Layout.of(after.scene, slots))
-  own_changes = slots.own_changes(changes)
+  own_changes = own_changes_in(slots, changes)
 
   bundles = bundles_of(before.shots)
   var affected = List<AffectedShot>()

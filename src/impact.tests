@@ -1,6 +1,6 @@
 import ./edits { Edit, OneObject }
 import ./geometry { Pose }
-import ./scene { Aim, Kind }
+import ./scene { Aim, Kind, stage }
 
 const table_top = 2
 const cup = 3

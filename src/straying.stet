@@ -26,7 +26,7 @@ pub fn find_strays(shots: Shots, scene: Scene, ids: [Int], parent: Int) -> IdLis
       every shot_id in traced { strays.has(shot_id) }
     }
 
-    for at, found in layout.strays(planned(shots, bundle), listed, parent) {
+    for at, found in strays_of(layout, planned(shots, bundle), listed, parent) {
       // Each becomes a subject. Many in many shots could fill the memory before those were counted.
       count += found.size
       quotas.check_subjects(count)
@@ -46,15 +46,16 @@ spec fn are_strays(found: [Int], shot: Shot, scene: Scene, ids: [Int], parent: I
 }
 
 // Returns the strays of each of a bundle of shots.
-fn Layout.strays(self, bundle: [Shot], ids: [Int], parent: Int) -> List<List<Int>> {
+fn strays_of(layout: Layout, bundle: [Shot], ids: [Int], parent: Int) -> List<List<Int>> {
   proved require bundle.size <= bundle_size
-  proved require @scene.objects.has(parent) and every id in ids { @scene.objects.has(id) }
+  proved require layout.scene.objects.has(parent)
+    and every id in ids { layout.scene.objects.has(id) }
   claim result.size == bundle.size
-  claim every at, shot in bundle { are_strays(result[at], shot, @scene, ids, parent) }
+  claim every at, shot in bundle { are_strays(result[at], shot, layout.scene, ids, parent) }
 
-  featured = @featuring(bundle)
-  staying = featured[@slots.of[parent]]
-  masks = ids.map(id => (id, featured[@slots.of[id]]))
+  featured = layout.featuring(bundle)
+  staying = featured[layout.slots.of[parent]]
+  masks = ids.map(id => (id, featured[layout.slots.of[id]]))
   List.filled_by(bundle.size, at => {
     if has_shot(staying, at) { return [] }
     masks.filter_map(((id, mask)) => if has_shot(mask, at) { id } else { none })

@@ -1,13 +1,16 @@
-// Finds which of a bundle of shots depend on each object.
-part of impact
+// Finds which shots depend on each object, and which have it among or inside their subjects.
+import ./scene { Scene, is_on_stage, is_within_parent, stage }
+import ./shots { Shot, Shots }
+
+part depending
 
 // Shots are traced a bundle at a time, so that a full set takes few passes over its objects. A mask
 // has a bit for each of a bundle's shots.
-const bundle_size = 64
-type Mask = u64
+pub const bundle_size = 64
+pub type Mask = u64
 
 // Returns the shots' ids, in order, in bundles.
-fn bundles_of(shots: Shots) -> List<List<Int>> {
+pub fn bundles_of(shots: Shots) -> List<List<Int>> {
   claim every bundle in result { bundle.size <= bundle_size }
   claim every id, _ in shots {
     any bundle in result { bundle.has(id) }
@@ -24,14 +27,14 @@ fn bundles_of(shots: Shots) -> List<List<Int>> {
   bundles
 }
 
-fn planned(shots: Shots, ids: [Int]) -> List<Shot> {
+pub fn planned(shots: Shots, ids: [Int]) -> List<Shot> {
   claim result.size == ids.size
   claim every at, id in ids { shots.has(id) and identical(result[at], shots[id]) }
 
   ids.map(id => shots[id])
 }
 
-fn has_shot(mask: Mask, at: Int) -> Bool {
+pub fn has_shot(mask: Mask, at: Int) -> Bool {
   claim result == has_bit(mask, at)
 
   (mask & (u64(1) << at)) != 0
@@ -52,11 +55,11 @@ fn either(a: Mask, b: Mask) -> Mask {
 }
 
 // Numbers the objects on both sides of an edit, so that a list can have a mask for each.
-type Slots { ids: List<Int>, of: Map<Int, Int> }
+pub type Slots { pub readonly ids: List<Int>, pub readonly of: Map<Int, Int> }
   claim every id, slot in @of { 0 <= slot < @ids.size and @ids[slot] == id }
   claim every slot, id in @ids { @of.get(id) == slot }
 
-fn Slots.numbering(ids: [Int]) -> Slots {
+pub fn Slots.numbering(ids: [Int]) -> Slots {
   claim every id in ids { result.of.has(id) }
 
   var slots = Slots { ids: [], of: Map() }
@@ -72,9 +75,9 @@ fn Slots.add(edit self, id: Int) {
 
 // A scene's links, between slots. Every bundle visits every object, and this lets it do that
 // without looking each one up.
-type Layout {
-  scene: read Scene,
-  slots: read Slots,
+pub type Layout {
+  pub readonly scene: read Scene,
+  pub readonly slots: read Slots,
   order: List<Int>,           // the ids, with each after its parent's
   top_down: List<Link>,       // from each of those to its parent
   presences: List<Presence>,  // for each slot
@@ -118,7 +121,7 @@ fn Presence.of(scene: Scene, slots: Slots, id: Int) -> Presence {
   }
 }
 
-fn Layout.of(scene: Scene, slots: Slots) -> Layout {
+pub fn Layout.of(scene: Scene, slots: Slots) -> Layout {
   proved require every id, _ in scene.objects { slots.of.has(id) }
   claim identical(result.scene, scene) and identical(result.slots, slots)
 
@@ -134,7 +137,7 @@ fn Layout.of(scene: Scene, slots: Slots) -> Layout {
 }
 
 // Returns, for each slot, which of these shots depend on that object.
-fn Layout.dependents(self, bundle: [Shot]) -> List<Mask> {
+pub fn Layout.dependents(self, bundle: [Shot]) -> List<Mask> {
   proved require bundle.size <= bundle_size
   claim result.size == @slots.ids.size
   claim every at, shot in bundle { @slots.traces(result, at, @scene, shot) }
@@ -152,14 +155,14 @@ fn Layout.dependents(self, bundle: [Shot]) -> List<Mask> {
 }
 
 // True if bit `at` is set for just the objects that this shot depends on.
-spec fn Slots.traces(self, masks: [Mask], at: Int, scene: Scene, shot: Shot) -> Bool {
+pub spec fn Slots.traces(self, masks: [Mask], at: Int, scene: Scene, shot: Shot) -> Bool {
   opaque
 
   every id: Int { @marks(masks, id, at) == depends_on(scene, shot, id) }
 }
 
 // True if the mask for this object has the bundle's shot `at`.
-spec fn Slots.marks(self, masks: [Mask], id: Int, at: Int) -> Bool {
+pub spec fn Slots.marks(self, masks: [Mask], id: Int, at: Int) -> Bool {
   @of.get(id) is some(slot) and masks.get(slot) is some(mask) and has_bit(mask, at)
 }
 
@@ -331,7 +334,7 @@ proof fn covered_is_under_mark(layout: Layout, roots: [Mask], at: Int, shot: Sho
 }
 
 // Marks each shot's subjects, and all that's inside them.
-fn Layout.featuring(self, bundle: [Shot]) -> List<Mask> {
+pub fn Layout.featuring(self, bundle: [Shot]) -> List<Mask> {
   proved require bundle.size <= bundle_size
   claim result.size == @slots.ids.size
   claim every at, shot in bundle {
