@@ -7,6 +7,7 @@ import ./impact { AffectedShot, Side }
 import ./quotas
 import ./refusals
 import ./scene { Scene }
+import ./shot_repair
 import ./shots { Shots }
 
 pub data Contents { scene: Scene, shots: Shots, next_shot_id: Int }
@@ -31,13 +32,13 @@ pub fn Contents.edited(self, change: Edit) -> (Contents, NewIds) {
   var scene = copy @scene
   created = edits.apply(edit scene, change) catch refusal { fail refusals.explain(refusal) }
   after = Contents {
-    shots: shots.repaired(@shots, change, @scene, scene),
+    shots: shot_repair.repaired(@shots, change, @scene, scene),
     scene,
     next_shot_id: @next_shot_id,
   }
 
   proof edits.parents_are_explained(change, @scene, after.scene, created)
-  proof shots.repair_loses_nothing(after.shots, @shots, change, @scene, after.scene)
+  proof shot_repair.repair_loses_nothing(after.shots, @shots, change, @scene, after.scene)
   after.check_quotas()
   (after, created)
 }
@@ -81,8 +82,8 @@ spec fn Contents.may_follow(self, before: Contents, change: Edit) -> Bool {
     and change.prunes_only_groups(before.scene, @scene)
     and change.prunes_without_reaiming(before.scene, @scene)
     and change.keeps_aims(before.scene, @scene)
-    and shots.are_repaired(@shots, before.shots, change, before.scene, @scene)
-    and shots.lose_nothing(@shots, before.shots, before.scene, @scene)
+    and shot_repair.are_repaired(@shots, before.shots, change, before.scene, @scene)
+    and shot_repair.lose_nothing(@shots, before.shots, before.scene, @scene)
     and @scene.next_id >= before.scene.next_id
     and @next_shot_id == before.next_shot_id
 }

@@ -4,12 +4,11 @@
 // or reaimed.
 import json { Json }
 import ./changes { Changes, is_moved, is_reaimed }
-import ./quotas
 import ./scene { Scene }
-import ./shots { IdLists, Shot, Shots, is_listed }
+import ./shots { Shots }
 import ./tracing { Layout, Mask, Slots, bundle_size, bundles_of, depends_on, has_shot, planned }
 
-part causes, straying
+part causes
 
 pub type Reason = entered | left | moved | reaimed
 pub data Cause { object: Int, reason: Reason }

@@ -1,6 +1,8 @@
 import ./edits { Edit, OneObject }
 import ./geometry { Pose }
 import ./scene { Aim, Kind, stage }
+import ./shot_repair
+import ./shots { Shot }
 
 const table_top = 2
 const cup = 3
@@ -40,7 +42,7 @@ fn affected_by(change: Str) -> List<AffectedShot> {
   var after = copy before
   asked = json.decode<Edit>(change)
   _ = edits.apply(edit after, asked)
-  repaired = shots.repaired(planned, asked, before, after)
+  repaired = shot_repair.repaired(planned, asked, before, after)
   affected_shots(
     Side { scene: before, shots: planned },
     Side { scene: after, shots: repaired },
@@ -124,7 +126,7 @@ test "shots are told apart across bundles" {
     (id, Shot { name: "take", camera: camera_b, subjects })
   })
 
-  repaired = shots.repaired(planned, change, before, after)
+  repaired = shot_repair.repaired(planned, change, before, after)
   affected = affected_shots(
     Side { scene: before, shots: planned },
     Side { scene: after, shots: repaired },

@@ -1,55 +1,59 @@
 // Finds the objects that a reparent takes out of each shot's subjects.
-part of impact
+part of shot_repair
 
-// Returns the strays of each shot, by its id, if `ids` are put under `parent`.
-pub fn find_strays(shots: Shots, scene: Scene, ids: [Int], parent: Int) -> IdLists {
-  proved require scene.can_reparent(ids, parent)
+data Strays { by_shot: Map<Int, List<Int>> = Map() }
+
+spec fn Strays.has(self, shot_id: Int, id: Int) -> Bool {
+  @by_shot.get(shot_id) is some(ids) and ids.has(id)
+}
+
+fn find_strays(shots: Shots, change: Edit, before: Scene) -> Strays {
+  proved require change.is_valid(before)
   claim if succeeds {
     every shot_id, shot in shots {
       every id: Int {
-        is_listed(result, shot_id, id) == (ids.has(id) and shot.would_lose(scene, id, parent))
+        result.has(shot_id, id) == is_stray(shot, before, change, id)
       }
     }
   }
 
-  slots = Slots.numbering(scene.objects.keys())
-  (layout, bundles, listed) = (Layout.of(scene, slots), bundles_of(shots), Set.of(ids).keys())
-  prove every id: Int { listed.has(id) == ids.has(id) }
+  :reparent(it) = change else return Strays {}
+  slots = Slots.numbering(before.objects.keys())
+  (layout, bundles) = (Layout.of(before, slots), bundles_of(shots))
+  listed = Set.of(it.objects).keys()
+  prove every id: Int { listed.has(id) == it.objects.has(id) }
 
-  var strays = Map<Int, List<Int>>(), count = 0
+  var strays = Strays {}, count = 0
   for done, bundle in bundles {
-    invariant every shot_id, found in strays {
-      shots.get(shot_id) is some(shot) and are_strays(found, shot, scene, listed, parent)
+    invariant every shot_id, found in strays.by_shot {
+      shots.get(shot_id) is some(shot) and are_strays(found, shot, before, listed, it.parent)
     }
 
     invariant every traced in bundles[..done] {
-      every shot_id in traced { strays.has(shot_id) }
+      every shot_id in traced { strays.by_shot.has(shot_id) }
     }
 
-    for at, found in strays_of(layout, planned(shots, bundle), listed, parent) {
+    spec earlier = strays.by_shot
+    for at, found in trace_strays(layout, planned(shots, bundle), listed, it.parent) {
+      invariant every shot_id: Int {
+        strays.by_shot.has(shot_id) == (earlier.has(shot_id) or bundle[..at].has(shot_id))
+      }
+
       // Each becomes a subject. Many in many shots could fill the memory before those were counted.
       count += found.size
       quotas.check_subjects(count)
-      strays[bundle[at]] = found
+      strays.by_shot[bundle[at]] = found
     }
   }
 
   strays
 }
 
-spec fn are_strays(found: [Int], shot: Shot, scene: Scene, ids: [Int], parent: Int) -> Bool {
-  opaque
-
-  every id: Int {
-    found.has(id) == (ids.has(id) and shot.would_lose(scene, id, parent))
-  }
-}
-
-// Returns the strays of each of a bundle of shots.
-fn strays_of(layout: Layout, bundle: [Shot], ids: [Int], parent: Int) -> List<List<Int>> {
+// Returns the strays of each of a bundle of shots, if `ids` are put under `parent`.
+fn trace_strays(layout: Layout, bundle: [Shot], ids: [Int], parent: Int) -> List<List<Int>> {
   proved require bundle.size <= bundle_size
   proved require layout.scene.objects.has(parent)
-    and every id in ids { layout.scene.objects.has(id) }
+  proved require every id in ids { layout.scene.objects.has(id) }
   claim result.size == bundle.size
   claim every at, shot in bundle { are_strays(result[at], shot, layout.scene, ids, parent) }
 
@@ -60,4 +64,12 @@ fn strays_of(layout: Layout, bundle: [Shot], ids: [Int], parent: Int) -> List<Li
     if has_shot(staying, at) { return [] }
     masks.filter_map(((id, mask)) => if has_shot(mask, at) { id } else { none })
   })
+}
+
+spec fn are_strays(found: [Int], shot: Shot, scene: Scene, ids: [Int], parent: Int) -> Bool {
+  opaque
+
+  every id: Int {
+    found.has(id) == (ids.has(id) and would_lose(shot, scene, id, parent))
+  }
 }
