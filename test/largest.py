@@ -1,91 +1,85 @@
 #!/usr/bin/env python3
 """Fills a set to each of its quotas, with the longest names, and sends it every kind of request."""
 import os
-import time
 
-from service import running
+from film_sets import LONGEST_NAME, OBJECTS, SHOTS, SUBJECTS, FilmSet, add, chain, step
+from service import running, timed
 
-OBJECTS, SHOTS, SUBJECTS = 20_000, 1000, 200
-NAME = "🎬" * 200
 
-with running(int(os.environ["PORT"])) as server:
-    path = server.new_set(NAME)
+def timed_edit(film_set, request):
+    return timed(request["op"], film_set.edit, request)
 
-    def timed(label, method, route, body=None):
-        start = time.monotonic()
-        reply = server.must(method, path + route, body)
-        print(f"{time.monotonic() - start:6.2f} s  {label}", flush=True)
-        return reply
 
-    def edit(op, **fields):
-        return timed(op, "POST", "/edits", {"op": op, **fields})
-
-    def expect_full(route, body, method="POST"):
-        status, reply = server.call(method, path + route, body)
-        assert (status, reply.get("code")) == (409, "set_full"), (status, reply)
-
-    # Every shot is of one group, whose children become its subjects when it's dissolved.
-    edit("add", name=NAME, kind="camera")
-    edit("add", name=NAME, kind="group", parent=1)
+def fill_every_quota(film_set):
+    """A camera (1) holds the groups that are every shot's subjects, from 3 on. The first of those
+    holds a chain of groups and lights, so the set is as deep as it can be. Returns its ends."""
+    timed_edit(film_set, add("camera"))
+    timed_edit(film_set, add("group", parent=1))
     for _ in range(SUBJECTS):
-        server.must("POST", path + "/edits", {"op": "add", "name": NAME, "kind": "group", "parent": 2})
-    for _ in range(SHOTS):
-        server.must("POST", path + "/shots", {"name": NAME, "camera": 1, "subjects": [2]})
-    edit("dissolve", object=2)
+        film_set.edit(add("group", parent=2))
+    film_set.fill_plan(camera=1, subjects=[2])
+    timed_edit(film_set, step("dissolve", object=2))
 
-    # The rest is one chain of groups and lights, so the set is as deep as it can be.
-    first = edit("add", name=NAME, kind="group", parent=3)["created"]
-    last = edit("add", name=NAME, kind="light", parent=first)["created"]
-    edit("aim", object=last, target=first)
-    while last <= OBJECTS:
-        count = min(last - first + 1, OBJECTS + 1 - last)
-        edit("duplicate", object=last - count + 1, parent=last, at={"x": 1, "turns": 1})
-        last += count
+    first = timed_edit(film_set, add("group", parent=3))["created"]
+    light = timed_edit(film_set, add("light", parent=first))["created"]
+    timed_edit(film_set, step("aim", object=light, target=first))
+    last = OBJECTS + 1  # The dissolved group used up an id.
+    for duplicate in chain(first, last, length=2, at={"x": 1, "turns": 1}):
+        timed_edit(film_set, duplicate)
+    return first, last
 
-    expect_full("/edits", {"op": "add", "name": "one more", "kind": "group"})
-    expect_full("/previews", {"op": "duplicate", "object": 1})
-    expect_full("/shots", {"name": "one more", "camera": 1})
-    objects = timed("show the set", "GET", "")["objects"]
+
+def every_request_to_a_full_set(server):
+    film_set = FilmSet(server)
+    first, last = fill_every_quota(film_set)
+
+    film_set.refusal("set_full", "/edits", step("add", name="one more", kind="group"))
+    film_set.refusal("set_full", "/previews", step("duplicate", object=1))
+    film_set.refusal("set_full", "/shots", {"name": "one more", "camera": 1})
+    objects = timed("show the set", film_set.get)["objects"]
     assert len(objects) == OBJECTS + 1
-    assert len(timed("list the shots", "GET", "/shots")["shots"]) == SHOTS
+    assert len(timed("list the shots", film_set.get, "/shots")["shots"]) == SHOTS
     shot = {"name": "renamed", "camera": 1, "subjects": list(range(3, SUBJECTS + 3))}
-    timed("replace a shot", "PUT", "/shots/1", shot)
-    expect_full("/shots/1", {**shot, "subjects": shot["subjects"] + [last]}, "PUT")
+    timed("replace a shot", server.must, "PUT", film_set.path + "/shots/1", shot)
+    film_set.refusal("set_full", "/shots/1", {**shot, "subjects": shot["subjects"] + [last]}, "PUT")
 
-    move = {"op": "move", "object": 1, "to": {"x": 5, "turns": 1}}
-    report = timed("preview a move", "POST", "/previews", move)
+    move = step("move", object=1, to={"x": 5, "turns": 1})
+    report = timed("preview a move", film_set.preview, move)
     assert len(report["changes"]["moved"]) == OBJECTS
     lights = sum(each["kind"] == "light" for each in objects)
     assert [each["cause_count"] for each in report["shots"]] == [1 + SUBJECTS + lights] * SHOTS
-    assert edit(**move) == report
-    assert timed("show an edit", "GET", f"/edits/{report['based_on'] + 1}")["report"] == report
-    timed("list the edits", "GET", "/edits")
+    assert timed_edit(film_set, move) == report
+    assert timed("show an edit", film_set.get, f"/edits/{report['based_on'] + 1}")["report"] == report
+    timed("list the edits", film_set.get, "/edits")
 
     # Now the set is as wide as it can be. Dissolving the group would put all of it in every shot.
-    report = edit("reparent", objects=list(range(4, last + 1)), parent=3)
+    report = timed_edit(film_set, step("reparent", objects=list(range(4, last + 1)), parent=3))
     assert len(report["changes"]["regrouped"]) == last - 4 and not report["changes"]["moved"]
-    expect_full("/edits", {"op": "dissolve", "object": 3})
+    film_set.refusal("set_full", "/edits", step("dissolve", object=3))
 
-    edit("reparent", objects=list(range(first + 1, last + 1)), parent=first)
-    assert len(edit("dissolve", object=first)["changes"]["regrouped"]) == last - first
-    assert len(edit("delete", object=1)["changes"]["removed"]) == OBJECTS - 1
+    timed_edit(film_set, step("reparent", objects=list(range(first + 1, last + 1)), parent=first))
+    assert len(timed_edit(film_set, step("dissolve", object=first))["changes"]["regrouped"]) == last - first
+    assert len(timed_edit(film_set, step("delete", object=1))["changes"]["removed"]) == OBJECTS - 1
 
-    # Another set is all lights with no aim, so each of them counts for every shot.
-    path = server.new_set(NAME)
-    edit("add", name=NAME, kind="camera")
-    for _ in range(SHOTS):
-        server.must("POST", path + "/shots", {"name": NAME, "camera": 1})
-    first = last = edit("add", name=NAME, kind="light")["created"]
-    while last < OBJECTS:
-        count = min(last - first + 1, OBJECTS - last)
-        edit("duplicate", object=last - count + 1, parent=last, at={"x": 1})
-        last += count
 
-    move = {"op": "move", "object": first, "to": {"z": 5}}
-    assert [each["cause_count"] for each in edit(**move)["shots"]] == [OBJECTS - 1] * SHOTS
+def every_light_counts_for_every_shot(server):
+    """Apart from its camera (1), the set is one chain of lights with no aim."""
+    film_set = FilmSet(server)
+    timed_edit(film_set, add("camera"))
+    film_set.fill_plan(camera=1)
+    first = timed_edit(film_set, add("light"))["created"]
+    for duplicate in chain(first, OBJECTS, at={"x": 1}):
+        timed_edit(film_set, duplicate)
 
-    edit("aim", object=1, target=last)
-    edit("lock", object=1, prop=NAME)
-    status, reply = server.call("POST", path + "/edits", {**move, "to": {}})
-    assert (status, reply.get("code")) == (409, "locked"), (status, reply)
-    assert edit("delete", object=first)["changes"]["reaimed"] == [1]
+    report = timed_edit(film_set, step("move", object=first, to={"z": 5}))
+    assert [each["cause_count"] for each in report["shots"]] == [OBJECTS - 1] * SHOTS
+
+    timed_edit(film_set, step("aim", object=1, target=OBJECTS))
+    timed_edit(film_set, step("lock", object=1, prop=LONGEST_NAME))
+    film_set.refusal("locked", "/edits", step("move", object=first, to={}))
+    assert timed_edit(film_set, step("delete", object=first))["changes"]["reaimed"] == [1]
+
+
+with running(int(os.environ["PORT"])) as started:
+    every_request_to_a_full_set(started)
+    every_light_counts_for_every_shot(started)

@@ -48,3 +48,13 @@ def running(port):
     finally:
         process.terminate()
         process.wait()
+
+
+def timed(label, request, *arguments):
+    """Returns `request(*arguments)`, which has to take under ten seconds, and prints its time."""
+    start = time.monotonic()
+    reply = request(*arguments)
+    seconds = time.monotonic() - start
+    print(f"{seconds:6.2f} s  {label}", flush=True)
+    assert seconds < 10, (label, seconds)
+    return reply
