@@ -7,10 +7,11 @@ import os
 import subprocess
 import time
 
+from film_sets import SHOTS, FilmSet, step
 from service import running
 
-DOUBLINGS, SHOTS = 10, 1000
-OBJECTS = 4 << DOUBLINGS
+DOUBLINGS = 10
+SIZE = 4 << DOUBLINGS
 
 
 def sql(statement):
@@ -33,31 +34,27 @@ def counts():
     return int(by_index) + int(by_scan), int(scans)
 
 
-def edit(server, path, op, **fields):
-    return server.must("POST", path + "/edits", {"op": op, **fields})
-
-
 def build(server, doublings=DOUBLINGS):
-    """Returns the path of a new set, in which object 1 holds all the others, at many depths."""
-    path = server.new_set("crowd")
-    edit(server, path, "add", name="row", kind="group")
+    """Returns a new set, in which object 1 holds all the others, at many depths."""
+    film_set = FilmSet(server, "crowd")
+    film_set.edit(step("add", name="row", kind="group"))
     for kind in ["scenery", "light", "camera"]:
-        edit(server, path, "add", name=kind, kind=kind, parent=1)
-    edit(server, path, "aim", object=3, target=2)
+        film_set.edit(step("add", name=kind, kind=kind, parent=1))
+    film_set.edit(step("aim", object=3, target=2))
     for _ in range(doublings):
-        edit(server, path, "duplicate", object=1, parent=1)
-    return path
+        film_set.edit(step("duplicate", object=1, parent=1))
+    return film_set
 
 
-def plan_shots(path):
-    set_id = path.removeprefix("/sets/")
+def plan_shots(film_set):
+    set_id = film_set.path.removeprefix("/sets/")
     sql(f"""insert into shot (set_id, id, name, camera_id, subject_ids)
         select {set_id}, id, 'take', 4, '{{2}}' from generate_series(1, {SHOTS}) id;
         update film_set set next_shot_id = {SHOTS + 1} where id = {set_id}""")
 
 
-def flatten(server, path):
-    edit(server, path, "reparent", objects=list(range(2, OBJECTS + 1)), parent=1)
+def flatten(film_set):
+    film_set.edit(step("reparent", objects=list(range(2, SIZE + 1)), parent=1))
 
 
 def take_statistics():
@@ -66,9 +63,10 @@ def take_statistics():
 
 def make_small_edits(server):
     """A connection keeps a statement's plan after running it five times."""
-    path = build(server, doublings=1)
+    film_set = build(server, doublings=1)
     for _ in range(10):
-        edit(server, path, "delete", object=edit(server, path, "duplicate", object=1)["created"])
+        created = film_set.edit(step("duplicate", object=1))["created"]
+        film_set.edit(step("delete", object=created))
 
 
 def nothing(_server):
@@ -94,17 +92,17 @@ def nested_sets(server):
 
 def flat_sets(server):
     for _ in range(2):
-        path = build(server)
-        flatten(server, path)
-        plan_shots(path)
+        film_set = build(server)
+        flatten(film_set)
+        plan_shots(film_set)
     take_statistics()
 
 
 def a_deleted_set(server):
     """The later set keeps the table from shrinking, so it's left large and nearly empty."""
-    path = build(server)
+    film_set = build(server)
     build(server, doublings=0)
-    edit(server, path, "delete", object=1)
+    film_set.edit(step("delete", object=1))
     take_statistics()
 
 
@@ -120,10 +118,10 @@ def measure(port, past, has_kept_plans):
     with running(port) as server:
         if has_kept_plans:
             make_small_edits(server)
-        path = build(server)
-        plan_shots(path)
-        flatten(server, path)
-        assert len(edit(server, path, "delete", object=1)["changes"]["removed"]) == OBJECTS
+        film_set = build(server)
+        plan_shots(film_set)
+        flatten(film_set)
+        assert len(film_set.edit(step("delete", object=1))["changes"]["removed"]) == SIZE
     return [now - then for now, then in zip(counts(), before)]
 
 
@@ -131,9 +129,9 @@ too_slow = []
 for past in [nothing, one_small_set, many_empty_sets, nested_sets, flat_sets, a_deleted_set]:
     for has_kept_plans in [False, True]:
         rows, scans = measure(int(os.environ["PORT"]), past, has_kept_plans)
-        outcome = f"{past.__name__}, {has_kept_plans=}: {rows // OBJECTS} rows an object, {scans} scans"
+        outcome = f"{past.__name__}, {has_kept_plans=}: {rows // SIZE} rows an object, {scans} scans"
         print(outcome, flush=True)
-        if rows > 100 * OBJECTS or scans > OBJECTS // 2:
+        if rows > 100 * SIZE or scans > SIZE // 2:
             too_slow.append(outcome)
 
 assert not too_slow, "\n".join(too_slow)

@@ -7,11 +7,11 @@ import os
 import time
 from concurrent.futures import ThreadPoolExecutor
 
-from service import running
+from film_sets import OBJECTS, STEPS, FilmSet, batch, chain, step
+from service import running, timed
 
-OBJECTS, STEPS = 20_000, 100
-RENAME = {"op": "rename", "object": 1, "name": "mine"}
-LARGE_BATCH = {"op": "batch", "edits": [{"op": "move", "object": 1, "to": {"x": at}} for at in range(STEPS)]}
+RENAME = step("rename", object=1, name="mine")
+LARGE_BATCH = batch([step("move", object=1, to={"x": at}) for at in range(STEPS)])
 
 
 def hire(role):
@@ -21,14 +21,9 @@ def hire(role):
 
 def new_set(size):
     """Returns the path of a set that's one chain of scenery."""
-    path, last = one.new_set("busy"), 1
-    steps = [{"op": "add", "name": "flat", "kind": "scenery"}]
-    while last < size:
-        count = min(last, size - last)
-        steps.append({"op": "duplicate", "object": last - count + 1, "parent": last})
-        last += count
-    one.must("POST", path + "/edits", {"op": "batch", "edits": steps})
-    return path
+    film_set = FilmSet(one, "busy")
+    film_set.save_batch(step("add", name="flat", kind="scenery"), *chain(1, size))
+    return film_set.path
 
 
 def saved_by(account, path):
@@ -40,12 +35,8 @@ def saved_by(account, path):
 @contextlib.contextmanager
 def shutting_out(label, server, account, path):
     """Replaces the account's token, and then checks that the block sees nothing more of theirs saved."""
-    start = time.monotonic()
-    server.must("POST", f"/accounts/{account}/token")
-    seconds = time.monotonic() - start
+    timed(label, server.must, "POST", f"/accounts/{account}/token")
     last = saved_by(account, path)
-    print(f"{seconds:6.2f} s  {label}", flush=True)
-    assert seconds < 10, (label, seconds)
     yield last
     assert saved_by(account, path) == last, label
 
@@ -78,7 +69,7 @@ with running(port) as one, running(port + 1) as other, ThreadPoolExecutor(24) as
     account, token = hire("artist")
     batches = [pool.submit(one.must, "POST", full + "/edits", LARGE_BATCH) for _ in range(5)]
     time.sleep(0.5)
-    delete = pool.submit(one.call, "POST", full + "/edits", {"op": "delete", "object": OBJECTS}, token)
+    delete = pool.submit(one.call, "POST", full + "/edits", step("delete", object=OBJECTS), token)
     time.sleep(0.5)
     with shutting_out("a delete behind five batches", other, account, full) as last:
         assert delete.result()[0] == (401 if last is None else 200), delete.result()

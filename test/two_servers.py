@@ -6,6 +6,7 @@ import os
 import random
 from concurrent.futures import ThreadPoolExecutor
 
+from film_sets import batch
 from service import running
 
 OPENING = [
@@ -32,7 +33,7 @@ def random_request(rng, ids):
     if rng.random() < 0.7:
         return random_edit(rng, ids)
     group = {"op": "add", "name": "new", "kind": "group", "as": "new"}
-    return {"op": "batch", "edits": [group] + [random_edit(rng, rng.sample(ids, 2) + ["new"]) for _ in range(2)]}
+    return batch([group] + [random_edit(rng, rng.sample(ids, 2) + ["new"]) for _ in range(2)])
 
 
 def work(server, path, seed):
