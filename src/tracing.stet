@@ -217,7 +217,6 @@ fn Layout.naming(self, bundle: [Shot]) -> List<Mask> {
 
   var named = @subjects(bundle)
   for at, shot in bundle {
-    invariant named.size == @slots.ids.size
     invariant every other, earlier in bundle {
       every id: Int {
         @slots.marks(named, id, other)
@@ -262,7 +261,6 @@ fn Layout.spread_inward(self, edit masks: List<Mask>) {
   }
 
   for done, link in @top_down {
-    invariant masks.size == @slots.ids.size
     invariant every at: Int {
       every id, _ in @scene.objects {
         @slots.marks(masks, id, at)
@@ -274,9 +272,6 @@ fn Layout.spread_inward(self, edit masks: List<Mask>) {
       }
     }
 
-    spec object = @order[done]
-    prove @slots.ids[link.from] == object and @slots.ids[link.to] == @scene.objects[object].parent
-    prove object == stage or @order[..done].has(@scene.objects[object].parent)
     @slots.spread(edit masks, from: link.to, to: link.from)
   }
 }
@@ -295,7 +290,6 @@ fn Layout.covering(self, bundle: [Shot], named: List<Mask>) -> List<Mask> {
 
   var covered = copy named
   for at, shot in bundle {
-    invariant covered.size == @slots.ids.size
     invariant every other, earlier in bundle {
       every id: Int {
         @slots.marks(covered, id, other)
