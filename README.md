@@ -1,14 +1,18 @@
 # Virtual set
 
-An HTTP service, on Postgres, that keeps a film crew's virtual sets. Artists regroup, dissolve, duplicate and delete nested scenery, and it keeps the objects in place and the lights and cameras on their targets. Supervisors plan shots, and ask which of them an edit affects, before or after it's made.
+This is an HTTP service that keeps a film crew's virtual sets in Postgres. A set is made of nested scenery, lights and cameras, some of which have to line up with real props on the stage. Artists regroup, dissolve, duplicate and delete those, and the service keeps the objects in place and the lights and cameras on their targets. Supervisors plan shots, and ask which of them an edit affects, before or after it's made.
 
 ## Running it
-Build it with `stet build`, which writes tmp/main. With DATABASE_URL naming a Postgres 14 or later, it makes its own tables and listens on 127.0.0.1:8080, or on HOST and PORT. Any number of copies can share the database. Without DATABASE_URL, this starts a development database for it:
+The server needs ADMIN_TOKEN, which is the first admin's token, and DATABASE_URL, which names a Postgres 14 or later. It makes its own tables, and listens on 127.0.0.1:8080, or on HOST and PORT. Any number of copies can share the database.
 
+To try it, run these in bash from the project's top. They build the server, start it on a development database if DATABASE_URL isn't set, and wait until it's listening:
+
+    stet build
     export ADMIN_TOKEN=$(openssl rand -hex 16)
     kit/bin/with-database tmp/main &
+    curl -s -w '\n' --retry 30 --retry-connrefused --retry-delay 1 "127.0.0.1:${PORT:-8080}/healthz"
 
-Once it's listening, dress a set, plan a shot, and try some edits:
+Then dress a set, plan a shot, and try some edits. The ids here are those of a new database:
 
     call() { curl -sS -w '\n' -H "Authorization: Bearer $ADMIN_TOKEN" "127.0.0.1:${PORT:-8080}$1" ${2:+--json} ${2:+"$2"}; }
     call /sets '{"name": "Diner"}'
@@ -25,8 +29,10 @@ Once it's listening, dress a set, plan a shot, and try some edits:
     call /sets/1/edits '{"op": "dissolve", "object": 1}'                      # Nothing moves.
     call /sets/1
 
+When you've finished, `kill $!` stops the server. To check a change to the code, run `stet prove --thorough` and then `stet test --thorough --scripts`. AGENTS.md says where things are.
+
 ## Routes
-Each takes a bearer token. The whole crew sees every set. A supervisor may do all that an artist may, and an admin all that a supervisor may.
+Each route takes a bearer token. The whole crew sees every set. A supervisor may do all that an artist may, and an admin all that a supervisor may.
 
 | Route | Who | What it does |
 |-|-|-|
@@ -57,7 +63,7 @@ An object is a `group`, `scenery`, a `light` or a `camera`, and any of them can 
 | `op` | Fields (`?` is optional) | What it does |
 |-|-|-|
 | `add` | `name`, `kind`, `parent?`, `at?` | Adds an object, on the stage unless it has a parent |
-| `rename` | `object`, `name` | |
+| `rename` | `object`, `name` | Gives it a new name |
 | `move` | `object`, `to`, `prop_moved?` | Gives it a new pose, and carries what's inside. A locked object needs `"prop_moved": true` |
 | `reparent` | `objects`, `parent` | Changes their parent, and leaves them where they stand |
 | `dissolve` | `object` | Removes a group, and hands its children to its parent |
@@ -113,48 +119,67 @@ There's one report, whose `changes` and `shots` compare the set before the batch
 - One very busy set can hold up the others.
 
 ## What's proved, and what's tested
-The proofs cover working out an edit and its report, for a set that's in memory. Reading the request, loading the set, writing the changes and sending the reply are only tested, except as said below. It's also only tested that no request overflows a number or runs out of time.
+The proofs cover working out an edit or a batch, and its report, for a set that's in memory. They apply alike to an edit that's previewed, saved or a step of a batch. Reading the request, loading the set, writing the changes and sending the reply are only tested, except as said under "Saving and loading lose nothing". It's also only tested that no request overflows a number or runs out of time.
 
-**Proved of every edit,** whether it's previewed or saved, alone or as a step:
-- It does what the table above says, and nothing else. A `move` carries just what's inside the object, and no other edit changes where an existing object stands or faces.
-- It's refused if it names a missing object, edits the stage itself, dissolves or aims the wrong kind, aims an object at itself, puts one inside itself or out of reach, breaks a lock, or locks an object that's locked to another prop. It then changes nothing. Any other edit can be made, unless `based_on` or a quota stops it.
-- A stale `based_on` is always refused. That a current one passes is only tested, and so are the quotas.
-- No edit removes a locked object, or moves it, unless it's a `move` of that very object with `prop_moved`. It keeps its prop until it's unlocked.
-- No edit shifts the spot that a locked light or camera aims at, unless it's an `aim`, a `clear_aim` or a `prop_moved` move of that very object.
-- A prune never removes or moves any scenery, light or camera, or changes the aim of one. No lock refuses it. Straight after one, the same prune removes nothing more.
-- In a duplicate, each object has its own copy, nested and arranged like the originals. Internal aims point to the copies, external ones keep their targets, and no original changes.
-- An aim changes only by `aim` or `clear_aim`, or when its target is removed, and then it passes to the nearest surviving object that held the target, and points at the same spot on the stage. An existing object becomes its own target only by losing a target that was inside it.
-- Every object's parents lead to the stage, no aim names an object that's gone, and no object's id is used twice.
-- A shot keeps all that's left of what it named, gains just a dissolved subject's children and what a reparent takes out of its subjects, and names nothing that's gone.
-- Whatever was a shot's subject, or inside one, is still one or inside one, unless it was removed.
-- A report's `changes` list every object that they should, and no other.
-- A report's `shots` have every affected shot, and no other, where "affected" goes by names, nesting and aims, as under Edits. Each listed cause is true, and if `cause_count` is ten or less, none is missing. A light with no aim counts for every shot that has a camera or a subject.
+Much of that testing compares generated edits and batches, in generated sets, with a separate, plain model, both in memory and through the routes and the SQL.
 
-**Proved of every batch that succeeds.** That a good batch does succeed is only tested.
-- It does just what its steps would do one at a time, in order, with the same repairs to aims and shots.
-- A label stands for what an earlier step with that label created, and the report's `steps` has each step's `created`.
-- An object that was locked keeps its prop and its place, unless a step gives its id in an `unlock` or a `prop_moved` move. It keeps the spot that it aims at too, unless a step gives its id in one of those, an `aim` or a `clear_aim`.
-- If it has no `move`, no existing object stands or faces differently.
-- Its report's `changes` and `shots` are as exact as an edit's, and compare the set before the batch with the set after it.
+### An edit does what it says, or is refused
+- **Proved.** An edit does what the table under Edits says, and nothing else.
+- **Proved.** It's refused if it names a missing object, edits the stage itself, dissolves or aims the wrong kind, aims an object at itself, puts one inside itself or out of reach, breaks a lock, or locks an object that's locked to another prop. It then changes nothing. Any other edit can be made, unless `based_on` or a quota stops it.
+- **Proved.** Every object's parents lead to the stage, and no object's id is used twice.
+- **Only tested.** A request is read as the edit that it asks for, and a refusal has the right code and names the right object. The claims take the direction of a quarter turn and the size of the reach from the code, so only the tests check those.
 
-**Proved of what any route hands over to be saved,** including a route that's added later, since the build lets only src/store.stet write a set's rows:
-- The new set is just what the edit or batch makes of the old one, and keeps the rules above on locks, aims and shots. Its report has the true `changes` and `shots`.
-- A change to the plan alters no object, and gives no shot an object that's missing.
+### Regrouping moves nothing
+- **Proved.** A `move` carries just what's inside the object. No other edit changes where an existing object stands or faces, and nor does a batch that has no `move`.
 
-**Proved of a set's stored form:** it's never refused when it's loaded, and every object then stands where it did. An object or a shot loses nothing on its way into a row's record and back.
+### Locks hold
+- **Proved.** No edit removes a locked object, or moves it unless it's a `move` of that very object with `prop_moved`. It keeps its prop until it's unlocked.
+- **Proved.** No edit shifts the spot that a locked light or camera aims at, unless it's an `aim`, a `clear_aim` or a `prop_moved` move of that very object.
+- **Proved.** Across a batch, an object that was locked keeps its prop and its place, unless a step gives its id in an `unlock` or a `prop_moved` move. It keeps the spot that it aims at too, unless a step gives its id in one of those, an `aim` or a `clear_aim`.
 
-No proof covers the SQL, the migrations, or another program that writes to the database. **These are checked at run time:**
-- Before each commit, every object and shot that was written is read back and compared, and the set has to be at the revision that was loaded. Otherwise the request fails, and nothing is saved. That wouldn't notice a change that was never written, or a row that wasn't deleted.
-- Foreign keys keep each parent, target and shot's camera in existence, and each load checks that the objects make a scene.
+### A duplicate's links follow its copies
+- **Proved.** Each object has its own copy, and the copies are nested and arranged like the originals. Internal aims point to the copies, external ones keep their targets, and no original changes.
+- **Only tested.** A report's `copies` lists the right ids.
 
-**These are only tested:**
-- Generated edits, in generated sets, are compared with a separate, plain model, both in memory and through the routes and the SQL. That covers which way a quarter turn goes and how far the reach is, which the claims take from the code. It also covers that a request is read as the edit that it asks for, that every change reaches the database, `cause_count`, `copies`, the order of a report's lists, the replies' JSON, and the history.
-- Generated batches are compared with that model too, which takes their steps one at a time. That covers which ids they give out, `copies`, and which step is refused. Their codes are compared with those of single edits. Examples cover a batch's form, and its limit of 20,000 new objects.
-- The roles, the quotas, the refusals' codes and which object they name, the list of accounts, that an account has just one working token, and that a token is never stored or logged.
-- That nothing is saved under a token after its replacement has been answered. One test finds the routes by itself, and replaces the token at each point in a write. A script does it through two real servers, and requires an answer within ten seconds while the account keeps busy.
-- That no route but `/healthz` ignores a name in its query. The test finds the routes by itself.
-- That a change to the plan is refused if its `based_on` is stale, or if it's a replacement that leaves out a field.
-- That a preview gets the same reply as its edit.
-- That an edit or a batch is saved whole or not at all, under simulated faults.
-- That changes take turns, and that a preview or a read of a set sees just one revision while edits and batches arrive, both in simulation and through two real servers.
-- That a full set fits in a request's limits. Its slowest edit takes about a second, and scripts require batches of 100 steps, prunes included, to take under ten. A script also counts what Postgres reads for a large edit, in databases with different statistics.
+### Aims keep their spots
+- **Proved.** No aim names an object that's gone. An aim changes only by `aim` or `clear_aim`, or when its target is removed. It then passes to the nearest surviving object that held the target, and points at the same spot on the stage.
+- **Proved.** An existing object becomes its own target only by losing a target that was inside it.
+
+### A prune removes only empty groups
+- **Proved.** A prune never removes any scenery, light or camera, and leaves every remaining object exactly as it was, including its aim. No lock refuses it. Straight after one, the same prune removes nothing more.
+
+### Shots keep their subjects
+- **Proved.** After an edit, a shot keeps all that's left of what it named, and names nothing that's gone. It gains just a dissolved subject's children, and what a reparent takes out of its subjects.
+- **Proved.** Whatever was a shot's subject, or inside one, is still one or inside one after an edit, unless it was removed.
+- **Only tested.** A shot's replacement is refused if it leaves out a field.
+
+### A report tells of every affected shot
+- **Proved.** A report's `changes` list every object that they should, and no other. For a batch, its `changes` and `shots` compare the set before it with the set after it.
+- **Proved.** Its `shots` have every affected shot, and no other, where "affected" goes by names, nesting and aims, as under Edits. Each listed cause is true, and if `cause_count` is ten or less, none is missing. A light with no aim counts for every shot that has a camera or a subject.
+- **Only tested.** A preview gets the same reply as its edit. The tests also check `cause_count`, the order of a report's lists, the replies' JSON and the history.
+
+### A batch does what its steps would
+- **Proved.** A batch that succeeds does just what its steps would do one at a time, in order, with the same repairs to aims and shots. A label stands for what an earlier step with that label created, and the report's `steps` has each step's `created`.
+- **Only tested.** A good batch does succeed, and gives out the right ids. A bad one is refused at the right step, with the code that the step would get alone. Examples cover a batch's form, and its limit of 20,000 new objects.
+
+### Changes take turns
+- **Proved.** An edit or a batch with a stale `based_on` is always refused.
+- **Only tested.** A current `based_on` passes, and a stale one refuses a change to the plan.
+- **Only tested.** Changes to a set take turns, and a preview or a read sees just one revision while edits and batches arrive. That's tried both in simulation and through two real servers.
+
+### Saving and loading lose nothing
+- **Proved.** What any route hands over to be saved is just what its edit or batch makes of the old set, keeps the rules above on locks, aims and shots, and has a report with the true `changes` and `shots`. A change to the plan alters no object, and gives no shot an object that's missing. This covers a route that's added later, since the build lets only src/store.stet write a set's rows.
+- **Proved.** A set's stored form is never refused when it's loaded, and every object then stands where it did. An object or a shot loses nothing on its way into a row's record and back.
+- **Checked at run time.** Before each commit, every object and shot that was written is read back and compared, and the set has to be at the revision that was loaded. Otherwise the request fails, and nothing is saved. That wouldn't notice a change that was never written, or a row that wasn't deleted.
+- **Checked at run time.** Foreign keys keep each parent, target and shot's camera in existence, and each load checks that the objects make a scene.
+- **Only tested.** Every change reaches the database, and an edit or a batch is saved whole or not at all under simulated faults. No proof covers the SQL, the migrations, or another program that writes to the database.
+
+### Only the crew gets in
+- **Only tested.** Each role may do just what the table of routes says, and the list of accounts shows each one once. An account has just one working token, which is never stored or logged.
+- **Only tested.** Nothing is saved under a token after its replacement has been answered. One test finds the routes by itself, and replaces the token at each point in a write. A script does it through two real servers, and requires an answer within ten seconds while the account keeps busy.
+
+### No part of a query is ignored
+- **Only tested.** No route but `/healthz` ignores a name in its query. The test finds the routes by itself.
+
+### A full set still works
+- **Only tested.** The quotas are enforced, and a full set fits in a request's limits. Scripts require its slowest edits, and batches of 100 steps, to take under ten seconds each. A script also counts what Postgres reads for a large edit, in databases with different statistics.
